@@ -1,0 +1,78 @@
+// What a code says, what a record knows, and when the two agree.
+
+// Four digits are a full year, and fewer are a shortened one.
+pub type YearDigits = Int where 1 <= it <= 4
+
+// A year as a code gives it. In "07", the ending is 7 and there are two digits.
+pub data CodedYear { ending: Int, digits: YearDigits }
+
+// What one segment of a code says.
+pub type Fact = text(Text) | number(Int) | year(CodedYear)
+
+// What a record knows about one segment. Its years are full ones, such as 2024.
+pub type Value = text(Text) | number(Int) | year(Int)
+
+// What's known about the thing that a code belongs to, by the names of the segments.
+pub type Record = Map<Text, Value>
+
+pub fn CodedYear.could_be(self, year: Int) -> Bool {
+  if year < 0 { return false }
+
+  @ending == match @digits {
+    1 => year % 10
+    2 => year % 100
+    3 => year % 1000
+    else => year
+  }
+}
+
+// The full years that this could stand for, from first to last, both included.
+pub fn CodedYear.between(self, first: Int, last: Int) -> List<Int> {
+  claim every year: Int {
+    result.has(year) == (first <= year <= last and @could_be(year))
+  }
+
+  var years = List<Int>()
+  for year in first..=last {
+    if @could_be(year) { years.push(year) }
+  }
+
+  years
+}
+
+pub fn Fact.agrees_with(self, value: Value) -> Bool {
+  claim if self is :text(said) { result == (value is :text(known) and known == said) }
+  claim if self is :number(said) { result == (value is :number(known) and known == said) }
+
+  match self {
+    :text(said) => value is :text(known) and said == known
+    :number(said) => value is :number(known) and said == known
+    :year(said) => value is :year(known) and said.could_be(known)
+  }
+}
+
+// No century is favored, and no other year of a century gets through.
+pub proof fn two_digits_suit_every_century(ending: Int, year: Int, century: Size, within: Int) {
+  require 0 <= within < 100, year == century * 100 + within
+
+  claim Fact.year(CodedYear { ending, digits: 2 }).agrees_with(:year(year)) == (ending == within)
+}
+
+pub Fact is Shown {
+  fn text(self) -> Text {
+    match self {
+      :text(text) => text
+      :number(number) => "{number}"
+      :year(year) => year.ending.zero_pad(year.digits)
+    }
+  }
+}
+
+pub Value is Shown {
+  fn text(self) -> Text {
+    match self {
+      :text(text) => text
+      :number(number) | :year(number) => "{number}"
+    }
+  }
+}

@@ -1,0 +1,29 @@
+fn year(ending: Int, digits: YearDigits) -> Fact { :year(CodedYear { ending, digits }) }
+
+test "a two-digit year agrees with that year of any century" {
+  expect year(24, 2).agrees_with(:year(each(24, 1924, 2024, 2124, 1_000_024)))
+  expect year(0, 2).agrees_with(:year(each(1900, 2000)))
+}
+
+test "a two-digit year agrees with no other year" {
+  expect not year(24, 2).agrees_with(:year(each(2023, 2025, 2034, 2400, -24, -76)))
+  expect not year(0, 2).agrees_with(:year(-100))
+}
+
+test "a year may be shortened to one digit or three" {
+  expect CodedYear { ending: 4, digits: 1 }.between(2004, 2024) == [2004, 2014, 2024]
+  expect CodedYear { ending: 24, digits: 3 }.between(1000, 2999) == [1024, 2024]
+}
+
+test "a four-digit year stands only for itself" {
+  expect CodedYear { ending: 2024, digits: 4 }.between(0, 20_000) == [2024]
+}
+
+test "text and numbers have to match exactly" {
+  expect Fact.number(42).agrees_with(:number(42))
+  expect not Fact.number(42).agrees_with(each(:number(142), :year(42), :text("42")))
+  site: Fact = :text("Oslo")
+  expect site.agrees_with(:text("Oslo")) and not site.agrees_with(:text("oslo"))
+}
+
+expect "{year(7, 2)}" == "07"
