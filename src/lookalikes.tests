@@ -1,0 +1,37 @@
+fn options(typed: Char, legal: Str) -> Text {
+  lookalikes = Lookalikes(["0O", "OQ", "1Il", "8B", "6b"])
+  Text.from_chars(lookalikes.options(typed, legal.char_list()))
+}
+
+test "a legal character stays, even beside a legal lookalike" {
+  expect options('0', "0O") == "0"
+  expect options('l', "1ILl") == "l"
+}
+
+test "the position decides which way a lookalike is corrected" {
+  expect options('O', "0123") == "0"
+  expect options('0', "MNOP") == "O"
+}
+
+test "the wrong case is corrected, by itself or along with a lookalike" {
+  expect options('o', "0O") == "O"
+  expect options('ø', "ÆØÅ") == "Ø"
+  expect options('F', "def") == "f"
+  expect options('o', "0123") == "0"
+}
+
+test "each case keeps its own lookalikes" {
+  expect options('B', "68") == "8"
+  expect options('b', "68") == "6"
+}
+
+test "a character may stand for several, or for none" {
+  expect options('l', "1IL") == "1IL"
+  expect options('X', "0123") == ""
+}
+
+test "groups don't chain" { expect options('Q', "0123") == "" }
+
+test "the wrong case doesn't count as a lookalike" {
+  expect not needs_lookalike('o', ['O']) and needs_lookalike('0', ['O'])
+}
