@@ -1,0 +1,34 @@
+fn words(segment: Segment, typed: Str, known: Value? = none, enough: Size = 99) -> List<Text> {
+  found = possible_words(segment, typed.char_list(), Lookalikes(["0OQ", "17I"]), known, enough)
+  found.map(word => Text.from_chars(word))
+}
+
+test "every way to correct a segment is found" {
+  expect words(Segment.text("site", segments.letters, 3), "L0N") == ["LON", "LQN"]
+  expect words(Segment.year("year"), "IO") == ["10", "70"]
+  expect words(Segment.year("year"), "X0").is_empty()
+}
+
+test "a list of spellings narrows the corrections" {
+  expect words(Segment.one_of("site", ["LON", "OSL"]), "l0n") == ["LON"]
+}
+
+test "a legal character isn't replaced to reach a listed spelling" {
+  site = Segment.one_of("site", ["LON", "S01"])
+  expect words(site, "L0N").is_empty()
+  expect words(site, "S0I") == ["S01"]
+}
+
+test "a legal character isn't replaced to reach the known value" {
+  expect words(Segment.number("serial", 2), "1O", :number(70)) == ["10"]
+}
+
+test "the known value is found, however far down the list it comes" {
+  expect words(Segment.number("serial", 4), "OIII", :number(777), 1) == ["0111", "0777"]
+  expect words(Segment.text("site", "OQ", 3), "000", :text("QQO"), 1) == ["OOO", "QQO"]
+  expect words(Segment.year("year"), "II", :year(1977), 1).has("77")
+}
+
+test "a known value that the segment can't hold adds nothing" {
+  expect words(Segment.number("serial", 1), "I", :number(each(-7, 17)), 1) == ["1"]
+}
