@@ -1,0 +1,31 @@
+// A typed code without its separators. Each one leaves a gap in the positions.
+
+// The position counts the characters of the typed text from 0, separators included.
+pub data Keystroke { char: Char, position: Size }
+
+pub fn keystrokes(text: Str, is_separator: fn(Char) -> Bool) -> List<Keystroke> {
+  var keys = List<Keystroke>()
+  for position, char in text.char_list() {
+    if not is_separator(char) { keys.push(Keystroke { char, position }) }
+  }
+
+  keys
+}
+
+pub fn chars_of(keys: [Keystroke]) -> List<Char> { keys.map(key => key.char) }
+
+// Whether these were typed with no separator between them.
+pub fn is_unbroken(keys: [Keystroke]) -> Bool {
+  every i in 1..keys.size { keys[i].position == keys[i - 1].position + 1 }
+}
+
+// The runs that the separators cut the code into.
+pub fn groups(keys: [Keystroke]) -> List<List<Keystroke>> {
+  var found = List<List<Keystroke>>()
+  for i, key in keys {
+    if i == 0 or not is_unbroken(keys[i - 1..i + 1]) { found.push([]) }
+    found[found.size - 1].push(key)
+  }
+
+  found
+}
