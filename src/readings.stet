@@ -1,0 +1,20 @@
+// One way to understand a whole code.
+
+import ./facts { Fact }
+
+// The position counts the characters of the typed text from 0, separators included.
+pub data Correction { position: Size, typed: Char, meant: Char }
+
+// One segment of a code, in its standard spelling.
+pub data Part { segment: Text, spelling: Text, fact: Fact, corrections: List<Correction> }
+
+// A whole code in its standard spelling, with a part for each segment.
+pub data Reading { spelling: Text, parts: List<Part> }
+
+// Returns none if there's no segment of that name.
+pub fn Reading.fact(self, segment: Str) -> Fact? {
+  @parts.first_where(part => part.segment == segment)?.fact
+}
+
+// Every character that was replaced, whether by a lookalike or by its other case.
+pub fn Reading.corrections(self) -> List<Correction> { @parts.flat_map(part => part.corrections) }
