@@ -1,6 +1,6 @@
 // The ways to pick one item from each list, in the order that an odometer would count them. Their
 // number grows exponentially, so this stops at a limit.
-pub fn first_combinations<T: Owned + Copy + Equal>(lists: [List<T>], limit: Size) -> List<List<T>> {
+pub fn first_combinations<T: Owned + Copy + Equal>(lists: [List<T>], limit: Int) -> List<List<T>> {
   claim every picks in result {
     picks.size == lists.size and every i, pick in picks { lists[i].has(pick) }
   }
@@ -15,12 +15,14 @@ pub fn first_combinations<T: Owned + Copy + Equal>(lists: [List<T>], limit: Size
 }
 
 // Returns none if there aren't that many.
-fn combination<T: Owned + Copy + Equal>(lists: [List<T>], number: Size) -> List<T>? {
+fn combination<T: Owned + Copy + Equal>(lists: [List<T>], number: Int) -> List<T>? {
+  require number >= 0
+
   claim if result is some(picks) {
     picks.size == lists.size and every i, pick in picks { lists[i].has(pick) }
   }
 
-  var backward = List<T>(), rest: Int = number
+  var backward = List<T>(), rest = number
   for at, list in reverse lists {
     invariant backward.size == lists.size - at
     invariant every i, pick in backward { lists[lists.size - 1 - i].has(pick) }

@@ -15,7 +15,7 @@ pub fn possible_words(
   typed: [Char],
   lookalikes: Lookalikes,
   known: Value?,
-  enough: Size,
+  enough: Int,
 ) -> List<Word> {
   claim every word in result {
     word.size == typed.size and every i, meant in word {
@@ -36,7 +36,7 @@ pub fn possible_words(
   words_among(options, segment, known, enough)
 }
 
-fn words_among(options: [List<Char>], segment: Segment, known: Value?, enough: Size) -> List<Word> {
+fn words_among(options: [List<Char>], segment: Segment, known: Value?, enough: Int) -> List<Word> {
   claim every word in result {
     word.size == options.size and every i, meant in word { options[i].has(meant) }
   }

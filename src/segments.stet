@@ -16,10 +16,11 @@ pub type Kind = text | number(Padding) | year(YearDigits) | choice(List<Choice>)
 
 pub type Segment {
   pub readonly name: Text,
-  pub readonly kind: Kind,
-  pub readonly alphabet: List<Char>,
-  pub readonly min_width: Int,
-  pub readonly max_width: Int,
+  internal readonly kind: Kind,
+  internal readonly alphabet: List<Char>,
+  internal readonly min_width: Int,
+  internal readonly max_width: Int,
+  internal readonly separator: Text? = none,
 }
 
 pub table Flaw       | description: Str {
@@ -31,17 +32,24 @@ pub table Flaw       | description: Str {
   number_too_wide    | "has numbers that don't fit in an Int, so make it a text segment"
   no_spellings       | "has no spellings to choose from"
   repeated_spelling  | "lists a spelling twice"
+  repeated_name      | "has the same name as another"
+  unclear_separator  | "comes after a separator that could be read as part of a segment"
+  no_segments        | "has no segments"
 }
 
-// A mistake in the description of a code.
-pub data FormatError { segment: Text, flaw: Flaw }
+// A mistake in the description of a code. It names the segment at fault, if there is one.
+pub data FormatError { segment: Text?, flaw: Flaw }
 
 pub FormatError is Shown {
-  fn text(self) -> Text { "the segment \"{@segment}\" {@flaw.description}" }
+  fn text(self) -> Text {
+    name = @segment else return "the format {@flaw.description}"
+    "the segment \"{name}\" {@flaw.description}"
+  }
 }
 
 // Any run of the alphabet's characters, from width to max_width of them. It means what it spells.
-pub fn Segment.text(name: Str, alphabet: Str, width: Int, max_width: Int? = none) -> Segment {
+pub fn Segment.text(name: Str, alphabet: Str, width: Int, max_width: Int? = none) -> Segment
+    fails FormatError {
   checked(name, :text, alphabet.char_list(), width, max_width else width)
 }
 
@@ -53,7 +61,7 @@ pub fn Segment.number(
   max_width: Int? = none,
   pad_to: Int? = none,
   alphabet: Str = digits,
-) -> Segment {
+) -> Segment fails FormatError {
   padding = Padding { width: pad_to else width }
   segment = checked(name, :number(padding), alphabet.char_list(), width, max_width else width)
   base = segment.alphabet.size
@@ -64,13 +72,13 @@ pub fn Segment.number(
 }
 
 // The last digits of a year, or all four.
-pub fn Segment.year(name: Str, width: Int = 2) -> Segment {
+pub fn Segment.year(name: Str, width: Int = 2) -> Segment fails FormatError {
   year_digits = YearDigits.of(width) else fail flawed(name, :bad_year_digits)
   checked(name, :year(year_digits), digits.char_list(), width, width)
 }
 
 // One of some spellings, each with what a record calls it, as in ("LON", "London").
-pub fn Segment.lookup(name: Str, entries: [(Str, Str)]) -> Segment {
+pub fn Segment.lookup(name: Str, entries: [(Str, Str)]) -> Segment fails FormatError {
   choices = entries.map(((spelling, meaning)) => Choice { word: spelling.char_list(), meaning })
   words = choices.map(choice => choice.word)
   if Set.of(words).size < words.size { fail flawed(name, :repeated_spelling) }
@@ -83,9 +91,12 @@ pub fn Segment.lookup(name: Str, entries: [(Str, Str)]) -> Segment {
 }
 
 // One of some spellings, each of which means itself. With just one, this is a fixed prefix.
-pub fn Segment.one_of(name: Str, spellings: [Str]) -> Segment {
+pub fn Segment.one_of(name: Str, spellings: [Str]) -> Segment fails FormatError {
   Segment.lookup(name, spellings.map(spelling => (spelling, spelling)))
 }
+
+// Sets what the standard spelling puts before this segment, in place of the format's separator.
+pub fn Segment.preceded_by(self, separator: Str) -> Segment { Segment { ..self, separator } }
 
 fn checked(
   name: Str,
@@ -103,7 +114,7 @@ fn checked(
 pub fn flawed(segment: Str, flaw: Flaw) -> FormatError { FormatError { segment, flaw } }
 
 // The characters that a word of this width may have at an index.
-pub fn Segment.legal_at(self, width: Int, index: Size) -> List<Char> {
+internal fn Segment.legal_at(self, width: Int, index: Size) -> List<Char> {
   :choice(choices) = @kind else return @alphabet
 
   var legal = List<Char>()

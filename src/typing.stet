@@ -1,7 +1,14 @@
 // A typed code without its separators. Each one leaves a gap in the positions.
 
+import unicode
+
 // The position counts the characters of the typed text from 0, separators included.
 pub data Keystroke { char: Char, position: Size }
+
+// What people put between segments, whatever the format says.
+pub fn is_common_separator(c: Char) -> Bool {
+  c.is_space() or c is '/' | '.' | '_' or unicode.category(c) == :dash_punctuation
+}
 
 pub fn keystrokes(text: Str, is_separator: fn(Char) -> Bool) -> List<Keystroke> {
   var keys = List<Keystroke>()

@@ -23,7 +23,7 @@ pub data Conflict { segment: Text, in_code: Fact, in_record: Value }
 pub data Unreadable { segment: Text }
 
 // An ambiguity can't be shown with fewer than two readings.
-pub type ListLimit = Int where it >= 2
+pub type ListLimit = Size where it >= 2
 
 spec fn agrees(reading: Reading, record: Record) -> Bool {
   every part in reading.parts {

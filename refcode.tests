@@ -1,0 +1,114 @@
+fn assets() -> Format {
+  layout = [
+    Segment.lookup("site", [("LON", "London"), ("OSL", "Oslo"), ("ÅS", "Ås")]),
+    Segment.year("year"),
+    Segment.one_of("category", ["A", "A1", "B"]),
+    Segment.number("serial", 1, max_width: 4, pad_to: 4),
+  ]
+
+  Format(layout, lookalikes: ["0O", "1Il", "2Z", "5S", "8B"], separator: "-")
+}
+
+fn summary(format: Format, typed: Str, known: [(Text, Value)] = []) -> Text {
+  match format.check(typed, Map.of_pairs(known)) {
+    :accepted(reading) => reading.spelling
+    :ambiguous(found) => found.readings.map(reading => reading.spelling).join(" or ")
+    :disagrees(found) => "wrong {found.segments.join(", ")}"
+    :unreadable(found) => "can't read {found.segment}"
+  }
+}
+
+test "sloppy typing comes back in the standard spelling" {
+  typed = each("LON-24-B-0042", "l0n z4 8 oo42", "LON24B42", " LON–24/B.042\n", "LON\u{a0}24__B42")
+  expect summary(assets(), typed) == "LON-24-B-0042"
+}
+
+test "a reading gives its facts, and where it was corrected" {
+  :accepted(reading) = assets().check("ås O7 B 42") else panic("it's accepted")
+  expect reading.fact("site") == :text("Ås")
+  expect reading.fact("year") is some(:year(year)) and year.between(1900, 2099) == [1907, 2007]
+  expect reading.fact("serial") == :number(42) and reading.fact("color") is none
+  expect reading.corrections() == [
+    Correction { position: 0, typed: 'å', meant: 'Å' },
+    Correction { position: 1, typed: 's', meant: 'S' },
+    Correction { position: 3, typed: 'O', meant: '0' },
+  ]
+}
+
+test "the record's year may be of any century" {
+  expect summary(assets(), "OSL24B7", [("year", :year(each(1924, 2024, 9924)))]) == "OSL-24-B-0007"
+}
+
+test "each segment that disagrees is named" {
+  expect summary(assets(), "OSL24B7", [("site", :text("Oslo")), ("year", :year(2025))])
+    == "wrong year"
+  expect summary(assets(), "OSL24B7", [("serial", :number(8)), ("site", :text("Paris"))])
+    == "wrong site, serial"
+}
+
+test "two splits are ambiguous, unless the record or a separator rules one out" {
+  both = "OSL-24-A-0123 or OSL-24-A1-0023"
+  expect summary(assets(), "OSL24A123") == both
+  expect summary(assets(), "OSL24A123", [("year", :year(2024))]) == both
+  expect summary(assets(), "OSL24A123", [("category", :text("A1"))]) == "OSL-24-A1-0023"
+  expect summary(assets(), "OSL24A 123") == "OSL-24-A-0123"
+}
+
+test "another record's correct code is never corrected into this one's" {
+  format = Format([Segment.text("site", letters, 2, 3), Segment.number("serial", 2, 3)], ["5S"])
+  expect summary(format, "ABS12", [("site", :text("AB"))]) == "wrong site"
+
+  mixed = Format([Segment.text("batch", letters + digits, 2)], ["0O"])
+  expect summary(mixed, "A0", [("batch", :text("AO"))]) == "wrong batch"
+}
+
+test "splits that mean the same aren't ambiguous" {
+  format = Format([Segment.number("row", 1, 2), Segment.number("bin", 1, 3, pad_to: 3)])
+  expect summary(format, "0001") == "0001"
+}
+
+test "a code that can't be read names the segment" {
+  expect summary(assets(), each("", "--", "PAR-24-A-1")) == "can't read site"
+  expect summary(assets(), each("LON-2-4A1", "LON-248-A-1", "LON2XA1")) == "can't read year"
+  expect summary(assets(), each("LON-24-B", "LON24B12345", "LON-24-B-1-2")) == "can't read serial"
+}
+
+test "a segment may have its own separator" {
+  layout = [
+    Segment.year("year").preceded_by("#"),
+    Segment.text("category", letters, 1),
+    Segment.number("serial", 3).preceded_by(""),
+  ]
+
+  expect summary(Format(layout, separator: "::"), each("24a-007", "#24::A007")) == "#24::A007"
+}
+
+test "punctuation that's legal or a lookalike isn't a separator" {
+  format = Format([Segment.text("shelf", "AB.", 3), Segment.number("bin", 2)], ["1/"], "-")
+  expect summary(format, "A.B /2") == "A.B-12"
+}
+
+test "a code with 3^40 readings still gets its exact verdict" {
+  format = Format([Segment.text("key", letters + digits, 40)], ["1Il"])
+  typed = "l".repeat(40)
+  expect format.check(typed) is :ambiguous(found) and found.has_more and found.readings.size == 20
+  expect summary(format, typed, [("key", :text("1L".repeat(20)))]) == "1L".repeat(20)
+  expect summary(format, typed, [("key", :text("X".repeat(40)))]) == "wrong key"
+}
+
+test "a record that can't be checked is refused" {
+  expect summary(assets(), "OSL24B7", [("yaer", :year(2025))]) fails RecordError.unknown_segment(
+    "yaer"
+  )
+  expect summary(assets(), "OSL24B7", [("year", :number(24))]) fails RecordError.wrong_kind("year")
+}
+
+test "a format that makes no sense is refused" {
+  year = Segment.year("year")
+  expect Format([]) fails FormatError { flaw: :no_segments, .. }
+  expect Format([year, year]) fails FormatError { flaw: :repeated_name, .. }
+  expect Format([year, Segment.number("serial", 2)], ["1/"], each("0", "/")) fails FormatError {
+    segment: "serial",
+    flaw: :unclear_separator,
+  }
+}

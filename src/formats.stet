@@ -1,0 +1,143 @@
+// A kind of code, and the steps that take typed text to a verdict.
+
+import ./combinations { first_combinations }
+import ./correcting { possible_words }
+import ./facts { Record, Value }
+import ./lookalikes { Lookalikes }
+import ./readings { Correction, Part, Reading }
+import ./segments { FormatError, Segment, decode, flawed, standard_spelling }
+import ./splitting { Split }
+import ./typing { Keystroke }
+import ./verdicts { ListLimit, Unreadable, Verdict }
+
+// There's a separator before each segment, which may be empty.
+pub type Format { segments: List<Segment>, separators: List<Text>, lookalikes: Lookalikes }
+  where separators.size == segments.size
+
+// A value in a record that can't be checked. Skipping it would let a wrong code through.
+pub type RecordError = unknown_segment(Text) | wrong_kind(Text)
+
+pub RecordError is Shown {
+  fn text(self) -> Text {
+    match self {
+      :unknown_segment(name) => "the record has a value for \"{name}\", which isn't a segment"
+      :wrong_kind(name) => "the record's value for \"{name}\" isn't the kind that the segment holds"
+    }
+  }
+}
+
+// Each of the lookalikes is a group of characters that may be confused, such as "0O". The separator
+// goes between the segments of the standard spelling.
+pub fn Format.new(segments: [Segment], lookalikes: [Str] = [], separator: Str = "") -> Format
+    fails FormatError {
+  if segments.is_empty() { fail FormatError { segment: none, flaw: :no_segments } }
+
+  separators: List<Text> = List.filled_by(segments.size, i => {
+    segments[i].separator else if i == 0 { "" } else { separator }
+  })
+
+  format = Format { segments, separators, lookalikes: Lookalikes(lookalikes) }
+  for i, segment in segments {
+    name = segment.name
+    if segments[..i].any(earlier => earlier.name == name) { fail flawed(name, :repeated_name) }
+    if separators[i].chars.any(c => format.could_be_content(c)) {
+      fail flawed(name, :unclear_separator)
+    }
+  }
+
+  format
+}
+
+// Reads a typed code and compares it with its record. A segment that the record leaves out isn't
+// compared. max_listed cuts short the lists in a verdict, and never changes which verdict it is.
+pub fn Format.check(self, typed: Str, record: Record = Map(), max_listed: ListLimit = 20) -> Verdict
+    fails RecordError {
+  for name, value in record {
+    segment = @segments.first_where(each => each.name == name) else fail :unknown_segment(name)
+    if not is_right_kind(value, segment) { fail :wrong_kind(name) }
+  }
+
+  keys = typing.keystrokes(typed, c => @is_separator(c))
+  splits = splitting.valid_splits(@segments, keys, @lookalikes)
+  if splits.is_empty() {
+    index = splitting.unreadable_segment(@segments, keys, @lookalikes)
+    return :unreadable(Unreadable { segment: @segments[index].name })
+  }
+
+  // The extra reading shows whether there are more than can be listed.
+  verdicts.judge(@readings(splits, keys, record, max_listed + 1), record, max_listed)
+}
+
+fn is_right_kind(value: Value, segment: Segment) -> Bool {
+  match segment.kind {
+    :text | :choice(_) => value is :text(_)
+    :number(_) => value is :number(_)
+    :year(_) => value is :year(_)
+  }
+}
+
+fn Format.is_separator(self, c: Char) -> Bool {
+  (typing.is_common_separator(c) or @separators.any(separator => separator.chars.has(c)))
+    and not @could_be_content(c)
+}
+
+fn Format.could_be_content(self, c: Char) -> Bool {
+  @segments.any(segment => not @lookalikes.options(c, segment.alphabet).is_empty())
+}
+
+// For each split, up to `enough` of the readings that come closest to the record.
+fn Format.readings(
+  self,
+  splits: [Split],
+  keys: [Keystroke],
+  record: Record,
+  enough: Int,
+) -> List<Reading> {
+  // Splits that differ only in which number gets a leading zero are one reading.
+  var by_spellings = Map<List<Text>, Reading>()
+  for split in splits {
+    choices = List.filled_by(split.size, i => {
+      @best_parts(@segments[i], keys[split[i].start..split[i].end], record, enough)
+    })
+
+    for parts in first_combinations(choices, enough) {
+      spellings = parts.map(part => part.spelling)
+      by_spellings[spellings] = Reading { spelling: @join(spellings), parts }
+    }
+  }
+
+  by_spellings.values()
+}
+
+// The ways to read one segment that agree with the record, or if none does, the ways that don't.
+fn Format.best_parts(
+  self,
+  segment: Segment,
+  keys: [Keystroke],
+  record: Record,
+  enough: Int,
+) -> List<Part> {
+  known = record.get(segment.name)
+  words = possible_words(segment, typing.chars_of(keys), @lookalikes, known, enough)
+  parts = words.map(word => part_for(segment, keys, word))
+  agreeing = parts.filter(part => verdicts.conflict_in(part, record) is none)
+  if agreeing.is_empty() { parts } else { agreeing }
+}
+
+fn part_for(segment: Segment, keys: [Keystroke], word: [Char]) -> Part {
+  var corrections = List<Correction>()
+  for i, key in keys {
+    if word[i] == key.char { continue }
+    corrections.push(Correction { position: key.position, typed: key.char, meant: word[i] })
+  }
+
+  spelling = standard_spelling(segment, word)
+  Part { segment: segment.name, spelling, fact: decode(segment, word), corrections }
+}
+
+fn Format.join(self, spellings: [Text]) -> Text {
+  var code = ""
+  for i, spelling in spellings { code.add("{@separators[i]}{spelling}") }
+
+  code
+}
