@@ -45,7 +45,19 @@ fn can_read(segment: Segment, keys: [Keystroke], lookalikes: Lookalikes) -> Bool
 
 // The spans are found from the left and joined from the right, so no time goes on dead ends.
 fn readable_splits(segments: [Segment], keys: [Keystroke], lookalikes: Lookalikes) -> List<Split> {
-  chains(readable_spans(segments, keys, lookalikes), keys.size)
+  // A split that was missed could hide an ambiguity.
+  claim every split: Split {
+    result.has(split) == is_readable(split, segments, keys, lookalikes)
+  }
+
+  layers = readable_spans(segments, keys, lookalikes)
+  prove every split: Split {
+    is_chain(split, layers, keys.size) == is_readable(split, segments, keys, lookalikes)
+  } by {
+    chain_meaning(split, layers, keys.size)
+  }
+
+  chains(layers, keys.size)
 }
 
 // For each segment, the spans that it can be read from once those before it have been read.
@@ -54,30 +66,85 @@ fn readable_spans(
   keys: [Keystroke],
   lookalikes: Lookalikes,
 ) -> List<List<Span>> {
+  claim result.size == segments.size
+  claim every i, spans in result {
+    every span in spans { fits(span, segments[i], keys, lookalikes) }
+  }
+
+  claim every split: Split {
+    if is_readable(split, segments, keys, lookalikes) { passes_through(split, result) }
+  }
+
   var layers = List<List<Span>>(), starts: List<Size> = [0]
-  for i, segment in segments {
-    var spans = List<Span>()
-    for start in starts {
-      first_end = if i == segments.size - 1 { keys.size } else { start }
-      for end in first_end..=start + min(segment.max_width, keys.size - start) {
-        if can_read(segment, keys[start..end], lookalikes) { spans.push(Span { start, end }) }
+  for at, segment in segments {
+    invariant layers.size == at
+    invariant every i, spans in layers {
+      every span in spans { fits(span, segments[i], keys, lookalikes) }
+    }
+
+    invariant every split: Split {
+      if is_readable(split, segments, keys, lookalikes) {
+        passes_through(split, layers) and (at == segments.size or starts.has(split[at].start))
       }
     }
 
-    starts = Set.of(spans.map(span => span.end)).keys()
-    layers.push(spans)
+    first_end = if at == segments.size - 1 { keys.size } else { 0 }
+    found = starts.flat_map(start => spans_from(start, first_end, segment, keys, lookalikes))
+    starts = Set.of(found.map(span => span.end)).keys()
+    prove every span in found { starts.has(span.end) }
+    prove every split: Split {
+      if is_readable(split, segments, keys, lookalikes) { found.has(split[at]) }
+    }
+
+    layers.push(found)
   }
 
   layers
 }
 
+fn spans_from(
+  start: Size,
+  first_end: Size,
+  segment: Segment,
+  keys: [Keystroke],
+  lookalikes: Lookalikes,
+) -> List<Span> {
+  claim every span: Span {
+    result.has(span)
+      == (span.start == start and span.end >= first_end and fits(span, segment, keys, lookalikes))
+  }
+
+  last_end = start + min(segment.max_width, keys.size - start)
+  var spans = List<Span>()
+  for end in max(start, first_end)..last_end + 1 {
+    invariant every span: Span {
+      spans.has(span)
+        == (span.start == start
+          and first_end <= span.end < end
+          and fits(span, segment, keys, lookalikes))
+    }
+
+    if can_read(segment, keys[start..end], lookalikes) { spans.push(Span { start, end }) }
+  }
+
+  spans
+}
+
 // The ways to get from 0 to end by one span from each layer.
 fn chains(layers: [List<Span>], end: Size) -> List<Split> {
+  claim terminates
+  claim every split in result { is_chain(split, layers, end) }
+  claim every split: Split {
+    if is_chain(split, layers, end) { result.has(split) }
+  }
+
   last_layer = layers.last() else return if end == 0 { [[]] } else { [] }
 
   var found = List<Split>()
   for span in last_layer {
     if span.end != end { continue }
+
+    // allow(deep-input): It goes one level deep for each segment, whatever is typed.
     for before in chains(layers[..layers.size - 1], span.start) { found.push(before + [span]) }
   }
 
@@ -95,4 +162,53 @@ fn lookalike_indexes(split: [Span], segments: [Segment], keys: [Keystroke]) -> L
   }
 
   indexes
+}
+
+// The rest of this file defines the terms that the claims use.
+
+spec fn is_readable(
+  split: [Span],
+  segments: [Segment],
+  keys: [Keystroke],
+  lookalikes: Lookalikes,
+) -> Bool {
+  split.size == segments.size
+    and covers(split, keys.size)
+    and every i, span in split { fits(span, segments[i], keys, lookalikes) }
+}
+
+// Whether a split's spans run from 0 to end, with no gap or overlap.
+spec fn covers(split: [Span], end: Int) -> Bool {
+  if split.size == 0 { return end == 0 }
+  split[0].start == 0
+    and split[split.size - 1].end == end
+    and every i in 1..split.size { split[i].start == split[i - 1].end }
+}
+
+spec fn fits(span: Span, segment: Segment, keys: [Keystroke], lookalikes: Lookalikes) -> Bool {
+  span.start <= span.end <= keys.size
+    and span.end - span.start <= segment.max_width
+    and can_read(segment, keys[span.start..span.end], lookalikes)
+}
+
+spec fn passes_through(split: [Span], layers: [List<Span>]) -> Bool {
+  layers.size <= split.size and every i, spans in layers { spans.has(split[i]) }
+}
+
+// This follows the recursion in `chains`, and the lemma below says what it comes to.
+spec fn is_chain(split: [Span], layers: [List<Span>], end: Int) -> Bool {
+  last = split.last() else return layers.size == 0 and end == 0
+  layers.size == split.size
+    and last.end == end
+    and layers[layers.size - 1].has(last)
+    and is_chain(split[..split.size - 1], layers[..layers.size - 1], last.start)
+}
+
+proof fn chain_meaning(split: [Span], layers: [List<Span>], end: Int) {
+  claim is_chain(split, layers, end)
+    == (split.size == layers.size and covers(split, end) and passes_through(split, layers))
+
+  if split.last() is some(last) and layers.size > 0 {
+    chain_meaning(split[..split.size - 1], layers[..layers.size - 1], last.start)
+  }
 }
