@@ -96,6 +96,16 @@ test "a code with 3^40 readings still gets its exact verdict" {
   expect summary(format, typed, [("key", :text("X".repeat(40)))]) == "wrong key"
 }
 
+test "a code with thousands of splits still gets its exact verdict" {
+  format = Format(List.filled_by(8, i => Segment.number("{i}", 1, 4)), separator: "-")
+  typed = "1".repeat(20)
+  expect format.check(typed) is :ambiguous(found) and found.has_more
+
+  known = List.filled_by(4, i => ("{i}", Value.number(1111)))
+  expect summary(format, typed, known) == "1111-1111-1111-1111-1-1-1-1"
+  expect summary(format, typed, known + [("7", :number(2))]) == "wrong 7"
+}
+
 test "a record that can't be checked is refused" {
   expect summary(assets(), "OSL24B7", [("yaer", :year(2025))]) fails RecordError.unknown_segment(
     "yaer"

@@ -6,7 +6,7 @@ import ./facts { Record, Value }
 import ./lookalikes { Lookalikes }
 import ./readings { Correction, Part, Reading }
 import ./segments { FormatError, Segment, decode, flawed, standard_spelling }
-import ./splitting { Split }
+import ./splitting { Span, Split }
 import ./typing { Keystroke }
 import ./verdicts { ListLimit, Unreadable, Verdict }
 
@@ -85,7 +85,8 @@ fn Format.could_be_content(self, c: Char) -> Bool {
   @segments.any(segment => not @lookalikes.options(c, segment.alphabet).is_empty())
 }
 
-// For each split, up to `enough` of the readings that come closest to the record.
+// The readings that come closest to the record in each split. There can be millions, so of those
+// that conflict in the same segments, any after the first `enough` may be left out.
 fn Format.readings(
   self,
   splits: [Split],
@@ -93,20 +94,30 @@ fn Format.readings(
   record: Record,
   enough: Int,
 ) -> List<Reading> {
-  // Splits that differ only in which number gets a leading zero are one reading.
-  var by_spellings = Map<List<Text>, Reading>()
+  var parts_at = Map<(Int, Span), List<Part>>()
+  var by_conflicts = Map<List<Int>, Map<List<Text>, Reading>>()
   for split in splits {
-    choices = List.filled_by(split.size, i => {
-      @best_parts(@segments[i], keys[split[i].start..split[i].end], record, enough)
-    })
+    var conflicting = List<Int>()
+    for i, span in split {
+      edit parts = parts_at.get_or_insert_by((i, span), () => {
+        @best_parts(@segments[i], keys[span.start..span.end], record, enough)
+      })
 
+      if verdicts.conflict_in(parts[0], record) is not none { conflicting.push(i) }
+    }
+
+    edit by_spellings = by_conflicts.get_or_insert(conflicting, Map())
+    if by_spellings.size >= enough { continue }
+
+    choices = List.filled_by(split.size, i => parts_at[(i, split[i])])
     for parts in first_combinations(choices, enough) {
+      // Splits that differ only in which number gets a leading zero are one reading.
       spellings = parts.map(part => part.spelling)
       by_spellings[spellings] = Reading { spelling: @join(spellings), parts }
     }
   }
 
-  by_spellings.values()
+  by_conflicts.values().flat_map(group => group.values())
 }
 
 // The ways to read one segment that agree with the record, or if none does, the ways that don't.
