@@ -52,6 +52,8 @@ pub fn Format.new(segments: [Segment], lookalikes: [Str] = [], separator: Str = 
 // compared. max_listed cuts short the lists in a verdict, and never changes which verdict it is.
 pub fn Format.check(self, typed: Str, record: Record = Map(), max_listed: ListLimit = 20) -> Verdict
     fails RecordError {
+  claim if succeeds and result is :accepted(reading) { verdicts.agrees(reading, record) }
+
   for name, value in record {
     segment = @segments.first_where(each => each.name == name) else fail :unknown_segment(name)
     if not is_right_kind(value, segment) { fail :wrong_kind(name) }

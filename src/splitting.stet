@@ -14,6 +14,18 @@ pub type Split = List<Span>
 // The splits in which every segment can be read and nothing is replaced needlessly. The record has
 // no say here, or it could turn another record's correct code into its own.
 pub fn valid_splits(segments: [Segment], keys: [Keystroke], lookalikes: Lookalikes) -> List<Split> {
+  spec readable = readable_splits(segments, keys, lookalikes)
+
+  claim every split in result { is_readable(split, segments, keys, lookalikes) }
+
+  // A code that can be read without lookalikes is never read with them.
+  claim every exact in readable {
+    if lookalike_indexes(exact, segments, keys).is_empty() {
+      result.has(exact)
+        and every split in result { lookalike_indexes(split, segments, keys).is_empty() }
+    }
+  }
+
   splits = readable_splits(segments, keys, lookalikes)
   rivals = Set.of(splits.map(split => lookalike_indexes(split, segments, keys))).keys()
   splits.filter(split => {

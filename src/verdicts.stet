@@ -25,7 +25,7 @@ pub data Unreadable { segment: Text }
 // An ambiguity can't be shown with fewer than two readings.
 pub type ListLimit = Size where it >= 2
 
-spec fn agrees(reading: Reading, record: Record) -> Bool {
+pub spec fn agrees(reading: Reading, record: Record) -> Bool {
   every part in reading.parts {
     if record.get(part.segment) is some(value) { part.fact.agrees_with(value) }
   }
