@@ -23,8 +23,7 @@ fn combination<T: Owned + Copy + Equal>(lists: [List<T>], number: Int) -> List<T
   }
 
   var backward = List<T>(), rest = number
-  for at, list in reverse lists {
-    invariant backward.size == lists.size - at
+  for list in reverse lists {
     invariant every i, pick in backward { lists[lists.size - 1 - i].has(pick) }
 
     if list.is_empty() { return none }

@@ -90,9 +90,6 @@ fn readable_spans(
   var layers = List<List<Span>>(), starts: List<Size> = [0]
   for at, segment in segments {
     invariant layers.size == at
-    invariant every i, spans in layers {
-      every span in spans { fits(span, segments[i], keys, lookalikes) }
-    }
 
     invariant every split: Split {
       if is_readable(split, segments, keys, lookalikes) {
@@ -103,7 +100,6 @@ fn readable_spans(
     first_end = if at == segments.size - 1 { keys.size } else { 0 }
     found = starts.flat_map(start => spans_from(start, first_end, segment, keys, lookalikes))
     starts = Set.of(found.map(span => span.end)).keys()
-    prove every span in found { starts.has(span.end) }
     prove every split: Split {
       if is_readable(split, segments, keys, lookalikes) { found.has(split[at]) }
     }
