@@ -52,8 +52,8 @@ pub fn Fact.agrees_with(self, value: Value) -> Bool {
 }
 
 // No century is favored, and no other year of a century gets through.
-pub proof fn two_digits_suit_every_century(ending: Int, year: Int, century: Size, within: Int) {
-  require 0 <= within < 100, year == century * 100 + within
+pub proof fn two_digits_suit_every_century(ending: Int, year: Int, century: Int, within: Int) {
+  require century >= 0, 0 <= within < 100, year == century * 100 + within
 
   claim Fact.year(CodedYear { ending, digits: 2 }).agrees_with(:year(year)) == (ending == within)
 }
