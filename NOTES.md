@@ -12,3 +12,18 @@
 4. A code is never accepted if a fact in it disagrees with my record, and I'm told which segment does.
 5. A code that can be read in two ways is reported as ambiguous, unless my record rules one out.
 6. A standard spelling can always be read back, with the same facts.
+
+## Other rules
+- Splits that need lookalikes in different places are all valid, even if one needs fewer.
+- A character that may stand for several gives a reading for each, and the record can choose among them.
+- The lookalikes of a character's other case are only tried if neither that case nor a lookalike of its own is legal.
+- Groups of lookalikes don't chain: with `0O` and `OQ`, a Q is never a 0.
+- Splits that give every segment the same standard spelling are one reading.
+- A number's standard spelling drops any leading zeros beyond its padding.
+- A number segment is refused if its largest value doesn't fit in an Int. That allows 18 decimal digits.
+- A negative year agrees with no code.
+- A record's text is compared exactly, case included. Two spellings of a lookup may have one meaning.
+- A character that's in some segment's alphabet, or could be corrected to one that is, never counts as a separator. A format whose own separator has one is refused.
+- Repeated separators, and those at either end of a typed code, are ignored.
+- The closest readings are those that disagree in the fewest segments, and a tie reports them all.
+- A character is a Unicode code point, and text isn't normalized.
