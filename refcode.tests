@@ -106,6 +106,13 @@ test "a code with thousands of splits still gets its exact verdict" {
   expect summary(format, typed, known + [("7", :number(2))]) == "wrong 7"
 }
 
+test "any text gets a verdict, and what's accepted is stable" (before: Text, after: Text) {
+  format = assets()
+  if format.check("{before}OSL24B{after}") is :accepted(reading) {
+    expect summary(format, reading.spelling) == reading.spelling
+  }
+}
+
 test "a record that can't be checked is refused" {
   expect summary(assets(), "OSL24B7", [("yaer", :year(2025))]) fails RecordError.unknown_segment(
     "yaer"

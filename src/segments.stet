@@ -125,7 +125,14 @@ internal fn Segment.legal_at(self, width: Int, index: Size) -> List<Char> {
   legal
 }
 
+pub fn is_word_of(segment: Segment, word: [Char]) -> Bool {
+  if segment.kind is :choice(choices) { return choices.any(choice => choice.word == word) }
+  segment.min_width <= word.size <= segment.max_width and word.all(c => segment.alphabet.has(c))
+}
+
 pub fn decode(segment: Segment, word: [Char]) -> Fact {
+  require is_word_of(segment, word)
+
   match segment.kind {
     :text => :text(Text.from_chars(word))
     :number(_) => :number(number_in(segment, word))
@@ -138,6 +145,8 @@ pub fn decode(segment: Segment, word: [Char]) -> Fact {
 }
 
 pub fn standard_spelling(segment: Segment, word: [Char]) -> Text {
+  require is_word_of(segment, word)
+
   :number(padding) = segment.kind else return Text.from_chars(word)
   Text.from_chars(numerals.digits_of(number_in(segment, word), segment.alphabet, padding.width))
 }

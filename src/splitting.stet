@@ -36,6 +36,8 @@ pub fn valid_splits(segments: [Segment], keys: [Keystroke], lookalikes: Lookalik
 
 // The index of the segment that's likeliest to be mistyped, in a code that has no splits.
 pub fn unreadable_segment(segments: [Segment], keys: [Keystroke], lookalikes: Lookalikes) -> Int {
+  require valid_splits(segments, keys, lookalikes).is_empty()
+
   // Reading from the left would let a group that's too long spill over, and blame a later one.
   groups = typing.groups(keys)
   if groups.size == segments.size {
