@@ -108,7 +108,7 @@ test "a code with thousands of splits still gets its exact verdict" {
 
 test "any text gets a verdict, and what's accepted is stable" (before: Text, after: Text) {
   format = assets()
-  if format.check("{before}OSL24B{after}") is :accepted(reading) {
+  if format.check("{before}OSL24B7{after}") is :accepted(reading) {
     expect summary(format, reading.spelling) == reading.spelling
   }
 }
