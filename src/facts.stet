@@ -15,7 +15,14 @@ pub type Value = text(Text) | number(Int) | year(Int)
 // What's known about the thing that a code belongs to, by the names of the segments.
 pub type Record = Map<Text, Value>
 
+// A shortened year stands for every year that ends in its digits, and a full one only for itself.
+pub spec fn stands_for(coded: CodedYear, year: Int) -> Bool {
+  year >= 0 and coded.ending == if coded.digits == 4 { year } else { year % 10.power(coded.digits) }
+}
+
 pub fn CodedYear.could_be(self, year: Int) -> Bool {
+  claim result == stands_for(self, year)
+
   if year < 0 { return false }
 
   @ending == match @digits {
@@ -29,7 +36,7 @@ pub fn CodedYear.could_be(self, year: Int) -> Bool {
 // The full years that this could stand for, from first to last, both included.
 pub fn CodedYear.between(self, first: Int, last: Int) -> List<Int> {
   claim every year: Int {
-    result.has(year) == (first <= year <= last and @could_be(year))
+    result.has(year) == (first <= year <= last and stands_for(self, year))
   }
 
   var years = List<Int>()
@@ -43,6 +50,9 @@ pub fn CodedYear.between(self, first: Int, last: Int) -> List<Int> {
 pub fn Fact.agrees_with(self, value: Value) -> Bool {
   claim if self is :text(said) { result == (value is :text(known) and known == said) }
   claim if self is :number(said) { result == (value is :number(known) and known == said) }
+  claim if self is :year(said) {
+    result == (value is :year(known) and stands_for(said, known))
+  }
 
   match self {
     :text(said) => value is :text(known) and said == known
@@ -56,6 +66,24 @@ pub proof fn two_digits_suit_every_century(ending: Int, year: Int, century: Int,
   require century >= 0, 0 <= within < 100, year == century * 100 + within
 
   claim Fact.year(CodedYear { ending, digits: 2 }).agrees_with(:year(year)) == (ending == within)
+}
+
+// The same goes for one digit and every decade, and for three digits and every millennium.
+pub proof fn one_digit_suits_every_decade(ending: Int, year: Int, decade: Int, within: Int) {
+  require decade >= 0, 0 <= within < 10, year == decade * 10 + within
+
+  claim Fact.year(CodedYear { ending, digits: 1 }).agrees_with(:year(year)) == (ending == within)
+}
+
+pub proof fn three_digits_suit_every_millennium(
+  ending: Int,
+  year: Int,
+  millennium: Int,
+  within: Int,
+) {
+  require millennium >= 0, 0 <= within < 1000, year == millennium * 1000 + within
+
+  claim Fact.year(CodedYear { ending, digits: 3 }).agrees_with(:year(year)) == (ending == within)
 }
 
 pub Fact is Shown {

@@ -19,6 +19,21 @@ test "a four-digit year stands only for itself" {
   expect CodedYear { ending: 2024, digits: 4 }.between(0, 20_000) == [2024]
 }
 
+test "a year of any width agrees just when the record's year is written with that ending" {
+  digits: YearDigits = each(1, 2, 3, 4)
+  known = each(0, 24, 1999, 2024, 3024, 9999, 12_024, 102_024, Int.max_value())
+  written = known.zero_pad(4)
+  for ending in 0..10.pow(digits) {
+    said = ending.zero_pad(digits)
+    expected = if digits == 4 { written == said } else { written.ends_with(said) }
+    expect year(ending, digits).agrees_with(:year(known)) == expected
+  }
+}
+
+test "a negative year agrees with no code" (ending: Int, digits: YearDigits) {
+  expect not year(ending, digits).agrees_with(:year(each(-1, -1000, -2024, Int.min_value())))
+}
+
 test "text and numbers have to match exactly" {
   expect Fact.number(42).agrees_with(:number(42))
   expect not Fact.number(42).agrees_with(each(:number(142), :year(42), :text("42")))
