@@ -1,7 +1,7 @@
 # Notes
 
 ## Open questions
-- **Is a character "legal in its position" if it's legal in one split and not in another?** With two or three letters and then two or three digits, `ABS12` is `ABS 12` as typed, and `AB 512` if the S is replaced. We say that it's legal, since otherwise one record's correct code could pass for another's. So a split isn't valid if another needs lookalikes in only some of the same places, or in none, and the record can't bring it back.
+- **Is a character "legal in its position" if it's legal in one split and not in another?** With two or three letters and then two or three digits, `ABS12` is `ABS 12` as typed, and `AB 512` if the S is replaced. We say that it's legal, since otherwise one record's correct code could pass for another's. So a split isn't valid if another needs lookalikes in only some of the same places, or in none, and the record can't bring it back. The same goes for a change of case, among splits with the same lookalikes: with capitals and then small letters, `ABc` is `AB c`, and never `A bc`.
 - **What's legal at a position of a segment that lists its spellings?** We say whatever any spelling of that length has there. So with the sites `LON` and `S01`, `L0N` is unreadable, since its 0 may not be replaced.
 - **May a separator be typed inside a segment?** We say no, since `LON-2-4042` has more likely lost a digit than meant `LON-24-042`.
 
@@ -14,7 +14,8 @@
 6. A standard spelling can always be read back, with the same facts.
 
 ## Other rules
-- Splits that need lookalikes in different places are all valid, even if one needs fewer.
+- Splits that need lookalikes in different places are all valid, even if one needs fewer. So are those with the same lookalikes, if each changes the case of a character that the other leaves alone.
+- A split that does without one of another's lookalikes, and has no others, wins even if it changes the case of more characters.
 - A character that may stand for several gives a reading for each, and the record can choose among them.
 - The lookalikes of a character's other case are only tried if neither that case nor a lookalike of its own is legal.
 - Groups of lookalikes don't chain: with `0O` and `OQ`, a Q is never a 0.

@@ -60,7 +60,7 @@ A check takes about 10 µs for a format like the one above. The time grows with 
 
 ## What's proved
 - Correcting a segment never replaces a character that is legal in its position. Any other only becomes a legal character that is its other case, or a declared lookalike of either case.
-- The search finds every split in which each segment can be read, and no other. If one of them needs no lookalikes, it's kept, and none that needs them is.
+- The search finds every split in which each segment can be read, and no other. If one of them needs no lookalikes, none that needs them is kept.
 - A two-digit year agrees with that year of every century, and with no other year from 0 on. Text and numbers agree only if they're equal.
 - `check` never accepts a reading with a fact that disagrees with the record.
 - Of the readings that were found, a code is accepted exactly when one agrees with the record, and is ambiguous exactly when several do.

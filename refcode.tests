@@ -62,6 +62,13 @@ test "another record's correct code is never corrected into this one's" {
   expect summary(mixed, "A0", [("batch", :text("AO"))]) == "wrong batch"
 }
 
+test "nor is its case changed to make this one's" {
+  format = Format([Segment.text("site", "AB", 1, 2), Segment.text("room", "ab", 1, 2)], [], "-")
+  expect summary(format, "ABa") == "AB-a"
+  expect summary(format, "ABa", [("site", :text("A"))]) == "wrong site"
+  expect summary(format, "A Ba", [("site", :text("A"))]) == "A-ba"
+}
+
 test "splits that mean the same aren't ambiguous" {
   format = Format([Segment.number("row", 1, 2), Segment.number("bin", 1, 3, pad_to: 3)])
   expect summary(format, "0001") == "0001"

@@ -11,6 +11,9 @@ pub data Span { start: Size, end: Size }
 // A span for each segment.
 pub type Split = List<Span>
 
+// The keystrokes that a split has to replace, and those of them that no change of case would mend.
+data Slips { replaced: List<Int>, lookalikes: List<Int> }
+
 // The splits in which every segment can be read and nothing is replaced needlessly. The record has
 // no say here, or it could turn another record's correct code into its own.
 pub fn valid_splits(segments: [Segment], keys: [Keystroke], lookalikes: Lookalikes) -> List<Split> {
@@ -20,19 +23,56 @@ pub fn valid_splits(segments: [Segment], keys: [Keystroke], lookalikes: Lookalik
 
   // A code that can be read without lookalikes is never read with them.
   claim every exact in readable {
-    if lookalike_indexes(exact, segments, keys).is_empty() {
-      result.has(exact)
-        and every split in result { lookalike_indexes(split, segments, keys).is_empty() }
+    if slips_in(exact, segments, keys).lookalikes.is_empty() {
+      every split in result { slips_in(split, segments, keys).lookalikes.is_empty() }
+    }
+  }
+
+  // A split is only left out in favor of one with fewer slips.
+  claim every split in readable {
+    result.has(split) == every rival in readable {
+      not slips_in(rival, segments, keys).are_fewer_than(slips_in(split, segments, keys))
     }
   }
 
   splits = readable_splits(segments, keys, lookalikes)
-  rivals = Set.of(splits.map(split => lookalike_indexes(split, segments, keys))).keys()
-  splits.filter(split => {
-    own = lookalike_indexes(split, segments, keys)
-    not rivals.any(rival => rival.size < own.size and rival.all(index => own.has(index)))
-  })
+  slips = splits.map(split => slips_in(split, segments, keys))
+  rivals = unbeaten(slips)
+
+  var valid = List<Split>()
+  for i, split in splits {
+    if not rivals.any(rival => rival.are_fewer_than(slips[i])) { valid.push(split) }
+  }
+
+  valid
 }
+
+// Comparing each split with only these takes far less time than comparing every pair.
+fn unbeaten(all: [Slips]) -> List<Slips> {
+  claim every slips in result { all.has(slips) }
+  claim every slips in all { result.any(best => best.are_within(slips)) }
+
+  var kept = List<Slips>()
+  for slips in all {
+    if kept.any(best => best.are_within(slips)) { continue }
+    kept.retain(best => not slips.are_within(best))
+    kept.push(slips)
+  }
+
+  kept
+}
+
+fn Slips.are_fewer_than(self, other: Slips) -> Bool {
+  @are_within(other) and not other.are_within(self)
+}
+
+// Lookalikes count first, since the wrong case is a much likelier slip.
+fn Slips.are_within(self, other: Slips) -> Bool {
+  is_subset(@lookalikes, other.lookalikes)
+    and (not is_subset(other.lookalikes, @lookalikes) or is_subset(@replaced, other.replaced))
+}
+
+fn is_subset(indexes: [Int], others: [Int]) -> Bool { indexes.all(index => others.has(index)) }
 
 // The index of the segment that's likeliest to be mistyped, in a code that has no splits.
 pub fn unreadable_segment(segments: [Segment], keys: [Keystroke], lookalikes: Lookalikes) -> Int {
@@ -161,17 +201,18 @@ fn chains(layers: [List<Span>], end: Size) -> List<Split> {
   found
 }
 
-// The keystrokes that a split can only read as lookalikes.
-fn lookalike_indexes(split: [Span], segments: [Segment], keys: [Keystroke]) -> List<Int> {
-  var indexes = List<Int>()
+fn slips_in(split: [Span], segments: [Segment], keys: [Keystroke]) -> Slips {
+  var replaced = List<Int>(), lookalikes = List<Int>()
   for i, span in split {
     for offset, key in keys[span.start..span.end] {
       legal = segments[i].legal_at(span.end - span.start, offset)
-      if needs_lookalike(key.char, legal) { indexes.push(span.start + offset) }
+      if legal.has(key.char) { continue }
+      replaced.push(span.start + offset)
+      if needs_lookalike(key.char, legal) { lookalikes.push(span.start + offset) }
     }
   }
 
-  indexes
+  Slips { replaced, lookalikes }
 }
 
 // The rest of this file defines the terms that the claims use.

@@ -41,6 +41,25 @@ test "the wrong case or a slip elsewhere doesn't put a legal character in doubt"
   expect splits(site_and_serial(), "0BS1O") == ["0BS|1O"]
 }
 
+test "a character that's legal in one split doesn't change its case to make another" {
+  layout = [Segment.text("site", "ABO", 1, 2), Segment.text("room", "ab", 1, 2)]
+  expect splits(layout, "ABa") == ["AB|a"]
+  expect splits(layout, "aba") == ["a|ba"]
+  expect splits(layout, "0Ba") == ["0B|a"]
+}
+
+test "a change of case is likelier than a lookalike, wherever each is" {
+  layout = [Segment.one_of("site", ["O", "0S"]), Segment.text("room", "s", 1, 2)]
+  expect splits(layout, "0ss") == ["0s|s"]
+}
+
+test "a legal character isn't replaced, however far into its segment it comes" {
+  layout = [Segment.text("site", segments.letters, 1, 40), Segment.number("serial", 1, 3)]
+  site = "A".repeat(each(1..40)) + "S"
+  expect splits(layout, "{site}12") == ["{site}|12"]
+  expect splits(layout, "{site}51") == ["{site}|51"]
+}
+
 test "splits that replace different characters both stand, even if one replaces more" {
   layout = [Segment.one_of("site", ["O", "0SS"]), Segment.number("serial", 1, 3)]
   expect splits(layout, "0551") == ["0|551", "055|1"]
