@@ -7,10 +7,19 @@ import unicode
 pub type Lookalikes { groups: List<List<Char>> }
 
 pub fn Lookalikes.new(groups: [Str]) -> Lookalikes {
+  claim every a: Char {
+    every b: Char {
+      result.look_alike(a, b)
+        == any group in groups { group.char_list().has(a) and group.char_list().has(b) }
+    }
+  }
+
   Lookalikes { groups: groups.map(group => group.char_list()) }
 }
 
 pub fn Lookalikes.confuses(self, a: Char, b: Char) -> Bool {
+  claim result == @look_alike(a, b)
+
   @groups.any(group => group.has(a) and group.has(b))
 }
 
@@ -19,15 +28,18 @@ pub fn Lookalikes.options(self, typed: Char, legal: [Char]) -> List<Char> {
   claim if legal.has(typed) { result == [typed] }
 
   claim every meant in result {
-    legal.has(meant) and cases_of(typed).any(form => form == meant or @confuses(form, meant))
+    legal.has(meant) and (is_case_of(typed, meant) or @look_alike_in_some_case(typed, meant))
   }
 
   // No lookalike is passed over, which would be a silent guess in favor of the others.
   claim if not legal.has(typed) {
     every meant in legal {
-      if @confuses(typed, meant) { result.has(meant) }
+      if @look_alike(typed, meant) { result.has(meant) }
     }
   }
+
+  claim every meant: Char { result.has(meant) == @may_mean(typed, meant, legal) }
+  claim if legal.all_distinct(c => c) { result.all_distinct(c => c) }
 
   if legal.has(typed) { return [typed] }
 
@@ -41,7 +53,36 @@ pub fn Lookalikes.options(self, typed: Char, legal: [Char]) -> List<Char> {
 
 // Whether a character is illegal in both upper and lower case.
 pub fn needs_lookalike(typed: Char, legal: [Char]) -> Bool {
+  claim result == every c in legal { not is_case_of(typed, c) }
+
   not cases_of(typed).any(form => legal.has(form))
 }
 
 fn cases_of(c: Char) -> [Char; 3] { [c, unicode.upper_char(c), unicode.lower_char(c)] }
+
+// The rest of this file defines the terms that the claims use.
+
+pub spec fn is_case_of(typed: Char, c: Char) -> Bool {
+  c == typed or c == unicode.upper_char(typed) or c == unicode.lower_char(typed)
+}
+
+pub spec fn Lookalikes.look_alike(self, a: Char, b: Char) -> Bool {
+  any group in @groups { group.has(a) and group.has(b) }
+}
+
+pub spec fn Lookalikes.look_alike_in_some_case(self, typed: Char, meant: Char) -> Bool {
+  @look_alike(typed, meant)
+    or @look_alike(unicode.upper_char(typed), meant)
+    or @look_alike(unicode.lower_char(typed), meant)
+}
+
+pub spec fn Lookalikes.is_one_slip(self, typed: Char, meant: Char) -> Bool {
+  is_case_of(typed, meant) or @look_alike(typed, meant)
+}
+
+pub spec fn Lookalikes.may_mean(self, typed: Char, meant: Char, legal: [Char]) -> Bool {
+  if not legal.has(meant) { return false }
+  if legal.has(typed) { return meant == typed }
+  if any c in legal { @is_one_slip(typed, c) } { return @is_one_slip(typed, meant) }
+  @look_alike_in_some_case(typed, meant)
+}

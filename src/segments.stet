@@ -115,6 +115,8 @@ pub fn flawed(segment: Str, flaw: Flaw) -> FormatError { FormatError { segment, 
 
 // The characters that a word of this width may have at an index.
 internal fn Segment.legal_at(self, width: Int, index: Size) -> List<Char> {
+  claim every c: Char { result.has(c) == @legal_chars(width, index).has(c) }
+
   :choice(choices) = @kind else return @alphabet
 
   var legal = List<Char>()
@@ -153,4 +155,16 @@ pub fn standard_spelling(segment: Segment, word: [Char]) -> Text {
 
 fn number_in(segment: Segment, word: [Char]) -> Int {
   numerals.value_of(word, segment.alphabet) else panic("the word is a legal number")
+}
+
+// The rest of this file defines the terms that the claims use.
+
+// A list of spellings allows whatever any spelling of that width has at the index.
+internal spec fn Segment.legal_chars(self, width: Int, index: Int) -> [Char] {
+  :choice(choices) = @kind else return @alphabet
+  choices.filter_map(choice => if choice.word.size == width {
+    choice.word.get(index)
+  } else {
+    none
+  })
 }

@@ -1,8 +1,9 @@
 // The ways to cut a typed code into its segments.
 
 import ./correcting { possible_words }
-import ./lookalikes { Lookalikes, needs_lookalike }
+import ./lookalikes { Lookalikes }
 import ./segments { Segment }
+import ./slips { Slips, confuses, replaces, slips_in, slips_no_more }
 import ./typing { Keystroke }
 
 // The keystrokes from start up to end, which isn't included.
@@ -11,68 +12,72 @@ pub data Span { start: Size, end: Size }
 // A span for each segment.
 pub type Split = List<Span>
 
-// The keystrokes that a split has to replace, and those of them that no change of case would mend.
-data Slips { replaced: List<Int>, lookalikes: List<Int> }
-
 // The splits in which every segment can be read and nothing is replaced needlessly. The record has
 // no say here, or it could turn another record's correct code into its own.
 pub fn valid_splits(segments: [Segment], keys: [Keystroke], lookalikes: Lookalikes) -> List<Split> {
-  spec readable = readable_splits(segments, keys, lookalikes)
-
-  claim every split in result { is_readable(split, segments, keys, lookalikes) }
-
-  // A code that can be read without lookalikes is never read with them.
-  claim every exact in readable {
-    if slips_in(exact, segments, keys).lookalikes.is_empty() {
-      every split in result { slips_in(split, segments, keys).lookalikes.is_empty() }
-    }
+  claim every split: Split {
+    result.has(split) == is_valid(split, segments, keys, lookalikes)
   }
 
-  // A split is only left out in favor of one with fewer slips.
-  claim every split in readable {
-    result.has(split) == every rival in readable {
-      not slips_in(rival, segments, keys).are_fewer_than(slips_in(split, segments, keys))
-    }
-  }
+  claim result.is_empty()
+    == every split: Split { not is_readable(split, segments, keys, lookalikes) }
 
   splits = readable_splits(segments, keys, lookalikes)
-  slips = splits.map(split => slips_in(split, segments, keys))
-  rivals = unbeaten(slips)
+  all_slips = splits.map(split => slips_in(split, segments, keys))
+  prove every i, split in splits { all_slips[i].are_those_of(split, segments, keys) }
+
+  are_fewest = slips.which_are_fewest(all_slips)
+  prove every i, split in splits {
+    are_fewest[i] == is_valid(split, segments, keys, lookalikes)
+  } by {
+    fewest_are_valid(i, splits, all_slips, segments, keys, lookalikes)
+  }
 
   var valid = List<Split>()
-  for i, split in splits {
-    if not rivals.any(rival => rival.are_fewer_than(slips[i])) { valid.push(split) }
+  for at, split in splits {
+    invariant every each: Split {
+      valid.has(each) == (splits[..at].has(each) and is_valid(each, segments, keys, lookalikes))
+    }
+
+    if are_fewest[at] { valid.push(split) }
   }
 
   valid
 }
 
-// Comparing each split with only these takes far less time than comparing every pair.
-fn unbeaten(all: [Slips]) -> List<Slips> {
-  claim every slips in result { all.has(slips) }
-  claim every slips in all { result.any(best => best.are_within(slips)) }
+// A code that can be read as it was typed always is, and is never read in any other way.
+pub proof fn an_exact_split_wins(
+  exact: Split,
+  other: Split,
+  segments: [Segment],
+  keys: [Keystroke],
+  lookalikes: Lookalikes,
+) {
+  require is_readable(exact, segments, keys, lookalikes)
+  require every index: Int { not replaces(exact, index, segments, keys) }
 
-  var kept = List<Slips>()
-  for slips in all {
-    if kept.any(best => best.are_within(slips)) { continue }
-    kept.retain(best => not slips.are_within(best))
-    kept.push(slips)
+  claim is_valid(exact, segments, keys, lookalikes)
+  claim if is_valid(other, segments, keys, lookalikes) {
+    every index: Int { not replaces(other, index, segments, keys) }
   }
 
-  kept
+  prove every index: Int { not confuses(exact, index, segments, keys) }
 }
 
-fn Slips.are_fewer_than(self, other: Slips) -> Bool {
-  @are_within(other) and not other.are_within(self)
-}
+// A code that can be read without lookalikes is never read with them.
+pub proof fn lookalikes_come_last(
+  plain: Split,
+  other: Split,
+  segments: [Segment],
+  keys: [Keystroke],
+  lookalikes: Lookalikes,
+) {
+  require is_readable(plain, segments, keys, lookalikes),
+    is_valid(other, segments, keys, lookalikes)
+  require every index: Int { not confuses(plain, index, segments, keys) }
 
-// Lookalikes count first, since the wrong case is a much likelier slip.
-fn Slips.are_within(self, other: Slips) -> Bool {
-  is_subset(@lookalikes, other.lookalikes)
-    and (not is_subset(other.lookalikes, @lookalikes) or is_subset(@replaced, other.replaced))
+  claim every index: Int { not confuses(other, index, segments, keys) }
 }
-
-fn is_subset(indexes: [Int], others: [Int]) -> Bool { indexes.all(index => others.has(index)) }
 
 // The index of the segment that's likeliest to be mistyped, in a code that has no splits.
 pub fn unreadable_segment(segments: [Segment], keys: [Keystroke], lookalikes: Lookalikes) -> Int {
@@ -201,23 +206,24 @@ fn chains(layers: [List<Span>], end: Size) -> List<Split> {
   found
 }
 
-fn slips_in(split: [Span], segments: [Segment], keys: [Keystroke]) -> Slips {
-  var replaced = List<Int>(), lookalikes = List<Int>()
-  for i, span in split {
-    for offset, key in keys[span.start..span.end] {
-      legal = segments[i].legal_at(span.end - span.start, offset)
-      if legal.has(key.char) { continue }
-      replaced.push(span.start + offset)
-      if needs_lookalike(key.char, legal) { lookalikes.push(span.start + offset) }
-    }
-  }
-
-  Slips { replaced, lookalikes }
-}
-
 // The rest of this file defines the terms that the claims use.
 
-spec fn is_readable(
+// A split is valid if it can be read, and none that can has fewer slips.
+pub spec fn is_valid(
+  split: [Span],
+  segments: [Segment],
+  keys: [Keystroke],
+  lookalikes: Lookalikes,
+) -> Bool {
+  is_readable(split, segments, keys, lookalikes) and every rival: Split {
+    if is_readable(rival, segments, keys, lookalikes)
+        and slips_no_more(rival, split, segments, keys) {
+      slips_no_more(split, rival, segments, keys)
+    }
+  }
+}
+
+pub spec fn is_readable(
   split: [Span],
   segments: [Segment],
   keys: [Keystroke],
@@ -261,5 +267,31 @@ proof fn chain_meaning(split: [Span], layers: [List<Span>], end: Int) {
 
   if split.last() is some(last) and layers.size > 0 {
     chain_meaning(split[..split.size - 1], layers[..layers.size - 1], last.start)
+  }
+}
+
+proof fn fewest_are_valid(
+  at: Int,
+  splits: [Split],
+  all_slips: [Slips],
+  segments: [Segment],
+  keys: [Keystroke],
+  lookalikes: Lookalikes,
+) {
+  require 0 <= at < splits.size, all_slips.size == splits.size
+  require every split: Split {
+    splits.has(split) == is_readable(split, segments, keys, lookalikes)
+  }
+
+  require every i, split in splits { all_slips[i].are_those_of(split, segments, keys) }
+
+  claim all_slips[at].are_fewest_of(all_slips) == is_valid(splits[at], segments, keys, lookalikes)
+
+  prove every i, rival in splits {
+    all_slips[i].lie_within(all_slips[at]) == slips_no_more(rival, splits[at], segments, keys)
+      and all_slips[at].lie_within(all_slips[i]) == slips_no_more(splits[at], rival, segments, keys)
+  } by {
+    slips.compare(all_slips[i], rival, all_slips[at], splits[at], segments, keys)
+    slips.compare(all_slips[at], splits[at], all_slips[i], rival, segments, keys)
   }
 }
