@@ -1,0 +1,243 @@
+// Random formats of every kind, with codes, typing slips and records to go with them. Each format
+// comes with a plain description of itself, so that a model needn't ask the package about it.
+
+import random { Rng }
+import refcode { CodedYear, Fact, Format, Record, Segment, Value }
+
+// A number has the width that it's padded to, and a lookup has its spellings and their meanings.
+pub type Kind = text | number(Int) | year | lookup(List<(Text, Text)>)
+
+pub data Field {
+  name: Text,
+  kind: Kind,
+  alphabet: Text,
+  min_width: Int,
+  max_width: Int,
+  separator: Text = "",
+}
+
+pub data Layout { fields: List<Field>, groups: List<Text> }
+
+// A word for each field.
+pub type Code = List<Text>
+
+const text_alphabets: [Str] = ["OI", "O01Q", "LIBS", "libs", "oO0lI", "Bb8", "ÅØO", "åø.", "S5/"]
+const number_alphabets: [Str] = ["01", "0123456789", "0123456789ABCDEF", "0123456789abcdef", "OIB"]
+
+const spellings: [Str] = [
+  "O", "o", "B", "OI", "01", "Ob", "ÅS", "L1O", "LIO", "S-1", "LOBS", "l0B5I",
+]
+
+const lookalikes: [Str] = ["0O", "OQ", "0Ø", "1Il", "17I", "8B", "6b", "5S", "BE", "EF", "1/"]
+const separators: [Str] = ["", "", "-", "-", "/", "::", "#", " . "]
+
+// The ways that people separate segments, and then some characters that only look as if they could.
+const gaps: [Str] = [
+  " ",
+  "-",
+  "/",
+  ".",
+  "_",
+  "–",
+  "\t",
+  "\u{a0}",
+  " - ",
+  ":",
+  "#",
+  "?",
+  "*",
+  "+",
+  ",",
+]
+
+// Each character is beside its other case.
+const cases = "AaBbCcDdEeFfIiLlOoQqSsÅåØø"
+
+pub fn other_case(c: Char) -> Char {
+  pairs = cases.char_list()
+  pairs[(pairs.find(c) else return c) ^ 1]
+}
+
+fn pick(edit rng: Rng, texts: [Str]) -> Text { texts[rng.below(texts.size)] }
+
+fn pick_char(edit rng: Rng, text: Str) -> Char { text.char_list()[rng.below(text.char_count())] }
+
+// Fields that share an alphabet, in either case, can be split in the most ways.
+fn random_field(edit rng: Rng, name: Str, shared_alphabet: Str) -> Field {
+  min_width = 1 + rng.below(2) * rng.below(5)
+  max_width = min_width + rng.below(4)
+  match rng.below(7) {
+    0 | 1 => {
+      flipped = Text.from_chars(shared_alphabet.char_list().map(other_case))
+      Field {
+        name,
+        kind: :text,
+        alphabet: pick(edit rng, [shared_alphabet, flipped]),
+        min_width,
+        max_width,
+      }
+    }
+    2 => Field { name, kind: :text, alphabet: pick(edit rng, text_alphabets), min_width, max_width }
+    3 | 4 => {
+      pad_to = min_width + rng.below(max_width - min_width + 1)
+      Field {
+        name,
+        kind: :number(pad_to),
+        alphabet: pick(edit rng, number_alphabets),
+        min_width,
+        max_width,
+      }
+    }
+    5 => {
+      width = 1 + rng.below(4)
+      Field { name, kind: :year, alphabet: "0123456789", min_width: width, max_width: width }
+    }
+    else => {
+      words = Set.of(List.filled_by(1 + rng.below(6), _ => pick(edit rng, spellings))).keys()
+      entries = words.map(word => (word, pick(edit rng, ["north", "North", "south"])))
+      Field { name, kind: :lookup(entries), alphabet: words.join(""), min_width: 1, max_width: 5 }
+    }
+  }
+}
+
+pub fn random_layout(edit rng: Rng) -> Layout {
+  usual = pick(edit rng, separators)
+  shared_alphabet = pick(edit rng, text_alphabets)
+  fields = List.filled_by(1 + rng.below(4), i => {
+    separator: Text = if rng.below(6) == 0 {
+      pick(edit rng, separators)
+    } else if i == 0 {
+      ""
+    } else {
+      usual
+    }
+
+    Field { ..random_field(edit rng, "{i}", shared_alphabet), separator }
+  })
+
+  // An X is a smudge, which may stand for several characters of most alphabets.
+  var groups: List<Text> = "019FfOIBlsåøÅ".char_list().map(c => "X{c}")
+  for group in lookalikes {
+    if rng.below(3) > 0 { groups.push(group) }
+  }
+
+  Layout { fields, groups }
+}
+
+fn segment_of(field: Field) -> Segment {
+  match field.kind {
+    :text => Segment.text(field.name, field.alphabet, field.min_width, field.max_width)
+    :number(pad_to) =>
+      Segment.number(field.name, field.min_width, field.max_width, pad_to, field.alphabet)
+    :year => Segment.year(field.name, field.min_width)
+    :lookup(entries) => Segment.lookup(field.name, entries.map(entry => (entry.0[..], entry.1[..])))
+  }
+}
+
+pub fn format_of(layout: Layout) -> Format {
+  segments = layout.fields.map(field => segment_of(field).preceded_by(field.separator))
+  Format(segments, layout.groups.map(group => group[..]))
+}
+
+pub fn random_code(edit rng: Rng, layout: Layout) -> Code {
+  layout.fields.map(field => {
+    if field.kind is :lookup(entries) { return entries[rng.below(entries.size)].0 }
+    width = field.min_width + rng.below(field.max_width - field.min_width + 1)
+    Text.from_chars(List.filled_by(width, _ => pick_char(edit rng, field.alphabet)))
+  })
+}
+
+fn number_in(field: Field, word: Str) -> Int {
+  alphabet = field.alphabet.char_list()
+  var number = 0
+  for c in word.chars {
+    number = number * alphabet.size + (alphabet.find(c) else panic("it's legal"))
+  }
+
+  number
+}
+
+pub fn fact_of(field: Field, word: Str) -> Fact {
+  match field.kind {
+    :text => :text(word)
+    :number(_) => :number(number_in(field, word))
+    :year => :year(CodedYear { ending: number_in(field, word), digits: word.size })
+    :lookup(entries) => :text(entries.filter(entry => entry.0 == word)[0].1)
+  }
+}
+
+pub fn standard_word(field: Field, word: Str) -> Text {
+  :number(pad_to) = field.kind else return word
+  zero = field.alphabet.char_list()[0]
+  var rest = word
+  while rest.strip_prefix("{zero}") is some(shorter) { rest = shorter }
+
+  "{zero}".repeat(max(pad_to - rest.char_count(), 0)) + rest
+}
+
+pub fn standard_code(layout: Layout, code: Code) -> Text {
+  var text = ""
+  for i, field in layout.fields { text.add(field.separator + standard_word(field, code[i])) }
+
+  text
+}
+
+// A value that a word agrees with. A shortened year gets any digits in front of it.
+pub fn random_value(edit rng: Rng, field: Field, word: Str) -> Value {
+  match fact_of(field, word) {
+    :text(text) => :text(text)
+    :number(number) => :number(number)
+    :year(year) if year.digits == 4 => :year(year.ending)
+    :year(year) => :year(year.ending + 10.pow(year.digits) * rng.below(300))
+  }
+}
+
+// It has some of the code's own values, some of another's, and years that are only just wrong.
+pub fn random_record(edit rng: Rng, layout: Layout, code: Code) -> Record {
+  other = random_code(edit rng, layout)
+  var record: Record = Map()
+  for i, field in layout.fields {
+    if rng.below(2) == 0 { continue }
+    value = random_value(edit rng, field, if rng.below(5) == 0 { other[i] } else { code[i] })
+    record[field.name] = match value {
+      :year(year) if rng.below(4) == 0 =>
+        :year(year + (2 * rng.below(2) - 1) * 10.pow(rng.below(7)))
+      else => value
+    }
+  }
+
+  record
+}
+
+fn slip(edit rng: Rng, layout: Layout, c: Char) -> Text {
+  similar = "{c}" + layout.groups.filter(group => group.chars.has(c)).join("")
+  match rng.below(24) {
+    0 => ""
+    1 => "{c}{pick(edit rng, gaps)}"
+    2..=7 => "{other_case(c)}"
+    8..=12 => "{other_case(pick_char(edit rng, similar))}"
+    else => "{pick_char(edit rng, similar)}"
+  }
+}
+
+pub fn mistyped(edit rng: Rng, layout: Layout, code: Code) -> Text {
+  var text = ""
+  for word in code {
+    if rng.below(5) == 0 { text.add(pick(edit rng, gaps)) }
+
+    one_in = [1, 4, 20, 20][rng.below(4)]
+    is_smudged = rng.below(5) == 0
+    for c in word.chars {
+      // More smudges than this would give the model too many readings to list.
+      if is_smudged and text.count("X") < 4 {
+        text.add("X")
+      } else if rng.below(one_in) == 0 {
+        text.add(slip(edit rng, layout, c))
+      } else {
+        text.push_char(c)
+      }
+    }
+  }
+
+  if rng.below(10) == 0 { text + pick(edit rng, gaps) } else { text }
+}

@@ -1,0 +1,185 @@
+// Compares whole verdicts with a plain model, on formats that have too many codes to list. It tries
+// every width and every character from left to right, and keeps all that it finds.
+
+import random { Rng }
+import refcode { Conflict, Correction, Fact, FormatError, Mismatch, Part, Reading, Record, Value }
+import ./samples { Field, Layout, fact_of, other_case }
+
+// A way to read the text up to `end`. The sets hold the positions of the characters that aren't
+// legal as they were typed, and of those that aren't in either case.
+data Attempt {
+  end: Int = 0,
+  parts: List<Part> = [],
+  illegal: Set<Int> = Set(),
+  confused: Set<Int> = Set(),
+}
+
+fn look_alike(layout: Layout, a: Char, b: Char) -> Bool {
+  layout.groups.any(group => group.chars.has(a) and group.chars.has(b))
+}
+
+fn meanings(layout: Layout, typed: Char, legal: [Char]) -> List<Char> {
+  if legal.has(typed) { return [typed] }
+  near = legal.filter(c => c == other_case(typed) or look_alike(layout, typed, c))
+  if near.is_empty() { legal.filter(c => look_alike(layout, other_case(typed), c)) } else { near }
+}
+
+fn is_content(layout: Layout, c: Char) -> Bool {
+  layout.fields.any(field => not meanings(layout, c, field.alphabet.char_list()).is_empty())
+}
+
+fn is_separator(layout: Layout, c: Char) -> Bool {
+  (" \t\u{a0}-–/._".chars.has(c) or layout.fields.any(field => field.separator.chars.has(c)))
+    and not is_content(layout, c)
+}
+
+fn past_separators(layout: Layout, text: [Char], at: Int) -> Int {
+  at + (text[at..].find_where(c => not is_separator(layout, c)) else text.size - at)
+}
+
+fn legal_at(field: Field, width: Int, offset: Int) -> List<Char> {
+  :lookup(entries) = field.kind else return field.alphabet.char_list()
+  peers = entries.map(entry => entry.0.char_list()).filter(word => word.size == width)
+  Set.of(peers.map(word => word[offset])).keys()
+}
+
+// The ways to carry on, if the next field runs from start up to end.
+fn extended(layout: Layout, text: [Char], before: Attempt, start: Int, end: Int) -> List<Attempt> {
+  field = layout.fields[before.parts.size]
+  var words: List<Text> = [""], after = Attempt { ..before, end }
+  for at in start..end {
+    legal = legal_at(field, end - start, at - start)
+    words = words.flat_map(word => meanings(layout, text[at], legal).map(c => "{word}{c}"))
+    if not legal.has(text[at]) { after.illegal.add(at) }
+    if not legal.has(text[at]) and not legal.has(other_case(text[at])) { after.confused.add(at) }
+  }
+
+  if field.kind is :lookup(entries) { words.retain(word => entries.any(entry => entry.0 == word)) }
+
+  words.map(word => {
+    var corrections = List<Correction>()
+    for offset, meant in word.char_list() {
+      position = start + offset
+      if meant != text[position] {
+        corrections.push(Correction { position, typed: text[position], meant })
+      }
+    }
+
+    spelling = samples.standard_word(field, word)
+    part = Part { segment: field.name, spelling, fact: fact_of(field, word), corrections }
+    Attempt { ..after, parts: before.parts + [part] }
+  })
+}
+
+fn beats(rival: Attempt, own: Attempt) -> Bool {
+  if rival.confused != own.confused { return own.confused.has_all(rival.confused) }
+  rival.illegal != own.illegal and own.illegal.has_all(rival.illegal)
+}
+
+fn valid_readings(layout: Layout, text: [Char]) -> List<Reading> {
+  var attempts: List<Attempt> = [Attempt {}]
+  for field in layout.fields {
+    attempts = attempts.flat_map(before => {
+      start = past_separators(layout, text, before.end)
+      var longer = List<Attempt>()
+      for end in start + field.min_width..=min(start + field.max_width, text.size) {
+        longer.append(extended(layout, text, before, start, end))
+      }
+
+      longer
+    })
+  }
+
+  attempts.retain(attempt => past_separators(layout, text, attempt.end) == text.size)
+  var rivals = List<Attempt>()
+  for attempt in attempts { rivals.push_unique(Attempt { ..attempt, parts: [] }) }
+
+  attempts.filter(own => not rivals.any(rival => beats(rival, own))).map(own => {
+    spelling = samples.standard_code(layout, own.parts.map(part => part.spelling))
+    Reading { spelling, parts: own.parts }
+  })
+}
+
+fn agree(fact: Fact, value: Value) -> Bool {
+  :year(known) = value else return "{fact}" == "{value}"
+  said = "{fact}"
+  known >= 0
+    and if said.size == 4 { known.zero_pad(4) == said } else { known.zero_pad(4).ends_with(said) }
+}
+
+fn mismatch_of(reading: Reading, record: Record) -> Mismatch {
+  var conflicts = List<Conflict>()
+  for part in reading.parts {
+    if record.get(part.segment) is some(in_record) and not agree(part.fact, in_record) {
+      conflicts.push(Conflict { segment: part.segment, in_code: part.fact, in_record })
+    }
+  }
+
+  Mismatch { reading, conflicts }
+}
+
+// Readings that spell every segment the same are one.
+fn count_distinct(found: [Mismatch]) -> Int {
+  Set.of(found.map(each => each.reading.parts.map(part => part.spelling))).size
+}
+
+// Tries one random case, and returns what came of it.
+fn compare(edit rng: Rng) -> Text {
+  layout = samples.random_layout(edit rng)
+  if layout.fields.any(field => field.separator.chars.any(c => is_content(layout, c))) {
+    expect samples.format_of(layout) fails FormatError { flaw: :unclear_separator, .. }
+    return "refused"
+  }
+
+  code = samples.random_code(edit rng, layout)
+  text = samples.mistyped(edit rng, layout, code)
+  record = samples.random_record(edit rng, layout, code)
+  limit = 2 + rng.below(3)
+
+  valid = valid_readings(layout, text.char_list()).map(reading => mismatch_of(reading, record))
+  fewest = valid.map(each => each.conflicts.size).min()
+  closest = valid.filter(each => each.conflicts.size == fewest)
+  count = count_distinct(closest)
+
+  var listed = List<Mismatch>(), has_more = false
+  outcome: Text = match samples.format_of(layout).check(text, record, limit) {
+    :accepted(reading) => {
+      expect count == 1
+      listed = [Mismatch { reading, conflicts: [] }]
+      "accepted"
+    }
+    :ambiguous(found) => {
+      expect count >= 2
+      listed = found.readings.map(reading => Mismatch { reading, conflicts: [] })
+      has_more = found.has_more
+      "ambiguous"
+    }
+    :disagrees(found) => {
+      blamed = closest.flat_map(each => each.conflicts.map(conflict => conflict.segment))
+      expect not blamed.is_empty() and found.segments.sorted() == Set.of(blamed).keys().sorted()
+      listed = found.closest
+      has_more = found.has_more
+      "disagrees"
+    }
+    :unreadable(_) => "unreadable"
+  }
+
+  expect listed.all(each => closest.has(each))
+  expect count_distinct(listed) == listed.size and listed.size == min(count, limit)
+  expect has_more == (count > limit)
+  if has_more { "{outcome}, cut short" } else { outcome }
+}
+
+test "every verdict is the model's, down to its facts, corrections and conflicts" {
+  set_time_limit(120s)
+  var rng = random.new(1), seen = Map<Text, Int>()
+  for _ in 0..5_000 { seen.increment(compare(edit rng)) }
+
+  // The random cases have to reach every outcome, or they show little.
+  expect seen.size == 7 and seen.values().all(count => count >= 100)
+}
+
+test "a verdict is the model's, from any seed" (seed: u32) {
+  var rng = random.new(seed)
+  _ = compare(edit rng)
+}
