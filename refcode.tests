@@ -95,6 +95,12 @@ test "punctuation that's legal or a lookalike isn't a separator" {
   expect summary(format, "A.B /2") == "A.B-12"
 }
 
+test "no other ASCII character is dropped, since it may be where a digit was smudged" {
+  c = Char(u8(each(0..128)))
+  is_accepted = assets().check("OSL24B{c}0042") is :accepted(_)
+  expect is_accepted == " \t\n\u{b}\u{c}\r-/._".chars.has(c)
+}
+
 test "a code with 3^40 readings still gets its exact verdict" {
   format = Format([Segment.text("key", letters + digits, 40)], ["1Il"])
   typed = "l".repeat(40)

@@ -59,7 +59,7 @@ pub fn Format.check(self, typed: Str, record: Record = Map(), max_listed: ListLi
     if not is_right_kind(value, segment) { fail :wrong_kind(name) }
   }
 
-  keys = typing.keystrokes(typed, c => @is_separator(c))
+  keys = @keystrokes(typed)
   splits = splitting.valid_splits(@segments, keys, @lookalikes)
   if splits.is_empty() {
     index = splitting.unreadable_segment(@segments, keys, @lookalikes)
@@ -78,12 +78,31 @@ fn is_right_kind(value: Value, segment: Segment) -> Bool {
   }
 }
 
+fn Format.keystrokes(self, typed: Str) -> List<Keystroke> {
+  claim typing.are_from(result, typed.char_list())
+  claim every position, c in typed.char_list() {
+    typing.is_kept(position, result) == not @may_drop(c)
+  }
+
+  // Dropping a legal character would turn one code into another.
+  claim every position, c in typed.char_list() {
+    if any segment in @segments { segment.alphabet.has(c) } { typing.is_kept(position, result) }
+  }
+
+  typing.keystrokes(typed, c => @is_separator(c))
+}
+
 fn Format.is_separator(self, c: Char) -> Bool {
-  (typing.is_common_separator(c) or @separators.any(separator => separator.chars.has(c)))
+  claim result == @may_drop(c)
+
+  (typing.is_common_separator(c)
+      or @separators.any(separator => separator.chars.any(each => each == c)))
     and not @could_be_content(c)
 }
 
 fn Format.could_be_content(self, c: Char) -> Bool {
+  claim result == @may_hold(c)
+
   @segments.any(segment => not @lookalikes.options(c, segment.alphabet).is_empty())
 }
 
@@ -153,4 +172,18 @@ fn Format.join(self, spellings: [Text]) -> Text {
   for i, spelling in spellings { code.add("{@separators[i]}{spelling}") }
 
   code
+}
+
+// The rest of this file defines the terms that the claims use.
+
+spec fn Format.may_drop(self, c: Char) -> Bool {
+  (typing.is_gap(c) or any separator in @separators {
+    any each in separator.chars { each == c }
+  }) and not @may_hold(c)
+}
+
+spec fn Format.may_hold(self, c: Char) -> Bool {
+  any segment in @segments {
+    any meant in segment.alphabet { @lookalikes.may_mean(c, meant, segment.alphabet) }
+  }
 }

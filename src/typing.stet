@@ -7,12 +7,22 @@ pub data Keystroke { char: Char, position: Size }
 
 // What people put between segments, whatever the format says.
 pub fn is_common_separator(c: Char) -> Bool {
+  claim result == is_gap(c)
+
   c.is_space() or c is '/' | '.' | '_' or unicode.category(c) == :dash_punctuation
 }
 
 pub fn keystrokes(text: Str, is_separator: fn(Char) -> Bool) -> List<Keystroke> {
+  spec chars = text.char_list()
+
+  claim are_from(result, chars)
+  claim every position, c in chars { is_kept(position, result) == not is_separator(c) }
+
   var keys = List<Keystroke>()
   for position, char in text.char_list() {
+    invariant are_from(keys, chars) and every key in keys { key.position < position }
+    invariant every at in 0..position { is_kept(at, keys) == not is_separator(chars[at]) }
+
     if not is_separator(char) { keys.push(Keystroke { char, position }) }
   }
 
@@ -35,4 +45,20 @@ pub fn groups(keys: [Keystroke]) -> List<List<Keystroke>> {
   }
 
   found
+}
+
+// The rest of this file defines the terms that the claims use.
+
+pub spec fn is_gap(c: Char) -> Bool {
+  c.is_space() or c == '/' or c == '.' or c == '_' or unicode.category(c) == :dash_punctuation
+}
+
+// Whether each keystroke is the character at its position, and they're in the order of typing.
+pub spec fn are_from(keys: [Keystroke], chars: [Char]) -> Bool {
+  (every key in keys { chars.get(key.position) == key.char })
+    and every i in 1..keys.size { keys[i - 1].position < keys[i].position }
+}
+
+pub spec fn is_kept(position: Int, keys: [Keystroke]) -> Bool {
+  any key in keys { key.position == position }
 }
