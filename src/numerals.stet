@@ -2,8 +2,12 @@
 
 // Returns none if a digit isn't in the alphabet, or if the number is too large for an Int.
 pub fn value_of(digits: [Char], alphabet: [Char]) -> Int? {
+  claim if result is some(value) { value == number_of(digits, alphabet) }
+
   var value = 0
-  for digit in digits {
+  for at, digit in digits {
+    invariant value == number_of(digits[..at], alphabet)
+
     shifted = try value.checked_mul(alphabet.size)
     value = try shifted.checked_add(try alphabet.find(digit))
   }
@@ -15,13 +19,24 @@ pub fn value_of(digits: [Char], alphabet: [Char]) -> Int? {
 pub fn digits_of(value: Int, alphabet: [Char], min_width: Int) -> List<Char> {
   require value >= 0, alphabet.size >= 2
 
+  claim result == numeral(value, alphabet, min_width)
+
   var digits = List<Char>(), rest = value
   while rest > 0 {
+    invariant rest >= 0
+    invariant numeral(rest, alphabet, min_width - digits.size) + digits.reversed()
+      == numeral(value, alphabet, min_width)
+
     digits.push(alphabet[rest % alphabet.size])
     rest /= alphabet.size
   }
 
-  for _ in digits.size..min_width { digits.push(alphabet[0]) }
+  while digits.size < min_width {
+    invariant numeral(0, alphabet, min_width - digits.size) + digits.reversed()
+      == numeral(value, alphabet, min_width)
+
+    digits.push(alphabet[0])
+  }
 
   digits.reversed()
 }
@@ -37,4 +52,58 @@ pub fn all_fit(width: Int, base: Int) -> Bool {
   }
 
   true
+}
+
+// The rest of this file defines the terms that the claims use, and relates them.
+
+pub spec fn number_of(digits: [Char], alphabet: [Char]) -> Int {
+  claim result >= 0
+
+  last = digits.last() else return 0
+  number_of(digits[..digits.size - 1], alphabet) * alphabet.size + (alphabet.find(last) else 0)
+}
+
+pub spec fn numeral(value: Int, alphabet: [Char], min_width: Int) -> [Char] {
+  decreases max(value, 0) + max(min_width, 0)
+
+  claim every digit in result { alphabet.has(digit) }
+  claim if value >= 0 and alphabet.size >= 2 { result.size >= min_width }
+
+  if alphabet.size < 2 or value < 0 or (value == 0 and min_width <= 0) { return [] }
+  numeral(value / alphabet.size, alphabet, min_width - 1) + [alphabet[value % alphabet.size]]
+}
+
+pub proof fn a_number_reads_back(value: Int, alphabet: [Char], min_width: Int) {
+  require value >= 0, alphabet.size >= 2, alphabet.all_distinct(c => c)
+  decreases value + max(min_width, 0)
+
+  claim number_of(numeral(value, alphabet, min_width), alphabet) == value
+
+  if value > 0 or min_width > 0 {
+    a_number_reads_back(value / alphabet.size, alphabet, min_width - 1)
+    prove alphabet.find(alphabet[value % alphabet.size]) == value % alphabet.size
+  }
+}
+
+// So no other digits of that width have the same value.
+pub proof fn digits_write_back(digits: [Char], alphabet: [Char], min_width: Int) {
+  require alphabet.size >= 2, every digit in digits { alphabet.has(digit) }
+
+  spec written = numeral(number_of(digits, alphabet), alphabet, min_width)
+
+  claim if min_width == digits.size { written == digits }
+  claim written.size <= max(digits.size, min_width)
+
+  if digits.last() is some(last) {
+    before = digits[..digits.size - 1]
+    digits_write_back(before, alphabet, min_width - 1)
+    prove number_of(digits, alphabet) / alphabet.size == number_of(before, alphabet)
+    prove number_of(digits, alphabet) % alphabet.size == alphabet.find(last)
+  } else {
+    zeros_fill_the_width(alphabet, min_width)
+  }
+}
+
+proof fn zeros_fill_the_width(alphabet: [Char], min_width: Int) {
+  claim numeral(0, alphabet, min_width).size <= max(min_width, 0)
 }

@@ -3,10 +3,11 @@
 // A word is what one segment of a code holds once its lookalikes have been corrected.
 
 import ./facts { CodedYear, Fact, YearDigits }
-import ./numerals
+import ./numerals { number_of, numeral }
 
 pub const digits = "0123456789"
 pub const letters = "ABCDEFGHIJKLMNOPQRSTUVWXYZ"
+const decimal: List<Char> = digits.char_list()
 
 pub type Word = List<Char>
 
@@ -22,6 +23,8 @@ pub type Segment {
   internal readonly max_width: Int,
   internal readonly separator: Text? = none,
 }
+  claim 1 <= @min_width <= @max_width and @alphabet.all_distinct(c => c)
+  claim suits(@kind, @alphabet, @min_width, @max_width)
 
 pub table Flaw       | description: Str {
   bad_width          | "needs a width of at least 1, and no minimum above its maximum"
@@ -50,7 +53,10 @@ pub FormatError is Shown {
 // Any run of the alphabet's characters, from width to max_width of them. It means what it spells.
 pub fn Segment.text(name: Str, alphabet: Str, width: Int, max_width: Int? = none) -> Segment
     fails FormatError {
-  checked(name, :text, alphabet.char_list(), width, max_width else width)
+  chars = alphabet.char_list()
+  widest = max_width else width
+  check_shape(name, chars, width, widest)
+  Segment { name, kind: :text, alphabet: chars, min_width: width, max_width: widest }
 }
 
 // A number of width to max_width digits. Its standard spelling has just enough zeros in front to
@@ -62,19 +68,20 @@ pub fn Segment.number(
   pad_to: Int? = none,
   alphabet: Str = digits,
 ) -> Segment fails FormatError {
+  chars = alphabet.char_list()
+  widest = max_width else width
   padding = Padding { width: pad_to else width }
-  segment = checked(name, :number(padding), alphabet.char_list(), width, max_width else width)
-  base = segment.alphabet.size
-  if base < 2 { fail flawed(name, :small_alphabet) }
-  if not numerals.all_fit(segment.max_width, base) { fail flawed(name, :number_too_wide) }
-  if not (width <= padding.width <= segment.max_width) { fail flawed(name, :bad_padding) }
-  segment
+  check_shape(name, chars, width, widest)
+  if chars.size < 2 { fail flawed(name, :small_alphabet) }
+  if not numerals.all_fit(widest, chars.size) { fail flawed(name, :number_too_wide) }
+  if not (width <= padding.width <= widest) { fail flawed(name, :bad_padding) }
+  Segment { name, kind: :number(padding), alphabet: chars, min_width: width, max_width: widest }
 }
 
 // The last digits of a year, or all four.
 pub fn Segment.year(name: Str, width: Int = 2) -> Segment fails FormatError {
   year_digits = YearDigits.of(width) else fail flawed(name, :bad_year_digits)
-  checked(name, :year(year_digits), digits.char_list(), width, width)
+  Segment { name, kind: :year(year_digits), alphabet: decimal, min_width: width, max_width: width }
 }
 
 // One of some spellings, each with what a record calls it, as in ("LON", "London").
@@ -83,11 +90,21 @@ pub fn Segment.lookup(name: Str, entries: [(Str, Str)]) -> Segment fails FormatE
   words = choices.map(choice => choice.word)
   if Set.of(words).size < words.size { fail flawed(name, :repeated_spelling) }
 
-  widths = words.map(word => word.size).sorted()
-  if widths.is_empty() { fail flawed(name, :no_spellings) }
+  widths = words.map(word => word.size)
+  min_width = widths.min() else fail flawed(name, :no_spellings)
+  max_width = widths.max() else min_width
 
-  alphabet = Set.of(words.flat_map(word => word)).keys()
-  checked(name, :choice(choices), alphabet, widths[0], widths[widths.size - 1])
+  chars = words.flat_map(word => word)
+  alphabet = Set.of(chars).keys()
+  prove every word in words {
+    every c in word { chars.has(c) }
+  }
+
+  prove every c in chars { alphabet.has(c) }
+  prove every i, choice in choices { choice.word == words[i] }
+
+  check_shape(name, alphabet, min_width, max_width)
+  Segment { name, kind: :choice(choices), alphabet, min_width, max_width }
 }
 
 // One of some spellings, each of which means itself. With just one, this is a fixed prefix.
@@ -98,17 +115,14 @@ pub fn Segment.one_of(name: Str, spellings: [Str]) -> Segment fails FormatError 
 // Sets what the standard spelling puts before this segment, in place of the format's separator.
 pub fn Segment.preceded_by(self, separator: Str) -> Segment { Segment { ..self, separator } }
 
-fn checked(
-  name: Str,
-  take kind: Kind,
-  alphabet: [Char],
-  min_width: Int,
-  max_width: Int,
-) -> Segment {
+fn check_shape(name: Str, alphabet: [Char], min_width: Int, max_width: Int) {
+  claim if succeeds {
+    1 <= min_width <= max_width and alphabet.all_distinct(c => c)
+  }
+
   if not (1 <= min_width <= max_width) { fail flawed(name, :bad_width) }
   if alphabet.is_empty() { fail flawed(name, :small_alphabet) }
   if Set.of(alphabet).size < alphabet.size { fail flawed(name, :repeated_character) }
-  Segment { name, kind, alphabet, min_width, max_width }
 }
 
 pub fn flawed(segment: Str, flaw: Flaw) -> FormatError { FormatError { segment, flaw } }
@@ -116,6 +130,7 @@ pub fn flawed(segment: Str, flaw: Flaw) -> FormatError { FormatError { segment, 
 // The characters that a word of this width may have at an index.
 internal fn Segment.legal_at(self, width: Int, index: Size) -> List<Char> {
   claim every c: Char { result.has(c) == @legal_chars(width, index).has(c) }
+  claim result.all_distinct(c => c)
 
   :choice(choices) = @kind else return @alphabet
 
@@ -128,6 +143,8 @@ internal fn Segment.legal_at(self, width: Int, index: Size) -> List<Char> {
 }
 
 pub fn is_word_of(segment: Segment, word: [Char]) -> Bool {
+  claim result == segment.holds(word)
+
   if segment.kind is :choice(choices) { return choices.any(choice => choice.word == word) }
   segment.min_width <= word.size <= segment.max_width and word.all(c => segment.alphabet.has(c))
 }
@@ -135,8 +152,10 @@ pub fn is_word_of(segment: Segment, word: [Char]) -> Bool {
 pub fn decode(segment: Segment, word: [Char]) -> Fact {
   require is_word_of(segment, word)
 
+  claim segment.says(word, result)
+
   match segment.kind {
-    :text => :text(Text.from_chars(word))
+    :text => :text(text_of(word))
     :number(_) => :number(number_in(segment, word))
     :year(year_digits) => :year(CodedYear { ending: number_in(segment, word), digits: year_digits })
     :choice(choices) => {
@@ -149,8 +168,16 @@ pub fn decode(segment: Segment, word: [Char]) -> Fact {
 pub fn standard_spelling(segment: Segment, word: [Char]) -> Text {
   require is_word_of(segment, word)
 
-  :number(padding) = segment.kind else return Text.from_chars(word)
-  Text.from_chars(numerals.digits_of(number_in(segment, word), segment.alphabet, padding.width))
+  claim chars_in(result) == segment.standard(word)
+
+  :number(padding) = segment.kind else return text_of(word)
+  text_of(numerals.digits_of(number_in(segment, word), segment.alphabet, padding.width))
+}
+
+fn text_of(word: [Char]) -> Text {
+  claim chars_in(result) == word
+
+  Text.from_chars(word)
 }
 
 fn number_in(segment: Segment, word: [Char]) -> Int {
@@ -167,4 +194,89 @@ internal spec fn Segment.legal_chars(self, width: Int, index: Int) -> [Char] {
   } else {
     none
   })
+}
+
+pub spec fn chars_in(text: Str) -> [Char] { text.chars.remaining() }
+
+spec fn suits(kind: Kind, alphabet: [Char], min_width: Int, max_width: Int) -> Bool {
+  match kind {
+    :text => true
+    :number(padding) => alphabet.size >= 2 and min_width <= padding.width <= max_width
+    :year(year_digits) =>
+      alphabet == decimal and min_width == year_digits and max_width == year_digits
+    :choice(choices) => {
+      choices.all_distinct(choice => choice.word) and every choice in choices {
+        min_width <= choice.word.size <= max_width and every c in choice.word { alphabet.has(c) }
+      }
+    }
+  }
+}
+
+internal spec fn Segment.holds(self, word: [Char]) -> Bool {
+  if @kind is :choice(choices) {
+    return any choice in choices { choice.word == word }
+  }
+
+  @min_width <= word.size <= @max_width and every c in word { @alphabet.has(c) }
+}
+
+internal spec fn Segment.says(self, word: [Char], fact: Fact) -> Bool {
+  match @kind {
+    :text => fact is :text(text) and chars_in(text) == word
+    :number(_) => fact is :number(number) and number == number_of(word, @alphabet)
+    :year(_) =>
+      fact is :year(year) and year.digits == word.size and year.ending == number_of(word, decimal)
+    :choice(choices) => {
+      fact is :text(text)
+        and any choice in choices { choice.word == word and choice.meaning == text }
+    }
+  }
+}
+
+internal spec fn Segment.standard(self, word: [Char]) -> [Char] {
+  :number(padding) = @kind else return word
+  numeral(number_of(word, @alphabet), @alphabet, padding.width)
+}
+
+// A segment's standard spelling is one of its words, says the same, and is its own standard.
+internal proof fn a_spelling_reads_back(segment: Segment, word: [Char], fact: Fact) {
+  require segment.holds(word)
+
+  spec spelling = segment.standard(word)
+
+  claim segment.holds(spelling) and segment.standard(spelling) == spelling
+  claim segment.says(spelling, fact) == segment.says(word, fact)
+
+  if segment.kind is :number(padding) {
+    numerals.a_number_reads_back(number_of(word, segment.alphabet), segment.alphabet, padding.width)
+    numerals.digits_write_back(word, segment.alphabet, padding.width)
+  }
+}
+
+// Merging readings by their spellings can only merge words that differ in their leading zeros.
+internal proof fn spellings_differ(segment: Segment, a: [Char], b: [Char]) {
+  require segment.holds(a), segment.holds(b), a.size == b.size, a != b
+
+  claim segment.standard(a) != segment.standard(b)
+
+  if segment.kind is :number(padding) {
+    numerals.a_number_reads_back(number_of(a, segment.alphabet), segment.alphabet, padding.width)
+    numerals.a_number_reads_back(number_of(b, segment.alphabet), segment.alphabet, padding.width)
+    numerals.digits_write_back(a, segment.alphabet, a.size)
+    numerals.digits_write_back(b, segment.alphabet, b.size)
+  }
+}
+
+internal proof fn a_word_has_one_fact(segment: Segment, word: [Char], a: Fact, b: Fact) {
+  require segment.says(word, a), segment.says(word, b)
+
+  claim a == b
+
+  if a is :text(first) and b is :text(second) { chars_tell_texts_apart(first, second) }
+}
+
+pub proof fn chars_tell_texts_apart(a: Str, b: Str) {
+  claim (chars_in(a) == chars_in(b)) == (a == b)
+
+  utf8_back(a, b)
 }
