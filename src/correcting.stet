@@ -1,7 +1,7 @@
 // The words that some typed characters may stand for, if they make up one segment.
 
-import ./combinations { first_combinations }
-import ./facts { Value }
+import ./combinations { count_of, first_combinations, is_combination }
+import ./facts { Fact, Value }
 import ./lookalikes { Lookalikes }
 import ./numerals
 import ./segments { Segment, Word }
@@ -17,15 +17,20 @@ pub fn possible_words(
   known: Value?,
   enough: Int,
 ) -> List<Word> {
-  claim every word in result {
-    word.size == typed.size and every i, meant in word {
-      lookalikes.options(typed[i], segment.legal_at(typed.size, i)).has(meant)
+  require segment.min_width <= typed.size <= segment.max_width
+
+  claim every word in result { may_be_meant(word, typed, segment, lookalikes) }
+  claim result.all_distinct(word => word)
+
+  claim every word: Word {
+    if may_be_meant(word, typed, segment, lookalikes) {
+      result.has(word) or (result.size >= enough and not suits_value(word, segment, known))
     }
   }
 
   claim every word in result {
     every i in 0..typed.size {
-      if segment.legal_at(typed.size, i).has(typed[i]) { word.get(i) == typed[i] }
+      if segment.legal_chars(typed.size, i).has(typed[i]) { word.get(i) == typed[i] }
     }
   }
 
@@ -33,19 +38,48 @@ pub fn possible_words(
     lookalikes.options(typed[i], segment.legal_at(typed.size, i))
   })
 
+  prove every i, list in options {
+    list.all_distinct(c => c) and every c: Char {
+      list.has(c) == lookalikes.may_mean(typed[i], c, segment.legal_chars(typed.size, i))
+    }
+  }
+
+  prove every word: Word {
+    may_be_meant(word, typed, segment, lookalikes)
+      == (is_combination(word, options) and segment.holds(word))
+  }
+
   words_among(options, segment, known, enough)
 }
 
 fn words_among(options: [List<Char>], segment: Segment, known: Value?, enough: Int) -> List<Word> {
-  claim every word in result {
-    word.size == options.size and every i, meant in word { options[i].has(meant) }
+  proved require segment.min_width <= options.size <= segment.max_width
+  proved require every i, list in options {
+    list.all_distinct(c => c) and every c in list { segment.legal_chars(options.size, i).has(c) }
+  }
+
+  claim every word in result { is_combination(word, options) and segment.holds(word) }
+  claim result.all_distinct(word => word)
+
+  claim every word: Word {
+    if is_combination(word, options) and segment.holds(word) {
+      result.has(word) or (result.size >= enough and not suits_value(word, segment, known))
+    }
   }
 
   match segment.kind {
     :choice(choices) => {
       choices.filter(choice => is_among(choice.word, options)).map(choice => choice.word)
     }
-    :year(_) => first_combinations(options, four_digit_years)
+    :year(_) => {
+      prove every list in options { list.size <= 10 } by {
+        pigeonhole(list, c => c, segment.alphabet)
+      }
+
+      proof combinations.count_is_bounded(options, 10)
+      prove count_of(options) <= four_digit_years by { cases options.size }
+      first_combinations(options, four_digit_years)
+    }
     :text | :number(_) => {
       var words = first_combinations(options, enough)
       if word_for(known, segment, options.size) is some(word) and is_among(word, options) {
@@ -63,9 +97,38 @@ fn is_among(word: [Char], options: [List<Char>]) -> Bool {
 
 // How a text or a number segment would hold the known value, if it can.
 fn word_for(known: Value?, segment: Segment, width: Int) -> Word? {
+  proved require segment.kind is :text | :number(_)
+
+  claim every word: Word {
+    if word.size == width and segment.holds(word) and suits_value(word, segment, known) {
+      result == word
+    }
+  } by {
+    if segment.kind is :number(_) and segment.holds(word) {
+      numerals.digits_write_back(word, segment.alphabet, width)
+    }
+  }
+
   match try known {
     :text(text) => text.char_list()
     :number(number) if number >= 0 => numerals.digits_of(number, segment.alphabet, width)
     :number(_) | :year(_) => none
   }
+}
+
+// The rest of this file defines the terms that the claims use.
+
+pub spec fn may_be_meant(
+  word: [Char],
+  typed: [Char],
+  segment: Segment,
+  lookalikes: Lookalikes,
+) -> Bool {
+  segment.holds(word) and word.size == typed.size and every i, meant in word {
+    lookalikes.may_mean(typed[i], meant, segment.legal_chars(typed.size, i))
+  }
+}
+
+pub spec fn suits_value(word: [Char], segment: Segment, known: Value?) -> Bool {
+  known is some(value) and any fact: Fact { segment.says(word, fact) and fact.agrees_with(value) }
 }

@@ -32,3 +32,14 @@ test "the known value is found, however far down the list it comes" {
 test "a known value that the segment can't hold adds nothing" {
   expect words(Segment.number("serial", 1), "I", :number(each(-7, 17)), 1) == ["1"]
 }
+
+test "the known value is found in any base" {
+  hex = Segment.number("serial", 3, alphabet: "0123456789ABCDEF")
+  expect words(hex, "IFI", :number(0x7f7), 1) == ["1F1", "7F7"]
+}
+
+test "every year is found, even if each digit could be any" {
+  smudged = Lookalikes(["?0123456789"])
+  expect possible_words(Segment.year("year", 4), "????".char_list(), smudged, none, 1).size
+    == 10_000
+}

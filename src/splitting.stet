@@ -1,8 +1,8 @@
 // The ways to cut a typed code into its segments.
 
-import ./correcting { possible_words }
+import ./correcting { may_be_meant, possible_words }
 import ./lookalikes { Lookalikes }
-import ./segments { Segment }
+import ./segments { Segment, Word }
 import ./slips { Slips, confuses, replaces, slips_in, slips_no_more }
 import ./typing { Keystroke }
 
@@ -96,6 +96,8 @@ pub fn unreadable_segment(segments: [Segment], keys: [Keystroke], lookalikes: Lo
 }
 
 fn can_read(segment: Segment, keys: [Keystroke], lookalikes: Lookalikes) -> Bool {
+  claim result == is_legible(keys, segment, lookalikes)
+
   // Reading across a separator would make "LON-24-042" of "LON-2-4042", which has lost a digit.
   segment.min_width <= keys.size <= segment.max_width
     and typing.is_unbroken(keys)
@@ -245,7 +247,15 @@ spec fn covers(split: [Span], end: Int) -> Bool {
 spec fn fits(span: Span, segment: Segment, keys: [Keystroke], lookalikes: Lookalikes) -> Bool {
   span.start <= span.end <= keys.size
     and span.end - span.start <= segment.max_width
-    and can_read(segment, keys[span.start..span.end], lookalikes)
+    and is_legible(keys[span.start..span.end], segment, lookalikes)
+}
+
+pub spec fn is_legible(keys: [Keystroke], segment: Segment, lookalikes: Lookalikes) -> Bool {
+  opaque
+
+  (every i in 1..keys.size { keys[i].position == keys[i - 1].position + 1 }) and any word: Word {
+    may_be_meant(word, keys.map(key => key.char), segment, lookalikes)
+  }
 }
 
 spec fn passes_through(split: [Span], layers: [List<Span>]) -> Bool {
