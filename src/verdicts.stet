@@ -25,12 +25,6 @@ pub data Unreadable { segment: Text }
 // An ambiguity can't be shown with fewer than two readings.
 pub type ListLimit = Size where it >= 2
 
-pub spec fn agrees(reading: Reading, record: Record) -> Bool {
-  every part in reading.parts {
-    if record.get(part.segment) is some(value) { part.fact.agrees_with(value) }
-  }
-}
-
 pub fn judge(readings: [Reading], record: Record, max_listed: ListLimit) -> Verdict {
   require not readings.is_empty()
 
@@ -50,7 +44,17 @@ pub fn judge(readings: [Reading], record: Record, max_listed: ListLimit) -> Verd
     every offered in ambiguity.readings { agrees(offered, record) }
   }
 
+  claim if result is :ambiguous(ambiguity) {
+    ambiguity.has_more == (agreeing_count > max_listed)
+      and ambiguity.readings
+        == readings.filter(reading => agrees(reading, record))[..min(agreeing_count, max_listed)]
+  }
+
+  claim if result is :disagrees(found) { reports_closest(found, readings, record) }
+
   agreeing = readings.filter(reading => conflicts(reading, record).is_empty())
+  prove agreeing == readings.filter(reading => agrees(reading, record))
+
   match agreeing.size {
     0 => :disagrees(disagreement(readings, record, max_listed))
     1 => :accepted(agreeing[0])
@@ -62,10 +66,43 @@ pub fn judge(readings: [Reading], record: Record, max_listed: ListLimit) -> Verd
 }
 
 fn disagreement(readings: [Reading], record: Record, max_listed: ListLimit) -> Disagreement {
+  require not readings.is_empty()
+
+  claim reports_closest(result, readings, record)
+
   mismatches = readings.map(reading => Mismatch { reading, conflicts: conflicts(reading, record) })
   fewest = mismatches.map(mismatch => mismatch.conflicts.size).min()
   closest = mismatches.filter(mismatch => mismatch.conflicts.size == fewest)
   names = closest.flat_map(mismatch => mismatch.conflicts.map(conflict => conflict.segment))
+
+  prove every i, reading in readings {
+    mismatches[i].reading == reading
+      and mismatches[i].conflicts == conflicts_of(reading.parts, record)
+  }
+
+  prove every i, reading in readings {
+    (mismatches[i].conflicts.size == fewest) == is_closest(reading, readings, record)
+  }
+
+  prove every mismatch in closest {
+    readings.has(mismatch.reading)
+      and is_closest(mismatch.reading, readings, record)
+      and mismatch.conflicts == conflicts_of(mismatch.reading.parts, record)
+  }
+
+  prove every i, reading in readings {
+    if is_closest(reading, readings, record) { closest.has(mismatches[i]) }
+  }
+
+  prove every name: Text {
+    names.has(name) == any mismatch in closest {
+      any conflict in mismatch.conflicts { conflict.segment == name }
+    }
+  }
+
+  prove every name: Text {
+    names.has(name) == any mismatch in closest { is_wrong_in(mismatch.reading, name, record) }
+  }
 
   Disagreement {
     segments: Set.of(names).keys(),
@@ -76,12 +113,67 @@ fn disagreement(readings: [Reading], record: Record, max_listed: ListLimit) -> D
 
 fn conflicts(reading: Reading, record: Record) -> List<Conflict> {
   claim result.is_empty() == agrees(reading, record)
+  claim result == conflicts_of(reading.parts, record)
 
   reading.parts.filter_map(part => conflict_in(part, record))
 }
 
 pub fn conflict_in(part: Part, record: Record) -> Conflict? {
+  claim (result is not none) == is_wrong(part, record)
+
   in_record = try record.get(part.segment)
   if part.fact.agrees_with(in_record) { return none }
   Conflict { segment: part.segment, in_code: part.fact, in_record }
+}
+
+// The rest of this file defines the terms that the claims use.
+
+pub spec fn agrees(reading: Reading, record: Record) -> Bool {
+  every part in reading.parts {
+    if record.get(part.segment) is some(value) { part.fact.agrees_with(value) }
+  }
+}
+
+pub spec fn is_wrong(part: Part, record: Record) -> Bool {
+  record.get(part.segment) is some(value) and not part.fact.agrees_with(value)
+}
+
+pub spec fn is_wrong_in(reading: Reading, segment: Str, record: Record) -> Bool {
+  any part in reading.parts { part.segment == segment and is_wrong(part, record) }
+}
+
+pub spec fn wrong_count(reading: Reading, record: Record) -> Int {
+  reading.parts.count(part => is_wrong(part, record))
+}
+
+pub spec fn conflicts_of(parts: [Part], record: Record) -> [Conflict] {
+  claim result.size == parts.count(part => is_wrong(part, record))
+  claim every name: Text {
+    (any conflict in result { conflict.segment == name })
+      == any part in parts { part.segment == name and is_wrong(part, record) }
+  }
+
+  last = parts.last() else return []
+  before = conflicts_of(parts[..parts.size - 1], record)
+  in_record = record.get(last.segment) else return before
+  if last.fact.agrees_with(in_record) { return before }
+  before + [Conflict { segment: last.segment, in_code: last.fact, in_record }]
+}
+
+pub spec fn is_closest(reading: Reading, readings: [Reading], record: Record) -> Bool {
+  every other in readings { wrong_count(reading, record) <= wrong_count(other, record) }
+}
+
+pub spec fn reports_closest(found: Disagreement, readings: [Reading], record: Record) -> Bool {
+  found.closest.size > 0
+    and (every mismatch in found.closest {
+      readings.has(mismatch.reading)
+        and is_closest(mismatch.reading, readings, record)
+        and mismatch.conflicts == conflicts_of(mismatch.reading.parts, record)
+    })
+    and every name: Text {
+      found.segments.has(name) == any reading in readings {
+        is_closest(reading, readings, record) and is_wrong_in(reading, name, record)
+      }
+    }
 }
