@@ -1,11 +1,11 @@
 // A kind of code, and the steps that take typed text to a verdict.
 
 import ./combinations { first_combinations }
-import ./correcting { possible_words }
 import ./facts { Record, Value }
 import ./lookalikes { Lookalikes }
-import ./readings { Correction, Part, Reading }
-import ./segments { FormatError, Segment, decode, flawed, standard_spelling }
+import ./parts { best_parts }
+import ./readings { Part, Reading }
+import ./segments { FormatError, Segment, flawed }
 import ./splitting { Span, Split }
 import ./typing { Keystroke }
 import ./verdicts { ListLimit, Unreadable, Verdict }
@@ -115,13 +115,18 @@ fn Format.readings(
   record: Record,
   enough: Int,
 ) -> List<Reading> {
+  proved require enough > 0
+  proved require every split in splits {
+    splitting.is_readable(split, @segments, keys, @lookalikes)
+  }
+
   var parts_at = Map<(Int, Span), List<Part>>()
   var by_conflicts = Map<List<Int>, Map<List<Text>, Reading>>()
   for split in splits {
     var conflicting = List<Int>()
     for i, span in split {
       edit parts = parts_at.get_or_insert_by((i, span), () => {
-        @best_parts(@segments[i], keys[span.start..span.end], record, enough)
+        best_parts(@segments[i], keys[span.start..span.end], @lookalikes, record, enough)
       })
 
       if verdicts.conflict_in(parts[0], record) is not none { conflicting.push(i) }
@@ -139,32 +144,6 @@ fn Format.readings(
   }
 
   by_conflicts.values().flat_map(group => group.values())
-}
-
-// The ways to read one segment that agree with the record, or if none does, the ways that don't.
-fn Format.best_parts(
-  self,
-  segment: Segment,
-  keys: [Keystroke],
-  record: Record,
-  enough: Int,
-) -> List<Part> {
-  known = record.get(segment.name)
-  words = possible_words(segment, typing.chars_of(keys), @lookalikes, known, enough)
-  parts = words.map(word => part_for(segment, keys, word))
-  agreeing = parts.filter(part => verdicts.conflict_in(part, record) is none)
-  if agreeing.is_empty() { parts } else { agreeing }
-}
-
-fn part_for(segment: Segment, keys: [Keystroke], word: [Char]) -> Part {
-  var corrections = List<Correction>()
-  for i, key in keys {
-    if word[i] == key.char { continue }
-    corrections.push(Correction { position: key.position, typed: key.char, meant: word[i] })
-  }
-
-  spelling = standard_spelling(segment, word)
-  Part { segment: segment.name, spelling, fact: decode(segment, word), corrections }
 }
 
 fn Format.join(self, spellings: [Text]) -> Text {

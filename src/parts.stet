@@ -1,0 +1,134 @@
+// The ways to read one segment, each with its spelling, its fact and its corrections.
+
+import ./correcting { may_be_meant, possible_words, suits_value }
+import ./facts { Record }
+import ./lookalikes { Lookalikes }
+import ./readings { Correction, Part }
+import ./segments { Segment, Word, chars_in, decode, standard_spelling }
+import ./splitting { is_legible }
+import ./typing { Keystroke }
+import ./verdicts { is_wrong }
+
+// The ways to read one segment that agree with the record, or if none does, the ways that don't.
+pub fn best_parts(
+  segment: Segment,
+  keys: [Keystroke],
+  lookalikes: Lookalikes,
+  record: Record,
+  enough: Int,
+) -> List<Part> {
+  proved require is_legible(keys, segment, lookalikes) and enough > 0
+
+  claim are_best(result, segment, keys, lookalikes, record, enough)
+
+  known = record.get(segment.name)
+  words = possible_words(segment, typing.chars_of(keys), lookalikes, known, enough)
+  parts = words.map(word => part_for(segment, keys, word))
+  prove every i, part in parts {
+    is_part_for(part, words[i], segment, keys) and is_part(part, segment, keys, lookalikes)
+  }
+
+  prove every i in 0..parts.size {
+    every j in 0..i { parts[i].spelling != parts[j].spelling }
+  } by {
+    segments.spellings_differ(segment, words[i], words[j])
+  }
+
+  agreeing = parts.filter(part => verdicts.conflict_in(part, record) is none)
+  prove parts.size > 0 and agreeing.all_distinct(part => part.spelling)
+  prove every other: Part {
+    every word: Word {
+      if may_be_meant(word, keys.map(key => key.char), segment, lookalikes)
+          and is_part_for(other, word, segment, keys)
+          and not is_wrong(other, record) {
+        agreeing.size >= enough or any part in agreeing { part.spelling == other.spelling }
+      }
+    }
+  } by {
+    if words.find(word) is some(i) {
+      segments.a_word_has_one_fact(segment, word, other.fact, parts[i].fact)
+      segments.chars_tell_texts_apart(other.spelling, parts[i].spelling)
+      prove agreeing.has(parts[i])
+    } else {
+      prove not suits_value(word, segment, known)
+      prove known is none
+      prove agreeing.size == parts.size
+    }
+  }
+
+  if agreeing.is_empty() { parts } else { agreeing }
+}
+
+fn part_for(segment: Segment, keys: [Keystroke], word: [Char]) -> Part {
+  require word.size == keys.size
+
+  claim is_part_for(result, word, segment, keys)
+
+  var corrections = List<Correction>()
+  for i, key in keys {
+    invariant are_corrections(corrections, keys[..i], word[..i])
+
+    if word[i] == key.char { continue }
+    corrections.push(Correction { position: key.position, typed: key.char, meant: word[i] })
+  }
+
+  spelling = standard_spelling(segment, word)
+  Part { segment: segment.name, spelling, fact: decode(segment, word), corrections }
+}
+
+// The rest of this file defines the terms that the claims use.
+
+// Whether some keystrokes can be read as this part.
+pub spec fn is_part(
+  part: Part,
+  segment: Segment,
+  keys: [Keystroke],
+  lookalikes: Lookalikes,
+) -> Bool {
+  opaque
+
+  any word: Word {
+    may_be_meant(word, keys.map(key => key.char), segment, lookalikes)
+      and is_part_for(part, word, segment, keys)
+  }
+}
+
+spec fn is_part_for(part: Part, word: [Char], segment: Segment, keys: [Keystroke]) -> Bool {
+  part.segment == segment.name
+    and chars_in(part.spelling) == segment.standard(word)
+    and segment.says(word, part.fact)
+    and are_corrections(part.corrections, keys, word)
+}
+
+spec fn are_corrections(corrections: [Correction], keys: [Keystroke], word: [Char]) -> Bool {
+  word.size == keys.size and every correction: Correction {
+    corrections.has(correction) == any i, key in keys {
+      word[i] != key.char
+        and correction == Correction { position: key.position, typed: key.char, meant: word[i] }
+    }
+  }
+}
+
+// These are all right or all wrong. If there's a way to be right, it's here, unless enough others
+// are.
+pub spec fn are_best(
+  parts: [Part],
+  segment: Segment,
+  keys: [Keystroke],
+  lookalikes: Lookalikes,
+  record: Record,
+  enough: Int,
+) -> Bool {
+  parts.size > 0
+    and parts.all_distinct(part => part.spelling)
+    and (every part in parts {
+      is_part(part, segment, keys, lookalikes)
+        and is_wrong(part, record) == is_wrong(parts[0], record)
+    })
+    and every other: Part {
+      if is_part(other, segment, keys, lookalikes) and not is_wrong(other, record) {
+        not is_wrong(parts[0], record)
+          and (parts.size >= enough or any part in parts { part.spelling == other.spelling })
+      }
+    }
+}
