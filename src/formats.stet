@@ -1,14 +1,16 @@
 // A kind of code, and the steps that take typed text to a verdict.
 
-import ./combinations { first_combinations }
+part gathering, gathering_proof
+
+import ./combinations { count_of, first_combinations, is_combination }
 import ./facts { Record, Value }
 import ./lookalikes { Lookalikes }
-import ./parts { best_parts }
+import ./parts { are_best, best_parts, is_part }
 import ./readings { Part, Reading }
 import ./segments { FormatError, Segment, flawed }
-import ./splitting { Span, Split }
+import ./splitting { Span, Split, is_readable, is_valid }
 import ./typing { Keystroke }
-import ./verdicts { ListLimit, Unreadable, Verdict }
+import ./verdicts { ListLimit, Unreadable, Verdict, agrees, is_wrong }
 
 // There's a separator before each segment, which may be empty.
 pub type Format { segments: List<Segment>, separators: List<Text>, lookalikes: Lookalikes }
@@ -52,7 +54,7 @@ pub fn Format.new(segments: [Segment], lookalikes: [Str] = [], separator: Str = 
 // compared. max_listed cuts short the lists in a verdict, and never changes which verdict it is.
 pub fn Format.check(self, typed: Str, record: Record = Map(), max_listed: ListLimit = 20) -> Verdict
     fails RecordError {
-  claim if succeeds and result is :accepted(reading) { verdicts.agrees(reading, record) }
+  claim if succeeds and result is :accepted(reading) { agrees(reading, record) }
 
   for name, value in record {
     segment = @segments.first_where(each => each.name == name) else fail :unknown_segment(name)
@@ -104,53 +106,6 @@ fn Format.could_be_content(self, c: Char) -> Bool {
   claim result == @may_hold(c)
 
   @segments.any(segment => not @lookalikes.options(c, segment.alphabet).is_empty())
-}
-
-// The readings that come closest to the record in each split. There can be millions, so of those
-// that conflict in the same segments, any after the first `enough` may be left out.
-fn Format.readings(
-  self,
-  splits: [Split],
-  keys: [Keystroke],
-  record: Record,
-  enough: Int,
-) -> List<Reading> {
-  proved require enough > 0
-  proved require every split in splits {
-    splitting.is_readable(split, @segments, keys, @lookalikes)
-  }
-
-  var parts_at = Map<(Int, Span), List<Part>>()
-  var by_conflicts = Map<List<Int>, Map<List<Text>, Reading>>()
-  for split in splits {
-    var conflicting = List<Int>()
-    for i, span in split {
-      edit parts = parts_at.get_or_insert_by((i, span), () => {
-        best_parts(@segments[i], keys[span.start..span.end], @lookalikes, record, enough)
-      })
-
-      if verdicts.conflict_in(parts[0], record) is not none { conflicting.push(i) }
-    }
-
-    edit by_spellings = by_conflicts.get_or_insert(conflicting, Map())
-    if by_spellings.size >= enough { continue }
-
-    choices = List.filled_by(split.size, i => parts_at[(i, split[i])])
-    for parts in first_combinations(choices, enough) {
-      // Splits that differ only in which number gets a leading zero are one reading.
-      spellings = parts.map(part => part.spelling)
-      by_spellings[spellings] = Reading { spelling: @join(spellings), parts }
-    }
-  }
-
-  by_conflicts.values().flat_map(group => group.values())
-}
-
-fn Format.join(self, spellings: [Text]) -> Text {
-  var code = ""
-  for i, spelling in spellings { code.add("{@separators[i]}{spelling}") }
-
-  code
 }
 
 // The rest of this file defines the terms that the claims use.
