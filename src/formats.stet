@@ -1,6 +1,6 @@
 // A kind of code, and the steps that take typed text to a verdict.
 
-part gathering, gathering_proof
+part gathering, gathering_proof, rules
 
 import ./combinations { count_of, first_combinations, is_combination }
 import ./facts { Record, Value }
@@ -10,11 +10,14 @@ import ./readings { Part, Reading }
 import ./segments { FormatError, Segment, flawed }
 import ./splitting { Span, Split, is_readable, is_valid }
 import ./typing { Keystroke }
-import ./verdicts { ListLimit, Unreadable, Verdict, agrees, is_wrong }
+import ./verdicts {
+  Disagreement, ListLimit, Unreadable, Verdict, agrees, is_wrong, offered_by, wrong_count,
+}
 
 // There's a separator before each segment, which may be empty.
 pub type Format { segments: List<Segment>, separators: List<Text>, lookalikes: Lookalikes }
   where separators.size == segments.size
+  claim @segments.all_distinct(segment => segment.name)
 
 // A value in a record that can't be checked. Skipping it would let a wrong code through.
 pub type RecordError = unknown_segment(Text) | wrong_kind(Text)
@@ -38,23 +41,43 @@ pub fn Format.new(segments: [Segment], lookalikes: [Str] = [], separator: Str = 
     segments[i].separator else if i == 0 { "" } else { separator }
   })
 
-  format = Format { segments, separators, lookalikes: Lookalikes(lookalikes) }
+  groups = Lookalikes(lookalikes)
   for i, segment in segments {
+    invariant segments[..i].all_distinct(each => each.name)
+
     name = segment.name
     if segments[..i].any(earlier => earlier.name == name) { fail flawed(name, :repeated_name) }
-    if separators[i].chars.any(c => format.could_be_content(c)) {
+    if separators[i].chars.any(c => could_be_content(c, segments, groups)) {
       fail flawed(name, :unclear_separator)
     }
   }
 
-  format
+  Format { segments, separators, lookalikes: groups }
 }
 
 // Reads a typed code and compares it with its record. A segment that the record leaves out isn't
 // compared. max_listed cuts short the lists in a verdict, and never changes which verdict it is.
 pub fn Format.check(self, typed: Str, record: Record = Map(), max_listed: ListLimit = 20) -> Verdict
     fails RecordError {
+  claim fails == any name, value in record { not @can_compare(name, value) }
   claim if succeeds and result is :accepted(reading) { agrees(reading, record) }
+
+  // rules.stet defines these terms.
+  claim if succeeds {
+    every reading in offered_by(result) { @is_reading(reading, @keystrokes(typed)) }
+  }
+
+  claim if succeeds { @loses_no_reading(result, @keystrokes(typed), record) }
+  claim if succeeds and result is :ambiguous(found) { is_real_choice(found.readings, record) }
+  claim if succeeds and result is :disagrees(found) {
+    @blames_rightly(found, @keystrokes(typed), record)
+  }
+
+  claim if succeeds {
+    (result is :unreadable(_)) == every split: Split {
+      not is_readable(split, @segments, @keystrokes(typed), @lookalikes)
+    }
+  }
 
   for name, value in record {
     segment = @segments.first_where(each => each.name == name) else fail :unknown_segment(name)
@@ -69,7 +92,20 @@ pub fn Format.check(self, typed: Str, record: Record = Map(), max_listed: ListLi
   }
 
   // The extra reading shows whether there are more than can be listed.
-  verdicts.judge(@readings(splits, keys, record, max_listed + 1), record, max_listed)
+  gathered = @readings(splits, keys, record, max_listed + 1)
+  prove every reading in gathered { @is_reading(reading, keys) }
+  prove every other: Reading {
+    if @is_reading(other, keys) {
+      is_represented(other.parts, gathered, record, max_listed + 1)
+    }
+  }
+
+  verdict = verdicts.judge(gathered, record, max_listed)
+  proof if verdict is :disagrees(found) {
+    closest_of_all(self, found, gathered, keys, record, max_listed + 1)
+  }
+
+  verdict
 }
 
 fn is_right_kind(value: Value, segment: Segment) -> Bool {
@@ -99,25 +135,35 @@ fn Format.is_separator(self, c: Char) -> Bool {
 
   (typing.is_common_separator(c)
       or @separators.any(separator => separator.chars.any(each => each == c)))
-    and not @could_be_content(c)
+    and not could_be_content(c, @segments, @lookalikes)
 }
 
-fn Format.could_be_content(self, c: Char) -> Bool {
-  claim result == @may_hold(c)
+fn could_be_content(c: Char, segments: [Segment], lookalikes: Lookalikes) -> Bool {
+  claim result == may_be_content(c, segments, lookalikes)
 
-  @segments.any(segment => not @lookalikes.options(c, segment.alphabet).is_empty())
+  segments.any(segment => not lookalikes.options(c, segment.alphabet).is_empty())
 }
 
 // The rest of this file defines the terms that the claims use.
 
+spec fn Format.can_compare(self, name: Str, value: Value) -> Bool {
+  any segment in @segments {
+    segment.name == name and match value {
+      :text(_) => segment.kind is :text | :choice(_)
+      :number(_) => segment.kind is :number(_)
+      :year(_) => segment.kind is :year(_)
+    }
+  }
+}
+
 spec fn Format.may_drop(self, c: Char) -> Bool {
   (typing.is_gap(c) or any separator in @separators {
     any each in separator.chars { each == c }
-  }) and not @may_hold(c)
+  }) and not may_be_content(c, @segments, @lookalikes)
 }
 
-spec fn Format.may_hold(self, c: Char) -> Bool {
-  any segment in @segments {
-    any meant in segment.alphabet { @lookalikes.may_mean(c, meant, segment.alphabet) }
+spec fn may_be_content(c: Char, segments: [Segment], lookalikes: Lookalikes) -> Bool {
+  any segment in segments {
+    any meant in segment.alphabet { lookalikes.may_mean(c, meant, segment.alphabet) }
   }
 }

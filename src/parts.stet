@@ -87,6 +87,8 @@ pub spec fn is_part(
 ) -> Bool {
   opaque
 
+  claim if result { part.segment == segment.name }
+
   any word: Word {
     may_be_meant(word, keys.map(key => key.char), segment, lookalikes)
       and is_part_for(part, word, segment, keys)

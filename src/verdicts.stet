@@ -34,6 +34,7 @@ pub fn judge(readings: [Reading], record: Record, max_listed: ListLimit) -> Verd
   claim (result is :accepted(_)) == (agreeing_count == 1)
   claim (result is :ambiguous(_)) == (agreeing_count >= 2)
   claim if result is :accepted(chosen) { readings.has(chosen) and agrees(chosen, record) }
+  claim every offered in offered_by(result) { readings.has(offered) }
 
   // A code is never accepted on a guess.
   claim if result is :accepted(chosen) {
@@ -127,6 +128,16 @@ pub fn conflict_in(part: Part, record: Record) -> Conflict? {
 }
 
 // The rest of this file defines the terms that the claims use.
+
+// The readings that a verdict lists.
+pub spec fn offered_by(verdict: Verdict) -> [Reading] {
+  match verdict {
+    :accepted(reading) => [reading]
+    :ambiguous(found) => found.readings
+    :disagrees(found) => found.closest.map(mismatch => mismatch.reading)
+    :unreadable(_) => []
+  }
+}
 
 pub spec fn agrees(reading: Reading, record: Record) -> Bool {
   every part in reading.parts {

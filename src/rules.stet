@@ -1,0 +1,148 @@
+// The terms in which `check` states its rules. They speak of every reading that a code has, and not
+// only of those that the search builds. Nothing here is compiled.
+
+part of formats
+
+// Whether some valid split has a span for each of the reading's parts that can be read as it.
+spec fn Format.is_reading(self, reading: Reading, keys: [Keystroke]) -> Bool {
+  opaque
+
+  claim if result {
+    reading.parts.size == @segments.size
+      and every i, part in reading.parts { part.segment == @segments[i].name }
+  }
+
+  reading.spelling == @joined(spellings_of(reading.parts)) and any split: Split {
+    is_valid(split, @segments, keys, @lookalikes) and @are_parts(reading.parts, split, keys)
+  }
+}
+
+// Every reading that agrees with the record is offered, unless an ambiguity says that it has more.
+spec fn Format.loses_no_reading(self, verdict: Verdict, keys: [Keystroke], record: Record) -> Bool {
+  every other: Reading {
+    if @is_reading(other, keys) and agrees(other, record) {
+      match verdict {
+        :accepted(reading) => are_spelled_alike(reading, other)
+        :ambiguous(found) => found.has_more
+          or any reading in found.readings { are_spelled_alike(reading, other) }
+        :disagrees(_) | :unreadable(_) => false
+      }
+    }
+  }
+}
+
+spec fn are_spelled_alike(a: Reading, b: Reading) -> Bool {
+  spellings_of(a.parts) == spellings_of(b.parts)
+}
+
+spec fn is_real_choice(readings: [Reading], record: Record) -> Bool {
+  readings.size >= 2
+    and readings.all_distinct(reading => spellings_of(reading.parts))
+    and every reading in readings { agrees(reading, record) }
+}
+
+// A segment is named exactly if it's wrong in a reading that's wrong in as few as any.
+spec fn Format.blames_rightly(
+  self,
+  found: Disagreement,
+  keys: [Keystroke],
+  record: Record,
+) -> Bool {
+  opaque
+
+  found.segments.size > 0
+    and found.closest.size > 0
+    and (every mismatch in found.closest {
+      @is_closest(mismatch.reading, keys, record)
+        and mismatch.conflicts == verdicts.conflicts_of(mismatch.reading.parts, record)
+    })
+    and every name: Text {
+      found.segments.has(name) == any reading: Reading {
+        @is_closest(reading, keys, record) and verdicts.is_wrong_in(reading, name, record)
+      }
+    }
+}
+
+spec fn Format.is_closest(self, reading: Reading, keys: [Keystroke], record: Record) -> Bool {
+  @is_reading(reading, keys) and every other: Reading {
+    if @is_reading(other, keys) { wrong_count(reading, record) <= wrong_count(other, record) }
+  }
+}
+
+// The closest of the readings that were gathered are as close as any, and are wrong in the same
+// places.
+proof fn closest_of_all(
+  format: Format,
+  found: Disagreement,
+  gathered: [Reading],
+  keys: [Keystroke],
+  record: Record,
+  enough: Int,
+) {
+  require verdicts.reports_closest(found, gathered, record)
+  require every reading in gathered {
+    format.is_reading(reading, keys) and not agrees(reading, record)
+  }
+
+  require every other: Reading {
+    if format.is_reading(other, keys) {
+      any reading in gathered { is_no_worse(reading.parts, other.parts, record) }
+    }
+  }
+
+  claim format.blames_rightly(found, keys, record)
+
+  prove every reading in gathered {
+    every other: Reading {
+      if is_no_worse(reading.parts, other.parts, record) {
+        wrong_count(reading, record) <= wrong_count(other, record)
+      }
+    }
+  } by {
+    no_worse_counts(reading.parts, other.parts, record)
+  }
+
+  prove every reading in gathered {
+    verdicts.is_closest(reading, gathered, record) == format.is_closest(reading, keys, record)
+  }
+
+  prove every reading in gathered {
+    every other: Reading {
+      every i, part in other.parts {
+        if format.is_closest(other, keys, record)
+            and is_no_worse(reading.parts, other.parts, record)
+            and is_wrong(part, record) {
+          found.segments.has(part.segment)
+        }
+      }
+    }
+  } by {
+    no_worse_counts(reading.parts, other.parts, record)
+    prove verdicts.is_closest(reading, gathered, record)
+    prove is_wrong(reading.parts[i], record)
+    prove reading.parts[i].segment == format.segments[i].name
+      and part.segment == format.segments[i].name
+    prove verdicts.is_wrong_in(reading, part.segment, record)
+  }
+
+  spec first = found.closest[0].reading
+  prove every part in first.parts {
+    if is_wrong(part, record) { found.segments.has(part.segment) }
+  }
+
+  prove found.segments.size > 0
+}
+
+proof fn no_worse_counts(parts: [Part], others: [Part], record: Record) {
+  require is_no_worse(parts, others, record)
+
+  spec count = parts.count(part => is_wrong(part, record))
+  spec other_count = others.count(part => is_wrong(part, record))
+
+  claim count <= other_count
+  claim if count == other_count { is_no_worse(others, parts, record) }
+
+  if parts.size > 0 {
+    no_worse_counts(parts[..parts.size - 1], others[..parts.size - 1], record)
+  }
+}
