@@ -5,9 +5,12 @@ part gathering, gathering_proof, rules
 import ./combinations { count_of, first_combinations, is_combination }
 import ./facts { Record, Value }
 import ./lookalikes { Lookalikes }
-import ./parts { are_best, best_parts, is_part }
+import ./parts as segment_parts {
+  are_best, are_exact, best_parts, is_allowed, is_part, is_standard,
+}
 import ./readings { Part, Reading }
 import ./segments { FormatError, Segment, flawed }
+import ./slips
 import ./splitting { Span, Split, is_readable, is_valid }
 import ./typing { Keystroke }
 import ./verdicts {
@@ -79,6 +82,15 @@ pub fn Format.check(self, typed: Str, record: Record = Map(), max_listed: ListLi
     }
   }
 
+  // No legal character is replaced, and no record's correct code is turned into another's.
+  claim if succeeds {
+    every reading in offered_by(result) { @is_faithful(reading, @keystrokes(typed)) }
+  }
+
+  claim if succeeds and @is_correct(@keystrokes(typed)) {
+    result is not :unreadable(_) and every reading in offered_by(result) { is_uncorrected(reading) }
+  }
+
   for name, value in record {
     segment = @segments.first_where(each => each.name == name) else fail :unknown_segment(name)
     if not is_right_kind(value, segment) { fail :wrong_kind(name) }
@@ -86,6 +98,9 @@ pub fn Format.check(self, typed: Str, record: Record = Map(), max_listed: ListLi
 
   keys = @keystrokes(typed)
   splits = splitting.valid_splits(@segments, keys, @lookalikes)
+  proof readings_are_faithful(self, keys)
+  proof correct_codes_stay(self, keys)
+
   if splits.is_empty() {
     index = splitting.unreadable_segment(@segments, keys, @lookalikes)
     return :unreadable(Unreadable { segment: @segments[index].name })

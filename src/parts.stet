@@ -2,7 +2,7 @@
 
 import ./correcting { may_be_meant, possible_words, suits_value }
 import ./facts { Record }
-import ./lookalikes { Lookalikes }
+import ./lookalikes { Lookalikes, is_case_of }
 import ./readings { Correction, Part }
 import ./segments { Segment, Word, chars_in, decode, standard_spelling }
 import ./splitting { is_legible }
@@ -133,4 +133,73 @@ pub spec fn are_best(
           and (parts.size >= enough or any part in parts { part.spelling == other.spelling })
       }
     }
+}
+
+// Whether a part is in its standard spelling, and has the fact that this spelling says.
+pub spec fn is_standard(part: Part, segment: Segment) -> Bool {
+  word = chars_in(part.spelling)
+  part.segment == segment.name
+    and segment.holds(word)
+    and segment.standard(word) == word
+    and segment.says(word, part.fact)
+}
+
+// Whether some keystrokes are one of a segment's words already.
+pub spec fn are_exact(keys: [Keystroke], segment: Segment) -> Bool {
+  segment.holds(keys.map(key => key.char))
+    and every i in 1..keys.size { keys[i].position == keys[i - 1].position + 1 }
+}
+
+// Whether it replaces an illegal keystroke by a legal character: its other case, or a lookalike.
+pub spec fn is_allowed(
+  correction: Correction,
+  segment: Segment,
+  keys: [Keystroke],
+  lookalikes: Lookalikes,
+) -> Bool {
+  any i, key in keys {
+    key.position == correction.position
+      and key.char == correction.typed
+      and not segment.legal_chars(keys.size, i).has(correction.typed)
+      and segment.legal_chars(keys.size, i).has(correction.meant)
+      and (is_case_of(correction.typed, correction.meant)
+        or lookalikes.look_alike_in_some_case(correction.typed, correction.meant))
+  }
+}
+
+pub proof fn what_a_part_is(
+  part: Part,
+  segment: Segment,
+  keys: [Keystroke],
+  lookalikes: Lookalikes,
+) {
+  require is_part(part, segment, keys, lookalikes)
+
+  claim is_standard(part, segment)
+  claim every correction in part.corrections { is_allowed(correction, segment, keys, lookalikes) }
+
+  prove every word: Word {
+    if segment.holds(word) and is_part_for(part, word, segment, keys) { is_standard(part, segment) }
+  } by {
+    segments.a_spelling_reads_back(segment, word, part.fact)
+  }
+}
+
+pub proof fn a_word_means_itself(keys: [Keystroke], segment: Segment, lookalikes: Lookalikes) {
+  require are_exact(keys, segment)
+
+  spec word = keys.map(key => key.char)
+
+  claim every i, key in keys { segment.legal_chars(keys.size, i).has(key.char) }
+  claim is_legible(keys, segment, lookalikes)
+  claim every part: Part {
+    if is_standard(part, segment)
+        and chars_in(part.spelling) == word
+        and part.corrections.size == 0 {
+      is_part(part, segment, keys, lookalikes)
+    }
+  }
+
+  prove every i, c in word { segment.legal_chars(keys.size, i).has(c) }
+  prove may_be_meant(word, word, segment, lookalikes)
 }

@@ -69,6 +69,145 @@ spec fn Format.is_closest(self, reading: Reading, keys: [Keystroke], record: Rec
   }
 }
 
+// It has a part for each segment, with the fact that its spelling says, and only allowed
+// corrections.
+spec fn Format.is_faithful(self, reading: Reading, keys: [Keystroke]) -> Bool {
+  opaque
+
+  reading.parts.size == @segments.size and any split: Split {
+    split.size == @segments.size and splitting.covers(split, keys.size) and every i, span in split {
+      span.start <= span.end <= keys.size
+        and is_standard(reading.parts[i], @segments[i])
+        and every correction in reading.parts[i].corrections {
+          is_allowed(correction, @segments[i], keys[span.start..span.end], @lookalikes)
+        }
+    }
+  }
+}
+
+// Whether the code can be cut into words of its segments, just as it was typed.
+spec fn Format.is_correct(self, keys: [Keystroke]) -> Bool {
+  opaque
+
+  any split: Split { @is_exact(split, keys) }
+}
+
+spec fn Format.is_exact(self, split: [Span], keys: [Keystroke]) -> Bool {
+  split.size == @segments.size and splitting.covers(split, keys.size) and every i, span in split {
+    span.start <= span.end <= keys.size and are_exact(keys[span.start..span.end], @segments[i])
+  }
+}
+
+spec fn is_uncorrected(reading: Reading) -> Bool {
+  every part in reading.parts { part.corrections.size == 0 }
+}
+
+proof fn readings_are_faithful(format: Format, keys: [Keystroke]) {
+  claim every reading: Reading {
+    if format.is_reading(reading, keys) { format.is_faithful(reading, keys) }
+  }
+
+  prove every reading: Reading {
+    every split: Split {
+      every i, span in split {
+        if format.are_parts(reading.parts, split, keys) {
+          is_standard(reading.parts[i], format.segments[i])
+            and every correction in reading.parts[i].corrections {
+              is_allowed(
+                correction,
+                format.segments[i],
+                keys[span.start..span.end],
+                format.lookalikes,
+              )
+            }
+        }
+      }
+    }
+  } by {
+    segment_parts.what_a_part_is(
+      reading.parts[i],
+      format.segments[i],
+      keys[span.start..span.end],
+      format.lookalikes,
+    )
+  }
+}
+
+proof fn correct_codes_stay(format: Format, keys: [Keystroke]) {
+  claim if format.is_correct(keys) {
+    (any split: Split { is_readable(split, format.segments, keys, format.lookalikes) })
+      and every reading: Reading {
+        if format.is_reading(reading, keys) { is_uncorrected(reading) }
+      }
+  }
+
+  prove every exact: Split {
+    if format.is_exact(exact, keys) { is_readable(exact, format.segments, keys, format.lookalikes) }
+  } by {
+    exact_replaces_nothing(format, exact, keys)
+  }
+
+  prove every exact: Split {
+    every split: Split {
+      every reading: Reading {
+        if format.is_exact(exact, keys)
+            and is_valid(split, format.segments, keys, format.lookalikes)
+            and format.are_parts(reading.parts, split, keys) {
+          is_uncorrected(reading)
+        }
+      }
+    }
+  } by {
+    exact_replaces_nothing(format, exact, keys)
+    splitting.an_exact_split_wins(exact, split, format.segments, keys, format.lookalikes)
+    prove every i, span in split { reading.parts[i].corrections.size == 0 } by {
+      segment_parts.what_a_part_is(
+        reading.parts[i],
+        format.segments[i],
+        keys[span.start..span.end],
+        format.lookalikes,
+      )
+      prove every offset, key in keys[span.start..span.end] {
+        format.segments[i].legal_chars(span.end - span.start, offset).has(key.char)
+      } by {
+        prove not slips.replaces(split, span.start + offset, format.segments, keys)
+      }
+
+      prove every correction in reading.parts[i].corrections {
+        not is_allowed(
+          correction,
+          format.segments[i],
+          keys[span.start..span.end],
+          format.lookalikes,
+        )
+      }
+
+      prove reading.parts[i].corrections.first() is none
+    }
+  }
+}
+
+proof fn exact_replaces_nothing(format: Format, split: [Span], keys: [Keystroke]) {
+  require format.is_exact(split, keys)
+
+  claim is_readable(split, format.segments, keys, format.lookalikes)
+  claim every index: Int { not slips.replaces(split, index, format.segments, keys) }
+
+  prove every i, span in split {
+    splitting.is_legible(keys[span.start..span.end], format.segments[i], format.lookalikes)
+      and every index: Int { not slips.is_illegal(index, span, format.segments[i], keys) }
+  } by {
+    segment_parts.a_word_means_itself(
+      keys[span.start..span.end],
+      format.segments[i],
+      format.lookalikes,
+    )
+    prove every index in span.start..span.end {
+      keys[span.start..span.end][index - span.start] == keys[index]
+    }
+  }
+}
+
 // The closest of the readings that were gathered are as close as any, and are wrong in the same
 // places.
 proof fn closest_of_all(

@@ -237,7 +237,7 @@ pub spec fn is_readable(
 }
 
 // Whether a split's spans run from 0 to end, with no gap or overlap.
-spec fn covers(split: [Span], end: Int) -> Bool {
+pub spec fn covers(split: [Span], end: Int) -> Bool {
   if split.size == 0 { return end == 0 }
   split[0].start == 0
     and split[split.size - 1].end == end
