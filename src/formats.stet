@@ -1,6 +1,6 @@
 // A kind of code, and the steps that take typed text to a verdict.
 
-part gathering, gathering_proof, rules
+part gathering, gathering_proof, rules, reading_back
 
 import ./combinations { count_of, first_combinations, is_combination }
 import ./facts { Record, Value }
@@ -9,7 +9,7 @@ import ./parts as segment_parts {
   are_best, are_exact, best_parts, is_allowed, is_part, is_standard,
 }
 import ./readings { Part, Reading }
-import ./segments { FormatError, Segment, flawed }
+import ./segments { FormatError, Segment, chars_in, flawed }
 import ./slips
 import ./splitting { Span, Split, is_readable, is_valid }
 import ./typing { Keystroke }
@@ -21,6 +21,9 @@ import ./verdicts {
 pub type Format { segments: List<Segment>, separators: List<Text>, lookalikes: Lookalikes }
   where separators.size == segments.size
   claim @segments.all_distinct(segment => segment.name)
+  claim every separator in @separators {
+    every c in chars_in(separator) { not may_be_content(c, @segments, @lookalikes) }
+  }
 
 // A value in a record that can't be checked. Skipping it would let a wrong code through.
 pub type RecordError = unknown_segment(Text) | wrong_kind(Text)
@@ -47,10 +50,14 @@ pub fn Format.new(segments: [Segment], lookalikes: [Str] = [], separator: Str = 
   groups = Lookalikes(lookalikes)
   for i, segment in segments {
     invariant segments[..i].all_distinct(each => each.name)
+    invariant every separator_before in separators[..i] {
+      every c in chars_in(separator_before) { not may_be_content(c, segments, groups) }
+    }
 
     name = segment.name
     if segments[..i].any(earlier => earlier.name == name) { fail flawed(name, :repeated_name) }
-    if separators[i].chars.any(c => could_be_content(c, segments, groups)) {
+    chars = separators[i].char_list()
+    if chars.any(c => could_be_content(c, segments, groups)) {
       fail flawed(name, :unclear_separator)
     }
   }
@@ -91,15 +98,19 @@ pub fn Format.check(self, typed: Str, record: Record = Map(), max_listed: ListLi
     result is not :unreadable(_) and every reading in offered_by(result) { is_uncorrected(reading) }
   }
 
+  claim if succeeds { @reads_back(typed, result, record) }
+
   for name, value in record {
     segment = @segments.first_where(each => each.name == name) else fail :unknown_segment(name)
     if not is_right_kind(value, segment) { fail :wrong_kind(name) }
   }
 
   keys = @keystrokes(typed)
+  prove @are_keys_of(keys, chars_in(typed))
   splits = splitting.valid_splits(@segments, keys, @lookalikes)
   proof readings_are_faithful(self, keys)
   proof correct_codes_stay(self, keys)
+  proof standard_spellings_read_back(self, typed, keys, record)
 
   if splits.is_empty() {
     index = splitting.unreadable_segment(@segments, keys, @lookalikes)

@@ -1,0 +1,280 @@
+// Why a standard spelling reads back with the same facts. Nothing here is compiled.
+
+part of formats
+
+// If the text is the standard spelling of some facts that agree with the record, the verdict offers
+// those facts, unless it's an ambiguity that says it has more.
+spec fn Format.reads_back(self, typed: Str, verdict: Verdict, record: Record) -> Bool {
+  opaque
+
+  every written: Reading {
+    if @is_standard_code(written) and written.spelling == typed and agrees(written, record) {
+      match verdict {
+        :accepted(reading) => say_the_same(reading, written)
+        :ambiguous(found) => found.has_more
+          or any reading in found.readings { say_the_same(reading, written) }
+        :disagrees(_) | :unreadable(_) => false
+      }
+    }
+  }
+}
+
+spec fn Format.is_standard_code(self, reading: Reading) -> Bool {
+  reading.spelling == @joined(spellings_of(reading.parts))
+    and reading.parts.size == @segments.size
+    and every i, part in reading.parts { is_standard(part, @segments[i]) }
+}
+
+spec fn say_the_same(a: Reading, b: Reading) -> Bool {
+  a.spelling == b.spelling
+    and a.parts.size == b.parts.size
+    and every i, part in a.parts { part.fact == b.parts[i].fact }
+}
+
+spec fn Format.are_keys_of(self, keys: [Keystroke], chars: [Char]) -> Bool {
+  opaque
+
+  typing.are_from(keys, chars)
+    and every position, c in chars { typing.is_kept(position, keys) == not @may_drop(c) }
+}
+
+spec fn Format.joined_chars(self, spellings: [Text]) -> [Char] {
+  last = spellings.last() else return []
+  @joined_chars(spellings[..spellings.size - 1])
+    + chars_in(@separators.get(spellings.size - 1) else "")
+    + chars_in(last)
+}
+
+// The split that gives each spelling its own characters, if they finish at `end`.
+spec fn split_for(spellings: [Text], end: Size) -> [Span] {
+  claim result.size == spellings.size
+
+  last = spellings.last() else return []
+  start = max(end - chars_in(last).size, 0)
+  split_for(spellings[..spellings.size - 1], start) + [Span { start, end }]
+}
+
+// Whether these are the characters of a spelling, with no separator between them.
+spec fn spell(keys: [Keystroke], word: [Char]) -> Bool {
+  keys.size == word.size
+    and (every i, key in keys { key.char == word[i] })
+    and every i in 1..keys.size { keys[i].position == keys[i - 1].position + 1 }
+}
+
+spec fn cuts_into(split: [Span], keys: [Keystroke], spellings: [Text]) -> Bool {
+  split.size == spellings.size and splitting.covers(split, keys.size) and every i, span in split {
+    span.start <= span.end <= keys.size
+      and spell(keys[span.start..span.end], chars_in(spellings[i]))
+  }
+}
+
+proof fn standard_spellings_read_back(
+  format: Format,
+  typed: Str,
+  keys: List<Keystroke>,
+  record: Record,
+) {
+  require format.are_keys_of(keys, chars_in(typed))
+
+  claim every verdict: Verdict {
+    if format.loses_no_reading(verdict, keys, record)
+        and every reading in offered_by(verdict) { format.is_reading(reading, keys) } {
+      format.reads_back(typed, verdict, record)
+    }
+  }
+
+  prove every written: Reading {
+    if format.is_standard_code(written) and written.spelling == typed and agrees(written, record) {
+      any again: Reading {
+        format.is_reading(again, keys)
+          and agrees(again, record)
+          and are_spelled_alike(again, written)
+      }
+    }
+  } by {
+    spec again = Reading {
+      ..written,
+      parts: written.parts.map(part => Part { ..part, corrections: [] }),
+    }
+
+    prove are_spelled_alike(again, written) and agrees(again, record)
+    a_standard_code_is_a_reading(format, again, keys)
+  }
+
+  prove every written: Reading {
+    every reading: Reading {
+      if format.is_standard_code(written)
+          and format.is_reading(reading, keys)
+          and are_spelled_alike(reading, written) {
+        say_the_same(reading, written)
+      }
+    }
+  } by {
+    readings_are_faithful(format, keys)
+    prove format.is_faithful(reading, keys)
+    prove format.is_standard_code(reading)
+    prove every i, part in reading.parts { part.fact == written.parts[i].fact } by {
+      prove spellings_of(reading.parts)[i] == spellings_of(written.parts)[i]
+      segments.a_word_has_one_fact(
+        format.segments[i],
+        chars_in(part.spelling),
+        part.fact,
+        written.parts[i].fact,
+      )
+    }
+  }
+}
+
+proof fn a_standard_code_is_a_reading(format: Format, reading: Reading, keys: List<Keystroke>) {
+  require format.is_standard_code(reading), is_uncorrected(reading)
+  require format.are_keys_of(keys, chars_in(reading.spelling))
+
+  claim format.is_reading(reading, keys)
+
+  spec spellings = spellings_of(reading.parts)
+  chars_of_joined(format, spellings)
+  chars_are_code_points(reading.spelling)
+  prove chars_in(reading.spelling).map(c => Int(u32(c)))
+    == format.joined_chars(spellings).map(c => Int(u32(c)))
+  same_code_points(chars_in(reading.spelling), format.joined_chars(spellings))
+  prove every i, spelling in spellings {
+    every c in chars_in(spelling) { not format.may_drop(c) }
+  } by {
+    prove format.segments[i].alphabet.has(c)
+    prove format.lookalikes.may_mean(c, c, format.segments[i].alphabet)
+  }
+
+  keys_of_joined(format, keys, spellings)
+  spec split = split_for(spellings, keys.size)
+  prove every i, span in split {
+    are_exact(keys[span.start..span.end], format.segments[i])
+      and is_part(
+        reading.parts[i],
+        format.segments[i],
+        keys[span.start..span.end],
+        format.lookalikes,
+      )
+  } by {
+    prove keys[span.start..span.end].map(key => key.char) == chars_in(reading.parts[i].spelling)
+    segment_parts.a_word_means_itself(
+      keys[span.start..span.end],
+      format.segments[i],
+      format.lookalikes,
+    )
+  }
+
+  exact_replaces_nothing(format, split, keys)
+  splitting.an_exact_split_wins(split, split, format.segments, keys, format.lookalikes)
+  prove format.are_parts(reading.parts, split, keys)
+}
+
+proof fn chars_are_code_points(text: Str) {
+  claim is_utf8(text) and chars_in(text).map(c => Int(u32(c))) == utf8_chars(text)
+}
+
+proof fn same_code_points(a: [Char], b: [Char]) {
+  require a.map(c => Int(u32(c))) == b.map(c => Int(u32(c)))
+
+  claim a == b
+}
+
+proof fn chars_of_joined(format: Format, spellings: [Text]) {
+  claim is_utf8(format.joined(spellings))
+  claim utf8_chars(format.joined(spellings)) == format.joined_chars(spellings).map(c => Int(u32(c)))
+
+  if spellings.last() is some(last) {
+    before = format.joined(spellings[..spellings.size - 1])
+    separator = format.separators.get(spellings.size - 1) else ""
+    chars_of_joined(format, spellings[..spellings.size - 1])
+    chars_are_code_points(separator)
+    chars_are_code_points(last)
+    utf8_join(before, separator)
+    utf8_join(before + separator, last)
+    utf8_chars_join(before, separator)
+    utf8_chars_join(before + separator, last)
+  }
+}
+
+proof fn keys_of_joined(format: Format, keys: [Keystroke], spellings: [Text]) {
+  require keys.size <= 1 << 48, format.are_keys_of(keys, format.joined_chars(spellings))
+  require every spelling in spellings {
+    every c in chars_in(spelling) { not format.may_drop(c) }
+  }
+
+  claim cuts_into(split_for(spellings, keys.size), keys, spellings)
+
+  if spellings.last() is some(last) {
+    earlier = spellings[..spellings.size - 1]
+    separator = chars_in(format.separators.get(spellings.size - 1) else "")
+    start = keys.size - chars_in(last).size
+    prove every c in separator { format.may_drop(c) }
+    a_word_is_kept(format, keys, format.joined_chars(earlier) + separator, chars_in(last))
+    a_separator_is_dropped(format, keys[..start], format.joined_chars(earlier), separator)
+    keys_of_joined(format, keys[..start], earlier)
+    prove spell(keys[start..], chars_in(last))
+    prove every span in split_for(earlier, start) {
+      keys[span.start..span.end] == keys[..start][span.start..span.end]
+    }
+  } else {
+    prove keys.first() is none
+  }
+}
+
+proof fn a_word_is_kept(format: Format, keys: [Keystroke], before: [Char], word: [Char]) {
+  require format.are_keys_of(keys, before + word), every c in word { not format.may_drop(c) }
+
+  spec start = keys.size - word.size
+
+  claim start >= 0 and format.are_keys_of(keys[..start], before)
+  claim every i, c in word {
+    keys[start + i].char == c and keys[start + i].position == before.size + i
+  }
+
+  if word.last() is some(last) {
+    shorter = word[..word.size - 1]
+    prove before + word == (before + shorter) + [last]
+    the_last_character(format, keys, before + shorter, last)
+    a_word_is_kept(format, keys[..keys.size - 1], before, shorter)
+  }
+}
+
+proof fn a_separator_is_dropped(
+  format: Format,
+  keys: [Keystroke],
+  before: [Char],
+  separator: [Char],
+) {
+  require format.are_keys_of(keys, before + separator), every c in separator { format.may_drop(c) }
+
+  claim format.are_keys_of(keys, before)
+
+  if separator.last() is some(last) {
+    shorter = separator[..separator.size - 1]
+    prove before + separator == (before + shorter) + [last]
+    the_last_character(format, keys, before + shorter, last)
+    a_separator_is_dropped(format, keys, before, shorter)
+  }
+}
+
+proof fn the_last_character(format: Format, keys: [Keystroke], before: [Char], last: Char) {
+  require format.are_keys_of(keys, before + [last])
+
+  claim if format.may_drop(last) { format.are_keys_of(keys, before) }
+  claim if not format.may_drop(last) {
+    keys.last() is some(key)
+      and key.char == last
+      and key.position == before.size
+      and format.are_keys_of(keys[..keys.size - 1], before)
+  }
+
+  prove (before + [last])[before.size] == last
+  prove typing.is_kept(before.size, keys) == not format.may_drop(last)
+  prove every position, c in before {
+    typing.is_kept(position, keys) == not format.may_drop(c)
+  } by {
+    prove (before + [last])[position] == c
+  }
+
+  prove every key in keys { key.position <= before.size }
+  prove every i in 1..keys.size { keys[i - 1].position < before.size }
+}
