@@ -101,6 +101,17 @@ test "no other ASCII character is dropped, since it may be where a digit was smu
   expect is_accepted == " \t\n\u{b}\u{c}\r-/._".chars.has(c)
 }
 
+test "the widest numbers are read in full" {
+  (alphabet, width, largest) =
+    each((digits, 18, 999_999_999_999_999_999), ("01", 63, Int.max_value()))
+  format = Format([Segment.number("serial", 1, width, alphabet: alphabet)])
+  typed = alphabet.last_bytes(1).repeat(width)
+  expect summary(format, typed, [("serial", :number(largest))]) == typed
+  expect summary(format, typed, [("serial", :number(each(largest - 1, Int.min_value())))])
+    == "wrong serial"
+  expect summary(format, typed + "0") == "can't read serial"
+}
+
 test "a code with 3^40 readings still gets its exact verdict" {
   format = Format([Segment.text("key", letters + digits, 40)], ["1Il"])
   typed = "l".repeat(40)
