@@ -17,7 +17,6 @@ pub fn first_combinations<T: Owned + Copy + Equal>(lists: [List<T>], limit: Int)
 
   var found = List<List<T>>()
   for number in 0..limit {
-    invariant found.size == number and number <= count_of(lists)
     invariant every i, picks in found { picks == nth(lists, i) }
 
     picks = combination(lists, number) else break
@@ -39,7 +38,6 @@ pub fn first_combinations<T: Owned + Copy + Equal>(lists: [List<T>], limit: Int)
     if is_combination(picks, lists) and count_of(lists) <= limit { found.has(picks) }
   } by {
     each_has_a_number(picks, lists)
-    prove found[number_of(picks, lists)] == picks
   }
 
   found
@@ -102,9 +100,6 @@ proof fn each_number_has_its_own<T: Exact>(lists: [List<T>], number: Int) {
 
   if lists.last() is some(last) {
     each_number_has_its_own(lists[..lists.size - 1], number / last.size)
-    prove if last.all_distinct(item => item) {
-      last.find(last[number % last.size]) == number % last.size
-    }
   }
 }
 
@@ -116,11 +111,6 @@ proof fn each_has_a_number<T: Exact>(picks: [T], lists: [List<T>]) {
 
   if lists.last() is some(last) {
     each_has_a_number(picks[..picks.size - 1], lists[..lists.size - 1])
-    index_splits(
-      number_of(picks[..picks.size - 1], lists[..lists.size - 1]),
-      last.find(picks[picks.size - 1]) else 0,
-      last.size,
-    )
   }
 }
 

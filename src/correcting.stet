@@ -44,11 +44,6 @@ pub fn possible_words(
     }
   }
 
-  prove every word: Word {
-    may_be_meant(word, typed, segment, lookalikes)
-      == (is_combination(word, options) and segment.holds(word))
-  }
-
   words_among(options, segment, known, enough)
 }
 
@@ -77,7 +72,7 @@ fn words_among(options: [List<Char>], segment: Segment, known: Value?, enough: I
       }
 
       proof combinations.count_is_bounded(options, 10)
-      prove count_of(options) <= four_digit_years by { cases options.size }
+      prove count_of(options) <= four_digit_years
       first_combinations(options, four_digit_years)
     }
     :text | :number(_) => {

@@ -49,7 +49,6 @@ pub fn Format.new(segments: [Segment], lookalikes: [Str] = [], separator: Str = 
 
   groups = Lookalikes(lookalikes)
   for i, segment in segments {
-    invariant segments[..i].all_distinct(each => each.name)
     invariant every separator_before in separators[..i] {
       every c in chars_in(separator_before) { not may_be_content(c, segments, groups) }
     }
@@ -106,7 +105,6 @@ pub fn Format.check(self, typed: Str, record: Record = Map(), max_listed: ListLi
   }
 
   keys = @keystrokes(typed)
-  prove @are_keys_of(keys, chars_in(typed))
   splits = splitting.valid_splits(@segments, keys, @lookalikes)
   proof readings_are_faithful(self, keys)
   proof correct_codes_stay(self, keys)

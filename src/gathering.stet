@@ -96,7 +96,6 @@ fn Format.conflicting_in(
 
   var conflicting = List<Int>()
   for i, span in split {
-    invariant @is_sound(parts_at, keys, record, enough)
     invariant every j in conflicting { 0 <= j < i }
     invariant every j in 0..i {
       parts_at.get((j, split[j])) is some(parts)
@@ -159,11 +158,7 @@ fn Format.join(self, spellings: [Text]) -> Text {
   claim result == @joined(spellings)
 
   var code = ""
-  for i, spelling in spellings {
-    invariant code == @joined(spellings[..i])
-
-    code.add("{@separators[i]}{spelling}")
-  }
+  for i, spelling in spellings { code.add("{@separators[i]}{spelling}") }
 
   code
 }

@@ -100,12 +100,6 @@ proof fn spellings_tell_apart(a: [Part], b: [Part], choices: [List<Part>]) {
   require every parts in choices { parts.all_distinct(part => part.spelling) }
 
   claim if spellings_of(a) == spellings_of(b) { a == b }
-
-  if spellings_of(a) == spellings_of(b) {
-    prove every i in 0..a.size { a[i] == b[i] } by {
-      prove spellings_of(a)[i] == spellings_of(b)[i]
-    }
-  }
 }
 
 proof fn stays_a_group(
@@ -153,13 +147,6 @@ proof fn serves_its_split(
   require has_enough(group, choices, enough)
 
   claim format.serves(group, conflicting, split, keys, record, enough)
-
-  prove count_of(choices) > 0
-  prove every parts: List<Part> {
-    if format.are_parts(parts, split, keys) {
-      every i in conflicting { is_wrong(parts[i], record) }
-    }
-  }
 
   prove every parts: List<Part> {
     if format.are_parts(parts, split, keys) and are_right(parts, record) and group.size < enough {
@@ -219,10 +206,6 @@ proof fn flattening(
     what_a_group_holds(format, group, conflicts[i], splits, keys, record)
   }
 
-  prove every reading in found {
-    any group in groups { group.values().has(reading) }
-  }
-
   only_one_group_agrees(conflicts, groups, record)
 
   prove every split in splits {
@@ -236,9 +219,6 @@ proof fn flattening(
     }
   } by {
     prove every reading in group.values() { found.has(reading) }
-    prove if conflicting.size == 0 {
-      found.filter(reading => agrees(reading, record)) == group.values()
-    }
 
     a_group_represents(
       format, group, conflicting, parts, split, found, splits, keys, record, enough,
@@ -259,11 +239,6 @@ proof fn what_a_group_holds(
   claim group.values().all_distinct(reading => spellings_of(reading.parts))
   claim every reading in group.values() {
     format.comes_from(reading, splits, keys) and agrees(reading, record) == (conflicting.size == 0)
-  }
-
-  prove every i, reading in group.values() {
-    spellings_of(reading.parts) == group.keys()[i]
-      and is_wrong_at(reading.parts, conflicting, record)
   }
 
   prove every reading in group.values() {

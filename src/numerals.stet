@@ -5,9 +5,7 @@ pub fn value_of(digits: [Char], alphabet: [Char]) -> Int? {
   claim if result is some(value) { value == number_of(digits, alphabet) }
 
   var value = 0
-  for at, digit in digits {
-    invariant value == number_of(digits[..at], alphabet)
-
+  for digit in digits {
     shifted = try value.checked_mul(alphabet.size)
     value = try shifted.checked_add(try alphabet.find(digit))
   }
@@ -81,7 +79,6 @@ pub proof fn a_number_reads_back(value: Int, alphabet: [Char], min_width: Int) {
 
   if value > 0 or min_width > 0 {
     a_number_reads_back(value / alphabet.size, alphabet, min_width - 1)
-    prove alphabet.find(alphabet[value % alphabet.size]) == value % alphabet.size
   }
 }
 
@@ -97,8 +94,6 @@ pub proof fn digits_write_back(digits: [Char], alphabet: [Char], min_width: Int)
   if digits.last() is some(last) {
     before = digits[..digits.size - 1]
     digits_write_back(before, alphabet, min_width - 1)
-    prove number_of(digits, alphabet) / alphabet.size == number_of(before, alphabet)
-    prove number_of(digits, alphabet) % alphabet.size == alphabet.find(last)
   } else {
     zeros_fill_the_width(alphabet, min_width)
   }

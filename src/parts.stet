@@ -48,10 +48,7 @@ pub fn best_parts(
     if words.find(word) is some(i) {
       segments.a_word_has_one_fact(segment, word, other.fact, parts[i].fact)
       segments.chars_tell_texts_apart(other.spelling, parts[i].spelling)
-      prove agreeing.has(parts[i])
     } else {
-      prove not suits_value(word, segment, known)
-      prove known is none
       prove agreeing.size == parts.size
     }
   }

@@ -134,14 +134,11 @@ proof fn a_standard_code_is_a_reading(format: Format, reading: Reading, keys: Li
   spec spellings = spellings_of(reading.parts)
   chars_of_joined(format, spellings)
   chars_are_code_points(reading.spelling)
-  prove chars_in(reading.spelling).map(c => Int(u32(c)))
-    == format.joined_chars(spellings).map(c => Int(u32(c)))
   same_code_points(chars_in(reading.spelling), format.joined_chars(spellings))
   prove every i, spelling in spellings {
     every c in chars_in(spelling) { not format.may_drop(c) }
   } by {
     prove format.segments[i].alphabet.has(c)
-    prove format.lookalikes.may_mean(c, c, format.segments[i].alphabet)
   }
 
   keys_of_joined(format, keys, spellings)
@@ -163,9 +160,9 @@ proof fn a_standard_code_is_a_reading(format: Format, reading: Reading, keys: Li
     )
   }
 
+  // The split that the spelling was written in replaces nothing, so no other can beat it.
   exact_replaces_nothing(format, split, keys)
   splitting.an_exact_split_wins(split, split, format.segments, keys, format.lookalikes)
-  prove format.are_parts(reading.parts, split, keys)
 }
 
 proof fn chars_are_code_points(text: Str) {
@@ -187,11 +184,7 @@ proof fn chars_of_joined(format: Format, spellings: [Text]) {
     separator = format.separators.get(spellings.size - 1) else ""
     chars_of_joined(format, spellings[..spellings.size - 1])
     chars_are_code_points(separator)
-    chars_are_code_points(last)
     utf8_join(before, separator)
-    utf8_join(before + separator, last)
-    utf8_chars_join(before, separator)
-    utf8_chars_join(before + separator, last)
   }
 }
 
@@ -207,16 +200,8 @@ proof fn keys_of_joined(format: Format, keys: [Keystroke], spellings: [Text]) {
     earlier = spellings[..spellings.size - 1]
     separator = chars_in(format.separators.get(spellings.size - 1) else "")
     start = keys.size - chars_in(last).size
-    prove every c in separator { format.may_drop(c) }
     a_word_is_kept(format, keys, format.joined_chars(earlier) + separator, chars_in(last))
-    a_separator_is_dropped(format, keys[..start], format.joined_chars(earlier), separator)
     keys_of_joined(format, keys[..start], earlier)
-    prove spell(keys[start..], chars_in(last))
-    prove every span in split_for(earlier, start) {
-      keys[span.start..span.end] == keys[..start][span.start..span.end]
-    }
-  } else {
-    prove keys.first() is none
   }
 }
 
@@ -232,49 +217,6 @@ proof fn a_word_is_kept(format: Format, keys: [Keystroke], before: [Char], word:
 
   if word.last() is some(last) {
     shorter = word[..word.size - 1]
-    prove before + word == (before + shorter) + [last]
-    the_last_character(format, keys, before + shorter, last)
     a_word_is_kept(format, keys[..keys.size - 1], before, shorter)
   }
-}
-
-proof fn a_separator_is_dropped(
-  format: Format,
-  keys: [Keystroke],
-  before: [Char],
-  separator: [Char],
-) {
-  require format.are_keys_of(keys, before + separator), every c in separator { format.may_drop(c) }
-
-  claim format.are_keys_of(keys, before)
-
-  if separator.last() is some(last) {
-    shorter = separator[..separator.size - 1]
-    prove before + separator == (before + shorter) + [last]
-    the_last_character(format, keys, before + shorter, last)
-    a_separator_is_dropped(format, keys, before, shorter)
-  }
-}
-
-proof fn the_last_character(format: Format, keys: [Keystroke], before: [Char], last: Char) {
-  require format.are_keys_of(keys, before + [last])
-
-  claim if format.may_drop(last) { format.are_keys_of(keys, before) }
-  claim if not format.may_drop(last) {
-    keys.last() is some(key)
-      and key.char == last
-      and key.position == before.size
-      and format.are_keys_of(keys[..keys.size - 1], before)
-  }
-
-  prove (before + [last])[before.size] == last
-  prove typing.is_kept(before.size, keys) == not format.may_drop(last)
-  prove every position, c in before {
-    typing.is_kept(position, keys) == not format.may_drop(c)
-  } by {
-    prove (before + [last])[position] == c
-  }
-
-  prove every key in keys { key.position <= before.size }
-  prove every i in 1..keys.size { keys[i - 1].position < before.size }
 }

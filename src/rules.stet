@@ -143,8 +143,6 @@ proof fn correct_codes_stay(format: Format, keys: [Keystroke]) {
 
   prove every exact: Split {
     if format.is_exact(exact, keys) { is_readable(exact, format.segments, keys, format.lookalikes) }
-  } by {
-    exact_replaces_nothing(format, exact, keys)
   }
 
   prove every exact: Split {
@@ -167,20 +165,6 @@ proof fn correct_codes_stay(format: Format, keys: [Keystroke]) {
         keys[span.start..span.end],
         format.lookalikes,
       )
-      prove every offset, key in keys[span.start..span.end] {
-        format.segments[i].legal_chars(span.end - span.start, offset).has(key.char)
-      } by {
-        prove not slips.replaces(split, span.start + offset, format.segments, keys)
-      }
-
-      prove every correction in reading.parts[i].corrections {
-        not is_allowed(
-          correction,
-          format.segments[i],
-          keys[span.start..span.end],
-          format.lookalikes,
-        )
-      }
 
       prove reading.parts[i].corrections.first() is none
     }
@@ -202,9 +186,6 @@ proof fn exact_replaces_nothing(format: Format, split: [Span], keys: [Keystroke]
       format.segments[i],
       format.lookalikes,
     )
-    prove every index in span.start..span.end {
-      keys[span.start..span.end][index - span.start] == keys[index]
-    }
   }
 }
 
@@ -237,8 +218,6 @@ proof fn closest_of_all(
         wrong_count(reading, record) <= wrong_count(other, record)
       }
     }
-  } by {
-    no_worse_counts(reading.parts, other.parts, record)
   }
 
   prove every reading in gathered {
@@ -257,10 +236,7 @@ proof fn closest_of_all(
     }
   } by {
     no_worse_counts(reading.parts, other.parts, record)
-    prove verdicts.is_closest(reading, gathered, record)
     prove is_wrong(reading.parts[i], record)
-    prove reading.parts[i].segment == format.segments[i].name
-      and part.segment == format.segments[i].name
     prove verdicts.is_wrong_in(reading, part.segment, record)
   }
 
@@ -268,8 +244,6 @@ proof fn closest_of_all(
   prove every part in first.parts {
     if is_wrong(part, record) { found.segments.has(part.segment) }
   }
-
-  prove found.segments.size > 0
 }
 
 proof fn no_worse_counts(parts: [Part], others: [Part], record: Record) {

@@ -261,6 +261,8 @@ internal proof fn spellings_differ(segment: Segment, a: [Char], b: [Char]) {
 
   if segment.kind is :number(padding) {
     numerals.a_number_reads_back(number_of(a, segment.alphabet), segment.alphabet, padding.width)
+
+    // Equal spellings would have equal values, and so equal digits at this width.
     numerals.a_number_reads_back(number_of(b, segment.alphabet), segment.alphabet, padding.width)
     numerals.digits_write_back(a, segment.alphabet, a.size)
     numerals.digits_write_back(b, segment.alphabet, b.size)

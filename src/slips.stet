@@ -15,15 +15,6 @@ pub fn slips_in(split: [Span], segments: [Segment], keys: [Keystroke]) -> Slips 
 
   var replaced = List<Int>(), lookalikes = List<Int>()
   for i, span in split {
-    invariant every index: Int {
-      replaced.has(index) == any j in 0..i { is_illegal(index, split[j], segments[j], keys) }
-    }
-
-    invariant every index: Int {
-      lookalikes.has(index)
-        == any j in 0..i { is_illegal_in_any_case(index, split[j], segments[j], keys) }
-    }
-
     spec replaced_before = replaced
     spec lookalikes_before = lookalikes
     for offset, key in keys[span.start..span.end] {
@@ -58,8 +49,6 @@ pub fn which_are_fewest(all: [Slips]) -> List<Bool> {
 
   // Comparing each with only these takes far less time than comparing every pair.
   rivals = unbeaten(all)
-  prove every own in all { own.are_fewest_of(rivals) == own.are_fewest_of(all) }
-  prove all.is_empty() or rivals[0].are_fewest_of(rivals)
 
   all.map(own => rivals.all(rival => not rival.are_within(own) or own.are_within(rival)))
 }
@@ -72,6 +61,7 @@ fn unbeaten(all: [Slips]) -> List<Slips> {
 
   var kept = List<Slips>()
   for at, slips in all {
+    // None that's kept beats another, and each that's dropped is no better than one that's kept.
     invariant every best in kept { all.has(best) and best.are_fewest_of(kept) }
     invariant every earlier in all[..at] {
       any best in kept { best.lie_within(earlier) }

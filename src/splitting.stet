@@ -24,7 +24,6 @@ pub fn valid_splits(segments: [Segment], keys: [Keystroke], lookalikes: Lookalik
 
   splits = readable_splits(segments, keys, lookalikes)
   all_slips = splits.map(split => slips_in(split, segments, keys))
-  prove every i, split in splits { all_slips[i].are_those_of(split, segments, keys) }
 
   are_fewest = slips.which_are_fewest(all_slips)
   prove every i, split in splits {
@@ -301,6 +300,7 @@ proof fn fewest_are_valid(
     all_slips[i].lie_within(all_slips[at]) == slips_no_more(rival, splits[at], segments, keys)
       and all_slips[at].lie_within(all_slips[i]) == slips_no_more(splits[at], rival, segments, keys)
   } by {
+    // The lists of slips compare as their splits do, both ways round.
     slips.compare(all_slips[i], rival, all_slips[at], splits[at], segments, keys)
     slips.compare(all_slips[at], splits[at], all_slips[i], rival, segments, keys)
   }

@@ -21,7 +21,6 @@ pub fn keystrokes(text: Str, is_separator: fn(Char) -> Bool) -> List<Keystroke> 
   var keys = List<Keystroke>()
   for position, char in text.char_list() {
     invariant are_from(keys, chars) and every key in keys { key.position < position }
-    invariant every at in 0..position { is_kept(at, keys) == not is_separator(chars[at]) }
 
     if not is_separator(char) { keys.push(Keystroke { char, position }) }
   }

@@ -54,7 +54,6 @@ pub fn judge(readings: [Reading], record: Record, max_listed: ListLimit) -> Verd
   claim if result is :disagrees(found) { reports_closest(found, readings, record) }
 
   agreeing = readings.filter(reading => conflicts(reading, record).is_empty())
-  prove agreeing == readings.filter(reading => agrees(reading, record))
 
   match agreeing.size {
     0 => :disagrees(disagreement(readings, record, max_listed))
