@@ -41,6 +41,16 @@ pub RecordError is Shown {
 // goes between the segments of the standard spelling.
 pub fn Format.new(segments: [Segment], lookalikes: [Str] = [], separator: Str = "") -> Format
     fails FormatError {
+  claim if succeeds {
+    result.segments == segments and result.lookalikes.are_declared_by(lookalikes)
+  }
+
+  claim if succeeds {
+    every i, segment in segments {
+      result.separators[i] == (segment.separator else if i == 0 { "" } else { separator })
+    }
+  }
+
   if segments.is_empty() { fail FormatError { segment: none, flaw: :no_segments } }
 
   separators: List<Text> = List.filled_by(segments.size, i => {
@@ -66,29 +76,32 @@ pub fn Format.new(segments: [Segment], lookalikes: [Str] = [], separator: Str = 
 
 // Reads a typed code and compares it with its record. A segment that the record leaves out isn't
 // compared. max_listed cuts short the lists in a verdict, and never changes which verdict it is.
+//
+// The rules are those of NOTES.md, in terms that rules.stet and reading_back.stet define.
 pub fn Format.check(self, typed: Str, record: Record = Map(), max_listed: ListLimit = 20) -> Verdict
     fails RecordError {
   claim fails == any name, value in record { not @can_compare(name, value) }
   claim if succeeds and result is :accepted(reading) { agrees(reading, record) }
 
-  // rules.stet defines these terms.
+  // What a verdict offers is really there, and nothing that agrees is lost (rule 5).
   claim if succeeds {
     every reading in offered_by(result) { @is_reading(reading, @keystrokes(typed)) }
   }
 
   claim if succeeds { @loses_no_reading(result, @keystrokes(typed), record) }
   claim if succeeds and result is :ambiguous(found) { is_real_choice(found.readings, record) }
-  claim if succeeds and result is :disagrees(found) {
-    @blames_rightly(found, @keystrokes(typed), record)
-  }
-
   claim if succeeds {
     (result is :unreadable(_)) == every split: Split {
       not is_readable(split, @segments, @keystrokes(typed), @lookalikes)
     }
   }
 
-  // No legal character is replaced, and no record's correct code is turned into another's.
+  // The segments that are named are the ones that disagree (rule 4).
+  claim if succeeds and result is :disagrees(found) {
+    @blames_rightly(found, @keystrokes(typed), record)
+  }
+
+  // No legal character is replaced, and no correct code is turned into another (rules 1 and 2).
   claim if succeeds {
     every reading in offered_by(result) { @is_faithful(reading, @keystrokes(typed)) }
   }
@@ -97,6 +110,7 @@ pub fn Format.check(self, typed: Str, record: Record = Map(), max_listed: ListLi
     result is not :unreadable(_) and every reading in offered_by(result) { is_uncorrected(reading) }
   }
 
+  // A standard spelling reads back with the same facts (rule 6).
   claim if succeeds { @reads_back(typed, result, record) }
 
   for name, value in record {

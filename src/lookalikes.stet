@@ -7,12 +7,7 @@ import unicode
 pub type Lookalikes { groups: List<List<Char>> }
 
 pub fn Lookalikes.new(groups: [Str]) -> Lookalikes {
-  claim every a: Char {
-    every b: Char {
-      result.look_alike(a, b)
-        == any group in groups { group.char_list().has(a) and group.char_list().has(b) }
-    }
-  }
+  claim result.are_declared_by(groups)
 
   Lookalikes { groups: groups.map(group => group.char_list()) }
 }
@@ -68,6 +63,16 @@ pub spec fn is_case_of(typed: Char, c: Char) -> Bool {
 
 pub spec fn Lookalikes.look_alike(self, a: Char, b: Char) -> Bool {
   any group in @groups { group.has(a) and group.has(b) }
+}
+
+pub spec fn Lookalikes.are_declared_by(self, groups: [Str]) -> Bool {
+  every a: Char {
+    every b: Char {
+      @look_alike(a, b) == any group in groups {
+        group.chars.remaining().has(a) and group.chars.remaining().has(b)
+      }
+    }
+  }
 }
 
 pub spec fn Lookalikes.look_alike_in_some_case(self, typed: Char, meant: Char) -> Bool {

@@ -116,9 +116,8 @@ pub fn Segment.one_of(name: Str, spellings: [Str]) -> Segment fails FormatError 
 pub fn Segment.preceded_by(self, separator: Str) -> Segment { Segment { ..self, separator } }
 
 fn check_shape(name: Str, alphabet: [Char], min_width: Int, max_width: Int) {
-  claim if succeeds {
-    1 <= min_width <= max_width and alphabet.all_distinct(c => c)
-  }
+  claim succeeds
+    == (1 <= min_width <= max_width and alphabet.size > 0 and alphabet.all_distinct(c => c))
 
   if not (1 <= min_width <= max_width) { fail flawed(name, :bad_width) }
   if alphabet.is_empty() { fail flawed(name, :small_alphabet) }
