@@ -144,6 +144,13 @@ test "a record that can't be checked is refused" {
   expect summary(assets(), "OSL24B7", [("year", :number(24))]) fails RecordError.wrong_kind("year")
 }
 
+test "a record's error says which name is at fault" {
+  expect "{RecordError.unknown_segment("yaer")}"
+    == `the record has a value for "yaer", which isn't a segment`
+  expect "{RecordError.wrong_kind("year")}"
+    == `the record's value for "year" isn't the kind that the segment holds`
+}
+
 test "a format that makes no sense is refused" {
   year = Segment.year("year")
   expect Format([]) fails FormatError { flaw: :no_segments, .. }
