@@ -59,19 +59,29 @@ A verdict lists up to `max_listed` readings, 20 by default, and `has_more` says 
 A check takes about 10 µs for a format like the one above. The time grows with the number of ways to split the code: ten segments of one to four characters, all in one alphabet, can have 116,000 splits, which took 0.14 s.
 
 ## What's proved
-- Correcting a segment never replaces a character that is legal in its position. Any other only becomes a legal character that is its other case, or a declared lookalike of either case.
-- The search finds every split in which each segment can be read, and no other. If one of them needs no lookalikes, none that needs them is kept.
-- A two-digit year agrees with that year of every century, and with no other year from 0 on. Text and numbers agree only if they're equal.
-- `check` never accepts a reading with a fact that disagrees with the record.
-- Of the readings that were found, a code is accepted exactly when one agrees with the record, and is ambiguous exactly when several do.
+These hold of what `check` returns, for every format, text and record. The numbers are those of the rules in NOTES.md, which also says what's legal in a position and which splits are valid.
+
+- **Corrections (1, 2).** In every reading that a verdict lists, a character is only replaced if it's illegal in its position. It becomes a legal one that is its other case, or a declared lookalike of either case. Each replacement is listed.
+- **Correct codes (1).** A code that's correct as typed is never unreadable, and no reading of it replaces anything, whatever the record says. A code that can be split without lookalikes is never split with them.
+- **Years (3).** A year of one, two or three digits agrees with every year from 0 on that ends in them, and with no other. One of four digits agrees only with itself. Text and numbers agree only if they're equal.
+- **Facts (4).** A reading has a part for each segment, in its standard spelling, with the fact that this spelling says. None of an accepted reading's facts disagrees with the record.
+- **Blame (4).** A disagreement names a segment exactly if it's wrong in one of the closest readings, listed or not. The listed ones are among the closest, and come with their conflicts.
+- **Ambiguity (5).** Of all the readings of all the valid splits, a code is accepted exactly when one agrees with the record, and is ambiguous exactly when several do. Readings that spell every segment alike count as one. An ambiguity lists at least two that agree, and all of them unless it says `has_more`. A code is unreadable exactly when no split can be read.
+- **Reading back (6).** Take a standard spelling, and a record that its facts agree with. It's accepted with those facts, or else it's ambiguous, and they're listed unless it says `has_more`.
+- **Separators.** A character is dropped exactly if it's a space, a dash, `/`, `.`, `_` or in one of the format's separators, and can't be read as a character of any segment.
+- **Records.** `check` fails exactly when the record has an unknown name, or a value of the wrong kind.
+
+The claims are on `Format.check` in src/formats.stet, and their terms are in src/rules.stet and src/reading_back.stet.
+
+## Where the proofs stop
+- They're about calls that return. That `check` doesn't panic is only tested, and nothing is proved about its time or memory. Indexes, arithmetic and conditions that the compiler can't prove safe are checked at run time.
+- They start from a `Segment`. That it has the alphabet, widths, padding and spellings that you described is only tested, and so is which descriptions are refused. A `Format` is proved to keep the segments, separators and lookalikes that it's given.
+- They take Stet's own libraries' word for what a space, a dash and a character's other case are. A test compares the common separators with a written list, over all of Unicode.
 
 ## What's only tested
-The rest is tested by examples, and against a slow model that lists every code of 10,000 small random formats. That includes:
-- which characters are legal at a position, what their other cases and declared lookalikes are, which need a lookalike, and whether a segment can be read
-- the choice among splits that all need lookalikes
-- turning splits into readings, with their facts and standard spellings, and losing none that matters
-- that a standard spelling reads back with the same facts
-- years of one, three or four digits
-- which segment is blamed
+Besides those:
+- that `has_more` is only set when there are more, that a list is as long as `max_listed` allows, and that a disagreement lists no reading twice
+- the order of a reading's corrections, and `fact(name)` and `corrections()`, which fetch from its parts
+- which segment an unreadable code names, which error a bad record gets, and how facts and errors are printed
 
-Indexes and arithmetic that the compiler can't prove safe are checked at run time.
+There are examples of each, and two slow models. One lists every code of 10,000 tiny random formats. The other compares whole verdicts on 5,000 wider ones, with long segments, other bases, both cases and many separators.
