@@ -59,10 +59,6 @@ pub fn Format.new(segments: [Segment], lookalikes: [Str] = [], separator: Str = 
 
   groups = Lookalikes(lookalikes)
   for i, segment in segments {
-    invariant every separator_before in separators[..i] {
-      every c in chars_in(separator_before) { not may_be_content(c, segments, groups) }
-    }
-
     name = segment.name
     if segments[..i].any(earlier => earlier.name == name) { fail flawed(name, :repeated_name) }
     chars = separators[i].char_list()

@@ -235,6 +235,7 @@ proof fn closest_of_all(
       }
     }
   } by {
+    // Being no worse than a closest reading means being wrong in just the same segments.
     no_worse_counts(reading.parts, other.parts, record)
     prove is_wrong(reading.parts[i], record)
     prove verdicts.is_wrong_in(reading, part.segment, record)

@@ -61,8 +61,10 @@ fn unbeaten(all: [Slips]) -> List<Slips> {
 
   var kept = List<Slips>()
   for at, slips in all {
-    // None that's kept beats another, and each that's dropped is no better than one that's kept.
+    // None that's kept beats another.
     invariant every best in kept { all.has(best) and best.are_fewest_of(kept) }
+
+    // Each that's dropped is no better than one that's kept.
     invariant every earlier in all[..at] {
       any best in kept { best.lie_within(earlier) }
     }
