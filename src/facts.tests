@@ -19,6 +19,11 @@ test "a four-digit year stands only for itself" {
   expect CodedYear { ending: 2024, digits: 4 }.between(0, 20_000) == [2024]
 }
 
+test "a range of years may be left open at an end that has none" {
+  expect CodedYear { ending: 2024, digits: 4 }.between(1900, Int.max_value()) == [2024]
+  expect CodedYear { ending: 24, digits: 2 }.between(Int.min_value(), 299) == [24, 124, 224]
+}
+
 test "a year of any width agrees just when the record's year is written with that ending" {
   digits: YearDigits = each(1, 2, 3, 4)
   known = each(0, 24, 1999, 2024, 3024, 9999, 12_024, 102_024, Int.max_value())
