@@ -1,5 +1,7 @@
 // What a code says, what a record knows, and when the two agree.
 
+import cost
+
 // Four digits are a full year, and fewer are a shortened one.
 pub type YearDigits = Int where 1 <= it <= 4
 
@@ -38,6 +40,9 @@ pub fn CodedYear.between(self, first: Int, last: Int) -> List<Int> {
   claim every year: Int {
     result.has(year) == (first <= year <= last and stands_for(self, year))
   }
+
+  // The time goes by the years that are found, however wide the range is.
+  claim cost.steps() <= 100 * (result.size + 1)
 
   var years = List<Int>()
   for year in first..=last {
