@@ -44,9 +44,34 @@ pub fn CodedYear.between(self, first: Int, last: Int) -> List<Int> {
   // The time goes by the years that are found, however wide the range is.
   claim cost.steps() <= 100 * (result.size + 1)
 
+  // An ending is the earliest year that it stands for, unless it stands for none.
+  if @ending > last or not @could_be(@ending) { return [] }
+
+  match @digits {
+    1 => recurrences(@ending, 10, first, last)
+    2 => recurrences(@ending, 100, first, last)
+    3 => recurrences(@ending, 1000, first, last)
+    else => if first <= @ending { [@ending] } else { [] }
+  }
+}
+
+// The years from first to last that are this far into a decade, a century or a millennium.
+fn recurrences(ending: Int, period: Int, first: Int, last: Int) -> List<Int> {
+  proved require 0 <= ending < period and ending <= last and period >= 10
+
+  claim every year: Int {
+    result.has(year) == (max(first, 0) <= year <= last and year % period == ending)
+  }
+
+  skipped = (max(first, ending) - ending).ceil_div(period)
   var years = List<Int>()
-  for year in first..=last {
-    if @could_be(year) { years.push(year) }
+  for count in skipped..(last - ending) / period + 1 {
+    invariant every year: Int {
+      years.has(year)
+        == (year >= 0 and year % period == ending and skipped <= year / period < count)
+    }
+
+    years.push(count * period + ending)
   }
 
   years

@@ -24,6 +24,14 @@ test "a range of years may be left open at an end that has none" {
   expect CodedYear { ending: 24, digits: 2 }.between(Int.min_value(), 299) == [24, 124, 224]
 }
 
+test "years are listed up to the largest, and none for an ending that no year has" {
+  largest = Int.max_value()
+  expect CodedYear { ending: 7, digits: 2 }.between(largest - 150, largest)
+    == [largest - 100, largest]
+  expect CodedYear { ending: 8, digits: 2 }.between(largest, largest).is_empty()
+  expect CodedYear { ending: each(-1, 100), digits: 2 }.between(Int.min_value(), largest).is_empty()
+}
+
 test "a year of any width agrees just when the record's year is written with that ending" {
   digits: YearDigits = each(1, 2, 3, 4)
   known = each(0, 24, 1999, 2024, 3024, 9999, 12_024, 102_024, Int.max_value())
