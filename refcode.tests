@@ -69,6 +69,22 @@ test "nor is its case changed to make this one's" {
   expect summary(format, "A Ba", [("site", :text("A"))]) == "A-ba"
 }
 
+test "the wrong case is corrected, even where changing it back gives another letter" {
+  (typed, site) = each(("ist", "İST"), ("ΚΩΣ", "κως"), ("gießen", "GIEẞEN"))
+  expect summary(Format([Segment.one_of("site", [site])]), typed) == site
+}
+
+test "a letter that's the other case of two isn't taken for one of them on a guess" {
+  format = Format([Segment.text("site", letters + "İ", 3)])
+  expect summary(format, "ist") == "IST or İST"
+  expect summary(format, "ist", [("site", :text("İST"))]) == "İST"
+}
+
+test "a separator may be typed in the wrong case" {
+  format = Format([Segment.year("year"), Segment.number("week", 2).preceded_by("W")])
+  expect summary(format, "24w07") == "24W07"
+}
+
 test "splits that mean the same aren't ambiguous" {
   format = Format([Segment.number("row", 1, 2), Segment.number("bin", 1, 3, pad_to: 3)])
   expect summary(format, "0001") == "0001"
