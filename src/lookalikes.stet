@@ -33,6 +33,13 @@ pub fn Lookalikes.options(self, typed: Char, legal: [Char]) -> List<Char> {
     }
   }
 
+  // Nor is a character whose case was changed. Changing it back may give another, as with İ and i.
+  claim if not legal.has(typed) {
+    every meant in legal {
+      if typed == unicode.upper_char(meant) or typed == unicode.lower_char(meant) { result.has(meant) }
+    }
+  }
+
   claim every meant: Char { result.has(meant) == @may_mean(typed, meant, legal) }
   claim if legal.all_distinct(c => c) { result.all_distinct(c => c) }
 
