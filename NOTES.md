@@ -18,6 +18,7 @@
 - A split that does without one of another's lookalikes, and has no others, wins even if it changes the case of more characters.
 - A character that may stand for several gives a reading for each, and the record can choose among them.
 - The lookalikes of a character's other case are only tried if neither that case nor a lookalike of its own is legal.
+- Two characters are cases of each other if either becomes the other. So where both I and İ are legal, an i may be either.
 - Groups of lookalikes don't chain: with `0O` and `OQ`, a Q is never a 0.
 - Splits that give every segment the same standard spelling are one reading.
 - A number's standard spelling drops any leading zeros beyond its padding.

@@ -68,7 +68,7 @@ These hold of what `check` returns, for every format, text and record. The numbe
 - **Blame (4).** A disagreement names a segment exactly if it's wrong in one of the closest readings, listed or not. The listed ones are among the closest, and come with their conflicts.
 - **Ambiguity (5).** Of all the readings of all the valid splits, a code is accepted exactly when one agrees with the record, and is ambiguous exactly when several do. Readings that spell every segment alike count as one. An ambiguity lists at least two that agree, and all of them unless it says `has_more`. A code is unreadable exactly when no split can be read.
 - **Reading back (6).** Take a standard spelling, and a record that its facts agree with. It's accepted with those facts, or else it's ambiguous, and they're listed unless it says `has_more`.
-- **Separators.** A character is dropped exactly if it's a space, a dash, `/`, `.`, `_` or in one of the format's separators, and can't be read as a character of any segment.
+- **Separators.** A character is dropped exactly if it's a space, a dash, `/`, `.`, `_` or in one of the format's separators in either case, and can't be read as a character of any segment.
 - **Records.** `check` fails exactly when the record has an unknown name, or a value of the wrong kind.
 
 The claims are on `Format.check` in src/formats.stet, and their terms are in src/rules.stet and src/reading_back.stet.

@@ -4,7 +4,7 @@ part gathering, gathering_proof, rules, reading_back
 
 import ./combinations { count_of, first_combinations, is_combination }
 import ./facts { Record, Value }
-import ./lookalikes { Lookalikes }
+import ./lookalikes { Lookalikes, is_case_of, match_in_some_case }
 import ./parts as segment_parts {
   are_best, are_exact, best_parts, is_allowed, is_part, is_standard,
 }
@@ -168,7 +168,7 @@ fn Format.is_separator(self, c: Char) -> Bool {
   claim result == @may_drop(c)
 
   (typing.is_common_separator(c)
-      or @separators.any(separator => separator.chars.any(each => each == c)))
+      or @separators.any(separator => separator.chars.any(each => match_in_some_case(c, each))))
     and not could_be_content(c, @segments, @lookalikes)
 }
 
@@ -192,7 +192,7 @@ spec fn Format.can_compare(self, name: Str, value: Value) -> Bool {
 
 spec fn Format.may_drop(self, c: Char) -> Bool {
   (typing.is_gap(c) or any separator in @separators {
-    any each in separator.chars { each == c }
+    any each in separator.chars { is_case_of(c, each) }
   }) and not may_be_content(c, @segments, @lookalikes)
 }
 

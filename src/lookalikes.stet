@@ -36,7 +36,9 @@ pub fn Lookalikes.options(self, typed: Char, legal: [Char]) -> List<Char> {
   // Nor is a character whose case was changed. Changing it back may give another, as with İ and i.
   claim if not legal.has(typed) {
     every meant in legal {
-      if typed == unicode.upper_char(meant) or typed == unicode.lower_char(meant) { result.has(meant) }
+      if typed == unicode.upper_char(meant) or typed == unicode.lower_char(meant) {
+        result.has(meant)
+      }
     }
   }
 
@@ -45,19 +47,26 @@ pub fn Lookalikes.options(self, typed: Char, legal: [Char]) -> List<Char> {
 
   if legal.has(typed) { return [typed] }
 
-  forms = cases_of(typed)
-  one_slip = legal.filter(meant => forms.has(meant) or @confuses(typed, meant))
+  one_slip = legal.filter(meant => match_in_some_case(typed, meant) or @confuses(typed, meant))
   if not one_slip.is_empty() { return one_slip }
 
   // This comes last, so that "8B" and "6b" can be told apart.
-  legal.filter(meant => forms.any(form => @confuses(form, meant)))
+  similar = @groups.filter(group => group.any(c => match_in_some_case(typed, c)))
+  legal.filter(meant => similar.any(group => group.has(meant)))
 }
 
 // Whether a character is illegal in both upper and lower case.
 pub fn needs_lookalike(typed: Char, legal: [Char]) -> Bool {
   claim result == every c in legal { not is_case_of(typed, c) }
 
-  not cases_of(typed).any(form => legal.has(form))
+  not legal.any(c => match_in_some_case(typed, c))
+}
+
+// This looks both ways, since İ becomes i, but i becomes I.
+pub fn match_in_some_case(a: Char, b: Char) -> Bool {
+  claim result == is_case_of(a, b)
+
+  cases_of(a).has(b) or cases_of(b).has(a)
 }
 
 fn cases_of(c: Char) -> [Char; 3] { [c, unicode.upper_char(c), unicode.lower_char(c)] }
@@ -65,7 +74,11 @@ fn cases_of(c: Char) -> [Char; 3] { [c, unicode.upper_char(c), unicode.lower_cha
 // The rest of this file defines the terms that the claims use.
 
 pub spec fn is_case_of(typed: Char, c: Char) -> Bool {
-  c == typed or c == unicode.upper_char(typed) or c == unicode.lower_char(typed)
+  c == typed
+    or c == unicode.upper_char(typed)
+    or c == unicode.lower_char(typed)
+    or typed == unicode.upper_char(c)
+    or typed == unicode.lower_char(c)
 }
 
 pub spec fn Lookalikes.look_alike(self, a: Char, b: Char) -> Bool {
@@ -83,9 +96,9 @@ pub spec fn Lookalikes.are_declared_by(self, groups: [Str]) -> Bool {
 }
 
 pub spec fn Lookalikes.look_alike_in_some_case(self, typed: Char, meant: Char) -> Bool {
-  @look_alike(typed, meant)
-    or @look_alike(unicode.upper_char(typed), meant)
-    or @look_alike(unicode.lower_char(typed), meant)
+  any group in @groups {
+    group.has(meant) and any c in group { is_case_of(typed, c) }
+  }
 }
 
 pub spec fn Lookalikes.is_one_slip(self, typed: Char, meant: Char) -> Bool {
