@@ -85,6 +85,20 @@ test "a separator may be typed in the wrong case" {
   expect summary(format, "24w07") == "24W07"
 }
 
+test "a spelling that the code can't be doesn't hide an ambiguity" {
+  layout = [Segment.one_of("category", ["A", "AI", "XL"]), Segment.number("serial", 2, 3)]
+  format = Format(layout, ["1Il"], "-")
+  expect summary(format, "Al23") == "A-123 or AI-23"
+  expect summary(format, "Al23", [("category", :text("A"))]) == "A-123"
+}
+
+test "nor does it let in a split that needs a lookalike, where another needs none" {
+  layout = [Segment.one_of("category", ["A", "AI", "XL"]), Segment.text("shelf", "LM", 1, 2)]
+  format = Format(layout, ["1Il"], "-")
+  expect summary(format, "AlM", [("category", :text("AI"))]) == "wrong category"
+  expect summary(format, "AlM") == "A-LM"
+}
+
 test "splits that mean the same aren't ambiguous" {
   format = Format([Segment.number("row", 1, 2), Segment.number("bin", 1, 3, pad_to: 3)])
   expect summary(format, "0001") == "0001"
