@@ -82,7 +82,7 @@ fn slips(text: Str, code: Code, fields: [Field]) -> Set<Int>? {
       typed = try text.get(at)
       legal = peers.map(peer => peer.text[offset])
       if not could_mean(typed, meant, legal) { return none }
-      if not legal.has(typed) and not legal.has(other_case(typed)) { found.add(at) }
+      if meant != typed and meant != other_case(typed) { found.add(at) }
       at += 1
     }
   }
@@ -90,11 +90,15 @@ fn slips(text: Str, code: Code, fields: [Field]) -> Set<Int>? {
   if text.skip(at, "-") == text.size { found } else { none }
 }
 
+fn widths(code: Code) -> List<Int> { code.map(word => word.text.size) }
+
 fn valid_codes(text: Str, fields: [Field]) -> List<Code> {
   matches = all_codes(fields).filter_map(code => some((code, try slips(text, code, fields))))
-  matches
+  valid_splits = matches
     .filter(((_, own)) => not matches.any(((_, other)) => other != own and own.has_all(other)))
-    .map(((code, _)) => code)
+    .map(((code, _)) => widths(code))
+
+  matches.map(((code, _)) => code).filter(code => valid_splits.has(widths(code)))
 }
 
 fn wrong_segments(code: Code, record: Record) -> List<Text> {

@@ -62,6 +62,10 @@ fn pick(edit rng: Rng, texts: [Str]) -> Text { texts[rng.below(texts.size)] }
 
 fn pick_char(edit rng: Rng, text: Str) -> Char { text.char_list()[rng.below(text.char_count())] }
 
+pub fn random_word(edit rng: Rng, alphabet: Str, width: Size) -> Text {
+  Text.from_chars(List.filled_by(width, _ => pick_char(edit rng, alphabet)))
+}
+
 // Fields that share an alphabet, in either case, can be split in the most ways.
 fn random_field(edit rng: Rng, name: Str, shared_alphabet: Str) -> Field {
   min_width = 1 + rng.below(2) * rng.below(5)
@@ -143,7 +147,7 @@ pub fn random_code(edit rng: Rng, layout: Layout) -> Code {
   layout.fields.map(field => {
     if field.kind is :lookup(entries) { return entries[rng.below(entries.size)].0 }
     width = field.min_width + rng.below(field.max_width - field.min_width + 1)
-    Text.from_chars(List.filled_by(width, _ => pick_char(edit rng, field.alphabet)))
+    random_word(edit rng, field.alphabet, width)
   })
 }
 

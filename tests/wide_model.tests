@@ -2,15 +2,17 @@
 // every width and every character from left to right, and keeps all that it finds.
 
 import random { Rng }
-import refcode { Conflict, Correction, Fact, FormatError, Mismatch, Part, Reading, Record, Value }
+import refcode {
+  Conflict, Correction, Fact, FormatError, ListLimit, Mismatch, Part, Reading, Record, Value,
+}
 import ./samples { Field, Layout, fact_of, other_case }
 
-// A way to read the text up to `end`. The sets hold the positions of the characters that aren't
-// legal as they were typed, and of those that aren't in either case.
+// A way to read the start of the text, with where each part ends. The sets hold the positions of
+// the characters that it replaces, and of those that it replaces by more than their case.
 data Attempt {
-  end: Int = 0,
+  ends: List<Int> = [],
   parts: List<Part> = [],
-  illegal: Set<Int> = Set(),
+  replaced: Set<Int> = Set(),
   confused: Set<Int> = Set(),
 }
 
@@ -46,41 +48,40 @@ fn legal_at(field: Field, width: Int, offset: Int) -> List<Char> {
 // The ways to carry on, if the next field runs from start up to end.
 fn extended(layout: Layout, text: [Char], before: Attempt, start: Int, end: Int) -> List<Attempt> {
   field = layout.fields[before.parts.size]
-  var words: List<Text> = [""], after = Attempt { ..before, end }
+  var words: List<Text> = [""]
   for at in start..end {
     legal = legal_at(field, end - start, at - start)
     words = words.flat_map(word => meanings(layout, text[at], legal).map(c => "{word}{c}"))
-    if not legal.has(text[at]) { after.illegal.add(at) }
-    if not legal.has(text[at]) and not legal.has(other_case(text[at])) { after.confused.add(at) }
   }
 
   if field.kind is :lookup(entries) { words.retain(word => entries.any(entry => entry.0 == word)) }
 
   words.map(word => {
-    var corrections = List<Correction>()
+    var corrections = List<Correction>(), after = before
     for offset, meant in word.char_list() {
       position = start + offset
-      if meant != text[position] {
-        corrections.push(Correction { position, typed: text[position], meant })
-      }
+      if meant == text[position] { continue }
+      corrections.push(Correction { position, typed: text[position], meant })
+      after.replaced.add(position)
+      if meant != other_case(text[position]) { after.confused.add(position) }
     }
 
     spelling = samples.standard_word(field, word)
     part = Part { segment: field.name, spelling, fact: fact_of(field, word), corrections }
-    Attempt { ..after, parts: before.parts + [part] }
+    Attempt { ..after, ends: before.ends + [end], parts: before.parts + [part] }
   })
 }
 
 fn beats(rival: Attempt, own: Attempt) -> Bool {
   if rival.confused != own.confused { return own.confused.has_all(rival.confused) }
-  rival.illegal != own.illegal and own.illegal.has_all(rival.illegal)
+  rival.replaced != own.replaced and own.replaced.has_all(rival.replaced)
 }
 
 fn valid_readings(layout: Layout, text: [Char]) -> List<Reading> {
   var attempts: List<Attempt> = [Attempt {}]
   for field in layout.fields {
     attempts = attempts.flat_map(before => {
-      start = past_separators(layout, text, before.end)
+      start = past_separators(layout, text, before.ends.last() else 0)
       var longer = List<Attempt>()
       for end in start + field.min_width..=min(start + field.max_width, text.size) {
         longer.append(extended(layout, text, before, start, end))
@@ -90,11 +91,13 @@ fn valid_readings(layout: Layout, text: [Char]) -> List<Reading> {
     })
   }
 
-  attempts.retain(attempt => past_separators(layout, text, attempt.end) == text.size)
+  attempts.retain(attempt => past_separators(layout, text, attempt.ends.last() else 0) == text.size)
   var rivals = List<Attempt>()
   for attempt in attempts { rivals.push_unique(Attempt { ..attempt, parts: [] }) }
 
-  attempts.filter(own => not rivals.any(rival => beats(rival, own))).map(own => {
+  // A split is judged by its best readings, and then all of its readings count.
+  unbeaten = rivals.filter(own => not rivals.any(rival => beats(rival, own)))
+  attempts.filter(own => unbeaten.any(best => best.ends == own.ends)).map(own => {
     spelling = samples.standard_code(layout, own.parts.map(part => part.spelling))
     Reading { spelling, parts: own.parts }
   })
@@ -134,8 +137,10 @@ fn compare(edit rng: Rng) -> Text {
   code = samples.random_code(edit rng, layout)
   text = samples.mistyped(edit rng, layout, code)
   record = samples.random_record(edit rng, layout, code)
-  limit = 2 + rng.below(3)
+  compare_verdicts(layout, text, record, 2 + rng.below(3))
+}
 
+fn compare_verdicts(layout: Layout, text: Str, record: Record, limit: ListLimit) -> Text {
   valid = valid_readings(layout, text.char_list()).map(reading => mismatch_of(reading, record))
   fewest = valid.map(each => each.conflicts.size).min()
   closest = valid.filter(each => each.conflicts.size == fewest)
@@ -182,4 +187,26 @@ test "every verdict is the model's, down to its facts, corrections and conflicts
 test "a verdict is the model's, from any seed" (seed: u32) {
   var rng = random.new(seed)
   _ = compare(edit rng)
+}
+
+// An l is the wrong case of an L, and a lookalike of an I or a 1. So which slips a split needs
+// depends on which spellings are listed, and random layouts seldom have the ones that matter.
+test "a verdict is the model's, where the listed spellings decide what needs a lookalike" {
+  var rng = random.new(1)
+  for _ in 0..2_000 {
+    fields = List.filled_by(2 + rng.below(2), i => {
+      words = Set.of(List.filled_by(8, _ => samples.random_word(edit rng, "IL1", 1 + rng.below(3))))
+      entries = words.keys().map(word => (word, word))
+      Field { name: "{i}", kind: :lookup(entries), alphabet: "IL1", min_width: 1, max_width: 3 }
+    })
+
+    layout = Layout { fields, groups: ["1Il"] }
+    record = samples.random_record(edit rng, layout, samples.random_code(edit rng, layout))
+    _ = compare_verdicts(
+      layout,
+      samples.random_word(edit rng, "lllIL1i", 2 * fields.size),
+      record,
+      20,
+    )
+  }
 }
