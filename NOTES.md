@@ -14,6 +14,7 @@
 6. A standard spelling can always be read back, with the same facts.
 
 ## Other rules
+- A split is judged by the readings that it really has: it's valid if one of them is beaten by no reading of any split, and then all of them count.
 - Splits that need lookalikes in different places are all valid, even if one needs fewer. So are those with the same lookalikes, if each changes the case of a character that the other leaves alone.
 - A split that does without one of another's lookalikes, and has no others, wins even if it changes the case of more characters.
 - A character that may stand for several gives a reading for each, and the record can choose among them.

@@ -1,76 +1,128 @@
 // What a split has to replace in a typed code, and which splits replace the least.
 
-import ./lookalikes { is_case_of, needs_lookalike }
-import ./segments { Segment }
-import ./splitting { Span }
+part slips_proof
+
+import ./correcting { may_be_meant, possible_words }
+import ./lookalikes { Lookalikes, is_case_of, match_in_some_case, needs_lookalike }
+import ./segments { Segment, Word }
+import ./splitting { Span, covers, is_legible }
 import ./typing { Keystroke }
 
-// The keystrokes that a split has to replace, and those of them that no change of case would mend.
-pub data Slips { replaced: List<Int>, lookalikes: List<Int> }
+// How a typed character differs from the one that it's read as.
+pub type Slip = exact | wrong_case | lookalike
 
-pub fn slips_in(split: [Span], segments: [Segment], keys: [Keystroke]) -> Slips {
-  require split.size == segments.size
+// There's one for each keystroke.
+pub type Slips = List<Slip>
 
-  claim result.are_those_of(split, segments, keys)
+// The slips of a split's best readings.
+pub fn slips_in(
+  split: [Span],
+  segments: [Segment],
+  keys: [Keystroke],
+  lookalikes: Lookalikes,
+) -> List<Slips> {
+  proved require splitting.is_readable(split, segments, keys, lookalikes)
 
-  var replaced = List<Int>(), lookalikes = List<Int>()
+  claim are_best_of(result, split, segments, keys, lookalikes)
+
+  var found: List<Slips> = [[]]
   for i, span in split {
-    spec replaced_before = replaced
-    spec lookalikes_before = lookalikes
-    for offset, key in keys[span.start..span.end] {
-      invariant every index: Int {
-        replaced.has(index)
-          == (replaced_before.has(index)
-            or (index < span.start + offset and is_illegal(index, span, segments[i], keys)))
-      }
+    invariant are_best_of(found, split[..i], segments, keys, lookalikes)
 
-      invariant every index: Int {
-        lookalikes.has(index)
-          == (lookalikes_before.has(index)
-            or (index < span.start + offset
-              and is_illegal_in_any_case(index, span, segments[i], keys)))
-      }
+    endings = segment_slips(segments[i], keys[span.start..span.end], lookalikes)
+    longer = found.flat_map(start => endings.map(ending => start + ending))
+    proof best_slips_join(found, endings, longer, split[..i + 1], segments, keys, lookalikes)
+    found = longer
+  }
 
-      legal = segments[i].legal_at(span.end - span.start, offset)
-      if legal.has(key.char) { continue }
-      replaced.push(span.start + offset)
-      if needs_lookalike(key.char, legal) { lookalikes.push(span.start + offset) }
+  found
+}
+
+fn segment_slips(segment: Segment, keys: [Keystroke], lookalikes: Lookalikes) -> List<Slips> {
+  proved require is_legible(keys, segment, lookalikes)
+
+  claim are_best_in(result, segment, keys, lookalikes)
+
+  // A character's other case may be legal only in spellings that the others rule out.
+  if segment.kind is :choice(_) {
+    words = possible_words(segment, typing.chars_of(keys), lookalikes, none, Int.max_value())
+    all = words.map(word => slips_between(keys, word))
+    prove every slips: Slips {
+      every i, word in words {
+        if are_slips(slips, keys, word) { all[i] == slips }
+      }
+    }
+
+    prove every slips: Slips {
+      all.has(slips) == has_word_with(slips, segment, keys, lookalikes)
+    }
+
+    return unbeaten(all)
+  }
+
+  least = keys.map(key => least_slip(key.char, segment.alphabet))
+  proof least_slips_are_best(least, segment, keys, lookalikes)
+  [least]
+}
+
+fn slips_between(keys: [Keystroke], word: [Char]) -> Slips {
+  proved require word.size == keys.size
+
+  claim are_slips(result, keys, word)
+
+  List.filled_by(keys.size, i => least_slip(keys[i].char, [word[i]]))
+}
+
+fn least_slip(typed: Char, legal: [Char]) -> Slip {
+  claim result == least_slip_to(typed, legal)
+
+  if legal.has(typed) {
+    :exact
+  } else if needs_lookalike(typed, legal) {
+    :lookalike
+  } else {
+    :wrong_case
+  }
+}
+
+// Says of each split whether it has some slips that none has fewer than.
+pub fn which_have_fewest(by_split: [List<Slips>]) -> List<Bool> {
+  claim result.size == by_split.size
+  claim every i, own in by_split {
+    result[i] == any slips in own {
+      every others in by_split { are_fewest_of(slips, others) }
     }
   }
 
-  Slips { replaced, lookalikes }
+  // Comparing each with only these takes far less time than comparing every pair.
+  rivals = unbeaten(by_split.flat_map(own => own))
+
+  by_split.map(own => own.any(slips => not is_beaten(slips, rivals)))
 }
 
-// Says of each whether there's none with fewer.
-pub fn which_are_fewest(all: [Slips]) -> List<Bool> {
-  claim result.size == all.size
-  claim every i, own in all { result[i] == own.are_fewest_of(all) }
-  claim all.is_empty() or any i in 0..all.size { result[i] }
+fn is_beaten(slips: [Slip], rivals: [Slips]) -> Bool {
+  claim result == not are_fewest_of(slips, rivals)
 
-  // Comparing each with only these takes far less time than comparing every pair.
-  rivals = unbeaten(all)
-
-  all.map(own => rivals.all(rival => not rival.are_within(own) or own.are_within(rival)))
+  rivals.any(rival => are_within(rival, slips) and not are_within(slips, rival))
 }
 
 fn unbeaten(all: [Slips]) -> List<Slips> {
-  claim every best in result { all.has(best) and best.are_fewest_of(result) }
+  claim every best in result { all.has(best) }
   claim every slips in all {
-    any best in result { best.lie_within(slips) }
+    any best in result { slips_no_more(best, slips) }
   }
 
   var kept = List<Slips>()
   for at, slips in all {
-    // None that's kept beats another.
-    invariant every best in kept { all.has(best) and best.are_fewest_of(kept) }
+    invariant every best in kept { all.has(best) }
 
     // Each that's dropped is no better than one that's kept.
     invariant every earlier in all[..at] {
-      any best in kept { best.lie_within(earlier) }
+      any best in kept { slips_no_more(best, earlier) }
     }
 
-    if kept.any(best => best.are_within(slips)) { continue }
-    kept.retain(best => not slips.are_within(best))
+    if kept.any(best => are_within(best, slips)) { continue }
+    kept.retain(best => not are_within(slips, best))
     kept.push(slips)
   }
 
@@ -78,121 +130,150 @@ fn unbeaten(all: [Slips]) -> List<Slips> {
 }
 
 // Lookalikes count first, since the wrong case is a much likelier slip.
-fn Slips.are_within(self, other: Slips) -> Bool {
-  claim result == @lie_within(other)
+fn are_within(slips: [Slip], others: [Slip]) -> Bool {
+  require slips.size == others.size
 
-  is_subset(@lookalikes, other.lookalikes)
-    and (not is_subset(other.lookalikes, @lookalikes) or is_subset(@replaced, other.replaced))
+  claim result == slips_no_more(slips, others)
+
+  var saves_a_lookalike = false, adds_a_case = false
+  for i, slip in slips {
+    invariant confuses_no_more(slips[..i], others[..i])
+    invariant saves_a_lookalike
+      == any j in 0..i { slips[j] != :lookalike and others[j] == :lookalike }
+    invariant adds_a_case == any j in 0..i { slips[j] == :wrong_case and others[j] == :exact }
+
+    if slip == :lookalike and others[i] != :lookalike { return false }
+    if slip != :lookalike and others[i] == :lookalike { saves_a_lookalike = true }
+    if slip == :wrong_case and others[i] == :exact { adds_a_case = true }
+  }
+
+  saves_a_lookalike or not adds_a_case
 }
-
-fn is_subset(indexes: [Int], others: [Int]) -> Bool { indexes.all(index => others.has(index)) }
 
 // The rest of this file defines the terms that the claims use.
 
-// Whether a split is at least as close to what was typed as another is.
-pub spec fn slips_no_more(
-  split: [Span],
-  other: [Span],
-  segments: [Segment],
-  keys: [Keystroke],
-) -> Bool {
-  confuses_no_more(split, other, segments, keys)
-    and (not confuses_no_more(other, split, segments, keys)
-      or replaces_no_more(split, other, segments, keys))
+// Whether a reading is at least as close to what was typed as another is.
+pub spec fn slips_no_more(slips: [Slip], others: [Slip]) -> Bool {
+  opaque
+
+  confuses_no_more(slips, others)
+    and (not confuses_no_more(others, slips) or replaces_no_more(slips, others))
 }
 
-spec fn replaces_no_more(
-  split: [Span],
-  other: [Span],
-  segments: [Segment],
-  keys: [Keystroke],
-) -> Bool {
-  every index: Int {
-    if replaces(split, index, segments, keys) { replaces(other, index, segments, keys) }
+spec fn confuses_no_more(slips: [Slip], others: [Slip]) -> Bool {
+  slips.size == others.size and every i, slip in slips {
+    if slip == :lookalike { others[i] == :lookalike }
   }
 }
 
-spec fn confuses_no_more(
+spec fn replaces_no_more(slips: [Slip], others: [Slip]) -> Bool {
+  slips.size == others.size and every i, slip in slips {
+    if slip != :exact { others[i] != :exact }
+  }
+}
+
+pub spec fn are_fewest_of(slips: [Slip], all: [Slips]) -> Bool {
+  every rival in all {
+    if slips_no_more(rival, slips) { slips_no_more(slips, rival) }
+  }
+}
+
+spec fn slip_to(typed: Char, meant: Char) -> Slip {
+  if meant == typed { :exact } else if is_case_of(typed, meant) { :wrong_case } else { :lookalike }
+}
+
+spec fn least_slip_to(typed: Char, legal: [Char]) -> Slip {
+  if legal.has(typed) {
+    :exact
+  } else if any c in legal { is_case_of(typed, c) } {
+    :wrong_case
+  } else {
+    :lookalike
+  }
+}
+
+spec fn are_slips(slips: [Slip], keys: [Keystroke], word: [Char]) -> Bool {
+  slips.size == keys.size
+    and word.size == keys.size
+    and every i, key in keys { slips[i] == slip_to(key.char, word[i]) }
+}
+
+// Whether the keystrokes can be read as a word of the segment, with just these slips.
+spec fn has_word_with(
+  slips: [Slip],
+  segment: Segment,
+  keys: [Keystroke],
+  lookalikes: Lookalikes,
+) -> Bool {
+  opaque
+
+  claim if result { slips.size == keys.size }
+
+  any word: Word {
+    may_be_meant(word, keys.map(key => key.char), segment, lookalikes)
+      and are_slips(slips, keys, word)
+  }
+}
+
+// The same for a split, or for its first few spans.
+pub spec fn has_reading_with(
+  slips: [Slip],
   split: [Span],
-  other: [Span],
   segments: [Segment],
   keys: [Keystroke],
+  lookalikes: Lookalikes,
 ) -> Bool {
-  every index: Int {
-    if confuses(split, index, segments, keys) { confuses(other, index, segments, keys) }
-  }
+  last = split.last() else return slips.size == 0
+  split.size <= segments.size
+    and last.start <= last.end <= keys.size
+    and slips.size == last.end
+    and has_reading_with(slips[..last.start], split[..split.size - 1], segments, keys, lookalikes)
+    and has_word_with(
+      slips[last.start..],
+      segments[split.size - 1],
+      keys[last.start..last.end],
+      lookalikes,
+    )
+}
+
+spec fn are_best_in(
+  found: [Slips],
+  segment: Segment,
+  keys: [Keystroke],
+  lookalikes: Lookalikes,
+) -> Bool {
+  found.size > 0
+    and (every best in found { has_word_with(best, segment, keys, lookalikes) })
+    and every slips: Slips {
+      if has_word_with(slips, segment, keys, lookalikes) {
+        any best in found { slips_no_more(best, slips) }
+      }
+    }
+}
+
+pub spec fn are_best_of(
+  found: [Slips],
+  split: [Span],
+  segments: [Segment],
+  keys: [Keystroke],
+  lookalikes: Lookalikes,
+) -> Bool {
+  opaque
+
+  found.size > 0
+    and (every best in found { has_reading_with(best, split, segments, keys, lookalikes) })
+    and every slips: Slips {
+      if has_reading_with(slips, split, segments, keys, lookalikes) {
+        any best in found { slips_no_more(best, slips) }
+      }
+    }
 }
 
 pub spec fn replaces(split: [Span], index: Int, segments: [Segment], keys: [Keystroke]) -> Bool {
   any i in 0..min(split.size, segments.size) { is_illegal(index, split[i], segments[i], keys) }
 }
 
-pub spec fn confuses(split: [Span], index: Int, segments: [Segment], keys: [Keystroke]) -> Bool {
-  any i in 0..min(split.size, segments.size) {
-    is_illegal_in_any_case(index, split[i], segments[i], keys)
-  }
-}
-
 pub spec fn is_illegal(index: Int, span: Span, segment: Segment, keys: [Keystroke]) -> Bool {
   span.start <= index < span.end <= keys.size
     and not segment.legal_chars(span.end - span.start, index - span.start).has(keys[index].char)
-}
-
-spec fn is_illegal_in_any_case(
-  index: Int,
-  span: Span,
-  segment: Segment,
-  keys: [Keystroke],
-) -> Bool {
-  span.start <= index < span.end <= keys.size
-    and every c in segment.legal_chars(span.end - span.start, index - span.start) {
-      not is_case_of(keys[index].char, c)
-    }
-}
-
-pub spec fn Slips.are_those_of(
-  self,
-  split: [Span],
-  segments: [Segment],
-  keys: [Keystroke],
-) -> Bool {
-  every index: Int {
-    @replaced.has(index) == replaces(split, index, segments, keys)
-      and @lookalikes.has(index) == confuses(split, index, segments, keys)
-  }
-}
-
-pub spec fn Slips.are_fewest_of(self, all: [Slips]) -> Bool {
-  every rival in all {
-    if rival.lie_within(self) { @lie_within(rival) }
-  }
-}
-
-pub spec fn Slips.lie_within(self, other: Slips) -> Bool {
-  opaque
-
-  has_all(other.lookalikes, @lookalikes)
-    and (not has_all(@lookalikes, other.lookalikes) or has_all(other.replaced, @replaced))
-}
-
-spec fn has_all(indexes: [Int], wanted: [Int]) -> Bool {
-  every index in wanted { indexes.has(index) }
-}
-
-proof fn within_is_transitive(a: Slips, b: Slips, c: Slips) {
-  about a.lie_within(b), b.lie_within(c)
-  claim if a.lie_within(b) and b.lie_within(c) { a.lie_within(c) }
-}
-
-pub proof fn compare(
-  a: Slips,
-  first: [Span],
-  b: Slips,
-  second: [Span],
-  segments: [Segment],
-  keys: [Keystroke],
-) {
-  require a.are_those_of(first, segments, keys), b.are_those_of(second, segments, keys)
-
-  claim a.lie_within(b) == slips_no_more(first, second, segments, keys)
 }

@@ -3,7 +3,7 @@
 import ./correcting { may_be_meant, possible_words }
 import ./lookalikes { Lookalikes }
 import ./segments { Segment, Word }
-import ./slips { Slips, confuses, replaces, slips_in, slips_no_more }
+import ./slips as slipping { Slip, Slips, has_reading_with, replaces, slips_in, slips_no_more }
 import ./typing { Keystroke }
 
 // The keystrokes from start up to end, which isn't included.
@@ -23,9 +23,15 @@ pub fn valid_splits(segments: [Segment], keys: [Keystroke], lookalikes: Lookalik
     == every split: Split { not is_readable(split, segments, keys, lookalikes) }
 
   splits = readable_splits(segments, keys, lookalikes)
-  all_slips = splits.map(split => slips_in(split, segments, keys))
+  proof if splits.first() is some(first) {
+    a_readable_code_has_a_valid_split(first, segments, keys, lookalikes)
+  }
 
-  are_fewest = slips.which_are_fewest(all_slips)
+  if splits.size <= 1 { return splits }
+
+  all_slips = splits.map(split => slips_in(split, segments, keys, lookalikes))
+
+  are_fewest = slipping.which_have_fewest(all_slips)
   prove every i, split in splits {
     are_fewest[i] == is_valid(split, segments, keys, lookalikes)
   } by {
@@ -60,22 +66,39 @@ pub proof fn an_exact_split_wins(
     every index: Int { not replaces(other, index, segments, keys) }
   }
 
-  prove every index: Int { not confuses(exact, index, segments, keys) }
+  spec no_slips = keys.map(_ => Slip.exact)
+  slipping.exact_means_legal(no_slips, exact, segments, keys, lookalikes)
+  prove is_unbeaten(no_slips, segments, keys, lookalikes)
+  if is_valid(other, segments, keys, lookalikes) {
+    prove every slips: Slips {
+      if slips.size == keys.size and is_unbeaten(slips, segments, keys, lookalikes) {
+        slips == no_slips
+      }
+    } by {
+      prove slips_no_more(no_slips, slips)
+      prove slips_no_more(slips, no_slips)
+    }
+
+    slipping.exact_means_legal(no_slips, other, segments, keys, lookalikes)
+  }
 }
 
-// A code that can be read without lookalikes is never read with them.
+// If a code can be read without lookalikes, so can each of its valid splits.
 pub proof fn lookalikes_come_last(
   plain: Split,
+  plain_slips: Slips,
   other: Split,
   segments: [Segment],
   keys: [Keystroke],
   lookalikes: Lookalikes,
 ) {
-  require is_readable(plain, segments, keys, lookalikes),
-    is_valid(other, segments, keys, lookalikes)
-  require every index: Int { not confuses(plain, index, segments, keys) }
+  require is_readable(plain, segments, keys, lookalikes), not plain_slips.has(:lookalike)
+  require has_reading_with(plain_slips, plain, segments, keys, lookalikes)
+  require is_valid(other, segments, keys, lookalikes)
 
-  claim every index: Int { not confuses(other, index, segments, keys) }
+  claim any slips: Slips {
+    has_reading_with(slips, other, segments, keys, lookalikes) and not slips.has(:lookalike)
+  }
 }
 
 // The index of the segment that's likeliest to be mistyped, in a code that has no splits.
@@ -209,17 +232,38 @@ fn chains(layers: [List<Span>], end: Size) -> List<Split> {
 
 // The rest of this file defines the terms that the claims use.
 
-// A split is valid if it can be read, and none that can has fewer slips.
+// A split is valid if it has a reading, and no reading of any split has fewer slips than that one.
 pub spec fn is_valid(
   split: [Span],
   segments: [Segment],
   keys: [Keystroke],
   lookalikes: Lookalikes,
 ) -> Bool {
-  is_readable(split, segments, keys, lookalikes) and every rival: Split {
-    if is_readable(rival, segments, keys, lookalikes)
-        and slips_no_more(rival, split, segments, keys) {
-      slips_no_more(split, rival, segments, keys)
+  opaque
+
+  claim if result { is_readable(split, segments, keys, lookalikes) }
+
+  is_readable(split, segments, keys, lookalikes) and any slips: Slips {
+    has_reading_with(slips, split, segments, keys, lookalikes)
+      and is_unbeaten(slips, segments, keys, lookalikes)
+  }
+}
+
+spec fn is_unbeaten(
+  slips: [Slip],
+  segments: [Segment],
+  keys: [Keystroke],
+  lookalikes: Lookalikes,
+) -> Bool {
+  opaque
+
+  every split: Split {
+    every rival: Slips {
+      if is_readable(split, segments, keys, lookalikes)
+          and has_reading_with(rival, split, segments, keys, lookalikes)
+          and slips_no_more(rival, slips) {
+        slips_no_more(slips, rival)
+      }
     }
   }
 }
@@ -243,7 +287,7 @@ pub spec fn covers(split: [Span], end: Int) -> Bool {
     and every i in 1..split.size { split[i].start == split[i - 1].end }
 }
 
-spec fn fits(span: Span, segment: Segment, keys: [Keystroke], lookalikes: Lookalikes) -> Bool {
+pub spec fn fits(span: Span, segment: Segment, keys: [Keystroke], lookalikes: Lookalikes) -> Bool {
   span.start <= span.end <= keys.size
     and span.end - span.start <= segment.max_width
     and is_legible(keys[span.start..span.end], segment, lookalikes)
@@ -282,7 +326,7 @@ proof fn chain_meaning(split: [Span], layers: [List<Span>], end: Int) {
 proof fn fewest_are_valid(
   at: Int,
   splits: [Split],
-  all_slips: [Slips],
+  all_slips: [List<Slips>],
   segments: [Segment],
   keys: [Keystroke],
   lookalikes: Lookalikes,
@@ -292,16 +336,69 @@ proof fn fewest_are_valid(
     splits.has(split) == is_readable(split, segments, keys, lookalikes)
   }
 
-  require every i, split in splits { all_slips[i].are_those_of(split, segments, keys) }
+  require every i, split in splits {
+    slipping.are_best_of(all_slips[i], split, segments, keys, lookalikes)
+  }
 
-  claim all_slips[at].are_fewest_of(all_slips) == is_valid(splits[at], segments, keys, lookalikes)
+  claim is_valid(splits[at], segments, keys, lookalikes) == any slips in all_slips[at] {
+    every others in all_slips { slipping.are_fewest_of(slips, others) }
+  }
 
-  prove every i, rival in splits {
-    all_slips[i].lie_within(all_slips[at]) == slips_no_more(rival, splits[at], segments, keys)
-      and all_slips[at].lie_within(all_slips[i]) == slips_no_more(splits[at], rival, segments, keys)
+  prove every slips: Slips {
+    is_unbeaten(slips, segments, keys, lookalikes)
+      == every others in all_slips { slipping.are_fewest_of(slips, others) }
+  }
+}
+
+proof fn a_readable_code_has_a_valid_split(
+  split: Split,
+  segments: [Segment],
+  keys: [Keystroke],
+  lookalikes: Lookalikes,
+) {
+  require is_readable(split, segments, keys, lookalikes)
+
+  claim any valid: Split { is_valid(valid, segments, keys, lookalikes) }
+
+  slipping.a_split_has_a_reading(split, keys.size, segments, keys, lookalikes)
+  prove every slips: Slips {
+    if has_reading_with(slips, split, segments, keys, lookalikes) {
+      any valid: Split { is_valid(valid, segments, keys, lookalikes) }
+    }
   } by {
-    // The lists of slips compare as their splits do, both ways round.
-    slips.compare(all_slips[i], rival, all_slips[at], splits[at], segments, keys)
-    slips.compare(all_slips[at], splits[at], all_slips[i], rival, segments, keys)
+    slips_run_out(slips, split, segments, keys, lookalikes)
+  }
+}
+
+// Going from a reading to one with fewer slips has to end, at one that's unbeaten.
+proof fn slips_run_out(
+  slips: Slips,
+  split: Split,
+  segments: [Segment],
+  keys: [Keystroke],
+  lookalikes: Lookalikes,
+) {
+  require is_readable(split, segments, keys, lookalikes)
+  require has_reading_with(slips, split, segments, keys, lookalikes)
+  decreases slipping.weight_of(slips)
+
+  claim any valid: Split { is_valid(valid, segments, keys, lookalikes) }
+
+  prove every other: Split {
+    every rival: Slips {
+      if is_readable(other, segments, keys, lookalikes)
+          and has_reading_with(rival, other, segments, keys, lookalikes)
+          and slips_no_more(rival, slips)
+          and not slips_no_more(slips, rival) {
+        any valid: Split { is_valid(valid, segments, keys, lookalikes) }
+      }
+    }
+  } by {
+    slipping.fewer_slips_weigh_less(rival, slips)
+    slips_run_out(rival, other, segments, keys, lookalikes)
+  }
+
+  prove if is_unbeaten(slips, segments, keys, lookalikes) {
+    is_valid(split, segments, keys, lookalikes)
   }
 }
