@@ -120,6 +120,20 @@ test "a segment may have its own separator" {
   expect summary(Format(layout, separator: "::"), each("24a-007", "#24::A007")) == "#24::A007"
 }
 
+test "a group that's too long is named, even if the format joins two other segments" {
+  layout = [
+    Segment.one_of("site", ["LON"]),
+    Segment.year("year"),
+    Segment.text("category", letters, 1),
+    Segment.number("serial", 4).preceded_by(""),
+  ]
+
+  format = Format(layout, ["8B"], "-")
+  expect summary(format, "LONN-24-A0042") == "can't read site"
+  expect summary(format, each("LON-244-A0042", "LON-248-A0042")) == "can't read year"
+  expect summary(format, each("LON-24-A004X", "LON-24A-004X")) == "can't read serial"
+}
+
 test "punctuation that's legal or a lookalike isn't a separator" {
   format = Format([Segment.text("shelf", "AB.", 3), Segment.number("bin", 2)], ["1/"], "-")
   expect summary(format, "A.B /2") == "A.B-12"
