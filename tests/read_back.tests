@@ -1,20 +1,8 @@
 // Rules 1 and 6 from a user's side, on wide formats, with no model of how a code is read.
 
 import random { Rng }
-import refcode { Format, FormatError, Reading, Record, Verdict }
+import refcode { Reading, Record, Verdict }
 import ./samples { Code, Layout }
-
-// Some random layouts have a separator that could be part of a segment.
-fn usable_layout(edit rng: Rng) -> (Layout, Format) {
-  loop {
-    layout = samples.random_layout(edit rng)
-    format = samples.format_of(layout) catch FormatError { flaw: :unclear_separator, .. } {
-      continue
-    }
-
-    return (layout, format)
-  }
-}
 
 fn readings_in(verdict: Verdict) -> List<Reading> {
   match verdict {
@@ -38,7 +26,7 @@ fn without_corrections(reading: Reading) -> Reading {
 test "any code's standard spelling reads back uncorrected, with the same facts" {
   var rng = random.new(1)
   for _ in 0..3_000 {
-    (layout, format) = usable_layout(edit rng)
+    (layout, format) = samples.usable_layout(edit rng)
     code = samples.random_code(edit rng, layout)
     text = samples.standard_code(layout, code)
     facts = List.filled_by(code.size, i => samples.fact_of(layout.fields[i], code[i]))
@@ -60,7 +48,7 @@ test "any code's standard spelling reads back uncorrected, with the same facts" 
 test "every spelling that a verdict offers reads back as that reading" {
   var rng = random.new(2), offered = 0
   for _ in 0..2_000 {
-    (layout, format) = usable_layout(edit rng)
+    (layout, format) = samples.usable_layout(edit rng)
     text = samples.mistyped(edit rng, layout, samples.random_code(edit rng, layout))
     for reading in readings_in(format.check(text, max_listed: 3)) {
       offered += 1
@@ -75,7 +63,7 @@ test "every spelling that a verdict offers reads back as that reading" {
 test "a correct code is never corrected, whatever record it's checked against" {
   var rng = random.new(3)
   for _ in 0..3_000 {
-    (layout, format) = usable_layout(edit rng)
+    (layout, format) = samples.usable_layout(edit rng)
     code = samples.random_code(edit rng, layout)
     for text in [code.join(""), samples.standard_code(layout, code)] {
       record = samples.random_record(edit rng, layout, samples.random_code(edit rng, layout))

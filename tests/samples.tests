@@ -2,7 +2,7 @@
 // comes with a plain description of itself, so that a model needn't ask the package about it.
 
 import random { Rng }
-import refcode { CodedYear, Fact, Format, Record, Segment, Value }
+import refcode { CodedYear, Fact, Format, FormatError, Record, Segment, Value }
 
 // A number has the width that it's padded to, and a lookup has its spellings and their meanings.
 pub type Kind = text | number(Int) | year | lookup(List<(Text, Text)>)
@@ -141,6 +141,16 @@ fn segment_of(field: Field) -> Segment {
 pub fn format_of(layout: Layout) -> Format {
   segments = layout.fields.map(field => segment_of(field).preceded_by(field.separator))
   Format(segments, layout.groups.map(group => group[..]))
+}
+
+// Some random layouts have a separator that could be part of a segment.
+pub fn usable_layout(edit rng: Rng) -> (Layout, Format) {
+  loop {
+    layout = random_layout(edit rng)
+    format = format_of(layout) catch FormatError { flaw: :unclear_separator, .. } { continue }
+
+    return (layout, format)
+  }
 }
 
 pub fn random_code(edit rng: Rng, layout: Layout) -> Code {
