@@ -28,5 +28,6 @@
 - A record's text is compared exactly, case included. Two spellings of a lookup may have one meaning.
 - A character that's in some segment's alphabet, or could be corrected to one that is, never counts as a separator. A format whose own separator has one is refused.
 - Repeated separators, and those at either end of a typed code, are ignored.
+- An unreadable code names the first segment that can't be read from the left. But its groups are read one by one if it has a group for each segment, or if it has the standard spelling's groups and only one of them is at fault.
 - The closest readings are those that disagree in the fewest segments, and a tie reports them all.
 - A character is a Unicode code point, and text isn't normalized.

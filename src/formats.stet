@@ -121,7 +121,7 @@ pub fn Format.check(self, typed: Str, record: Record = Map(), max_listed: ListLi
   proof standard_spellings_read_back(self, typed, keys, record)
 
   if splits.is_empty() {
-    index = splitting.unreadable_segment(@segments, keys, @lookalikes)
+    index = splitting.unreadable_segment(@segments, @separators, keys, @lookalikes)
     return :unreadable(Unreadable { segment: @segments[index].name })
   }
 

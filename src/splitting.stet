@@ -101,8 +101,14 @@ pub proof fn lookalikes_come_last(
   }
 }
 
-// The index of the segment that's likeliest to be mistyped, in a code that has no splits.
-pub fn unreadable_segment(segments: [Segment], keys: [Keystroke], lookalikes: Lookalikes) -> Int {
+// The index of the segment that's likeliest to be mistyped, in a code that has no splits. The
+// separators are those that the standard spelling puts before each segment.
+pub fn unreadable_segment(
+  segments: [Segment],
+  separators: [Text],
+  keys: [Keystroke],
+  lookalikes: Lookalikes,
+) -> Int {
   require valid_splits(segments, keys, lookalikes).is_empty()
 
   // Reading from the left would let a group that's too long spill over, and blame a later one.
@@ -113,8 +119,33 @@ pub fn unreadable_segment(segments: [Segment], keys: [Keystroke], lookalikes: Lo
     }
   }
 
-  layers = readable_spans(segments, keys, lookalikes)
-  layers.find_where(spans => spans.is_empty()) else panic("the code has no splits")
+  bounds = group_bounds(separators)
+  if groups.size == bounds.size - 1 {
+    var faults = List<Int>()
+    for i, group in groups {
+      own = segments[bounds[i]..bounds[i + 1]]
+      if first_unreadable(own, group, lookalikes) is some(at) { faults.push(bounds[i] + at) }
+    }
+
+    // With several faults, it's likelier that the separators were typed in other places.
+    if faults is [only] { return only }
+  }
+
+  first_unreadable(segments, keys, lookalikes) else panic("the code has no splits")
+}
+
+// The index of the segment that starts each group of the standard spelling, and then their end.
+fn group_bounds(separators: [Text]) -> List<Int> {
+  var bounds = List<Int>()
+  for i, separator in separators {
+    if i == 0 or not separator.is_empty() { bounds.push(i) }
+  }
+
+  bounds + [separators.size]
+}
+
+fn first_unreadable(segments: [Segment], keys: [Keystroke], lookalikes: Lookalikes) -> Int? {
+  readable_spans(segments, keys, lookalikes).find_where(spans => spans.is_empty())
 }
 
 fn can_read(segment: Segment, keys: [Keystroke], lookalikes: Lookalikes) -> Bool {

@@ -17,7 +17,8 @@ fn splits(layout: [Segment], text: Str) -> List<Text> {
 }
 
 fn blamed(layout: [Segment], text: Str) -> Int {
-  unreadable_segment(layout, keys_of(text), Lookalikes(["0O", "5S"]))
+  separators: List<Text> = List.filled(layout.size, "")
+  unreadable_segment(layout, separators, keys_of(text), Lookalikes(["0O", "5S"]))
 }
 
 test "alphabets and widths decide where a code is cut" {
