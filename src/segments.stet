@@ -53,6 +53,12 @@ pub FormatError is Shown {
 // Any run of the alphabet's characters, from width to max_width of them. It means what it spells.
 pub fn Segment.text(name: Str, alphabet: Str, width: Int, max_width: Int? = none) -> Segment
     fails FormatError {
+  claim succeeds == is_shape(chars_in(alphabet), width, max_width else width)
+  claim if succeeds {
+    result.kind is :text
+      and result.is_described_by(name, chars_in(alphabet), width, max_width else width)
+  }
+
   chars = alphabet.char_list()
   widest = max_width else width
   check_shape(name, chars, width, widest)
@@ -68,6 +74,12 @@ pub fn Segment.number(
   pad_to: Int? = none,
   alphabet: Str = digits,
 ) -> Segment fails FormatError {
+  claim if succeeds {
+    result.kind is :number(kept)
+      and kept.width == (pad_to else width)
+      and result.is_described_by(name, chars_in(alphabet), width, max_width else width)
+  }
+
   chars = alphabet.char_list()
   widest = max_width else width
   padding = Padding { width: pad_to else width }
@@ -80,12 +92,22 @@ pub fn Segment.number(
 
 // The last digits of a year, or all four.
 pub fn Segment.year(name: Str, width: Int = 2) -> Segment fails FormatError {
+  claim succeeds == (1 <= width <= 4)
+  claim if succeeds {
+    result.kind is :year(_) and result.is_described_by(name, decimal, width, width)
+  }
+
   year_digits = YearDigits.of(width) else fail flawed(name, :bad_year_digits)
   Segment { name, kind: :year(year_digits), alphabet: decimal, min_width: width, max_width: width }
 }
 
 // One of some spellings, each with what a record calls it, as in ("LON", "London").
 pub fn Segment.lookup(name: Str, entries: [(Str, Str)]) -> Segment fails FormatError {
+  claim if succeeds {
+    result.is_list_of(name, entries.size)
+      and every i, entry in entries { result.lists(i, entry.0, entry.1) }
+  }
+
   choices = entries.map(((spelling, meaning)) => Choice { word: spelling.char_list(), meaning })
   words = choices.map(choice => choice.word)
   if Set.of(words).size < words.size { fail flawed(name, :repeated_spelling) }
@@ -109,6 +131,11 @@ pub fn Segment.lookup(name: Str, entries: [(Str, Str)]) -> Segment fails FormatE
 
 // One of some spellings, each of which means itself. With just one, this is a fixed prefix.
 pub fn Segment.one_of(name: Str, spellings: [Str]) -> Segment fails FormatError {
+  claim if succeeds {
+    result.is_list_of(name, spellings.size)
+      and every i, spelling in spellings { result.lists(i, spelling, spelling) }
+  }
+
   Segment.lookup(name, spellings.map(spelling => (spelling, spelling)))
 }
 
@@ -116,8 +143,7 @@ pub fn Segment.one_of(name: Str, spellings: [Str]) -> Segment fails FormatError 
 pub fn Segment.preceded_by(self, separator: Str) -> Segment { Segment { ..self, separator } }
 
 fn check_shape(name: Str, alphabet: [Char], min_width: Int, max_width: Int) {
-  claim succeeds
-    == (1 <= min_width <= max_width and alphabet.size > 0 and alphabet.all_distinct(c => c))
+  claim succeeds == is_shape(alphabet, min_width, max_width)
 
   if not (1 <= min_width <= max_width) { fail flawed(name, :bad_width) }
   if alphabet.is_empty() { fail flawed(name, :small_alphabet) }
@@ -196,6 +222,31 @@ internal spec fn Segment.legal_chars(self, width: Int, index: Int) -> [Char] {
 }
 
 pub spec fn chars_in(text: Str) -> [Char] { text.chars.remaining() }
+
+spec fn is_shape(alphabet: [Char], min_width: Int, max_width: Int) -> Bool {
+  1 <= min_width <= max_width and alphabet.size > 0 and alphabet.all_distinct(c => c)
+}
+
+spec fn Segment.is_described_by(
+  self,
+  name: Str,
+  alphabet: [Char],
+  min_width: Int,
+  max_width: Int,
+) -> Bool {
+  @name == name and @alphabet == alphabet and @min_width == min_width and @max_width == max_width
+}
+
+spec fn Segment.is_list_of(self, name: Str, count: Int) -> Bool {
+  @name == name and @kind is :choice(choices) and choices.size == count
+}
+
+spec fn Segment.lists(self, index: Int, spelling: Str, meaning: Str) -> Bool {
+  @kind is :choice(choices)
+    and choices.get(index) is some(choice)
+    and choice.word == chars_in(spelling)
+    and choice.meaning == meaning
+}
 
 spec fn suits(kind: Kind, alphabet: [Char], min_width: Int, max_width: Int) -> Bool {
   match kind {
