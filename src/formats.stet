@@ -86,6 +86,15 @@ pub fn Format.check(self, typed: Str, record: Record = Map(), max_listed: ListLi
 
   claim if succeeds { @loses_no_reading(result, @keystrokes(typed), record) }
   claim if succeeds and result is :ambiguous(found) { is_real_choice(found.readings, record) }
+  claim if succeeds and result is :ambiguous(found) {
+    if found.has_more {
+      found.readings.size == max_listed
+        and @has_unlisted(found.readings, @keystrokes(typed), record)
+    } else {
+      found.readings.size <= max_listed
+    }
+  }
+
   claim if succeeds {
     (result is :unreadable(_)) == every split: Split {
       not is_readable(split, @segments, @keystrokes(typed), @lookalikes)
@@ -137,6 +146,16 @@ pub fn Format.check(self, typed: Str, record: Record = Map(), max_listed: ListLi
   verdict = verdicts.judge(gathered, record, max_listed)
   proof if verdict is :disagrees(found) {
     closest_of_all(self, found, gathered, keys, record, max_listed + 1)
+  }
+
+  proof if verdict is :ambiguous(found) and found.has_more {
+    the_next_is_unlisted(
+      self,
+      gathered.filter(reading => agrees(reading, record)),
+      max_listed,
+      keys,
+      record,
+    )
   }
 
   verdict

@@ -31,6 +31,16 @@ spec fn Format.loses_no_reading(self, verdict: Verdict, keys: [Keystroke], recor
   }
 }
 
+spec fn Format.has_unlisted(self, listed: [Reading], keys: [Keystroke], record: Record) -> Bool {
+  opaque
+
+  any other: Reading {
+    @is_reading(other, keys)
+      and agrees(other, record)
+      and every reading in listed { not are_spelled_alike(reading, other) }
+  }
+}
+
 spec fn are_spelled_alike(a: Reading, b: Reading) -> Bool {
   spellings_of(a.parts) == spellings_of(b.parts)
 }
@@ -187,6 +197,21 @@ proof fn exact_replaces_nothing(format: Format, split: [Span], keys: [Keystroke]
       format.lookalikes,
     )
   }
+}
+
+proof fn the_next_is_unlisted(
+  format: Format,
+  agreeing: [Reading],
+  count: Int,
+  keys: [Keystroke],
+  record: Record,
+) {
+  require 0 <= count < agreeing.size, agreeing.all_distinct(reading => spellings_of(reading.parts))
+  require every reading in agreeing { format.is_reading(reading, keys) and agrees(reading, record) }
+
+  claim format.has_unlisted(agreeing[..count], keys, record)
+
+  prove every reading in agreeing[..count] { not are_spelled_alike(reading, agreeing[count]) }
 }
 
 // The closest of the readings that were gathered are as close as any, and are wrong in the same
