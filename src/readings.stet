@@ -13,8 +13,19 @@ pub data Reading { spelling: Text, parts: List<Part> }
 
 // Returns none if there's no segment of that name.
 pub fn Reading.fact(self, segment: Str) -> Fact? {
+  claim (result is not none) == any part in @parts { part.segment == segment }
+  claim if result is some(fact) {
+    any part in @parts { part.segment == segment and part.fact == fact }
+  }
+
   @parts.first_where(part => part.segment == segment)?.fact
 }
 
 // Every character that was replaced, whether by a lookalike or by its other case.
-pub fn Reading.corrections(self) -> List<Correction> { @parts.flat_map(part => part.corrections) }
+pub fn Reading.corrections(self) -> List<Correction> {
+  claim every correction: Correction {
+    result.has(correction) == any part in @parts { part.corrections.has(correction) }
+  }
+
+  @parts.flat_map(part => part.corrections)
+}
