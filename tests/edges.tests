@@ -57,3 +57,16 @@ test "a long code doesn't stall a segment that has no limit on its width" {
   expect Format(layout, [long + "7"]).check("A{long}1") is :accepted(_)
   expect Format(layout).check("A".repeat(200_000) + "1") is :accepted(_)
 }
+
+test "nor does it, wherever that segment comes and however it's typed" {
+  var layout: List<Segment> = [Segment.one_of("site", ["X", "XY"]), Segment.year("year")]
+  var words: List<Text> = ["XY", "24"]
+  at = each(0..=2)
+  layout.insert(at, Segment.text("batch", "O", 1, Int.max_value()))
+  words.insert(at, each("O", "o", "0").repeat(200_000))
+
+  format = Format(layout, ["0O"])
+  expect format.check(words.join("")) is :accepted(reading)
+    and reading.fact("batch") == :text("O".repeat(200_000))
+  expect format.check(words.join("") + "?") is :unreadable(_)
+}
