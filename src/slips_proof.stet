@@ -31,7 +31,7 @@ proof fn least_slips_are_best(
   prove has_word_with(least, segment, keys, lookalikes)
 }
 
-spec fn nearest(typed: Char, legal: [Char], lookalikes: Lookalikes) -> Char {
+pub spec fn nearest(typed: Char, legal: [Char], lookalikes: Lookalikes) -> Char {
   opaque
 
   claim if any c in legal { lookalikes.may_mean(typed, c, legal) } {

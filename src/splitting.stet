@@ -224,9 +224,27 @@ fn spans_from(
       == (span.start == start and span.end >= first_end and fits(span, segment, keys, lookalikes))
   }
 
-  last_end = start + min(segment.max_width, keys.size - start)
+  room = min(segment.max_width, keys.size - start)
+  if room < segment.min_width or start + room < first_end { return [] }
+
+  // Outside a list of spellings, a character reads the same at any width, so it's only tried once.
+  is_list = segment.kind is :choice(_)
+  widest = keys[start..start + room]
+  reach = if is_list { room } else { run_length(widest, segment.alphabet, lookalikes) }
+  last_end = start + reach
+
+  prove every span: Span {
+    if span.start == start and not is_list {
+      fits(span, segment, keys, lookalikes) == (start + segment.min_width <= span.end <= last_end)
+    }
+  } by {
+    if start <= span.end <= keys.size {
+      legible_means_a_run(keys[start..span.end], segment, lookalikes)
+    }
+  }
+
   var spans = List<Span>()
-  for end in max(start, first_end)..last_end + 1 {
+  for end in max(start + segment.min_width, first_end)..last_end + 1 {
     invariant every span: Span {
       spans.has(span)
         == (span.start == start
@@ -234,10 +252,29 @@ fn spans_from(
           and fits(span, segment, keys, lookalikes))
     }
 
-    if can_read(segment, keys[start..end], lookalikes) { spans.push(Span { start, end }) }
+    if not is_list or can_read(segment, keys[start..end], lookalikes) {
+      spans.push(Span { start, end })
+    }
   }
 
   spans
+}
+
+// How many keystrokes can be read in an alphabet, before a separator or one that can't.
+fn run_length(keys: [Keystroke], alphabet: [Char], lookalikes: Lookalikes) -> Size {
+  claim result <= keys.size
+  claim every size in 0..=keys.size {
+    is_run(keys[..size], alphabet, lookalikes) == (size <= result)
+  }
+
+  for i, key in keys {
+    invariant is_run(keys[..i], alphabet, lookalikes)
+
+    if i > 0 and not typing.is_unbroken(keys[i - 1..i + 1]) { return i }
+    if lookalikes.options(key.char, alphabet).is_empty() { return i }
+  }
+
+  keys.size
 }
 
 // The ways to get from 0 to end by one span from each layer.
@@ -332,6 +369,14 @@ pub spec fn is_legible(keys: [Keystroke], segment: Segment, lookalikes: Lookalik
   }
 }
 
+spec fn is_run(keys: [Keystroke], alphabet: [Char], lookalikes: Lookalikes) -> Bool {
+  opaque
+
+  (every i in 1..keys.size { keys[i].position == keys[i - 1].position + 1 }) and every key in keys {
+    any meant in alphabet { lookalikes.may_mean(key.char, meant, alphabet) }
+  }
+}
+
 spec fn passes_through(split: [Span], layers: [List<Span>]) -> Bool {
   layers.size <= split.size and every i, spans in layers { spans.has(split[i]) }
 }
@@ -351,6 +396,20 @@ proof fn chain_meaning(split: [Span], layers: [List<Span>], end: Int) {
 
   if split.last() is some(last) and layers.size > 0 {
     chain_meaning(split[..split.size - 1], layers[..layers.size - 1], last.start)
+  }
+}
+
+proof fn legible_means_a_run(keys: [Keystroke], segment: Segment, lookalikes: Lookalikes) {
+  require segment.kind is not :choice(_)
+
+  claim is_legible(keys, segment, lookalikes)
+    == (segment.min_width <= keys.size <= segment.max_width
+      and is_run(keys, segment.alphabet, lookalikes))
+
+  spec word = keys.map(key => slipping.nearest(key.char, segment.alphabet, lookalikes))
+  prove if segment.min_width <= keys.size <= segment.max_width
+      and is_run(keys, segment.alphabet, lookalikes) {
+    may_be_meant(word, keys.map(key => key.char), segment, lookalikes)
   }
 }
 

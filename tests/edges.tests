@@ -55,6 +55,8 @@ test "a long code doesn't stall a segment that has no limit on its width" {
   layout = [Segment.text("batch", "A", 1, Int.max_value()), Segment.number("serial", 1, 18)]
   long = "a".repeat(1791)
   expect Format(layout, [long + "7"]).check("A{long}1") is :accepted(_)
+  expect Format(layout, ["a".repeat(3231), "A7"]).check("A" + "a".repeat(3231) + "1")
+    is :accepted(_)
   expect Format(layout).check("A".repeat(200_000) + "1") is :accepted(_)
 }
 
