@@ -40,7 +40,7 @@ demo/main.stet is a longer program, which meets each verdict.
 | `Segment.year("year")` | A year's last two digits. Add `width: 1` or `3` for other endings, or `4` for the whole year. | `:year(2024)` |
 | `Segment.number("serial", 1, max_width: 6, pad_to: 4)` | One to six digits, spelled with at least four. Add `alphabet: "0123456789ABCDEF"` for another base. | `:number(42)` |
 
-A format's `separator` goes between the segments of the standard spelling, and `segment.preceded_by("/")` changes it for one. Typed codes may leave it out, or use a space, a dash, `/`, `.` or `_`. A typed separator always ends a segment.
+A format's `separator` goes between the segments of the standard spelling, and `segment.preceded_by("/")` changes it for one. Typed codes may leave it out, or use a space, a dash, `/`, `.` or `_`. A typed separator always ends a segment. Give the format one if more than one segment varies in width, or two codes such as `1-23` and `12-3` may get the same standard spelling.
 
 Each of the `lookalikes` is a group of characters that may be confused. The wrong case is always corrected. A description that makes no sense fails with a `FormatError`.
 
@@ -56,17 +56,17 @@ A segment that the record leaves out isn't compared, so `format.check(typed)` ju
 
 A verdict lists up to `max_listed` readings, 20 by default, and `has_more` says whether there are others. That never changes the verdict itself.
 
-A check takes about 10 µs for a format like the one above. The time grows with the number of ways to split the code: ten segments of one to four characters, all in one alphabet, can have 116,000 splits, which took 0.14 s.
+A check takes about 10 µs for a format like the one above. Time and memory grow with the number of ways to split the code, and there's no limit on that. With segments of one to four characters, all in one alphabet and typed without separators, ten took 0.13 s and 55 MB, and thirteen took 11 s and 3.4 GB.
 
 ## What's proved
 These hold of what `check` returns, for every format, text and record. The numbers are those of the rules in NOTES.md, which also says what's legal in a position and which splits are valid.
 
 - **Corrections (1, 2).** In every reading that a verdict lists, a character is only replaced if it's illegal in its position. It becomes a legal one that is its other case, or a declared lookalike of either case. Each replacement is listed.
-- **Correct codes (1).** A code that's correct as typed is never unreadable, and no reading of it replaces anything, whatever the record says. A code that can be split without lookalikes is never split with them.
-- **Years (3).** A year of one, two or three digits agrees with every year from 0 on that ends in them, and with no other. One of four digits agrees only with itself. Text and numbers agree only if they're equal.
-- **Facts (4).** A reading has a part for each segment, in its standard spelling, with the fact that this spelling says. None of an accepted reading's facts disagrees with the record.
+- **Correct codes (1).** A code that's correct as typed is never unreadable, and no reading of it replaces anything, whatever the record says. If a code can be read without lookalikes, no split that needs one is used.
+- **Years (3).** A year of one, two or three digits agrees with every year from 0 on that ends in them, and with no other. One of four digits agrees only with itself. `between` lists just those years, in a time that doesn't depend on the others in its range. Text and numbers agree only if they're equal.
+- **Facts (4).** A reading has a part for each segment, in its standard spelling, with the fact that this spelling says. None of an accepted reading's facts disagrees with the record. `fact(name)` and `corrections()` give what the parts hold.
 - **Blame (4).** A disagreement names a segment exactly if it's wrong in one of the closest readings, listed or not. The listed ones are among the closest, and come with their conflicts.
-- **Ambiguity (5).** Of all the readings of all the valid splits, a code is accepted exactly when one agrees with the record, and is ambiguous exactly when several do. Readings that spell every segment alike count as one. An ambiguity lists at least two that agree, and all of them unless it says `has_more`. A code is unreadable exactly when no split can be read.
+- **Ambiguity (5).** Of all the readings of all the valid splits, a code is accepted exactly when one agrees with the record, and is ambiguous exactly when several do. Readings that spell every segment alike count as one. An ambiguity lists at least two that agree, and all of them unless it says `has_more`, which it only does if there are more than `max_listed`. A code is unreadable exactly when no split can be read.
 - **Reading back (6).** Take a standard spelling, and a record that its facts agree with. It's accepted with those facts, or else it's ambiguous, and they're listed unless it says `has_more`.
 - **Separators.** A character is dropped exactly if it's a space, a dash, `/`, `.`, `_` or in one of the format's separators in either case, and can't be read as a character of any segment.
 - **Records.** `check` fails exactly when the record has an unknown name, or a value of the wrong kind.
@@ -75,13 +75,13 @@ The claims are on `Format.check` in src/formats.stet, and their terms are in src
 
 ## Where the proofs stop
 - They're about calls that return. That `check` doesn't panic is only tested, and nothing is proved about its time or memory. Indexes, arithmetic and conditions that the compiler can't prove safe are checked at run time.
-- They start from a `Segment`. That it has the alphabet, widths, padding and spellings that you described is only tested, and so is which descriptions are refused. A `Format` is proved to keep the segments, separators and lookalikes that it's given.
+- They start from a `Format`. It's proved to keep the segments, separators and lookalikes that it's given, and a `Segment` to have the name, alphabet, widths, padding and spellings that you described. Which numbers, lists and formats are refused is only tested, and so is `preceded_by`.
 - They take Stet's own libraries' word for what a space, a dash and a character's other case are. A test compares the common separators with a written list, over all of Unicode.
 
 ## What's only tested
 Besides those:
-- that `has_more` is only set when there are more, that a list is as long as `max_listed` allows, and that a disagreement lists no reading twice
-- the order of a reading's corrections, and `fact(name)` and `corrections()`, which fetch from its parts
+- a disagreement's `has_more`, and that it lists as many readings as `max_listed` allows, and none twice
+- the order of a reading's corrections, and of the years from `between`
 - which segment an unreadable code names, which error a bad record gets, and how facts and errors are printed
 
-There are examples of each, and two slow models. One lists every code of 10,000 tiny random formats. The other compares whole verdicts on 5,000 wider ones, with long segments, other bases, both cases and many separators.
+There are examples of each, and two slow models. One lists every code of 10,000 tiny random formats. The other compares whole verdicts on 5,000 wider ones, with long segments, other bases, both cases and many separators, and on 2,000 whose listed spellings are easily confused. Every letter of Unicode is also tried in the wrong case.
