@@ -210,8 +210,6 @@ proof fn the_next_is_unlisted(
   require every reading in agreeing { format.is_reading(reading, keys) and agrees(reading, record) }
 
   claim format.has_unlisted(agreeing[..count], keys, record)
-
-  prove every reading in agreeing[..count] { not are_spelled_alike(reading, agreeing[count]) }
 }
 
 // The closest of the readings that were gathered are as close as any, and are wrong in the same
@@ -236,14 +234,6 @@ proof fn closest_of_all(
   }
 
   claim format.blames_rightly(found, keys, record)
-
-  prove every reading in gathered {
-    every other: Reading {
-      if is_no_worse(reading.parts, other.parts, record) {
-        wrong_count(reading, record) <= wrong_count(other, record)
-      }
-    }
-  }
 
   prove every reading in gathered {
     verdicts.is_closest(reading, gathered, record) == format.is_closest(reading, keys, record)

@@ -114,8 +114,6 @@ fn unbeaten(all: [Slips]) -> List<Slips> {
 
   var kept = List<Slips>()
   for at, slips in all {
-    invariant every best in kept { all.has(best) }
-
     // Each that's dropped is no better than one that's kept.
     invariant every earlier in all[..at] {
       any best in kept { slips_no_more(best, earlier) }
@@ -137,10 +135,8 @@ fn are_within(slips: [Slip], others: [Slip]) -> Bool {
 
   var saves_a_lookalike = false, adds_a_case = false
   for i, slip in slips {
-    invariant confuses_no_more(slips[..i], others[..i])
     invariant saves_a_lookalike
       == any j in 0..i { slips[j] != :lookalike and others[j] == :lookalike }
-    invariant adds_a_case == any j in 0..i { slips[j] == :wrong_case and others[j] == :exact }
 
     if slip == :lookalike and others[i] != :lookalike { return false }
     if slip != :lookalike and others[i] == :lookalike { saves_a_lookalike = true }

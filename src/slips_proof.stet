@@ -28,7 +28,6 @@ proof fn least_slips_are_best(
 
   prove may_be_meant(word, keys.map(key => key.char), segment, lookalikes)
     and are_slips(least, keys, word)
-  prove has_word_with(least, segment, keys, lookalikes)
 }
 
 pub spec fn nearest(typed: Char, legal: [Char], lookalikes: Lookalikes) -> Char {
@@ -76,13 +75,6 @@ proof fn best_slips_join(
 
   claim are_best_of(joined, split, segments, keys, lookalikes)
 
-  prove every start in starts { start.size == span.start }
-  prove every start in starts {
-    every ending in endings {
-      has_reading_with(start + ending, split, segments, keys, lookalikes)
-    }
-  }
-
   prove every slips: Slips {
     every start in starts {
       every ending in endings {
@@ -93,16 +85,7 @@ proof fn best_slips_join(
         }
       }
     }
-  } by {
-    within_joins(start, ending, slips)
   }
-}
-
-proof fn within_joins(start: [Slip], ending: [Slip], others: [Slip]) {
-  require start.size <= others.size
-  require slips_no_more(start, others[..start.size]), slips_no_more(ending, others[start.size..])
-
-  claim slips_no_more(start + ending, others)
 }
 
 // A split has a reading with no slips exactly if all of its characters are legal.
@@ -166,11 +149,8 @@ pub proof fn a_split_has_a_reading(
       }
     } by {
       spec ending = range_list(0, own.size).map(i => slip_to(own[i].char, word[i]))
-      prove has_word_with(ending, segments[split.size - 1], own, lookalikes)
       prove has_reading_with(start + ending, split, segments, keys, lookalikes)
     }
-  } else {
-    prove has_reading_with([], split, segments, keys, lookalikes)
   }
 }
 

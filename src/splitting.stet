@@ -68,15 +68,11 @@ pub proof fn an_exact_split_wins(
 
   spec no_slips = keys.map(_ => Slip.exact)
   slipping.exact_means_legal(no_slips, exact, segments, keys, lookalikes)
-  prove is_unbeaten(no_slips, segments, keys, lookalikes)
   if is_valid(other, segments, keys, lookalikes) {
     prove every slips: Slips {
       if slips.size == keys.size and is_unbeaten(slips, segments, keys, lookalikes) {
         slips == no_slips
       }
-    } by {
-      prove slips_no_more(no_slips, slips)
-      prove slips_no_more(slips, no_slips)
     }
 
     slipping.exact_means_legal(no_slips, other, segments, keys, lookalikes)
@@ -484,11 +480,8 @@ proof fn slips_run_out(
       }
     }
   } by {
+    // This is why the recursion ends.
     slipping.fewer_slips_weigh_less(rival, slips)
     slips_run_out(rival, other, segments, keys, lookalikes)
-  }
-
-  prove if is_unbeaten(slips, segments, keys, lookalikes) {
-    is_valid(split, segments, keys, lookalikes)
   }
 }
