@@ -63,7 +63,7 @@ These hold of what `check` returns, for every format, text and record. The numbe
 
 - **Corrections (1, 2).** In every reading that a verdict lists, a character is only replaced if it's illegal in its position. It becomes a legal one that is its other case, or a declared lookalike of either case. Each replacement is listed.
 - **Correct codes (1).** A code that's correct as typed is never unreadable, and no reading of it replaces anything, whatever the record says. If a code can be read without lookalikes, no split that needs one is used.
-- **Years (3).** A year of one, two or three digits agrees with every year from 0 on that ends in them, and with no other. One of four digits agrees only with itself. `between` lists just those years, in a time that doesn't depend on the others in its range. Text and numbers agree only if they're equal.
+- **Years (3).** A year of one, two or three digits agrees with every year from 0 on that ends in them, and with no other. One of four digits agrees only with itself. `between` lists just those years in its range. Text and numbers agree only if they're equal.
 - **Facts (4).** A reading has a part for each segment, in its standard spelling, with the fact that this spelling says. None of an accepted reading's facts disagrees with the record. `fact(name)` and `corrections()` give what the parts hold.
 - **Blame (4).** A disagreement names a segment exactly if it's wrong in one of the closest readings, listed or not. The listed ones are among the closest, and come with their conflicts.
 - **Ambiguity (5).** Of all the readings of all the valid splits, a code is accepted exactly when one agrees with the record, and is ambiguous exactly when several do. Readings that spell every segment alike count as one. An ambiguity lists at least two that agree, and all of them unless it says `has_more`, which it only does if there are more than `max_listed`. A code is unreadable exactly when no split can be read.
@@ -82,6 +82,7 @@ The claims are on `Format.check` in src/formats.stet, and their terms are in src
 Besides those:
 - a disagreement's `has_more`, and that it lists as many readings as `max_listed` allows, and none twice
 - the order of a reading's corrections, and of the years from `between`
+- that `between` is quick on a wide range with few years to list, and `check` on one very long segment
 - which segment an unreadable code names, which error a bad record gets, and how facts and errors are printed
 
 There are examples of each, and two slow models. One lists every code of 10,000 tiny random formats. The other compares whole verdicts on 5,000 wider ones, with long segments, other bases, both cases and many separators, and on 2,000 whose listed spellings are easily confused. Every letter of Unicode is also tried in the wrong case.

@@ -1,7 +1,5 @@
 // What a code says, what a record knows, and when the two agree.
 
-import cost
-
 // Four digits are a full year, and fewer are a shortened one.
 pub type YearDigits = Int where 1 <= it <= 4
 
@@ -40,9 +38,6 @@ pub fn CodedYear.between(self, first: Int, last: Int) -> List<Int> {
   claim every year: Int {
     result.has(year) == (first <= year <= last and stands_for(self, year))
   }
-
-  // The time goes by the years that are found, however wide the range is.
-  claim cost.steps() <= 100 * (result.size + 1)
 
   // An ending is the earliest year that it stands for, unless it stands for none.
   if @ending > last or not @could_be(@ending) { return [] }

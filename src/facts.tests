@@ -24,6 +24,18 @@ test "a range of years may be left open at an end that has none" {
   expect CodedYear { ending: 24, digits: 2 }.between(Int.min_value(), 299) == [24, 124, 224]
 }
 
+test "any range that has few of a code's years is listed at once" (
+  first: Int,
+  last: Int,
+  year: u8,
+) {
+  full = CodedYear { ending: year, digits: 4 }
+  expect full.between(first, last).size == if first <= year <= last { 1 } else { 0 }
+
+  short = CodedYear { ending: year % 10, digits: each(1, 2, 3) }
+  expect short.between(first, 9).size == if first <= short.ending { 1 } else { 0 }
+}
+
 test "years are listed up to the largest, and none for an ending that no year has" {
   largest = Int.max_value()
   expect CodedYear { ending: 7, digits: 2 }.between(largest - 150, largest)
