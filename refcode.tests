@@ -69,6 +69,60 @@ test "nor is its case changed to make this one's" {
   expect summary(format, "A Ba", [("site", :text("A"))]) == "A-ba"
 }
 
+fn dept_and_serial(lookalikes: [Str]) -> Format {
+  Format([Segment.text("dept", letters, 2, 3), Segment.number("serial", 2, 3)], lookalikes, "-")
+}
+
+fn dept_ab(serial: Int) -> List<(Text, Value)> {
+  [("dept", :text("AB")), ("serial", :number(serial))]
+}
+
+test "a declared lookalike is as close as a change of case" {
+  expect summary(dept_and_serial(["1l", "5S"]), each("ABl12", "abl12")) == "AB-112 or ABL-12"
+  expect summary(dept_and_serial(["1Il"]), "ABl12") == "AB-112 or ABI-12 or ABL-12"
+}
+
+test "the record chooses between a declared lookalike and a change of case" {
+  format = dept_and_serial(["1l", "5S"])
+  expect format.check("ABl12", Map.of_pairs(dept_ab(112))) is :accepted(reading)
+    and reading.spelling == "AB-112"
+    and reading.corrections() == [Correction { position: 2, typed: 'l', meant: '1' }]
+  expect summary(format, "ABl12", [("dept", :text("ABL"))]) == "ABL-12"
+
+  rest = each(0..100)
+  expect summary(dept_and_serial(["1Il"]), "ABl{rest.zero_pad(2)}", dept_ab(100 + rest))
+    == "AB-{100 + rest}"
+}
+
+test "so does a separator" {
+  expect summary(dept_and_serial(["1l", "5S"]), "AB-l12") == "AB-112"
+  expect summary(dept_and_serial(["1l", "5S"]), "ABl-12") == "ABL-12"
+}
+
+test "a lookalike of a character's other case loses to that case, whatever the record says" {
+  format = dept_and_serial(["1l", "5S"])
+  expect summary(format, "abs12") == "ABS-12"
+  expect summary(format, "ABL12", dept_ab(112)) == "wrong dept, serial"
+  expect summary(format, each("ABS12", "abs12"), dept_ab(512)) == "wrong dept, serial"
+}
+
+test "a listed spelling in the wrong case doesn't beat a declared lookalike" {
+  layout = [Segment.one_of("category", ["A", "AL"]), Segment.number("serial", 2, 3)]
+  format = Format(layout, ["1l"], "-")
+  expect summary(format, "Al23") == "A-123 or AL-23"
+  expect summary(format, "Al23", [("category", :text("A"))]) == "A-123"
+}
+
+test "two splits are ambiguous if each keeps a character that the other replaces" {
+  layout = [Segment.one_of("category", ["A", "ASB"]), Segment.text("batch", digits + "abc", 1, 3)]
+  expect summary(Format(layout, ["5S"], "-"), "ASb1") == "A-5b1 or ASB-1"
+}
+
+test "a character that's kept beats a change of its case" {
+  small = Segment.text("room", letters.lower_ascii(), 1, 2)
+  expect summary(Format([Segment.text("site", letters, 1, 2), small], [], "-"), "ABc") == "AB-c"
+}
+
 test "the wrong case is corrected, even where changing it back gives another letter" {
   (typed, site) = each(("ist", "İST"), ("ΚΩΣ", "κως"), ("gießen", "GIEẞEN"))
   expect summary(Format([Segment.one_of("site", [site])]), typed) == site
