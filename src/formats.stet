@@ -85,6 +85,7 @@ pub fn Format.check(self, typed: Str, record: Record = Map(), max_listed: ListLi
   }
 
   claim if succeeds { @loses_no_reading(result, @keystrokes(typed), record) }
+  claim if succeeds { @makes_no_guess(result, @keystrokes(typed), record) }
   claim if succeeds and result is :ambiguous(found) { is_real_choice(found.readings, record) }
   claim if succeeds and result is :ambiguous(found) {
     if found.has_more {

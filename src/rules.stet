@@ -17,18 +17,46 @@ spec fn Format.is_reading(self, reading: Reading, keys: [Keystroke]) -> Bool {
   }
 }
 
-// Every reading that agrees with the record is offered, unless an ambiguity says that it has more.
+// Every reading that agrees with the record is offered.
 spec fn Format.loses_no_reading(self, verdict: Verdict, keys: [Keystroke], record: Record) -> Bool {
   every other: Reading {
-    if @is_reading(other, keys) and agrees(other, record) {
-      match verdict {
-        :accepted(reading) => are_spelled_alike(reading, other)
-        :ambiguous(found) => found.has_more
-          or any reading in found.readings { are_spelled_alike(reading, other) }
-        :disagrees(_) | :unreadable(_) => false
-      }
-    }
+    if @is_reading(other, keys) and agrees(other, record) { allows_for(verdict, other) }
   }
+}
+
+// So is every one that's plausible, whichever splits are called valid.
+spec fn Format.makes_no_guess(self, verdict: Verdict, keys: [Keystroke], record: Record) -> Bool {
+  every other: Reading {
+    if @is_plausible(other, keys) and agrees(other, record) { allows_for(verdict, other) }
+  }
+}
+
+// Whether a verdict lists a reading, or is an ambiguity that says it has more.
+spec fn allows_for(verdict: Verdict, other: Reading) -> Bool {
+  match verdict {
+    :accepted(reading) => are_spelled_alike(reading, other)
+    :ambiguous(found) => found.has_more
+      or any reading in found.readings { are_spelled_alike(reading, other) }
+    :disagrees(_) | :unreadable(_) => false
+  }
+}
+
+// Each character that it replaces becomes its other case or a lookalike of its own, and no split
+// keeps all the characters that it keeps, and more.
+spec fn Format.is_plausible(self, reading: Reading, keys: [Keystroke]) -> Bool {
+  opaque
+
+  reading.spelling == @joined(spellings_of(reading.parts))
+    and (every part in reading.parts {
+      every correction in part.corrections {
+        @lookalikes.is_one_slip(correction.typed, correction.meant)
+      }
+    })
+    and any split: Split {
+      is_readable(split, @segments, keys, @lookalikes)
+        and @are_parts(reading.parts, split, keys)
+        and not splitting.replaces_needlessly(split, @segments, keys, @lookalikes)
+    }
 }
 
 spec fn Format.has_unlisted(self, listed: [Reading], keys: [Keystroke], record: Record) -> Bool {

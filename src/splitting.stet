@@ -332,6 +332,24 @@ spec fn is_unbeaten(
   }
 }
 
+// Whether another split keeps every character that this one keeps, and some that it replaces.
+pub spec fn replaces_needlessly(
+  split: [Span],
+  segments: [Segment],
+  keys: [Keystroke],
+  lookalikes: Lookalikes,
+) -> Bool {
+  any rival: Split {
+    is_readable(rival, segments, keys, lookalikes)
+      and (every index: Int {
+        if replaces(rival, index, segments, keys) { replaces(split, index, segments, keys) }
+      })
+      and any index: Int {
+        replaces(split, index, segments, keys) and not replaces(rival, index, segments, keys)
+      }
+  }
+}
+
 pub spec fn is_readable(
   split: [Span],
   segments: [Segment],

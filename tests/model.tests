@@ -72,9 +72,14 @@ fn could_mean(typed: u8, meant: u8, legal: [u8]) -> Bool {
   if near.is_empty() { look_alike(other_case(typed), meant) } else { near.has(meant) }
 }
 
-// Where the text has lookalikes, if it could be this code at all.
-fn slips(text: Str, code: Code, fields: [Field]) -> Set<Int>? {
-  var at = 0, found = Set<Int>()
+fn rank(typed: u8, meant: u8) -> Int {
+  if meant == typed { return 1 }
+  if meant == other_case(typed) or look_alike(typed, meant) { 2 } else { 3 }
+}
+
+// The rank of each of the text's characters, if it could be this code at all.
+fn ranks(text: Str, code: Code, fields: [Field]) -> List<Int>? {
+  var at = 0, found = List<Int>()
   for i, word in code {
     at = text.skip(at, "-")
     peers = fields[i].words.filter(peer => peer.text.size == word.text.size)
@@ -82,7 +87,7 @@ fn slips(text: Str, code: Code, fields: [Field]) -> Set<Int>? {
       typed = try text.get(at)
       legal = peers.map(peer => peer.text[offset])
       if not could_mean(typed, meant, legal) { return none }
-      if meant != typed and meant != other_case(typed) { found.add(at) }
+      found.push(rank(typed, meant))
       at += 1
     }
   }
@@ -90,12 +95,16 @@ fn slips(text: Str, code: Code, fields: [Field]) -> Set<Int>? {
   if text.skip(at, "-") == text.size { found } else { none }
 }
 
+fn beats(rival: [Int], own: [Int]) -> Bool {
+  rival != own and every i in 0..own.size { rival[i] <= own[i] }
+}
+
 fn widths(code: Code) -> List<Int> { code.map(word => word.text.size) }
 
 fn valid_codes(text: Str, fields: [Field]) -> List<Code> {
-  matches = all_codes(fields).filter_map(code => some((code, try slips(text, code, fields))))
+  matches = all_codes(fields).filter_map(code => some((code, try ranks(text, code, fields))))
   valid_splits = matches
-    .filter(((_, own)) => not matches.any(((_, other)) => other != own and own.has_all(other)))
+    .filter(((_, own)) => not matches.any(((_, other)) => beats(other, own)))
     .map(((code, _)) => widths(code))
 
   matches.map(((code, _)) => code).filter(code => valid_splits.has(widths(code)))

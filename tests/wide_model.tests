@@ -7,14 +7,8 @@ import refcode {
 }
 import ./samples { Field, Layout, fact_of, other_case }
 
-// A way to read the start of the text, with where each part ends. The sets hold the positions of
-// the characters that it replaces, and of those that it replaces by more than their case.
-data Attempt {
-  ends: List<Int> = [],
-  parts: List<Part> = [],
-  replaced: Set<Int> = Set(),
-  confused: Set<Int> = Set(),
-}
+// A way to read the start of the text, with where each part ends and the rank of each character.
+data Attempt { ends: List<Int> = [], parts: List<Part> = [], ranks: List<Int> = [] }
 
 fn look_alike(layout: Layout, a: Char, b: Char) -> Bool {
   layout.groups.any(group => group.chars.has(a) and group.chars.has(b))
@@ -24,6 +18,11 @@ fn meanings(layout: Layout, typed: Char, legal: [Char]) -> List<Char> {
   if legal.has(typed) { return [typed] }
   near = legal.filter(c => c == other_case(typed) or look_alike(layout, typed, c))
   if near.is_empty() { legal.filter(c => look_alike(layout, other_case(typed), c)) } else { near }
+}
+
+fn rank(layout: Layout, typed: Char, meant: Char) -> Int {
+  if meant == typed { return 1 }
+  if meant == other_case(typed) or look_alike(layout, typed, meant) { 2 } else { 3 }
 }
 
 fn is_content(layout: Layout, c: Char) -> Bool {
@@ -60,10 +59,9 @@ fn extended(layout: Layout, text: [Char], before: Attempt, start: Int, end: Int)
     var corrections = List<Correction>(), after = before
     for offset, meant in word.char_list() {
       position = start + offset
+      after.ranks.push(rank(layout, text[position], meant))
       if meant == text[position] { continue }
       corrections.push(Correction { position, typed: text[position], meant })
-      after.replaced.add(position)
-      if meant != other_case(text[position]) { after.confused.add(position) }
     }
 
     spelling = samples.standard_word(field, word)
@@ -73,8 +71,8 @@ fn extended(layout: Layout, text: [Char], before: Attempt, start: Int, end: Int)
 }
 
 fn beats(rival: Attempt, own: Attempt) -> Bool {
-  if rival.confused != own.confused { return own.confused.has_all(rival.confused) }
-  rival.replaced != own.replaced and own.replaced.has_all(rival.replaced)
+  (every i in 0..own.ranks.size { rival.ranks[i] <= own.ranks[i] })
+    and any i in 0..own.ranks.size { rival.ranks[i] < own.ranks[i] }
 }
 
 fn valid_readings(layout: Layout, text: [Char]) -> List<Reading> {
@@ -209,4 +207,29 @@ test "a verdict is the model's, where the listed spellings decide what needs a l
       20,
     )
   }
+}
+
+// Each of these characters may have any rank, so that changes of case and both kinds of lookalike
+// keep meeting, at one character and at different ones.
+test "a verdict is the model's, where splits differ in both cases and lookalikes" {
+  set_time_limit(120s)
+  chars = "LlSsBb158"
+  var rng = random.new(1), seen = Map<Text, Int>()
+  for _ in 0..3_000 {
+    fields = List.filled_by(2 + rng.below(2), i => {
+      alphabet = Text.from_chars(Set.of(samples.random_word(edit rng, chars, 6).char_list()).keys())
+      Field { name: "{i}", kind: :text, alphabet, min_width: 1, max_width: 3 }
+    })
+
+    layout = Layout {
+      fields,
+      groups: List.filled_by(4, _ => samples.random_word(edit rng, chars, 2)),
+    }
+
+    record = samples.random_record(edit rng, layout, samples.random_code(edit rng, layout))
+    text = samples.random_word(edit rng, chars, 2 * fields.size)
+    seen.increment(compare_verdicts(layout, text, record, 20))
+  }
+
+  expect ["accepted", "ambiguous", "disagrees"].all(outcome => (seen.get(outcome) else 0) >= 100)
 }
