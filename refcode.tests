@@ -146,11 +146,11 @@ test "a spelling that the code can't be doesn't hide an ambiguity" {
   expect summary(format, "Al23", [("category", :text("A"))]) == "A-123"
 }
 
-test "nor does it let in a split that needs a lookalike, where another needs none" {
+test "nor does it hide one between a lookalike and another segment's change of case" {
   layout = [Segment.one_of("category", ["A", "AI", "XL"]), Segment.text("shelf", "LM", 1, 2)]
   format = Format(layout, ["1Il"], "-")
-  expect summary(format, "AlM", [("category", :text("AI"))]) == "wrong category"
-  expect summary(format, "AlM") == "A-LM"
+  expect summary(format, "AlM", [("category", :text("AI"))]) == "AI-M"
+  expect summary(format, "AlM") == "A-LM or AI-M"
 }
 
 test "splits that mean the same aren't ambiguous" {

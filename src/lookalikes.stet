@@ -55,11 +55,12 @@ pub fn Lookalikes.options(self, typed: Char, legal: [Char]) -> List<Char> {
   legal.filter(meant => similar.any(group => group.has(meant)))
 }
 
-// Whether a character is illegal in both upper and lower case.
-pub fn needs_lookalike(typed: Char, legal: [Char]) -> Bool {
-  claim result == every c in legal { not is_case_of(typed, c) }
+// Whether a character is legal in some case, or has a lookalike of its own that is.
+pub fn Lookalikes.is_one_slip_from(self, typed: Char, legal: [Char]) -> Bool {
+  claim result == any c in legal { @is_one_slip(typed, c) }
 
-  not legal.any(c => match_in_some_case(typed, c))
+  legal.any(c => match_in_some_case(typed, c))
+    or @groups.any(group => group.has(typed) and legal.any(c => group.has(c)))
 }
 
 // This looks both ways, since İ becomes i, but i becomes I.

@@ -32,6 +32,8 @@ test "a character may stand for several, or for none" {
 
 test "groups don't chain" { expect options('Q', "0123") == "" }
 
-test "the wrong case doesn't count as a lookalike" {
-  expect not needs_lookalike('o', ['O']) and needs_lookalike('0', ['O'])
+test "the wrong case or a lookalike is one slip, and both together aren't" {
+  lookalikes = Lookalikes(["0O"])
+  expect lookalikes.is_one_slip_from(each('o', '0'), ['O'])
+  expect not lookalikes.is_one_slip_from('o', ['0'])
 }

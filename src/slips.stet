@@ -3,13 +3,14 @@
 part slips_proof
 
 import ./correcting { may_be_meant, possible_words }
-import ./lookalikes { Lookalikes, is_case_of, match_in_some_case, needs_lookalike }
+import ./lookalikes { Lookalikes }
 import ./segments { Segment, Word }
 import ./splitting { Span, covers, is_legible }
 import ./typing { Keystroke }
 
-// How a typed character differs from the one that it's read as.
-pub type Slip = exact | wrong_case | lookalike
+// How a typed character differs from the one that it's read as, closest first. The last is for a
+// lookalike that's only declared for the character's other case.
+pub type Slip = exact | case_or_lookalike | case_and_lookalike
 
 // There's one for each keystroke.
 pub type Slips = List<Slip>
@@ -43,13 +44,12 @@ fn segment_slips(segment: Segment, keys: [Keystroke], lookalikes: Lookalikes) ->
 
   claim are_best_in(result, segment, keys, lookalikes)
 
-  // A character's other case may be legal only in spellings that the others rule out.
   if segment.kind is :choice(_) {
     words = possible_words(segment, typing.chars_of(keys), lookalikes, none, Int.max_value())
-    all = words.map(word => slips_between(keys, word))
+    all = words.map(word => slips_between(keys, word, lookalikes))
     prove every slips: Slips {
       every i, word in words {
-        if are_slips(slips, keys, word) { all[i] == slips }
+        if are_slips(slips, keys, word, lookalikes) { all[i] == slips }
       }
     }
 
@@ -60,28 +60,28 @@ fn segment_slips(segment: Segment, keys: [Keystroke], lookalikes: Lookalikes) ->
     return unbeaten(all)
   }
 
-  least = keys.map(key => least_slip(key.char, segment.alphabet))
+  least = keys.map(key => least_slip(key.char, segment.alphabet, lookalikes))
   proof least_slips_are_best(least, segment, keys, lookalikes)
   [least]
 }
 
-fn slips_between(keys: [Keystroke], word: [Char]) -> Slips {
+fn slips_between(keys: [Keystroke], word: [Char], lookalikes: Lookalikes) -> Slips {
   proved require word.size == keys.size
 
-  claim are_slips(result, keys, word)
+  claim are_slips(result, keys, word, lookalikes)
 
-  List.filled_by(keys.size, i => least_slip(keys[i].char, [word[i]]))
+  List.filled_by(keys.size, i => least_slip(keys[i].char, [word[i]], lookalikes))
 }
 
-fn least_slip(typed: Char, legal: [Char]) -> Slip {
-  claim result == least_slip_to(typed, legal)
+fn least_slip(typed: Char, legal: [Char], lookalikes: Lookalikes) -> Slip {
+  claim result == least_slip_to(typed, legal, lookalikes)
 
   if legal.has(typed) {
     :exact
-  } else if needs_lookalike(typed, legal) {
-    :lookalike
+  } else if lookalikes.is_one_slip_from(typed, legal) {
+    :case_or_lookalike
   } else {
-    :wrong_case
+    :case_and_lookalike
   }
 }
 
@@ -127,44 +127,28 @@ fn unbeaten(all: [Slips]) -> List<Slips> {
   kept
 }
 
-// Lookalikes count first, since the wrong case is a much likelier slip.
 fn are_within(slips: [Slip], others: [Slip]) -> Bool {
   require slips.size == others.size
 
   claim result == slips_no_more(slips, others)
 
-  var saves_a_lookalike = false, adds_a_case = false
-  for i, slip in slips {
-    invariant saves_a_lookalike
-      == any j in 0..i { slips[j] != :lookalike and others[j] == :lookalike }
-
-    if slip == :lookalike and others[i] != :lookalike { return false }
-    if slip != :lookalike and others[i] == :lookalike { saves_a_lookalike = true }
-    if slip == :wrong_case and others[i] == :exact { adds_a_case = true }
-  }
-
-  saves_a_lookalike or not adds_a_case
+  every i, slip in slips { Int(slip) <= Int(others[i]) }
 }
 
 // The rest of this file defines the terms that the claims use.
 
-// Whether a reading is at least as close to what was typed as another is.
+// Whether a reading is at least as close to what was typed as another is, at every character.
 pub spec fn slips_no_more(slips: [Slip], others: [Slip]) -> Bool {
   opaque
 
-  confuses_no_more(slips, others)
-    and (not confuses_no_more(others, slips) or replaces_no_more(slips, others))
+  slips.size == others.size and every i, slip in slips { rank_of(slip) <= rank_of(others[i]) }
 }
 
-spec fn confuses_no_more(slips: [Slip], others: [Slip]) -> Bool {
-  slips.size == others.size and every i, slip in slips {
-    if slip == :lookalike { others[i] == :lookalike }
-  }
-}
-
-spec fn replaces_no_more(slips: [Slip], others: [Slip]) -> Bool {
-  slips.size == others.size and every i, slip in slips {
-    if slip != :exact { others[i] != :exact }
+spec fn rank_of(slip: Slip) -> Int {
+  match slip {
+    :exact => 1
+    :case_or_lookalike => 2
+    :case_and_lookalike => 3
   }
 }
 
@@ -174,24 +158,25 @@ pub spec fn are_fewest_of(slips: [Slip], all: [Slips]) -> Bool {
   }
 }
 
-spec fn slip_to(typed: Char, meant: Char) -> Slip {
-  if meant == typed { :exact } else if is_case_of(typed, meant) { :wrong_case } else { :lookalike }
+spec fn slip_to(typed: Char, meant: Char, lookalikes: Lookalikes) -> Slip {
+  if meant == typed { return :exact }
+  if lookalikes.is_one_slip(typed, meant) { :case_or_lookalike } else { :case_and_lookalike }
 }
 
-spec fn least_slip_to(typed: Char, legal: [Char]) -> Slip {
+spec fn least_slip_to(typed: Char, legal: [Char], lookalikes: Lookalikes) -> Slip {
   if legal.has(typed) {
     :exact
-  } else if any c in legal { is_case_of(typed, c) } {
-    :wrong_case
+  } else if any c in legal { lookalikes.is_one_slip(typed, c) } {
+    :case_or_lookalike
   } else {
-    :lookalike
+    :case_and_lookalike
   }
 }
 
-spec fn are_slips(slips: [Slip], keys: [Keystroke], word: [Char]) -> Bool {
+spec fn are_slips(slips: [Slip], keys: [Keystroke], word: [Char], lookalikes: Lookalikes) -> Bool {
   slips.size == keys.size
     and word.size == keys.size
-    and every i, key in keys { slips[i] == slip_to(key.char, word[i]) }
+    and every i, key in keys { slips[i] == slip_to(key.char, word[i], lookalikes) }
 }
 
 // Whether the keystrokes can be read as a word of the segment, with just these slips.
@@ -207,7 +192,7 @@ spec fn has_word_with(
 
   any word: Word {
     may_be_meant(word, keys.map(key => key.char), segment, lookalikes)
-      and are_slips(slips, keys, word)
+      and are_slips(slips, keys, word, lookalikes)
   }
 }
 

@@ -17,7 +17,9 @@ proof fn least_slips_are_best(
   require segment.kind is not :choice(_),
     is_legible(keys, segment, lookalikes),
     least.size == keys.size
-  require every i, key in keys { least[i] == least_slip_to(key.char, segment.alphabet) }
+  require every i, key in keys {
+    least[i] == least_slip_to(key.char, segment.alphabet, lookalikes)
+  }
 
   claim are_best_in([least], segment, keys, lookalikes)
 
@@ -27,7 +29,7 @@ proof fn least_slips_are_best(
   }
 
   prove may_be_meant(word, keys.map(key => key.char), segment, lookalikes)
-    and are_slips(least, keys, word)
+    and are_slips(least, keys, word, lookalikes)
 }
 
 pub spec fn nearest(typed: Char, legal: [Char], lookalikes: Lookalikes) -> Char {
@@ -35,13 +37,10 @@ pub spec fn nearest(typed: Char, legal: [Char], lookalikes: Lookalikes) -> Char 
 
   claim if any c in legal { lookalikes.may_mean(typed, c, legal) } {
     lookalikes.may_mean(typed, result, legal)
-      and slip_to(typed, result) == least_slip_to(typed, legal)
+      and slip_to(typed, result, lookalikes) == least_slip_to(typed, legal, lookalikes)
   }
 
-  if legal.has(typed) { return typed }
-  legal.first_where(c => is_case_of(typed, c))
-    else legal.first_where(c => lookalikes.may_mean(typed, c, legal))
-    else typed
+  legal.first_where(c => lookalikes.may_mean(typed, c, legal)) else typed
 }
 
 proof fn best_slips_join(
@@ -148,44 +147,27 @@ pub proof fn a_split_has_a_reading(
         }
       }
     } by {
-      spec ending = range_list(0, own.size).map(i => slip_to(own[i].char, word[i]))
+      spec ending = range_list(0, own.size).map(i => slip_to(own[i].char, word[i], lookalikes))
       prove has_reading_with(start + ending, split, segments, keys, lookalikes)
     }
   }
 }
 
-// One lookalike outweighs any number of wrong cases.
 pub spec fn weight_of(slips: [Slip]) -> Int {
   opaque
 
   claim result >= 0
 
-  slips.count(slip => slip == :lookalike) * (slips.size + 1) + slips.count(slip => slip != :exact)
+  slips.sum(slip => rank_of(slip))
 }
 
 pub proof fn fewer_slips_weigh_less(slips: [Slip], others: [Slip]) {
-  require slips_no_more(slips, others), not slips_no_more(others, slips)
+  require slips_no_more(slips, others)
 
-  claim weight_of(slips) < weight_of(others)
+  claim weight_of(slips) <= weight_of(others)
+  claim if not slips_no_more(others, slips) { weight_of(slips) < weight_of(others) }
 
-  fewer_slips_count_less(slips, others)
-}
-
-proof fn fewer_slips_count_less(slips: [Slip], others: [Slip]) {
-  spec confused = slips.count(slip => slip == :lookalike)
-  spec others_confused = others.count(slip => slip == :lookalike)
-  spec replaced = slips.count(slip => slip != :exact)
-  spec others_replaced = others.count(slip => slip != :exact)
-
-  claim if confuses_no_more(slips, others) {
-    confused <= others_confused and (confused == others_confused) == confuses_no_more(others, slips)
-  }
-
-  claim if replaces_no_more(slips, others) {
-    replaced <= others_replaced and (replaced == others_replaced) == replaces_no_more(others, slips)
-  }
-
-  if slips.size > 0 and others.size > 0 {
-    fewer_slips_count_less(slips[..slips.size - 1], others[..others.size - 1])
+  if slips.size > 0 {
+    fewer_slips_weigh_less(slips[..slips.size - 1], others[..others.size - 1])
   }
 }

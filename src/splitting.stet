@@ -79,24 +79,6 @@ pub proof fn an_exact_split_wins(
   }
 }
 
-// If a code can be read without lookalikes, so can each of its valid splits.
-pub proof fn lookalikes_come_last(
-  plain: Split,
-  plain_slips: Slips,
-  other: Split,
-  segments: [Segment],
-  keys: [Keystroke],
-  lookalikes: Lookalikes,
-) {
-  require is_readable(plain, segments, keys, lookalikes), not plain_slips.has(:lookalike)
-  require has_reading_with(plain_slips, plain, segments, keys, lookalikes)
-  require is_valid(other, segments, keys, lookalikes)
-
-  claim any slips: Slips {
-    has_reading_with(slips, other, segments, keys, lookalikes) and not slips.has(:lookalike)
-  }
-}
-
 // The index of the segment that's likeliest to be mistyped, in a code that has no splits. The
 // separators are those that the standard spelling puts before each segment.
 pub fn unreadable_segment(

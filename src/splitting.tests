@@ -49,9 +49,9 @@ test "a character that's legal in one split doesn't change its case to make anot
   expect splits(layout, "0Ba") == ["0B|a"]
 }
 
-test "a change of case is likelier than a lookalike, wherever each is" {
+test "a change of case in one place doesn't beat a lookalike in another" {
   layout = [Segment.one_of("site", ["O", "0S"]), Segment.text("room", "s", 1, 2)]
-  expect splits(layout, "0ss") == ["0s|s"]
+  expect splits(layout, "0ss") == ["0|ss", "0s|s"]
 }
 
 test "a legal character isn't replaced, however far into its segment it comes" {

@@ -53,10 +53,13 @@ test "a format of any characters reads its own code, and gives any other text a 
 
 test "a long code doesn't stall a segment that has no limit on its width" {
   layout = [Segment.text("batch", "A", 1, Int.max_value()), Segment.number("serial", 1, 18)]
-  long = "a".repeat(1791)
-  expect Format(layout, [long + "7"]).check("A{long}1") is :accepted(_)
-  expect Format(layout, ["a".repeat(3231), "A7"]).check("A" + "a".repeat(3231) + "1")
-    is :accepted(_)
+
+  // Up to 17 of the last letters may be sevens.
+  long = "a".repeat(each(1791, 3231))
+  format = Format(layout, [long + "7"])
+  expect format.check("A{long}1") is :ambiguous(found) and found.readings.size == 18
+  expect format.check("A{long}1", Map.of_pairs([("serial", :number(1))])) is :accepted(_)
+  expect Format(layout, [long, "A7"]).check("A{long}1") is :accepted(_)
   expect Format(layout).check("A".repeat(200_000) + "1") is :accepted(_)
 }
 
