@@ -2,7 +2,7 @@
 
 part slips_proof
 
-import ./correcting { may_be_meant, possible_words }
+import ./correcting { may_be_meant }
 import ./lookalikes { Lookalikes }
 import ./segments { Segment, Word }
 import ./splitting { Span, covers, is_legible }
@@ -15,66 +15,42 @@ pub type Slip = exact | case_or_lookalike | case_and_lookalike
 // There's one for each keystroke.
 pub type Slips = List<Slip>
 
-// The slips of a split's best readings.
+// A split's readings all have the same slips, since whatever a character may become in one position
+// is equally close to it.
 pub fn slips_in(
   split: [Span],
   segments: [Segment],
   keys: [Keystroke],
   lookalikes: Lookalikes,
-) -> List<Slips> {
+) -> Slips {
   proved require splitting.is_readable(split, segments, keys, lookalikes)
 
-  claim are_best_of(result, split, segments, keys, lookalikes)
+  claim are_slips_of(result, split, segments, keys, lookalikes)
 
-  var found: List<Slips> = [[]]
+  var found = Slips()
   for i, span in split {
-    invariant are_best_of(found, split[..i], segments, keys, lookalikes)
+    invariant are_slips_of(found, split[..i], segments, keys, lookalikes)
 
-    endings = segment_slips(segments[i], keys[span.start..span.end], lookalikes)
-    longer = found.flat_map(start => endings.map(ending => start + ending))
-    proof best_slips_join(found, endings, longer, split[..i + 1], segments, keys, lookalikes)
-    found = longer
+    found.append(segment_slips(segments[i], keys[span.start..span.end], lookalikes))
   }
 
   found
 }
 
-fn segment_slips(segment: Segment, keys: [Keystroke], lookalikes: Lookalikes) -> List<Slips> {
+fn segment_slips(segment: Segment, keys: [Keystroke], lookalikes: Lookalikes) -> Slips {
   proved require is_legible(keys, segment, lookalikes)
 
-  claim are_best_in(result, segment, keys, lookalikes)
-
-  if segment.kind is :choice(_) {
-    words = possible_words(segment, typing.chars_of(keys), lookalikes, none, Int.max_value())
-    all = words.map(word => slips_between(keys, word, lookalikes))
-    prove every slips: Slips {
-      every i, word in words {
-        if are_slips(slips, keys, word, lookalikes) { all[i] == slips }
-      }
-    }
-
-    prove every slips: Slips {
-      all.has(slips) == has_word_with(slips, segment, keys, lookalikes)
-    }
-
-    return unbeaten(all)
+  claim every slips: Slips {
+    has_word_with(slips, segment, keys, lookalikes) == (slips == result)
   }
 
-  least = keys.map(key => least_slip(key.char, segment.alphabet, lookalikes))
-  proof least_slips_are_best(least, segment, keys, lookalikes)
-  [least]
+  List.filled_by(keys.size, i => slip_in(keys[i].char, segment.legal_at(keys.size, i), lookalikes))
 }
 
-fn slips_between(keys: [Keystroke], word: [Char], lookalikes: Lookalikes) -> Slips {
-  proved require word.size == keys.size
-
-  claim are_slips(result, keys, word, lookalikes)
-
-  List.filled_by(keys.size, i => least_slip(keys[i].char, [word[i]], lookalikes))
-}
-
-fn least_slip(typed: Char, legal: [Char], lookalikes: Lookalikes) -> Slip {
-  claim result == least_slip_to(typed, legal, lookalikes)
+fn slip_in(typed: Char, legal: [Char], lookalikes: Lookalikes) -> Slip {
+  claim every meant in legal {
+    if lookalikes.may_mean(typed, meant, legal) { result == slip_to(typed, meant, lookalikes) }
+  }
 
   if legal.has(typed) {
     :exact
@@ -85,19 +61,15 @@ fn least_slip(typed: Char, legal: [Char], lookalikes: Lookalikes) -> Slip {
   }
 }
 
-// Says of each split whether it has some slips that none has fewer than.
-pub fn which_have_fewest(by_split: [List<Slips>]) -> List<Bool> {
+// Says of each split whether none has fewer slips than it does.
+pub fn which_have_fewest(by_split: [Slips]) -> List<Bool> {
   claim result.size == by_split.size
-  claim every i, own in by_split {
-    result[i] == any slips in own {
-      every others in by_split { are_fewest_of(slips, others) }
-    }
-  }
+  claim every i, slips in by_split { result[i] == are_fewest_of(slips, by_split) }
 
   // Comparing each with only these takes far less time than comparing every pair.
-  rivals = unbeaten(by_split.flat_map(own => own))
+  rivals = unbeaten(by_split)
 
-  by_split.map(own => own.any(slips => not is_beaten(slips, rivals)))
+  by_split.map(slips => not is_beaten(slips, rivals))
 }
 
 fn is_beaten(slips: [Slip], rivals: [Slips]) -> Bool {
@@ -163,16 +135,6 @@ spec fn slip_to(typed: Char, meant: Char, lookalikes: Lookalikes) -> Slip {
   if lookalikes.is_one_slip(typed, meant) { :case_or_lookalike } else { :case_and_lookalike }
 }
 
-spec fn least_slip_to(typed: Char, legal: [Char], lookalikes: Lookalikes) -> Slip {
-  if legal.has(typed) {
-    :exact
-  } else if any c in legal { lookalikes.is_one_slip(typed, c) } {
-    :case_or_lookalike
-  } else {
-    :case_and_lookalike
-  }
-}
-
 spec fn are_slips(slips: [Slip], keys: [Keystroke], word: [Char], lookalikes: Lookalikes) -> Bool {
   slips.size == keys.size
     and word.size == keys.size
@@ -217,23 +179,9 @@ pub spec fn has_reading_with(
     )
 }
 
-spec fn are_best_in(
-  found: [Slips],
-  segment: Segment,
-  keys: [Keystroke],
-  lookalikes: Lookalikes,
-) -> Bool {
-  found.size > 0
-    and (every best in found { has_word_with(best, segment, keys, lookalikes) })
-    and every slips: Slips {
-      if has_word_with(slips, segment, keys, lookalikes) {
-        any best in found { slips_no_more(best, slips) }
-      }
-    }
-}
-
-pub spec fn are_best_of(
-  found: [Slips],
+// Whether a split has a reading with these slips, and none with any others.
+pub spec fn are_slips_of(
+  found: [Slip],
   split: [Span],
   segments: [Segment],
   keys: [Keystroke],
@@ -241,13 +189,9 @@ pub spec fn are_best_of(
 ) -> Bool {
   opaque
 
-  found.size > 0
-    and (every best in found { has_reading_with(best, split, segments, keys, lookalikes) })
-    and every slips: Slips {
-      if has_reading_with(slips, split, segments, keys, lookalikes) {
-        any best in found { slips_no_more(best, slips) }
-      }
-    }
+  has_reading_with(found, split, segments, keys, lookalikes) and every slips: Slips {
+    if has_reading_with(slips, split, segments, keys, lookalikes) { slips == found }
+  }
 }
 
 pub spec fn replaces(split: [Span], index: Int, segments: [Segment], keys: [Keystroke]) -> Bool {

@@ -1,90 +1,10 @@
-// Why the slips that are found are a split's best, and how slips compare. Nothing here is compiled.
+// What a split's slips say about it, and how slips compare. Nothing here is compiled.
 
 part of slips
 
 proof fn within_is_transitive(a: Slips, b: Slips, c: Slips) {
   about slips_no_more(a, b), slips_no_more(b, c)
   claim if slips_no_more(a, b) and slips_no_more(b, c) { slips_no_more(a, c) }
-}
-
-// Outside a list of spellings, each character can take its least slip, whatever the others do.
-proof fn least_slips_are_best(
-  least: Slips,
-  segment: Segment,
-  keys: [Keystroke],
-  lookalikes: Lookalikes,
-) {
-  require segment.kind is not :choice(_),
-    is_legible(keys, segment, lookalikes),
-    least.size == keys.size
-  require every i, key in keys {
-    least[i] == least_slip_to(key.char, segment.alphabet, lookalikes)
-  }
-
-  claim are_best_in([least], segment, keys, lookalikes)
-
-  spec word = keys.map(key => nearest(key.char, segment.alphabet, lookalikes))
-  prove every key in keys {
-    any c in segment.alphabet { lookalikes.may_mean(key.char, c, segment.alphabet) }
-  }
-
-  prove may_be_meant(word, keys.map(key => key.char), segment, lookalikes)
-    and are_slips(least, keys, word, lookalikes)
-}
-
-pub spec fn nearest(typed: Char, legal: [Char], lookalikes: Lookalikes) -> Char {
-  opaque
-
-  claim if any c in legal { lookalikes.may_mean(typed, c, legal) } {
-    lookalikes.may_mean(typed, result, legal)
-      and slip_to(typed, result, lookalikes) == least_slip_to(typed, legal, lookalikes)
-  }
-
-  legal.first_where(c => lookalikes.may_mean(typed, c, legal)) else typed
-}
-
-proof fn best_slips_join(
-  starts: [Slips],
-  endings: [Slips],
-  joined: [Slips],
-  split: [Span],
-  segments: [Segment],
-  keys: [Keystroke],
-  lookalikes: Lookalikes,
-) {
-  require 0 < split.size <= segments.size
-
-  spec at = split.size - 1
-  spec span = split[at]
-
-  require covers(split, span.end), span.start <= span.end <= keys.size
-  require are_best_of(starts, split[..at], segments, keys, lookalikes)
-  require are_best_in(endings, segments[at], keys[span.start..span.end], lookalikes)
-  require every slips in joined {
-    any start in starts {
-      any ending in endings { slips == start + ending }
-    }
-  }
-
-  require every start in starts {
-    every ending in endings {
-      any slips in joined { slips == start + ending }
-    }
-  }
-
-  claim are_best_of(joined, split, segments, keys, lookalikes)
-
-  prove every slips: Slips {
-    every start in starts {
-      every ending in endings {
-        if slips.size == span.end
-            and slips_no_more(start, slips[..span.start])
-            and slips_no_more(ending, slips[span.start..]) {
-          slips_no_more(start + ending, slips)
-        }
-      }
-    }
-  }
 }
 
 // A split has a reading with no slips exactly if all of its characters are legal.

@@ -402,17 +402,27 @@ proof fn legible_means_a_run(keys: [Keystroke], segment: Segment, lookalikes: Lo
     == (segment.min_width <= keys.size <= segment.max_width
       and is_run(keys, segment.alphabet, lookalikes))
 
-  spec word = keys.map(key => slipping.nearest(key.char, segment.alphabet, lookalikes))
+  spec word = keys.map(key => some_meaning(key.char, segment.alphabet, lookalikes))
   prove if segment.min_width <= keys.size <= segment.max_width
       and is_run(keys, segment.alphabet, lookalikes) {
     may_be_meant(word, keys.map(key => key.char), segment, lookalikes)
   }
 }
 
+spec fn some_meaning(typed: Char, legal: [Char], lookalikes: Lookalikes) -> Char {
+  opaque
+
+  claim if any c in legal { lookalikes.may_mean(typed, c, legal) } {
+    lookalikes.may_mean(typed, result, legal)
+  }
+
+  legal.first_where(c => lookalikes.may_mean(typed, c, legal)) else typed
+}
+
 proof fn fewest_are_valid(
   at: Int,
   splits: [Split],
-  all_slips: [List<Slips>],
+  all_slips: [Slips],
   segments: [Segment],
   keys: [Keystroke],
   lookalikes: Lookalikes,
@@ -423,16 +433,14 @@ proof fn fewest_are_valid(
   }
 
   require every i, split in splits {
-    slipping.are_best_of(all_slips[i], split, segments, keys, lookalikes)
+    slipping.are_slips_of(all_slips[i], split, segments, keys, lookalikes)
   }
 
-  claim is_valid(splits[at], segments, keys, lookalikes) == any slips in all_slips[at] {
-    every others in all_slips { slipping.are_fewest_of(slips, others) }
-  }
+  claim is_valid(splits[at], segments, keys, lookalikes)
+    == slipping.are_fewest_of(all_slips[at], all_slips)
 
   prove every slips: Slips {
-    is_unbeaten(slips, segments, keys, lookalikes)
-      == every others in all_slips { slipping.are_fewest_of(slips, others) }
+    is_unbeaten(slips, segments, keys, lookalikes) == slipping.are_fewest_of(slips, all_slips)
   }
 }
 
