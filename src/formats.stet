@@ -127,6 +127,7 @@ pub fn Format.check(self, typed: Str, record: Record = Map(), max_listed: ListLi
   keys = @keystrokes(typed)
   splits = splitting.valid_splits(@segments, keys, @lookalikes)
   proof readings_are_faithful(self, keys)
+  proof plausible_readings_count(self, keys)
   proof correct_codes_stay(self, keys)
   proof standard_spellings_read_back(self, typed, keys, record)
 

@@ -5,6 +5,7 @@ import ./facts { Record }
 import ./lookalikes { Lookalikes, is_case_of }
 import ./readings { Correction, Part }
 import ./segments { Segment, Word, chars_in, decode, standard_spelling }
+import ./slips { are_one_slip_off }
 import ./splitting { is_legible }
 import ./typing { Keystroke }
 import ./verdicts { is_wrong }
@@ -179,6 +180,35 @@ pub proof fn what_a_part_is(
     if segment.holds(word) and is_part_for(part, word, segment, keys) { is_standard(part, segment) }
   } by {
     segments.a_spelling_reads_back(segment, word, part.fact)
+  }
+}
+
+pub proof fn corrections_show_single_slips(
+  part: Part,
+  segment: Segment,
+  keys: [Keystroke],
+  lookalikes: Lookalikes,
+) {
+  require is_part(part, segment, keys, lookalikes)
+  require every correction in part.corrections {
+    lookalikes.is_one_slip(correction.typed, correction.meant)
+  }
+
+  claim are_one_slip_off(keys, segment, lookalikes)
+
+  prove every word: Word {
+    every i, key in keys {
+      if may_be_meant(word, keys.map(each => each.char), segment, lookalikes)
+          and is_part_for(part, word, segment, keys) {
+        segment.legal_chars(keys.size, i).has(word[i]) and lookalikes.is_one_slip(key.char, word[i])
+      }
+    }
+  } by {
+    prove word[i] == key.char or part.corrections.has(Correction {
+      position: key.position,
+      typed: key.char,
+      meant: word[i],
+    })
   }
 }
 

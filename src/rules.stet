@@ -171,6 +171,36 @@ proof fn readings_are_faithful(format: Format, keys: [Keystroke]) {
   }
 }
 
+proof fn plausible_readings_count(format: Format, keys: [Keystroke]) {
+  claim every reading: Reading {
+    if format.is_plausible(reading, keys) { format.is_reading(reading, keys) }
+  }
+
+  prove every reading: Reading {
+    every split: Split {
+      if format.is_plausible(reading, keys)
+          and is_readable(split, format.segments, keys, format.lookalikes)
+          and format.are_parts(reading.parts, split, keys)
+          and not splitting.replaces_needlessly(split, format.segments, keys, format.lookalikes) {
+        is_valid(split, format.segments, keys, format.lookalikes)
+      }
+    }
+  } by {
+    prove every i, span in split {
+      slips.are_one_slip_off(keys[span.start..span.end], format.segments[i], format.lookalikes)
+    } by {
+      segment_parts.corrections_show_single_slips(
+        reading.parts[i],
+        format.segments[i],
+        keys[span.start..span.end],
+        format.lookalikes,
+      )
+    }
+
+    splitting.single_slips_tie(split, format.segments, keys, format.lookalikes)
+  }
+}
+
 proof fn correct_codes_stay(format: Format, keys: [Keystroke]) {
   claim if format.is_correct(keys) {
     (any split: Split { is_readable(split, format.segments, keys, format.lookalikes) })

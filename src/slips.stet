@@ -44,7 +44,17 @@ fn segment_slips(segment: Segment, keys: [Keystroke], lookalikes: Lookalikes) ->
     has_word_with(slips, segment, keys, lookalikes) == (slips == result)
   }
 
-  List.filled_by(keys.size, i => slip_in(keys[i].char, segment.legal_at(keys.size, i), lookalikes))
+  found = List.filled_by(
+    keys.size,
+    i => slip_in(keys[i].char, segment.legal_at(keys.size, i), lookalikes),
+  )
+  prove every word: Word {
+    if may_be_meant(word, keys.map(key => key.char), segment, lookalikes) {
+      are_slips(found, keys, word, lookalikes)
+    }
+  }
+
+  found
 }
 
 fn slip_in(typed: Char, legal: [Char], lookalikes: Lookalikes) -> Slip {
@@ -201,4 +211,13 @@ pub spec fn replaces(split: [Span], index: Int, segments: [Segment], keys: [Keys
 pub spec fn is_illegal(index: Int, span: Span, segment: Segment, keys: [Keystroke]) -> Bool {
   span.start <= index < span.end <= keys.size
     and not segment.legal_chars(span.end - span.start, index - span.start).has(keys[index].char)
+}
+
+// Whether each keystroke is legal in some case, or has a lookalike of its own that is.
+pub spec fn are_one_slip_off(keys: [Keystroke], segment: Segment, lookalikes: Lookalikes) -> Bool {
+  opaque
+
+  every i, key in keys {
+    any c in segment.legal_chars(keys.size, i) { lookalikes.is_one_slip(key.char, c) }
+  }
 }

@@ -7,41 +7,73 @@ proof fn within_is_transitive(a: Slips, b: Slips, c: Slips) {
   claim if slips_no_more(a, b) and slips_no_more(b, c) { slips_no_more(a, c) }
 }
 
-// A split has a reading with no slips exactly if all of its characters are legal.
-pub proof fn exact_means_legal(
+// A reading has a slip just where its split has an illegal character.
+pub proof fn slips_are_replacements(
   slips: [Slip],
   split: [Span],
   segments: [Segment],
   keys: [Keystroke],
   lookalikes: Lookalikes,
 ) {
-  require split.size <= segments.size,
-    covers(split, slips.size),
-    every slip in slips { slip == :exact }
-  require every i, span in split { splitting.fits(span, segments[i], keys, lookalikes) }
+  require has_reading_with(slips, split, segments, keys, lookalikes)
 
-  claim has_reading_with(slips, split, segments, keys, lookalikes)
-    == every index: Int { not replaces(split, index, segments, keys) }
+  claim every index: Int {
+    replaces(split, index, segments, keys) == (0 <= index < slips.size and slips[index] != :exact)
+  }
 
   if split.last() is some(last) {
-    exact_means_legal(slips[..last.start], split[..split.size - 1], segments, keys, lookalikes)
-    an_exact_word_is_legal(slips[last.start..], last, segments[split.size - 1], keys, lookalikes)
+    slips_are_replacements(slips[..last.start], split[..split.size - 1], segments, keys, lookalikes)
+    a_slip_is_illegal(slips[last.start..], last, segments[split.size - 1], keys, lookalikes)
+    prove every index: Int {
+      replaces(split, index, segments, keys)
+        == (replaces(split[..split.size - 1], index, segments, keys)
+          or is_illegal(index, last, segments[split.size - 1], keys))
+    }
   }
 }
 
-proof fn an_exact_word_is_legal(
+proof fn a_slip_is_illegal(
   slips: [Slip],
   span: Span,
   segment: Segment,
   keys: [Keystroke],
   lookalikes: Lookalikes,
 ) {
-  require splitting.fits(span, segment, keys, lookalikes),
-    slips.size == span.end - span.start,
-    every slip in slips { slip == :exact }
+  require span.start <= span.end <= keys.size
+  require has_word_with(slips, segment, keys[span.start..span.end], lookalikes)
 
-  claim has_word_with(slips, segment, keys[span.start..span.end], lookalikes)
-    == every index: Int { not is_illegal(index, span, segment, keys) }
+  claim every index: Int {
+    is_illegal(index, span, segment, keys)
+      == (span.start <= index < span.end and slips[index - span.start] != :exact)
+  }
+}
+
+pub proof fn single_slips_stay_single(
+  slips: [Slip],
+  split: [Span],
+  segments: [Segment],
+  keys: [Keystroke],
+  lookalikes: Lookalikes,
+) {
+  require has_reading_with(slips, split, segments, keys, lookalikes), split.size <= segments.size
+  require every i, span in split {
+    span.start <= span.end <= keys.size
+      and are_one_slip_off(keys[span.start..span.end], segments[i], lookalikes)
+  }
+
+  claim every slip in slips { slip != :case_and_lookalike }
+
+  if split.last() is some(last) {
+    single_slips_stay_single(
+      slips[..last.start],
+      split[..split.size - 1],
+      segments,
+      keys,
+      lookalikes,
+    )
+    prove are_one_slip_off(keys[last.start..last.end], segments[split.size - 1], lookalikes)
+    prove every slip in slips[last.start..] { slip != :case_and_lookalike }
+  }
 }
 
 pub proof fn a_split_has_a_reading(

@@ -67,15 +67,78 @@ pub proof fn an_exact_split_wins(
   }
 
   spec no_slips = keys.map(_ => Slip.exact)
-  slipping.exact_means_legal(no_slips, exact, segments, keys, lookalikes)
+  slipping.a_split_has_a_reading(exact, keys.size, segments, keys, lookalikes)
+  prove every slips: Slips {
+    if has_reading_with(slips, exact, segments, keys, lookalikes) { slips == no_slips }
+  } by {
+    slipping.slips_are_replacements(slips, exact, segments, keys, lookalikes)
+    prove slips.size == keys.size
+    prove every index in 0..slips.size {
+      not replaces(exact, index, segments, keys) and slips[index] == :exact
+    }
+  }
+
+  prove has_reading_with(no_slips, exact, segments, keys, lookalikes)
+  prove is_unbeaten(no_slips, segments, keys, lookalikes)
   if is_valid(other, segments, keys, lookalikes) {
     prove every slips: Slips {
       if slips.size == keys.size and is_unbeaten(slips, segments, keys, lookalikes) {
         slips == no_slips
       }
+    } by {
+      prove slips_no_more(no_slips, slips)
+      prove slips_no_more(slips, no_slips)
     }
 
-    slipping.exact_means_legal(no_slips, other, segments, keys, lookalikes)
+    slipping.slips_are_replacements(no_slips, other, segments, keys, lookalikes)
+  }
+}
+
+// Changes of case and declared lookalikes never beat each other. So a split that needs nothing else
+// only loses to one that keeps more of what was typed.
+pub proof fn single_slips_tie(
+  split: Split,
+  segments: [Segment],
+  keys: [Keystroke],
+  lookalikes: Lookalikes,
+) {
+  require is_readable(split, segments, keys, lookalikes)
+  require not replaces_needlessly(split, segments, keys, lookalikes)
+  require every i, span in split {
+    slipping.are_one_slip_off(keys[span.start..span.end], segments[i], lookalikes)
+  }
+
+  claim is_valid(split, segments, keys, lookalikes)
+
+  slipping.a_split_has_a_reading(split, keys.size, segments, keys, lookalikes)
+  prove every slips: Slips {
+    every other: Split {
+      every rival: Slips {
+        if has_reading_with(slips, split, segments, keys, lookalikes)
+            and is_readable(other, segments, keys, lookalikes)
+            and has_reading_with(rival, other, segments, keys, lookalikes)
+            and slips_no_more(rival, slips) {
+          slips_no_more(slips, rival)
+        }
+      }
+    }
+  } by {
+    slipping.single_slips_stay_single(slips, split, segments, keys, lookalikes)
+    slipping.slips_are_replacements(slips, split, segments, keys, lookalikes)
+    slipping.slips_are_replacements(rival, other, segments, keys, lookalikes)
+    prove every index: Int {
+      if replaces(other, index, segments, keys) { replaces(split, index, segments, keys) }
+    }
+
+    prove every index: Int {
+      if replaces(split, index, segments, keys) { replaces(other, index, segments, keys) }
+    }
+
+    prove rival.size == slips.size
+    prove every index in 0..slips.size {
+      replaces(split, index, segments, keys) == (slips[index] != :exact)
+        and replaces(other, index, segments, keys) == (rival[index] != :exact)
+    }
   }
 }
 
