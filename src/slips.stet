@@ -29,6 +29,7 @@ pub fn slips_in(
 
   var found = Slips()
   for i, span in split {
+    // These are the slips of every reading of the spans so far.
     invariant are_slips_of(found, split[..i], segments, keys, lookalikes)
 
     found.append(segment_slips(segments[i], keys[span.start..span.end], lookalikes))

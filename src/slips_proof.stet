@@ -23,28 +23,6 @@ pub proof fn slips_are_replacements(
 
   if split.last() is some(last) {
     slips_are_replacements(slips[..last.start], split[..split.size - 1], segments, keys, lookalikes)
-    a_slip_is_illegal(slips[last.start..], last, segments[split.size - 1], keys, lookalikes)
-    prove every index: Int {
-      replaces(split, index, segments, keys)
-        == (replaces(split[..split.size - 1], index, segments, keys)
-          or is_illegal(index, last, segments[split.size - 1], keys))
-    }
-  }
-}
-
-proof fn a_slip_is_illegal(
-  slips: [Slip],
-  span: Span,
-  segment: Segment,
-  keys: [Keystroke],
-  lookalikes: Lookalikes,
-) {
-  require span.start <= span.end <= keys.size
-  require has_word_with(slips, segment, keys[span.start..span.end], lookalikes)
-
-  claim every index: Int {
-    is_illegal(index, span, segment, keys)
-      == (span.start <= index < span.end and slips[index - span.start] != :exact)
   }
 }
 
@@ -71,8 +49,6 @@ pub proof fn single_slips_stay_single(
       keys,
       lookalikes,
     )
-    prove are_one_slip_off(keys[last.start..last.end], segments[split.size - 1], lookalikes)
-    prove every slip in slips[last.start..] { slip != :case_and_lookalike }
   }
 }
 

@@ -72,14 +72,8 @@ pub proof fn an_exact_split_wins(
     if has_reading_with(slips, exact, segments, keys, lookalikes) { slips == no_slips }
   } by {
     slipping.slips_are_replacements(slips, exact, segments, keys, lookalikes)
-    prove slips.size == keys.size
-    prove every index in 0..slips.size {
-      not replaces(exact, index, segments, keys) and slips[index] == :exact
-    }
   }
 
-  prove has_reading_with(no_slips, exact, segments, keys, lookalikes)
-  prove is_unbeaten(no_slips, segments, keys, lookalikes)
   if is_valid(other, segments, keys, lookalikes) {
     prove every slips: Slips {
       if slips.size == keys.size and is_unbeaten(slips, segments, keys, lookalikes) {
@@ -87,7 +81,6 @@ pub proof fn an_exact_split_wins(
       }
     } by {
       prove slips_no_more(no_slips, slips)
-      prove slips_no_more(slips, no_slips)
     }
 
     slipping.slips_are_replacements(no_slips, other, segments, keys, lookalikes)
@@ -126,19 +119,6 @@ pub proof fn single_slips_tie(
     slipping.single_slips_stay_single(slips, split, segments, keys, lookalikes)
     slipping.slips_are_replacements(slips, split, segments, keys, lookalikes)
     slipping.slips_are_replacements(rival, other, segments, keys, lookalikes)
-    prove every index: Int {
-      if replaces(other, index, segments, keys) { replaces(split, index, segments, keys) }
-    }
-
-    prove every index: Int {
-      if replaces(split, index, segments, keys) { replaces(other, index, segments, keys) }
-    }
-
-    prove rival.size == slips.size
-    prove every index in 0..slips.size {
-      replaces(split, index, segments, keys) == (slips[index] != :exact)
-        and replaces(other, index, segments, keys) == (rival[index] != :exact)
-    }
   }
 }
 
