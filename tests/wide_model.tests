@@ -187,7 +187,7 @@ test "a verdict is the model's, from any seed" (seed: u32) {
   _ = compare(edit rng)
 }
 
-// An l is the wrong case of an L, and a lookalike of an I or a 1. So which slips a split needs
+// An l is the wrong case of an L, and a lookalike of an I or a 1. So what it may be in a split
 // depends on which spellings are listed, and random layouts seldom have the ones that matter.
 test "a verdict is the model's, where the listed spellings decide what needs a lookalike" {
   var rng = random.new(1)
