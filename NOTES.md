@@ -16,7 +16,6 @@ None.
 - One reading beats another if it's at least as close at every character, and closer at one. So two that are each closer somewhere both stand, even if one replaces more.
 - A split is valid if one of its readings is beaten by no reading of any split, and then all of its readings count. The record has no say in which splits are valid.
 - So a character that's legal in one split isn't replaced to make another, unless that one is closer at some other character. With capitals and then digits, `ABS12` is never `AB 512`.
-- If a format's segments and lookalikes have only capitals and digits, a code has the same readings in either case, apart from their corrections.
 - What's legal at a position of a segment that lists its spellings is whatever any spelling of that length has there.
 - A character that may stand for several gives a reading for each, and the record can choose among them.
 - The lookalikes of a character's other case are only tried if neither that case nor a lookalike of its own is legal.

@@ -86,7 +86,7 @@ The claims are on `Format.check` in src/formats.stet, and their terms are in src
 ## What's only tested
 Besides those:
 - a disagreement's `has_more`, and that it lists as many readings as `max_listed` allows, and none twice
-- that a format of only capitals and digits gives the same verdict in either case
+- that a format of only A to Z and digits gives the same verdict in either case
 - the order of a reading's corrections, and of the years from `between`
 - that `between` is quick on a wide range with few years to list, and `check` on one very long segment
 - which segment an unreadable code names, which error a bad record gets, and how facts and errors are printed

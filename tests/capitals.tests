@@ -1,4 +1,4 @@
-// If a format has only capitals and digits, the case that a code is typed in makes no difference.
+// If a format has only A to Z and digits, the case that a code is typed in makes no difference.
 
 import random { Rng }
 import refcode { Verdict }
