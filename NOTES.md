@@ -1,20 +1,23 @@
 # Notes
 
 ## Open questions
-None.
+- Should a number with more leading zeros than its padding be refused when it's covered by a check? Rule 9 is about standard spellings, which drop those zeros. So a first digit that's mistyped as 0 shortens what's covered, and the check may miss it: with two numbers of one or two digits and Luhn, `1-93-3` typed as `1-03-3` is accepted as `1-3-3`. For now such a number is read as it always was.
 
 ## Rules that must always hold
 1. A character that is legal in its position is never replaced. A code that's correct as typed is never read as another, whatever the record says.
 2. Any other character only becomes its other case or a lookalike that I declared for either case, and only one that is legal there.
 3. A shortened year agrees with every full year that it could stand for, and with no other.
 4. A code is never accepted if a fact in it disagrees with my record, and I'm told which segment does.
-5. A code that can be read in two ways, with neither closer to what was typed, is ambiguous unless my record rules one out. A reading that some other beats isn't one of those ways, even if my record rules that other out.
+5. A code that can be read in two ways, with neither closer to what was typed, is ambiguous unless my record or its check rules one out. A reading that some other beats isn't one of those ways, even if that other is ruled out.
 6. A standard spelling can always be read back with the same facts, though it may have other readings too.
+7. A code is never accepted unless its check is right.
+8. Every issued code is accepted just as it's spelled, with its own record or with none.
+9. Under Luhn or mod 37, changing any one covered character always changes the check.
 
 ## Other rules
 - In a reading, each typed character has one of three ranks, closest first: it's kept as typed; it becomes its other case, or a lookalike declared for it exactly as typed; it becomes a lookalike that's only declared for its other case.
 - One reading beats another if it's at least as close at every character, and closer at one. So two that are each closer somewhere both stand, even if one replaces more.
-- A split is valid if one of its readings is beaten by no reading of any split, and then all of its readings count. The record has no say in which splits are valid.
+- A split is valid if one of its readings is beaten by no reading of any split, and then all of its readings count. Neither the record nor the check has a say in which splits are valid.
 - So a character that's legal in one split isn't replaced to make another, unless that one is closer at some other character. With capitals and then digits, `ABS12` is never `AB 512`.
 - What's legal at a position of a segment that lists its spellings is whatever any spelling of that length has there.
 - A character that may stand for several gives a reading for each, and the record can choose among them.
@@ -34,3 +37,11 @@ None.
 - An unreadable code names the first segment that can't be read from the left. But its groups are read one by one if it has a group for each segment, or if it has the standard spelling's groups and only one of them is at fault. Where separators are misplaced, the segment that it names is a guess.
 - A disagreement's closest readings are those that disagree in the fewest segments, and a tie reports them all.
 - A character is a Unicode code point, and text isn't normalized.
+- A check is worked out from the covered segments' standard spellings, in the format's order, without separators. A segment that's named twice is covered once.
+- A check segment is split and corrected like a text segment, so its alphabet also counts in deciding what's a separator. Its part of a reading has a text fact.
+- A reading passes only with exactly the check that's worked out for it, so under mod 97, `99` never stands for `02`. A check never repairs a character.
+- If any reading passes, the record judges just those that do. So a code disagrees, and isn't mistyped, if one reading agrees but only another passes.
+- A format that's refused for what a covered segment allows names the first such segment. Its other faults with a check name the check segment.
+- Issuing reports a bad record first, then the first segment whose value is missing or has no spelling, and then an ambiguity.
+- A segment with two spellings needs a value to be issued, even if they have one meaning. One with a single spelling needs none, but a value that it's given has to agree.
+- A year of four digits is never shortened, so the year 12024 has no such spelling.
