@@ -1,7 +1,8 @@
-// Reads reference codes such as LON-24-A-0042, recovers them from sloppy typing, and checks the
+// Issues reference codes such as LON-24-A-0042, recovers them from sloppy typing, and checks the
 // facts in them against the record that they belong to.
 //
-// Describe the segments once, in a Format, and then call its `check` for each typed code.
+// Describe the segments once, in a Format, and then call its `issue` for each record and its
+// `check` for each typed code.
 
 pub module
 
@@ -18,6 +19,7 @@ pub type Flaw = segments.Flaw
 
 pub type Record = facts.Record
 pub type RecordError = formats.RecordError
+pub type IssueError = formats.IssueError
 pub type Value = facts.Value
 pub type Fact = facts.Fact
 pub type CodedYear = facts.CodedYear

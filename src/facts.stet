@@ -23,9 +23,12 @@ pub spec fn stands_for(coded: CodedYear, year: Int) -> Bool {
 pub fn CodedYear.could_be(self, year: Int) -> Bool {
   claim result == stands_for(self, year)
 
-  if year < 0 { return false }
+  year >= 0 and @ending == ending_of(year, @digits)
+}
 
-  @ending == match @digits {
+// What a code of this many digits keeps of a year.
+pub fn ending_of(year: Int, digits: YearDigits) -> Int {
+  match digits {
     1 => year % 10
     2 => year % 100
     3 => year % 1000

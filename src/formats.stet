@@ -1,6 +1,6 @@
 // A kind of code, and the steps that take typed text to a verdict.
 
-part gathering, gathering_proof, rules, reading_back
+part gathering, gathering_proof, issuing, rules, reading_back
 
 import ./combinations { count_of, first_combinations, is_combination }
 import ./facts { Record, Value }
@@ -119,10 +119,7 @@ pub fn Format.check(self, typed: Str, record: Record = Map(), max_listed: ListLi
   // A standard spelling reads back with the same facts (rule 6).
   claim if succeeds { @reads_back(typed, result, record) }
 
-  for name, value in record {
-    segment = @segments.first_where(each => each.name == name) else fail :unknown_segment(name)
-    if not is_right_kind(value, segment) { fail :wrong_kind(name) }
-  }
+  @validate(record)
 
   keys = @keystrokes(typed)
   splits = splitting.valid_splits(@segments, keys, @lookalikes)
@@ -161,6 +158,13 @@ pub fn Format.check(self, typed: Str, record: Record = Map(), max_listed: ListLi
   }
 
   verdict
+}
+
+fn Format.validate(self, record: Record) fails RecordError {
+  for name, value in record {
+    segment = @segments.first_where(each => each.name == name) else fail :unknown_segment(name)
+    if not is_right_kind(value, segment) { fail :wrong_kind(name) }
+  }
 }
 
 fn is_right_kind(value: Value, segment: Segment) -> Bool {

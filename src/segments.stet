@@ -2,7 +2,7 @@
 //
 // A word is what one segment of a code holds once its lookalikes have been corrected.
 
-import ./facts { CodedYear, Fact, YearDigits }
+import ./facts { CodedYear, Fact, Value, YearDigits, ending_of }
 import ./numerals { number_of, numeral }
 
 pub const digits = "0123456789"
@@ -188,6 +188,26 @@ pub fn decode(segment: Segment, word: [Char]) -> Fact {
       :text(choice.meaning)
     }
   }
+}
+
+// The first word that agrees with a value. Returns none if no word does.
+pub fn encode(segment: Segment, value: Value) -> Word? {
+  word: Word = match (segment.kind, value) {
+    (:text, :text(text)) => text.char_list()
+    (:number(padding), :number(number)) if number >= 0 =>
+      numerals.digits_of(number, segment.alphabet, padding.width)
+    (:year(year_digits), :year(year)) if year >= 0 =>
+      numerals.digits_of(ending_of(year, year_digits), decimal, year_digits)
+    (:choice(choices), :text(text)) => (try choices.first_where(each => each.meaning == text)).word
+    else => return none
+  }
+
+  if is_word_of(segment, word) { word } else { none }
+}
+
+// The word of a segment that lists just one spelling.
+pub fn only_word(segment: Segment) -> Word? {
+  if segment.kind is :choice([only]) { only.word } else { none }
 }
 
 pub fn standard_spelling(segment: Segment, word: [Char]) -> Text {

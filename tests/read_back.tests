@@ -13,12 +13,6 @@ fn readings_in(verdict: Verdict) -> List<Reading> {
   }
 }
 
-fn full_record(edit rng: Rng, layout: Layout, code: Code) -> Record {
-  Map.of_pairs(List.filled_by(code.size, i => {
-    (layout.fields[i].name, samples.random_value(edit rng, layout.fields[i], code[i]))
-  }))
-}
-
 fn without_corrections(reading: Reading) -> Reading {
   Reading { ..reading, parts: reading.parts.map(part => refcode.Part { ..part, corrections: [] }) }
 }
@@ -31,7 +25,7 @@ test "any code's standard spelling reads back uncorrected, with the same facts" 
     text = samples.standard_code(layout, code)
     facts = List.filled_by(code.size, i => samples.fact_of(layout.fields[i], code[i]))
 
-    verdict = format.check(text, full_record(edit rng, layout, code), 1000)
+    verdict = format.check(text, samples.full_record(edit rng, layout, code), 1000)
     expect verdict is :accepted(_) | :ambiguous(_)
     expect readings_in(verdict).any(reading => {
       reading.spelling == text

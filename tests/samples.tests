@@ -206,6 +206,12 @@ pub fn random_value(edit rng: Rng, field: Field, word: Str) -> Value {
   }
 }
 
+pub fn full_record(edit rng: Rng, layout: Layout, code: Code) -> Record {
+  Map.of_pairs(List.filled_by(code.size, i => {
+    (layout.fields[i].name, random_value(edit rng, layout.fields[i], code[i]))
+  }))
+}
+
 // It has some of the code's own values, some of another's, and years that are only just wrong.
 pub fn random_record(edit rng: Rng, layout: Layout, code: Code) -> Record {
   other = random_code(edit rng, layout)
