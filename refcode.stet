@@ -9,11 +9,13 @@ pub module
 import ./src/facts
 import ./src/formats
 import ./src/readings
+import ./src/schemes
 import ./src/segments
 import ./src/verdicts
 
 pub type Format = formats.Format
 pub type Segment = segments.Segment
+pub type Scheme = schemes.Scheme
 pub type FormatError = segments.FormatError
 pub type Flaw = segments.Flaw
 
