@@ -9,7 +9,7 @@ import ./parts as segment_parts {
   are_best, are_exact, best_parts, is_allowed, is_part, is_standard,
 }
 import ./readings { Part, Reading }
-import ./segments { FormatError, Segment, chars_in, flawed }
+import ./segments { FormatError, Segment, Word, chars_in, flawed }
 import ./slips
 import ./splitting { Span, Split, is_readable, is_valid }
 import ./typing { Keystroke }
@@ -26,13 +26,14 @@ pub type Format { segments: List<Segment>, separators: List<Text>, lookalikes: L
   }
 
 // A value in a record that can't be checked. Skipping it would let a wrong code through.
-pub type RecordError = unknown_segment(Text) | wrong_kind(Text)
+pub type RecordError = unknown_segment(Text) | wrong_kind(Text) | check_segment(Text)
 
 pub RecordError is Shown {
   fn text(self) -> Text {
     match self {
       :unknown_segment(name) => "the record has a value for \"{name}\", which isn't a segment"
       :wrong_kind(name) => "the record's value for \"{name}\" isn't the kind that the segment holds"
+      :check_segment(name) => "the record has a value for \"{name}\", which is the check segment"
     }
   }
 }
@@ -61,6 +62,8 @@ pub fn Format.new(segments: [Segment], lookalikes: [Str] = [], separator: Str = 
   for i, segment in segments {
     name = segment.name
     if segments[..i].any(earlier => earlier.name == name) { fail flawed(name, :repeated_name) }
+    if segment.own_check is some(check) { check.validate(segments, i) }
+
     chars = separators[i].char_list()
     if chars.any(c => could_be_content(c, segments, groups)) {
       fail flawed(name, :unclear_separator)
@@ -163,6 +166,7 @@ pub fn Format.check(self, typed: Str, record: Record = Map(), max_listed: ListLi
 fn Format.validate(self, record: Record) fails RecordError {
   for name, value in record {
     segment = @segments.first_where(each => each.name == name) else fail :unknown_segment(name)
+    if segment.own_check is not none { fail :check_segment(name) }
     if not is_right_kind(value, segment) { fail :wrong_kind(name) }
   }
 }
@@ -207,7 +211,7 @@ fn could_be_content(c: Char, segments: [Segment], lookalikes: Lookalikes) -> Boo
 
 spec fn Format.can_compare(self, name: Str, value: Value) -> Bool {
   any segment in @segments {
-    segment.name == name and match value {
+    segment.name == name and segment.own_check is none and match value {
       :text(_) => segment.kind is :text | :choice(_)
       :number(_) => segment.kind is :number(_)
       :year(_) => segment.kind is :year(_)

@@ -20,17 +20,24 @@ pub IssueError is Shown {
 pub fn Format.issue(self, record: Record) -> Text fails RecordError | IssueError {
   @validate(record)
 
-  spellings = @segments.map(segment => issued_spelling(segment, record))
+  var spellings = List<Text>()
+  for segment in @segments {
+    word = match segment.own_check {
+      some(check) => check.word_for(@segments, spellings)
+      none => word_from(record, segment)
+    }
+
+    spellings.push(segments.standard_spelling(segment, word))
+  }
+
   code = @join(spellings)
   if @check(code, max_listed: 2) is :ambiguous(_) { fail IssueError.ambiguous }
   code
 }
 
-fn issued_spelling(segment: Segment, record: Record) -> Text fails IssueError {
-  word = match record.get(segment.name) {
+fn word_from(record: Record, segment: Segment) -> Word fails IssueError {
+  match record.get(segment.name) {
     some(value) => segments.encode(segment, value) else fail :no_spelling(segment.name)
     none => segments.only_word(segment) else fail :missing_value(segment.name)
   }
-
-  segments.standard_spelling(segment, word)
 }

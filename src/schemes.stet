@@ -3,10 +3,10 @@
 import ./segments { digits, letters }
 
 // A scheme's check is `width` characters of its alphabet.
-pub table Scheme | width: Int | alphabet: Str          | coverable: Str {
-  luhn           | 1          | digits                 | digits
-  mod_97         | 2          | digits                 | digits + letters
-  mod_37         | 1          | digits + letters + "*" | digits + letters
+pub table Scheme | width: Int | alphabet: Str {
+  luhn           | 1          | digits
+  mod_97         | 2          | digits
+  mod_37         | 1          | digits + letters + "*"
 }
 
 pub const tally_count = 100
@@ -18,6 +18,10 @@ pub type Tally = Int where 0 <= it < tally_count
 
 // What a character counts as.
 pub type Worth = Int where 0 <= it <= 35
+
+pub fn can_cover(scheme: Scheme, c: Char) -> Bool {
+  c is '0'..='9' or (c is 'A'..='Z' and scheme != :luhn)
+}
 
 pub fn check_for(scheme: Scheme, covered: [Char]) -> List<Char> {
   finish(scheme, tally_of(scheme, covered))

@@ -2,8 +2,10 @@
 //
 // A word is what one segment of a code holds once its lookalikes have been corrected.
 
+import ./checks { Check }
 import ./facts { CodedYear, Fact, Value, YearDigits, ending_of }
 import ./numerals { number_of, numeral }
+import ./schemes { Scheme }
 
 pub const digits = "0123456789"
 pub const letters = "ABCDEFGHIJKLMNOPQRSTUVWXYZ"
@@ -22,6 +24,7 @@ pub type Segment {
   internal readonly min_width: Int,
   internal readonly max_width: Int,
   internal readonly separator: Text? = none,
+  internal readonly own_check: Check? = none,
 }
   claim 1 <= @min_width <= @max_width and @alphabet.all_distinct(c => c)
   claim suits(@kind, @alphabet, @min_width, @max_width)
@@ -38,6 +41,10 @@ pub table Flaw       | description: Str {
   repeated_name      | "has the same name as another"
   unclear_separator  | "comes after a separator that could be read as part of a segment"
   no_segments        | "has no segments"
+  check_not_last     | "is a check, so it has to come last"
+  covers_nothing     | "is a check that covers nothing"
+  covers_unknown     | "is a check that names something other than an earlier segment"
+  not_coverable      | "allows a character that the check's scheme can't count"
 }
 
 // A mistake in the description of a code. It names the segment at fault, if there is one.
@@ -137,6 +144,19 @@ pub fn Segment.one_of(name: Str, spellings: [Str]) -> Segment fails FormatError 
   }
 
   Segment.lookup(name, spellings.map(spelling => (spelling, spelling)))
+}
+
+// Check characters, which end a format. They cover the segments that are named, or else all others.
+pub fn Segment.check(name: Str, scheme: Scheme, covers: [Str]? = none) -> Segment {
+  names: List<Text>? = covers.map(given => given.map(each => copy each))
+  Segment {
+    name,
+    kind: :text,
+    alphabet: scheme.alphabet.char_list(),
+    min_width: scheme.width,
+    max_width: scheme.width,
+    own_check: Check { scheme, names },
+  }
 }
 
 // Sets what the standard spelling puts before this segment, in place of the format's separator.
