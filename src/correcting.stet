@@ -34,17 +34,19 @@ pub fn possible_words(
     }
   }
 
-  options = List.filled_by(typed.size, i => {
-    lookalikes.options(typed[i], segment.legal_at(typed.size, i))
-  })
+  words_among(options_for(segment, typed, lookalikes), segment, known, enough)
+}
 
-  prove every i, list in options {
+// What each typed character may stand for.
+pub fn options_for(segment: Segment, typed: [Char], lookalikes: Lookalikes) -> List<List<Char>> {
+  claim result.size == typed.size
+  claim every i, list in result {
     list.all_distinct(c => c) and every c: Char {
       list.has(c) == lookalikes.may_mean(typed[i], c, segment.legal_chars(typed.size, i))
     }
   }
 
-  words_among(options, segment, known, enough)
+  List.filled_by(typed.size, i => lookalikes.options(typed[i], segment.legal_at(typed.size, i)))
 }
 
 fn words_among(options: [List<Char>], segment: Segment, known: Value?, enough: Int) -> List<Word> {

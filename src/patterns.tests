@@ -1,0 +1,30 @@
+import ./segments { letters }
+
+// Each pattern is written as its options, and then its cost.
+fn shown(segment: Segment, typed: Str, known: Value? = none) -> List<Text> {
+  patterns_for(segment, typed.char_list(), Lookalikes(["0OQ", "?017"]), known).map(pattern => {
+    "{pattern.options.map(list => Text.from_chars(list)).join(" ")}: {pattern.cost}"
+  })
+}
+
+test "a text's spellings are one pattern, and the record's value is another" {
+  batch = Segment.text("batch", letters, 3)
+  expect shown(batch, "0A0") == ["OQ A OQ: 0"]
+  expect shown(batch, "0A0", :text("QAO")) == ["Q A O: 0", "OQ A OQ: 1"]
+  expect shown(batch, "0A0", :text("QBO")) == ["OQ A OQ: 1"]
+  expect shown(batch, "QAO", :text("QAO")) == ["Q A O: 0"]
+}
+
+test "a list only has the spellings that are in it" {
+  site = Segment.lookup("site", [("OQ", "north"), ("QO", "south"), ("QQ", "north")])
+  expect shown(site, "00", :text("north")) == ["O Q: 0", "Q O: 1", "Q Q: 0"]
+}
+
+test "a number has just the leading zeros of its padding" {
+  serial = Segment.number("serial", 1, 4, pad_to: 2)
+  expect shown(serial, "?") == ["0 017: 0"]
+  expect shown(serial, "0??5") == ["017 5: 0", "17 017 5: 0"]
+  expect shown(serial, "?5?5") == ["5 017 5: 0", "17 5 017 5: 0"]
+  expect word_spelled(['0', '7'], serial, 1) == ['7']
+  expect word_spelled(['1', '5'], serial, 4) == ['0', '0', '1', '5']
+}
