@@ -36,6 +36,7 @@ pub type Ambiguity = verdicts.Ambiguity
 pub type Disagreement = verdicts.Disagreement
 pub type Mismatch = verdicts.Mismatch
 pub type Conflict = verdicts.Conflict
+pub type Mistyped = verdicts.Mistyped
 pub type Unreadable = verdicts.Unreadable
 pub type ListLimit = verdicts.ListLimit
 

@@ -14,6 +14,7 @@ fn summary(format: Format, typed: Str, known: [(Text, Value)] = []) -> Text {
     :accepted(reading) => reading.spelling
     :ambiguous(found) => found.readings.map(reading => reading.spelling).join(" or ")
     :disagrees(found) => "wrong {found.segments.join(", ")}"
+    :mistyped(_) => panic("the format has no check")
     :unreadable(found) => "can't read {found.segment}"
   }
 }

@@ -38,6 +38,7 @@ fn describe(verdict: Verdict) -> Text {
         )
         .join("; ")
     }
+    :mistyped(_) => "mistyped, so type it again"
     :unreadable(found) => "can't read the {found.segment}"
   }
 }

@@ -1,6 +1,6 @@
 // A check segment: what it covers, and where it may stand.
 
-import ./schemes { Scheme }
+import ./schemes { Scheme, Tally }
 import ./segments { FormatError, Segment, Word, flawed }
 
 // With no names, it covers all the other segments.
@@ -13,6 +13,11 @@ pub fn Check.covers(self, segment: Segment) -> Bool {
 // The check that goes with the standard spellings of the segments before it.
 pub fn Check.word_for(self, segments: [Segment], spellings: [Text]) -> Word {
   schemes.check_for(@scheme, @covered_chars(segments, spellings))
+}
+
+// The tally after the standard spellings of the first few segments.
+pub fn Check.tally_for(self, segments: [Segment], spellings: [Text]) -> Tally {
+  schemes.tally_of(@scheme, @covered_chars(segments, spellings))
 }
 
 fn Check.covered_chars(self, segments: [Segment], spellings: [Text]) -> List<Char> {

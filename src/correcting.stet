@@ -88,7 +88,7 @@ fn words_among(options: [List<Char>], segment: Segment, known: Value?, enough: I
   }
 }
 
-fn is_among(word: [Char], options: [List<Char>]) -> Bool {
+pub fn is_among(word: [Char], options: [List<Char>]) -> Bool {
   word.size == options.size and every i, meant in word { options[i].has(meant) }
 }
 

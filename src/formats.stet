@@ -1,14 +1,19 @@
 // A kind of code, and the steps that take typed text to a verdict.
 
-part gathering, gathering_proof, issuing, rules, reading_back
+part gathering, gathering_proof, issuing, passing, rules, reading_back
 
+import ./checks { Check }
 import ./combinations { count_of, first_combinations, is_combination }
+import ./correcting { is_among, options_for }
 import ./facts { Record, Value }
 import ./lookalikes { Lookalikes, is_case_of, match_in_some_case }
 import ./parts as segment_parts {
-  are_best, are_exact, best_parts, is_allowed, is_part, is_standard,
+  are_best, are_exact, best_parts, is_allowed, is_part, is_standard, part_for,
 }
+import ./patterns { Pattern, patterns_for }
 import ./readings { Part, Reading }
+import ./routes { Costs, Route, Walk }
+import ./schemes
 import ./segments { FormatError, Segment, Word, chars_in, flawed }
 import ./slips
 import ./splitting { Span, Split, is_readable, is_valid }
@@ -137,7 +142,14 @@ pub fn Format.check(self, typed: Str, record: Record = Map(), max_listed: ListLi
   }
 
   // The extra reading shows whether there are more than can be listed.
-  gathered = @readings(splits, keys, record, max_listed + 1)
+  enough = max_listed + 1
+  if @segments.last()?.own_check is some(check) {
+    passing = @passing_readings(check, splits, keys, record, enough)
+    if not passing.is_empty() { return verdicts.judge(passing, record, max_listed) }
+    return :mistyped(verdicts.mistyped(@readings(splits, keys, record, 1), record))
+  }
+
+  gathered = @readings(splits, keys, record, enough)
   prove every reading in gathered { @is_reading(reading, keys) }
   prove every other: Reading {
     if @is_reading(other, keys) {

@@ -57,7 +57,7 @@ pub fn best_parts(
   if agreeing.is_empty() { parts } else { agreeing }
 }
 
-fn part_for(segment: Segment, keys: [Keystroke], word: [Char]) -> Part {
+pub fn part_for(segment: Segment, keys: [Keystroke], word: [Char]) -> Part {
   require word.size == keys.size
 
   claim is_part_for(result, word, segment, keys)

@@ -13,7 +13,7 @@ spec fn Format.reads_back(self, typed: Str, verdict: Verdict, record: Record) ->
         :accepted(reading) => say_the_same(reading, written)
         :ambiguous(found) => found.has_more
           or any reading in found.readings { say_the_same(reading, written) }
-        :disagrees(_) | :unreadable(_) => false
+        :disagrees(_) | :mistyped(_) | :unreadable(_) => false
       }
     }
   }

@@ -1,5 +1,6 @@
 // Goes through the spellings of a pattern that can lead to a right check, and skips the rest.
 
+import ./correcting { is_among }
 import ./patterns { Pattern }
 import ./schemes { Scheme, Tally, tally_count }
 import ./segments { Word }
@@ -36,6 +37,16 @@ fn costs_before(options: [Char], scheme: Scheme, after: Costs) -> Costs {
     for tally in 0..tally_count {
       costs[tally] = min(costs[tally], after[schemes.advance(scheme, tally, worth)])
     }
+  }
+
+  costs
+}
+
+// The costs from the start of a check whose characters have these options.
+pub fn costs_of_check(options: [List<Char>], scheme: Scheme) -> Costs {
+  var costs: Costs = [no_way; tally_count]
+  for tally in 0..tally_count {
+    if is_among(schemes.finish(scheme, tally), options) { costs[tally] = 0 }
   }
 
   costs

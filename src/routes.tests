@@ -2,12 +2,8 @@ import ./combinations { first_combinations }
 
 // A route through the only segment of a code that ends in this check.
 fn route_to(check: Str, scheme: Scheme, pattern: Pattern) -> Route {
-  var after: Costs = [no_way; tally_count]
-  for tally in 0..tally_count {
-    if schemes.finish(scheme, tally) == check.char_list() { after[tally] = 0 }
-  }
-
-  Route(pattern, scheme, after)
+  options: List<List<Char>> = check.char_list().map(c => [c])
+  Route(pattern, scheme, costs_of_check(options, scheme))
 }
 
 fn walked(route: Route, budget: Int) -> List<Word> {

@@ -37,7 +37,7 @@ spec fn allows_for(verdict: Verdict, other: Reading) -> Bool {
     :accepted(reading) => are_spelled_alike(reading, other)
     :ambiguous(found) => found.has_more
       or any reading in found.readings { are_spelled_alike(reading, other) }
-    :disagrees(_) | :unreadable(_) => false
+    :disagrees(_) | :mistyped(_) | :unreadable(_) => false
   }
 }
 

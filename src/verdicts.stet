@@ -7,6 +7,7 @@ pub type Verdict =
   | accepted(Reading)
   | ambiguous(Ambiguity)
   | disagrees(Disagreement)
+  | mistyped(Mistyped)
   | unreadable(Unreadable)
 
 // Two or more readings that agree with the record. has_more says that the list was cut short.
@@ -18,6 +19,10 @@ pub data Disagreement { segments: List<Text>, closest: List<Mismatch>, has_more:
 
 pub data Mismatch { reading: Reading, conflicts: List<Conflict> }
 pub data Conflict { segment: Text, in_code: Fact, in_record: Value }
+
+// The text has readings, but none has the right check. It has no spelling, since someone would copy
+// it. `segments` names those that conflict in the closest readings, so it's empty if one agrees.
+pub data Mistyped { segments: List<Text> }
 
 // The text has no reading at all, and this segment is the likeliest to be mistyped.
 pub data Unreadable { segment: Text }
@@ -63,6 +68,12 @@ pub fn judge(readings: [Reading], record: Record, max_listed: ListLimit) -> Verd
       has_more: agreeing.size > max_listed,
     })
   }
+}
+
+// What to say of a code if none of its readings passes the check.
+pub fn mistyped(readings: [Reading], record: Record) -> Mistyped {
+  :disagrees(found) = judge(readings, record, 2) else return Mistyped { segments: [] }
+  Mistyped { segments: found.segments }
 }
 
 fn disagreement(readings: [Reading], record: Record, max_listed: ListLimit) -> Disagreement {
@@ -118,6 +129,10 @@ fn conflicts(reading: Reading, record: Record) -> List<Conflict> {
   reading.parts.filter_map(part => conflict_in(part, record))
 }
 
+pub fn conflicts_in(reading: Reading, segment: Str, record: Record) -> Bool {
+  reading.parts.any(part => part.segment == segment and conflict_in(part, record) is not none)
+}
+
 pub fn conflict_in(part: Part, record: Record) -> Conflict? {
   claim (result is not none) == is_wrong(part, record)
 
@@ -134,7 +149,7 @@ pub spec fn offered_by(verdict: Verdict) -> [Reading] {
     :accepted(reading) => [reading]
     :ambiguous(found) => found.readings
     :disagrees(found) => found.closest.map(mismatch => mismatch.reading)
-    :unreadable(_) => []
+    :mistyped(_) | :unreadable(_) => []
   }
 }
 

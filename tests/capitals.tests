@@ -25,6 +25,7 @@ fn summary(verdict: Verdict) -> Text {
     :ambiguous(found) => "{found.readings.map(each => each.spelling)} {found.has_more}"
     :disagrees(found) =>
       "wrong {found.segments} in {found.closest.map(each => each.reading.spelling)}"
+    :mistyped(_) => panic("the format has no check")
     :unreadable(found) => "can't read {found.segment}"
   }
 }

@@ -27,6 +27,16 @@ fn my_record(changes: [(Text, Value)] = []) -> Record {
   record
 }
 
+fn summary(format: Format, typed: Str, record: Record = Map()) -> Text {
+  match format.check(typed, record) {
+    :accepted(reading) => reading.spelling
+    :ambiguous(found) => found.readings.map(reading => reading.spelling).join(" or ")
+    :disagrees(found) => "wrong {found.segments.join(", ")}"
+    :mistyped(found) => "mistyped {found.segments.join(", ")}".trim()
+    :unreadable(found) => "can't read {found.segment}"
+  }
+}
+
 test "a code is issued with its check" {
   expect register().issue(my_record([("year", :year(each(2024, 1924)))])) == "LON-24-S-0042-40"
   expect register().issue(my_record([("serial", :number(87))])) == "LON-24-S-0087-02"
@@ -112,4 +122,62 @@ test "a check has to be last, and to cover some earlier segments" {
 
   stray = Segment.check("check", :luhn, covers: ["year", each("check", "serial")])
   expect Format([year, stray]) fails FormatError { segment: "check", flaw: :covers_unknown }
+}
+
+test "a check is split and corrected like any text" {
+  typed = each("l0n z4 5 42 4o", "LON24S4240")
+  expect summary(register(), typed, each(my_record(), Map())) == "LON-24-S-0042-40"
+  expect summary(register(), typed, Map.of_pairs([("site", :text("Oslo"))])) == "wrong site"
+  expect summary(register(), "LON-24-S-0042-X") == "can't read check"
+  expect summary(register(:mod_37), "LON-24-S-0042-O") == "mistyped"
+  expect register().check("LON24S424o") is :accepted(reading)
+    and reading.fact("check") == :text("40")
+    and reading.corrections() == [refcode.Correction { position: 9, typed: 'o', meant: '0' }]
+}
+
+test "a mistyped code names the segments that disagree with the record" {
+  typed = each("LON-24-S-0043-40", "LON-24-S-0024-40")
+  expect summary(register(), typed) == "mistyped"
+  expect summary(register(), typed, my_record()) == "mistyped serial"
+  expect summary(register(), each("LON-24-S-0042-11", "LDN-24-S-0042-40"), my_record())
+    == "mistyped"
+}
+
+test "a check with the right remainder isn't enough" {
+  expect summary(register(), "LON-24-S-0087-99") == "mistyped"
+}
+
+fn dept_and_serial() -> Format {
+  layout = [
+    Segment.text("dept", letters, 2, 3),
+    Segment.number("serial", 2, 3),
+    Segment.check("check", :mod_97),
+  ]
+
+  Format(layout, ["1l", "5S"], "-")
+}
+
+test "a check settles an ambiguity, whatever the record says" {
+  expect summary(dept_and_serial(), "ABl1249") == "AB-112-49"
+  expect summary(dept_and_serial(), "ABl1227") == "ABL-12-27"
+
+  record: Record = Map.of_pairs([("dept", :text("AB")), ("serial", :number(112))])
+  expect summary(dept_and_serial(), "ABl1227", record) == "wrong dept, serial"
+}
+
+test "a check has no say in which splits are valid" {
+  expect summary(dept_and_serial(), "AB-S12-13") == "AB-512-13"
+  expect summary(dept_and_serial(), "ABS1213") == "mistyped"
+}
+
+test "two splits may both pass, and then the code is only issued with a separator" {
+  numbers = [Segment.number("row", 1, 2), Segment.number("bin", 1, 2)]
+  checked = numbers[..] + [Segment.check("check", :luhn)]
+  record: Record = Map.of_pairs([("row", :number(1)), ("bin", :number(23))])
+  expect Format(checked, separator: "-").issue(record) == "1-23-0"
+  expect summary(Format(checked, separator: "-"), "1230") == "1-23-0 or 12-3-0"
+  expect Format(checked).issue(Map.of_pairs([("row", :number(12)), ("bin", :number(34))]))
+    == "12344"
+  expect Format(checked).issue(record) fails IssueError.ambiguous
+  expect Format(numbers).issue(record) fails IssueError.ambiguous
 }

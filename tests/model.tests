@@ -205,6 +205,7 @@ test "every verdict is the model's" {
         expect Set.of(found.segments)
           == Set.of(closest.flat_map(each => wrong_segments(each, record)))
       }
+      :mistyped(_) => panic("the format has no check")
       :unreadable(_) => {
         seen.increment("unreadable")
         expect valid.is_empty()

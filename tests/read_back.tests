@@ -9,6 +9,7 @@ fn readings_in(verdict: Verdict) -> List<Reading> {
     :accepted(reading) => [reading]
     :ambiguous(found) => found.readings
     :disagrees(found) => found.closest.map(each => each.reading)
+    :mistyped(_) => panic("the format has no check")
     :unreadable(_) => []
   }
 }

@@ -164,6 +164,7 @@ fn compare_verdicts(layout: Layout, text: Str, record: Record, limit: ListLimit)
       has_more = found.has_more
       "disagrees"
     }
+    :mistyped(_) => panic("the format has no check")
     :unreadable(_) => "unreadable"
   }
 
