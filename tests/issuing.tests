@@ -1,7 +1,7 @@
-// Issuing codes from records, in formats with no check segment.
+// Issuing codes from records. checks.tests has the examples with a check segment.
 
 import random
-import refcode { Format, IssueError, Record, RecordError, Segment, Value, letters }
+import refcode { Format, FormatError, IssueError, Record, RecordError, Segment, Value, letters }
 import ./samples
 
 fn issued(segment: Segment, value: Value) -> Text {
@@ -96,4 +96,27 @@ test "an error says why there's no code" {
   expect "{IssueError.no_spelling("site")}"
     == `the segment "site" has no spelling for the record's value`
   expect "{IssueError.ambiguous}" == "the record's code could also be read as another's"
+}
+
+test "in any format with a check, an issued code has the right one, and is accepted" {
+  var rng = random.new(5), issued_count = 0
+  for _ in 0..1_000 {
+    layout = samples.checked_layout(edit rng)
+    format = samples.format_of(layout) catch FormatError { flaw: :unclear_separator, .. } {
+      continue
+    }
+
+    var record = samples.full_record(edit rng, layout, samples.random_code(edit rng, layout))
+    record.swap_remove("check")
+    code = format.issue(record) catch IssueError.ambiguous { continue }
+
+    issued_count += 1
+    for known in [record, Map()] {
+      :accepted(reading) = format.check(code, known) else panic("{code} isn't accepted")
+      words = reading.parts.map(part => part.spelling)
+      expect reading.spelling == code and words.last() == samples.right_check(layout, words)
+    }
+  }
+
+  expect issued_count >= 700
 }

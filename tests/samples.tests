@@ -2,7 +2,9 @@
 // comes with a plain description of itself, so that a model needn't ask the package about it.
 
 import random { Rng }
-import refcode { CodedYear, Fact, Format, FormatError, Record, Segment, Value }
+import refcode {
+  CodedYear, Fact, Format, FormatError, Record, Scheme, Segment, Value, digits, letters,
+}
 
 // A number has the width that it's padded to, and a lookup has its spellings and their meanings.
 pub type Kind = text | number(Int) | year | lookup(List<(Text, Text)>)
@@ -14,7 +16,10 @@ pub data Field {
   min_width: Int,
   max_width: Int,
   separator: Text = "",
+  check: Check? = none,
 }
+
+pub data Check { scheme: Scheme, covers: List<Text> }
 
 pub data Layout { fields: List<Field>, groups: List<Text> }
 
@@ -128,7 +133,97 @@ pub fn random_layout(edit rng: Rng) -> Layout {
   Layout { fields, groups }
 }
 
+// A layout that ends in a check. Its covered fields are narrow, and share characters, so that there
+// are often several splits. A ? is a smudge, which may stand for many characters.
+pub fn checked_layout(edit rng: Rng) -> Layout {
+  scheme = Scheme.all[rng.below(3)]
+  alphabets: List<Str> = if scheme == :luhn {
+    ["01", "905", digits]
+  } else {
+    ["01", "OQ1", "0A1B9"]
+  }
+
+  var layout = random_layout(edit rng), covers = List<Text>()
+  layout.groups.push("?01589OQAB")
+
+  always_covered = rng.below(layout.fields.size)
+  for i, edit field in layout.fields {
+    if i != always_covered and rng.below(4) == 0 { continue }
+
+    covers.insert(0, field.name)
+    if field.kind is not :year {
+      field = narrow_field(edit rng, field, pick(edit rng, alphabets))
+    }
+  }
+
+  width = if scheme == :mod_97 { 2 } else { 1 }
+  layout.fields.push(Field {
+    name: "check",
+    kind: :text,
+    alphabet: if scheme == :mod_37 { digits + letters + "*" } else { digits },
+    min_width: width,
+    max_width: width,
+    separator: pick(edit rng, ["", "-"]),
+    check: Check { scheme, covers },
+  })
+
+  layout
+}
+
+fn narrow_field(edit rng: Rng, field: Field, alphabet: Str) -> Field {
+  kind: Kind = match field.kind {
+    :number(_) => :number(1 + rng.below(3))
+    :lookup(_) => {
+      words = Set.of(List.filled_by(6, _ => random_word(edit rng, alphabet, 1 + rng.below(3))))
+      :lookup(words.keys().map(word => (word, pick(edit rng, ["north", "south"]))))
+    }
+    :text | :year => field.kind
+  }
+
+  Field { ..field, kind, alphabet, min_width: 1, max_width: 3 }
+}
+
+// The check that a code should end in, as the owner words it. It's none if the layout has no check.
+pub fn right_check(layout: Layout, code: Code) -> Text? {
+  check = try layout.fields.last()?.check
+  symbols = (digits + letters + "*").char_list()
+  var values = List<Int>()
+  for i, field in layout.fields {
+    if not check.covers.has(field.name) { continue }
+    for c in standard_word(field, code[i]).chars {
+      values.push(symbols.find(c) else panic("it's a digit or a capital"))
+    }
+  }
+
+  var total = 0
+  match check.scheme {
+    :luhn => {
+      for i, value in values.reversed() {
+        product = if i % 2 == 0 { 2 * value } else { value }
+        total += product / 10 + product % 10
+      }
+
+      "{total * 9 % 10}"
+    }
+    :mod_97 => {
+      number = values.map(value => "{value}").join("") + "00"
+      for digit in number.bytes { total = (total * 10 + Int(digit - '0')) % 97 }
+
+      (98 - total).zero_pad(2)
+    }
+    :mod_37 => {
+      for value in values { total = (total + value) * 2 }
+
+      "{symbols[(1 - total).floor_mod(37)]}"
+    }
+  }
+}
+
 fn segment_of(field: Field) -> Segment {
+  if field.check is some(check) {
+    return Segment.check(field.name, check.scheme, check.covers.map(name => name[..]))
+  }
+
   match field.kind {
     :text => Segment.text(field.name, field.alphabet, field.min_width, field.max_width)
     :number(pad_to) =>

@@ -124,13 +124,25 @@ fn count_distinct(found: [Mismatch]) -> Int {
   Set.of(found.map(each => each.reading.parts.map(part => part.spelling))).size
 }
 
+fn passes(layout: Layout, reading: Reading) -> Bool {
+  code = reading.parts.map(part => part.spelling)
+  check = samples.right_check(layout, code) else return true
+  code.last() == check
+}
+
+fn is_refused(layout: Layout) -> Bool {
+  if not layout.fields.any(field => field.separator.chars.any(c => is_content(layout, c))) {
+    return false
+  }
+
+  expect samples.format_of(layout) fails FormatError { flaw: :unclear_separator, .. }
+  true
+}
+
 // Tries one random case, and returns what came of it.
 fn compare(edit rng: Rng) -> Text {
   layout = samples.random_layout(edit rng)
-  if layout.fields.any(field => field.separator.chars.any(c => is_content(layout, c))) {
-    expect samples.format_of(layout) fails FormatError { flaw: :unclear_separator, .. }
-    return "refused"
-  }
+  if is_refused(layout) { return "refused" }
 
   code = samples.random_code(edit rng, layout)
   text = samples.mistyped(edit rng, layout, code)
@@ -139,10 +151,13 @@ fn compare(edit rng: Rng) -> Text {
 }
 
 fn compare_verdicts(layout: Layout, text: Str, record: Record, limit: ListLimit) -> Text {
-  valid = valid_readings(layout, text.char_list()).map(reading => mismatch_of(reading, record))
+  all = valid_readings(layout, text.char_list()).map(reading => mismatch_of(reading, record))
+  passing = all.filter(each => passes(layout, each.reading))
+  valid = if passing.is_empty() { all } else { passing }
   fewest = valid.map(each => each.conflicts.size).min()
   closest = valid.filter(each => each.conflicts.size == fewest)
   count = count_distinct(closest)
+  blamed = closest.flat_map(each => each.conflicts.map(conflict => conflict.segment))
 
   var listed = List<Mismatch>(), has_more = false
   outcome: Text = match samples.format_of(layout).check(text, record, limit) {
@@ -158,17 +173,20 @@ fn compare_verdicts(layout: Layout, text: Str, record: Record, limit: ListLimit)
       "ambiguous"
     }
     :disagrees(found) => {
-      blamed = closest.flat_map(each => each.conflicts.map(conflict => conflict.segment))
       expect not blamed.is_empty() and found.segments.sorted() == Set.of(blamed).keys().sorted()
       listed = found.closest
       has_more = found.has_more
       "disagrees"
     }
-    :mistyped(_) => panic("the format has no check")
+    :mistyped(found) => {
+      expect passing.is_empty() and not all.is_empty()
+      expect found.segments.sorted() == Set.of(blamed).keys().sorted()
+      return if blamed.is_empty() { "mistyped" } else { "mistyped, and disagrees" }
+    }
     :unreadable(_) => "unreadable"
   }
 
-  expect listed.all(each => closest.has(each))
+  expect listed.all(each => closest.has(each) and passing.has(each))
   expect count_distinct(listed) == listed.size and listed.size == min(count, limit)
   expect has_more == (count > limit)
   if has_more { "{outcome}, cut short" } else { outcome }
@@ -233,4 +251,41 @@ test "a verdict is the model's, where splits differ in both cases and lookalikes
   }
 
   expect ["accepted", "ambiguous", "disagrees"].all(outcome => (seen.get(outcome) else 0) >= 100)
+}
+
+fn compare_checked(edit rng: Rng) -> Text {
+  layout = samples.checked_layout(edit rng)
+  if is_refused(layout) { return "refused" }
+
+  var code = samples.random_code(edit rng, layout)
+  if rng.below(4) > 0 {
+    code[code.size - 1] = samples.right_check(layout, code) else panic("there's a check")
+  }
+
+  var record = samples.random_record(edit rng, layout, code)
+  if rng.below(3) == 0 {
+    record = samples.full_record(edit rng, layout, samples.random_code(edit rng, layout))
+  }
+
+  record.swap_remove("check")
+
+  // Few readings pass, so it takes several smudges to leave a choice.
+  var text = code.join("").char_list()
+  for _ in 0..rng.below(5) { text[rng.below(text.size)] = '?' }
+  if rng.below(4) == 0 { text = samples.mistyped(edit rng, layout, code).char_list() }
+  compare_verdicts(layout, Text.from_chars(text), record, 2 + rng.below(2))
+}
+
+test "a verdict is the model's, in formats with a check" {
+  set_time_limit(120s)
+  var rng = random.new(1), seen = Map<Text, Int>()
+  for _ in 0..3_000 { seen.increment(compare_checked(edit rng)) }
+
+  expect seen.size == 9 and seen.values().all(count => count >= 50)
+}
+
+test "a verdict on a code with a check is the model's, from any seed" (seed: u32) {
+  set_time_limit(120s)
+  var rng = random.new(seed)
+  _ = compare_checked(edit rng)
 }
