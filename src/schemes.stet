@@ -1,6 +1,8 @@
 // The ways to work out a check from the characters that it covers.
 
-import ./segments { digits, letters }
+part schemes_proof
+
+import ./segments { Word, digits, letters }
 
 // A scheme's check is `width` characters of its alphabet.
 pub table Scheme | width: Int | alphabet: Str {
@@ -17,17 +19,22 @@ pub const tally_count = 100
 pub type Tally = Int where 0 <= it < tally_count
 
 // What a character counts as.
-pub type Worth = Int where 0 <= it <= 35
+pub type Worth = Int where 0 <= it <= 36
 
 pub fn can_cover(scheme: Scheme, c: Char) -> Bool {
   c is '0'..='9' or (c is 'A'..='Z' and scheme != :luhn)
 }
 
-pub fn check_for(scheme: Scheme, covered: [Char]) -> List<Char> {
+pub fn check_for(scheme: Scheme, covered: [Char]) -> Word {
+  claim is_check(result, scheme, covered)
+
+  proof a_tally_is_enough(scheme, covered)
   finish(scheme, tally_of(scheme, covered))
 }
 
 pub fn tally_of(scheme: Scheme, covered: [Char]) -> Tally {
+  claim result == tallied(scheme, 0, covered)
+
   var tally: Tally = 0
   for c in covered { tally = advance(scheme, tally, worth_of(c)) }
 
@@ -46,7 +53,12 @@ pub fn advance(scheme: Scheme, tally: Tally, worth: Worth) -> Tally {
 }
 
 // The check, once all that it covers has been tallied.
-pub fn finish(scheme: Scheme, tally: Tally) -> List<Char> {
+pub fn finish(scheme: Scheme, tally: Tally) -> Word {
+  claim follows(result, scheme, tally)
+  claim every other: Word {
+    if follows(other, scheme, tally) { other == result }
+  }
+
   match scheme {
     :luhn => [char_for((10 - tally / 10) % 10)]
     :mod_97 => {
@@ -58,6 +70,8 @@ pub fn finish(scheme: Scheme, tally: Tally) -> List<Char> {
 }
 
 pub fn worth_of(c: Char) -> Worth {
+  claim result == counted_as(c)
+
   match c {
     '0'..='9' => Int(c) - Int('0')
     'A'..='Z' => Int(c) - Int('A') + 10
@@ -65,12 +79,98 @@ pub fn worth_of(c: Char) -> Worth {
   }
 }
 
-fn char_for(value: Int) -> Char {
-  require 0 <= value <= 36
+fn char_for(value: Worth) -> Char {
+  claim counted_as(result) == value and result is '0'..='9' | 'A'..='Z' | '*'
 
   match value {
     0..=9 => Char(u8(Int('0') + value))
     36 => '*'
     else => Char(u8(Int('A') + value - 10))
+  }
+}
+
+// Rule 9 of NOTES.md.
+pub proof fn one_wrong_character_changes_the_check(
+  scheme: Scheme,
+  covered: [Char],
+  at: Int,
+  wrong: Char,
+  check: [Char],
+) {
+  require scheme is :luhn | :mod_37, 0 <= at < covered.size
+  require can_cover(scheme, covered[at]), can_cover(scheme, wrong), wrong != covered[at]
+  require is_check(check, scheme, covered)
+
+  claim not is_check(check, scheme, covered.with_item_at(at, wrong))
+
+  if scheme is :luhn {
+    luhn_sums_differ(covered, at, wrong, true)
+  } else {
+    doubled_totals_differ(covered, at, wrong)
+  }
+}
+
+// The rest of this file defines the terms that the claims use.
+
+// Each scheme as its standard defines it, with numbers of any size.
+pub spec fn is_check(check: [Char], scheme: Scheme, covered: [Char]) -> Bool {
+  opaque
+
+  is_well_formed(check, scheme) and match scheme {
+    :luhn => (luhn_sum(covered, true) + counted_as(check[0])) % 10 == 0
+    :mod_97 =>
+      counted_as(check[0]) * 10 + counted_as(check[1]) == 98 - written_out(covered) * 100 % 97
+    :mod_37 => (doubled_total(covered) + counted_as(check[0])) % 37 == 1
+  }
+}
+
+spec fn is_well_formed(check: [Char], scheme: Scheme) -> Bool {
+  match scheme {
+    :luhn => check is ['0'..='9']
+    :mod_97 => check is ['0'..='9', '0'..='9']
+    :mod_37 => check is ['0'..='9' | 'A'..='Z' | '*']
+  }
+}
+
+spec fn counted_as(c: Char) -> Worth { c.to_digit(36) else 36 }
+
+spec fn luhn_sum(chars: [Char], doubles_last: Bool) -> Int {
+  claim result >= 0
+
+  last = chars.last() else return 0
+  digit = counted_as(last)
+  doubled = if 2 * digit > 9 { 2 * digit - 9 } else { 2 * digit }
+  luhn_sum(chars[..chars.size - 1], not doubles_last) + if doubles_last { doubled } else { digit }
+}
+
+// The number that the characters' values make, if they're written one after another.
+spec fn written_out(chars: [Char]) -> Int {
+  claim result >= 0
+
+  last = chars.last() else return 0
+  before = written_out(chars[..chars.size - 1])
+  counted_as(last) + if counted_as(last) < 10 { before * 10 } else { before * 100 }
+}
+
+spec fn doubled_total(chars: [Char]) -> Int {
+  claim result >= 0
+
+  last = chars.last() else return 0
+  (doubled_total(chars[..chars.size - 1]) + counted_as(last)) * 2
+}
+
+pub spec fn tallied(scheme: Scheme, start: Tally, chars: [Char]) -> Tally {
+  last = chars.last() else return start
+  advance(scheme, tallied(scheme, start, chars[..chars.size - 1]), counted_as(last))
+}
+
+// Whether this is the check for characters that have this tally.
+pub spec fn follows(check: [Char], scheme: Scheme, tally: Tally) -> Bool {
+  opaque
+
+  is_well_formed(check, scheme) and match scheme {
+    :luhn => (tally / 10 + counted_as(check[0])) % 10 == 0
+    :mod_97 => counted_as(check[0]) * 10 + counted_as(check[1]) == 98 - tally * 100 % 97
+    :mod_37 => (tally + counted_as(check[0])) % 37 == 1
   }
 }
