@@ -9,7 +9,7 @@ import ./segments { Segment, Word }
 const four_digit_years = 10_000
 
 // There can be billions of words, so any after the first `enough` may be left out. A word that
-// agrees with the known value never is.
+// agrees with the known value never is, and nor is one from a list of spellings.
 pub fn possible_words(
   segment: Segment,
   typed: [Char],
@@ -24,7 +24,7 @@ pub fn possible_words(
 
   claim every word: Word {
     if may_be_meant(word, typed, segment, lookalikes) {
-      result.has(word) or (result.size >= enough and not suits_value(word, segment, known))
+      result.has(word) or (result.size >= enough and may_be_left_out(word, segment, known))
     }
   }
 
@@ -60,7 +60,7 @@ fn words_among(options: [List<Char>], segment: Segment, known: Value?, enough: I
 
   claim every word: Word {
     if is_combination(word, options) and segment.holds(word) {
-      result.has(word) or (result.size >= enough and not suits_value(word, segment, known))
+      result.has(word) or (result.size >= enough and may_be_left_out(word, segment, known))
     }
   }
 
@@ -124,6 +124,10 @@ pub spec fn may_be_meant(
   segment.holds(word) and word.size == typed.size and every i, meant in word {
     lookalikes.may_mean(typed[i], meant, segment.legal_chars(typed.size, i))
   }
+}
+
+spec fn may_be_left_out(word: [Char], segment: Segment, known: Value?) -> Bool {
+  segment.kind is not :choice(_) and not suits_value(word, segment, known)
 }
 
 pub spec fn suits_value(word: [Char], segment: Segment, known: Value?) -> Bool {

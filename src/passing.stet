@@ -146,7 +146,7 @@ fn Search.add_readings(
       spelling = walk.next(route) else break
       part = part_for(segment, keys, patterns.word_spelled(spelling, segment, keys.size))
 
-      // allow(deep-input): It goes one level deep for each segment, whatever is typed.
+      // allow(may-not-terminate): It goes one level deep for each segment, whatever is typed.
       @add_readings(edit found, start + [part], split, by_segment, budget, enough)
     }
   }

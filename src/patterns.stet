@@ -1,8 +1,12 @@
 // All the standard spellings that a typed segment may have, described without listing them.
 
-import ./correcting { options_for, possible_words }
+part patterns_proof
+
+import ./combinations { is_combination }
+import ./correcting { may_be_meant, options_for, possible_words, suits_value }
 import ./facts { Value }
 import ./lookalikes { Lookalikes }
+import ./numerals { number_of, numeral }
 import ./segments { Segment, Word, decode, standard_spelling }
 
 // The spellings that take one character from each list of options. Its cost is 1 if they conflict
@@ -17,11 +21,24 @@ pub fn patterns_for(
   lookalikes: Lookalikes,
   known: Value?,
 ) -> List<Pattern> {
+  claim are_patterns_for(result, segment, typed, lookalikes, known)
+
   words = possible_words(segment, typed, lookalikes, known, 2)
   listed = words.map(word => pattern_of(word, segment, known))
+  prove every i, pattern in listed { is_sound(pattern.options, segment, typed, lookalikes) } by {
+    a_word_is_its_spelling_resized(words[i], segment)
+  }
+
   if words.size < 2 or segment.kind is :choice(_) { return listed }
 
   all = standard_options(options_for(segment, typed, lookalikes), segment)
+  prove every options in all { is_sound(options, segment, typed, lookalikes) }
+  prove every word: Word {
+    if may_be_meant(word, typed, segment, lookalikes) {
+      any options in all { is_combination(segment.standard(word), options) }
+    }
+  }
+
   if known is none { return all.map(options => Pattern { options, cost: 0 }) }
   listed.filter(pattern => pattern.cost == 0) + all.map(options => Pattern { options, cost: 1 })
 }
@@ -29,10 +46,24 @@ pub fn patterns_for(
 // The word of this width that has a standard spelling. They only differ in a number's leading
 // zeros.
 pub fn word_spelled(spelling: [Char], segment: Segment, width: Size) -> Word {
+  claim result.size == width and is_spelled(result, spelling, segment)
+  claim every word: Word {
+    if segment.holds(word) and word.size == width and segment.standard(word) == spelling {
+      result == word
+    }
+  } by {
+    if segment.holds(word) { a_word_is_its_spelling_resized(word, segment) }
+  }
+
   resized(spelling, width, segment.alphabet[0])
 }
 
 fn pattern_of(word: [Char], segment: Segment, known: Value?) -> Pattern {
+  claim stands_for(result, word, segment, known)
+  claim every spelling: Word {
+    if is_combination(spelling, result.options) { spelling == segment.standard(word) }
+  }
+
   options: List<List<Char>> = standard_spelling(segment, word).char_list().map(c => [c])
   is_wrong = known is some(value) and not decode(segment, word).agrees_with(value)
   Pattern { options, cost: if is_wrong { 1 } else { 0 } }
@@ -40,16 +71,46 @@ fn pattern_of(word: [Char], segment: Segment, known: Value?) -> Pattern {
 
 // A number's spelling gains or loses leading zeros, so it has options for each width it may get.
 fn standard_options(options: [List<Char>], segment: Segment) -> List<List<List<Char>>> {
+  claim every kept in result { spell_only(kept, options, segment) }
+  claim every word: Word {
+    if is_combination(word, options) and segment.holds(word) {
+      any kept in result { is_combination(segment.standard(word), kept) }
+    }
+  }
+
   :number(padding) = segment.kind else return [options]
   zero = segment.alphabet[0]
+  prove every word: Word {
+    if segment.holds(word) { is_padded(segment.standard(word), word, zero, padding.width) }
+  } by {
+    padding_changes_only_zeros(word, segment.alphabet, padding.width)
+  }
 
   var found = List<List<List<Char>>>()
   for width in padding.width..max(padding.width, options.size) + 1 {
+    invariant every kept in found { spell_only(kept, options, segment) }
+    invariant every word: Word {
+      if is_combination(word, options)
+          and segment.holds(word)
+          and segment.standard(word).size < width {
+        any kept in found { is_combination(segment.standard(word), kept) }
+      }
+    }
+
     dropped = options[..max(options.size - width, 0)]
     if not dropped.all(list => list.has(zero)) { continue }
 
     var kept = resized(options, width, [zero])
     if width > padding.width { kept[0].retain(c => c != zero) }
+    prove spell_only(kept, options, segment)
+    prove every word: Word {
+      if is_combination(word, options)
+          and segment.holds(word)
+          and segment.standard(word).size == width {
+        is_combination(segment.standard(word), kept)
+      }
+    }
+
     if not kept[0].is_empty() { found.push(kept) }
   }
 
@@ -63,4 +124,71 @@ fn resized<T: Owned + Copy>(items: [T], size: Size, filler: T) -> List<T> {
   } else {
     items[i + items.size - size]
   })
+}
+
+// The rest of this file defines the terms that the claims use.
+
+// They have the spelling of each word that may be meant, at no more than its cost, and no others.
+pub spec fn are_patterns_for(
+  found: [Pattern],
+  segment: Segment,
+  typed: [Char],
+  lookalikes: Lookalikes,
+  known: Value?,
+) -> Bool {
+  (every pattern in found { is_sound(pattern.options, segment, typed, lookalikes) })
+    and every word: Word {
+      if may_be_meant(word, typed, segment, lookalikes) {
+        any pattern in found { stands_for(pattern, word, segment, known) }
+      }
+    }
+}
+
+pub spec fn stands_for(pattern: Pattern, word: [Char], segment: Segment, known: Value?) -> Bool {
+  is_combination(segment.standard(word), pattern.options)
+    and pattern.cost <= if known is none or suits_value(word, segment, known) { 0 } else { 1 }
+}
+
+pub spec fn is_sound(
+  options: [List<Char>],
+  segment: Segment,
+  typed: [Char],
+  lookalikes: Lookalikes,
+) -> Bool {
+  opaque
+
+  every spelling: Word {
+    every word: Word {
+      if is_combination(spelling, options)
+          and word.size == typed.size
+          and is_spelled(word, spelling, segment) {
+        may_be_meant(word, typed, segment, lookalikes)
+      }
+    }
+  }
+}
+
+// Whether each spelling from `kept` is that of a word from `options`.
+spec fn spell_only(kept: [List<Char>], options: [List<Char>], segment: Segment) -> Bool {
+  opaque
+
+  every spelling: Word {
+    every word: Word {
+      if is_combination(spelling, kept)
+          and word.size == options.size
+          and is_spelled(word, spelling, segment) {
+        is_combination(word, options)
+      }
+    }
+  }
+}
+
+pub spec fn is_spelled(word: [Char], spelling: [Char], segment: Segment) -> Bool {
+  segment.alphabet.size > 0 and is_resized(word, spelling, segment.alphabet[0])
+}
+
+spec fn is_resized(chars: [Char], original: [Char], zero: Char) -> Bool {
+  every i, c in chars {
+    c == (original.get(i + original.size - chars.size) else zero)
+  }
 }

@@ -1,8 +1,11 @@
 // Goes through the spellings of a pattern that can lead to a right check, and skips the rest.
 
+part routes_proof
+
+import ./combinations { is_combination }
 import ./correcting { is_among }
 import ./patterns { Pattern }
-import ./schemes { Scheme, Tally, tally_count }
+import ./schemes { Scheme, Tally, tallied, tally_count }
 import ./segments { Word }
 
 // For each tally, the fewest conflicts with which the rest of a code can pass its check.
@@ -13,16 +16,29 @@ pub const no_way = 1 << 60
 
 // A pattern, with the costs from before each of its characters and from after the last. They all
 // include its own cost. There's no scheme if the check doesn't cover the segment.
-pub data Route { options: List<List<Char>>, scheme: Scheme?, costs: List<Costs> }
+pub type Route {
+  pub readonly options: List<List<Char>>,
+  pub readonly scheme: Scheme?,
+  costs: List<Costs>,
+}
+  claim @costs.size == @options.size + 1
+  claim every i, list in @options { are_floors(@costs[i], list, @scheme, @costs[i + 1]) }
 
 // `after` has the costs from the start of the next segment.
 pub fn Route.new(pattern: Pattern, scheme: Scheme?, after: Costs) -> Route {
+  claim result.leads_to(after, pattern, scheme)
+
   var last = after
   for edit cost in last { cost += pattern.cost }
 
   var costs = List.filled(pattern.options.size + 1, last)
   if scheme is some(counting) {
     for i, options in reverse pattern.options {
+      invariant costs.size == pattern.options.size + 1 and costs[pattern.options.size] == last
+      invariant every j in i..pattern.options.size {
+        are_floors(costs[j], pattern.options[j], scheme, costs[j + 1])
+      }
+
       costs[i] = costs_before(options, counting, costs[i + 1])
     }
   }
@@ -31,10 +47,20 @@ pub fn Route.new(pattern: Pattern, scheme: Scheme?, after: Costs) -> Route {
 }
 
 fn costs_before(options: [Char], scheme: Scheme, after: Costs) -> Costs {
+  claim are_floors(result, options, scheme, after)
+
   var costs: Costs = [no_way; tally_count]
-  for c in options {
+  for at, c in options {
+    invariant are_floors(costs, options[..at], scheme, after)
+
     worth = schemes.worth_of(c)
+    spec before = costs
     for tally in 0..tally_count {
+      invariant every other in 0..tally_count { costs[other] <= before[other] }
+      invariant every other in 0..tally {
+        costs[other] <= after[schemes.advance(scheme, other, worth)]
+      }
+
       costs[tally] = min(costs[tally], after[schemes.advance(scheme, tally, worth)])
     }
   }
@@ -44,8 +70,24 @@ fn costs_before(options: [Char], scheme: Scheme, after: Costs) -> Costs {
 
 // The costs from the start of a check whose characters have these options.
 pub fn costs_of_check(options: [List<Char>], scheme: Scheme) -> Costs {
+  claim every tally: Tally {
+    every check: Word {
+      if schemes.follows(check, scheme, tally) and is_combination(check, options) {
+        result[tally] == 0
+      }
+    }
+  }
+
   var costs: Costs = [no_way; tally_count]
   for tally in 0..tally_count {
+    invariant every other in 0..tally {
+      every check: Word {
+        if schemes.follows(check, scheme, other) and is_combination(check, options) {
+          costs[other] == 0
+        }
+      }
+    }
+
     if is_among(schemes.finish(scheme, tally), options) { costs[tally] = 0 }
   }
 
@@ -54,9 +96,31 @@ pub fn costs_of_check(options: [List<Char>], scheme: Scheme) -> Costs {
 
 // The costs from the start of a segment that has these routes.
 pub fn cheapest(routes: [Route]) -> Costs {
+  claim every route in routes {
+    every start: Tally {
+      every spelling: Word {
+        if is_combination(spelling, route.options) {
+          result[start] <= route.cost_of(start, spelling)
+        }
+      }
+    }
+  } by {
+    if is_combination(spelling, route.options) { costs_are_floors(route, start, spelling, 0) }
+  }
+
   var costs: Costs = [no_way; tally_count]
-  for route in routes {
-    for tally in 0..tally_count { costs[tally] = min(costs[tally], route.costs[0][tally]) }
+  for at, route in routes {
+    invariant every earlier in routes[..at] {
+      every tally in 0..tally_count { costs[tally] <= earlier.costs[0][tally] }
+    }
+
+    spec before = costs
+    for tally in 0..tally_count {
+      invariant every other in 0..tally_count { costs[other] <= before[other] }
+      invariant every other in 0..tally { costs[other] <= route.costs[0][other] }
+
+      costs[tally] = min(costs[tally], route.costs[0][tally])
+    }
   }
 
   costs
@@ -64,29 +128,102 @@ pub fn cheapest(routes: [Route]) -> Costs {
 
 // A depth-first search of one route, for the spellings that cost no more than `budget`. It doesn't
 // recurse, since a segment may be of any width.
-pub type Walk { budget: Int, spelling: Word, untried: List<Branch> }
+pub type Walk { start: ProofOnly<Tally>, budget: Int, spelling: Word, untried: List<Branch> }
 
 // A character to try at an index of the spelling, and the tally after it.
 data Branch { index: Size, char: Char, tally: Tally }
 
 // `start` is the tally of the segments before this one.
 pub fn Walk.new(route: Route, start: Tally, budget: Int) -> Walk {
-  Walk { budget, spelling: [], untried: route.branches(0, start, budget) }
+  claim result.is_on(route)
+  claim every spelling: Word {
+    if is_combination(spelling, route.options) and route.cost_of(start, spelling) <= budget {
+      result.will_give(spelling, route)
+    }
+  } by {
+    if is_combination(spelling, route.options) and spelling.size > 0 {
+      costs_are_floors(route, start, spelling, 1)
+      one_more(route.scheme, start, spelling, 0)
+    }
+  }
+
+  Walk { start: proof_only(start), budget, spelling: [], untried: route.branches(0, start, budget) }
 }
 
 pub fn Walk.next(edit self, route: Route) -> Word? {
-  while @untried.pop() is some(branch) {
-    @spelling.truncate(branch.index)
-    @spelling.push(branch.char)
+  proved require @is_on(route)
+
+  claim @is_on(route)
+  claim if result is some(spelling) { is_combination(spelling, route.options) }
+  claim every spelling: Word {
+    if (old self).will_give(spelling, route) {
+      result is some(given) and (given == spelling or @will_give(spelling, route))
+    }
+  }
+
+  while not @untried.is_empty() {
+    invariant @is_on(route)
+    invariant every spelling: Word {
+      if (old self).will_give(spelling, route) { @will_give(spelling, route) }
+    }
+
+    @take_branch(route)
     if @spelling.size == route.options.size { return @spelling }
-    @untried.append(route.branches(@spelling.size, branch.tally, @budget))
   }
 
   none
 }
 
+fn Walk.take_branch(edit self, route: Route) {
+  proved require @is_on(route) and @untried.size > 0
+
+  claim @is_on(route)
+  claim every spelling: Word {
+    if (old self).will_give(spelling, route) {
+      spelling == @spelling or @will_give(spelling, route)
+    }
+  }
+
+  branch = @untried.remove(@untried.size - 1)
+  @spelling.truncate(branch.index)
+  @spelling.push(branch.char)
+  prove every other in @untried { @path_to(other) == (old self).path_to(other) }
+  prove @spelling == (old self).path_to(branch)
+  if @spelling.size == route.options.size { return }
+
+  next = route.branches(@spelling.size, branch.tally, @budget)
+  prove every other in next { @can_take(other, route) } by {
+    one_more(route.scheme, @start, @spelling + [other.char], @spelling.size)
+  }
+
+  prove every spelling: Word {
+    if @wants(spelling, route) and @spelling.is_prefix_of(spelling) {
+      any other in next { @path_to(other).is_prefix_of(spelling) }
+    }
+  } by {
+    costs_are_floors(route, @start, spelling, @spelling.size + 1)
+    one_more(route.scheme, @start, spelling, @spelling.size)
+    prove spelling[..@spelling.size] == @spelling
+  }
+
+  @untried.append(next)
+}
+
 // The first option comes last, to be the first that's tried.
 fn Route.branches(self, index: Size, before: Tally, budget: Int) -> List<Branch> {
+  claim index < @options.size
+  claim every branch in result {
+    branch.index == index
+      and @options[index].has(branch.char)
+      and branch.tally == step(@scheme, before, branch.char)
+  }
+
+  claim every char in @options[index] {
+    if @costs[index + 1][step(@scheme, before, char)] <= budget {
+      any branch in result { branch.char == char }
+    }
+  }
+
   var found = List<Branch>()
   for char in reverse @options[index] {
     tally = match @scheme {
@@ -98,4 +235,37 @@ fn Route.branches(self, index: Size, before: Tally, budget: Int) -> List<Branch>
   }
 
   found
+}
+
+// The rest of this file defines the terms that the claims use.
+
+pub spec fn tally_after(scheme: Scheme?, start: Tally, chars: [Char]) -> Tally {
+  if scheme is some(counting) { tallied(counting, start, chars) } else { start }
+}
+
+// The least that a code can cost from here on, if it has this spelling.
+pub spec fn Route.cost_of(self, start: Tally, spelling: [Char]) -> Int {
+  @costs[@options.size][tally_after(@scheme, start, spelling)]
+}
+
+pub spec fn Route.leads_to(self, after: Costs, pattern: Pattern, scheme: Scheme?) -> Bool {
+  @options == pattern.options and @scheme == scheme and every tally in 0..tally_count {
+    @costs[@options.size][tally] == after[tally] + pattern.cost
+  }
+}
+
+pub spec fn Walk.is_on(self, route: Route) -> Bool {
+  opaque
+
+  @spelling.size <= route.options.size
+    and (every i, c in @spelling { route.options[i].has(c) })
+    and every i, branch in @untried {
+      @can_take(branch, route) and every j in 0..i { @untried[j].index <= branch.index }
+    }
+}
+
+pub spec fn Walk.will_give(self, spelling: [Char], route: Route) -> Bool {
+  opaque
+
+  @wants(spelling, route) and any branch in @untried { @path_to(branch).is_prefix_of(spelling) }
 }

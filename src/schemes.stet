@@ -132,7 +132,7 @@ spec fn is_well_formed(check: [Char], scheme: Scheme) -> Bool {
   }
 }
 
-spec fn counted_as(c: Char) -> Worth { c.to_digit(36) else 36 }
+pub spec fn counted_as(c: Char) -> Worth { c.to_digit(36) else 36 }
 
 spec fn luhn_sum(chars: [Char], doubles_last: Bool) -> Int {
   claim result >= 0

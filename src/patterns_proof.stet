@@ -1,0 +1,47 @@
+// Why a word and its standard spelling only differ in leading zeros. Nothing here is compiled.
+
+part of patterns
+
+// Whether a spelling has a word's digits, and only the zeros in front that its padding needs.
+spec fn is_padded(spelling: [Char], word: [Char], zero: Char, min_width: Int) -> Bool {
+  is_resized(spelling, word, zero)
+    and is_resized(word, spelling, zero)
+    and min_width <= spelling.size <= max(min_width, word.size)
+    and (spelling.size <= max(min_width, 0) or spelling[0] != zero)
+}
+
+proof fn padding_changes_only_zeros(word: [Char], alphabet: [Char], min_width: Int) {
+  require alphabet.size >= 2, alphabet.all_distinct(c => c), every c in word { alphabet.has(c) }
+  decreases word.size + max(min_width, 0)
+
+  claim is_padded(
+    numeral(number_of(word, alphabet), alphabet, min_width),
+    word,
+    alphabet[0],
+    min_width,
+  )
+
+  if word.size > 0 or min_width > 0 {
+    before = word[..max(word.size - 1, 0)]
+    shorter = numeral(number_of(before, alphabet), alphabet, min_width - 1)
+    padding_changes_only_zeros(before, alphabet, min_width - 1)
+    prove number_of(word, alphabet) / alphabet.size == number_of(before, alphabet)
+    prove alphabet[number_of(word, alphabet) % alphabet.size] == (word.last() else alphabet[0])
+    if number_of(word, alphabet) > 0 or min_width > 0 {
+      prove numeral(number_of(word, alphabet), alphabet, min_width)
+        == shorter + [word.last() else alphabet[0]]
+    }
+  }
+}
+
+proof fn a_word_is_its_spelling_resized(word: [Char], segment: Segment) {
+  require segment.holds(word)
+
+  claim is_spelled(word, segment.standard(word), segment)
+
+  prove segment.alphabet.has(word[0])
+
+  if segment.kind is :number(padding) {
+    padding_changes_only_zeros(word, segment.alphabet, padding.width)
+  }
+}
