@@ -1,10 +1,10 @@
 // A kind of code, and the steps that take typed text to a verdict.
 
-part gathering, gathering_proof, issuing, passing, rules, reading_back
+part gathering, gathering_proof, issuing, passing, passing_proof, rules, reading_back
 
 import ./checks { Check }
 import ./combinations { count_of, first_combinations, is_combination }
-import ./correcting { is_among, options_for }
+import ./correcting { is_among, may_be_meant, options_for }
 import ./facts { Record, Value }
 import ./lookalikes { Lookalikes, is_case_of, match_in_some_case }
 import ./parts as segment_parts {
@@ -19,7 +19,8 @@ import ./slips
 import ./splitting { Span, Split, is_readable, is_valid }
 import ./typing { Keystroke }
 import ./verdicts {
-  Disagreement, ListLimit, Unreadable, Verdict, agrees, is_wrong, offered_by, wrong_count,
+  Disagreement, ListLimit, Unreadable, Verdict, agrees, is_wrong, is_wrong_in, offered_by,
+  wrong_count,
 }
 
 // There's a separator before each segment, which may be empty.
@@ -28,6 +29,9 @@ pub type Format { segments: List<Segment>, separators: List<Text>, lookalikes: L
   claim @segments.all_distinct(segment => segment.name)
   claim every separator in @separators {
     every c in chars_in(separator) { not may_be_content(c, @segments, @lookalikes) }
+  }
+  claim every i, segment in @segments {
+    if segment.own_check is some(check) { check.suits(@segments, i) }
   }
 
 // A value in a record that can't be checked. Skipping it would let a wrong code through.
@@ -87,6 +91,18 @@ pub fn Format.check(self, typed: Str, record: Record = Map(), max_listed: ListLi
   claim fails == any name, value in record { not @can_compare(name, value) }
   claim if succeeds and result is :accepted(reading) { agrees(reading, record) }
 
+  // No reading is offered unless its check is right, and a code with only others is mistyped (rule
+  // 7).
+  claim if succeeds {
+    every reading in offered_by(result) { @passes(spellings_of(reading.parts)) }
+  }
+
+  claim if succeeds and result is not :unreadable(_) {
+    (result is :mistyped(_)) == not @has_passing(@keystrokes(typed))
+  }
+
+  claim if succeeds and result is :mistyped(_) { @segments.last()?.own_check is not none }
+
   // What a verdict offers is really there, and nothing that agrees is lost (rule 5).
   claim if succeeds {
     every reading in offered_by(result) { @is_reading(reading, @keystrokes(typed)) }
@@ -113,6 +129,10 @@ pub fn Format.check(self, typed: Str, record: Record = Map(), max_listed: ListLi
   // The segments that are named are the ones that disagree (rule 4).
   claim if succeeds and result is :disagrees(found) {
     @blames_rightly(found, @keystrokes(typed), record)
+  }
+
+  claim if succeeds and result is :mistyped(found) {
+    @are_to_blame(found.segments, @keystrokes(typed), record)
   }
 
   // No legal character is replaced, and no correct code is turned into another (rules 1 and 2).
@@ -142,27 +162,15 @@ pub fn Format.check(self, typed: Str, record: Record = Map(), max_listed: ListLi
   }
 
   // The extra reading shows whether there are more than can be listed.
-  enough = max_listed + 1
-  if @segments.last()?.own_check is some(check) {
-    passing = @passing_readings(check, splits, keys, record, enough)
-    if not passing.is_empty() { return verdicts.judge(passing, record, max_listed) }
-    return :mistyped(verdicts.mistyped(@readings(splits, keys, record, 1), record))
-  }
-
-  gathered = @readings(splits, keys, record, enough)
-  prove every reading in gathered { @is_reading(reading, keys) }
-  prove every other: Reading {
-    if @is_reading(other, keys) {
-      is_represented(other.parts, gathered, record, max_listed + 1)
-    }
-  }
-
+  (gathered, do_pass) = @readings_to_judge(splits, keys, record, max_listed + 1)
   verdict = verdicts.judge(gathered, record, max_listed)
   proof if verdict is :disagrees(found) {
-    closest_of_all(self, found, gathered, keys, record, max_listed + 1)
+    closest_of_all(self, found, gathered, keys, record)
+  } else {
+    none_is_blamed(self, gathered, keys, record)
   }
 
-  proof if verdict is :ambiguous(found) and found.has_more {
+  proof if do_pass and verdict is :ambiguous(found) and found.has_more {
     the_next_is_unlisted(
       self,
       gathered.filter(reading => agrees(reading, record)),
@@ -172,10 +180,43 @@ pub fn Format.check(self, typed: Str, record: Record = Map(), max_listed: ListLi
     )
   }
 
-  verdict
+  if do_pass { verdict } else { verdicts.mistyped(verdict) }
+}
+
+// The readings that pass the check, or if none does, those that don't. It also says which they are.
+fn Format.readings_to_judge(
+  self,
+  splits: [Split],
+  keys: [Keystroke],
+  record: Record,
+  enough: Int,
+) -> (List<Reading>, Bool) {
+  proved require enough > 0 and splits.size > 0 and @are_all_valid(splits, keys)
+  proved require every name, value in record { @can_compare(name, value) }
+
+  claim @stand_for_all(result.0, keys, record, enough)
+  claim result.1 == @has_passing(keys)
+
+  check = @segments.last()?.own_check
+  if check is some(own) {
+    passing = @passing_readings(own, splits, keys, record, enough)
+    if not passing.is_empty() { return (passing, true) }
+  }
+
+  gathered = @readings(splits, keys, record, enough)
+  prove every reading in gathered { @is_reading(reading, keys) }
+  prove every other: Reading {
+    if @is_reading(other, keys) { is_represented(other.parts, gathered, record, enough) }
+  }
+
+  prove gathered.size > 0 and @is_reading(gathered[0], keys)
+  proof represented_is_enough(self, gathered, keys, record, enough)
+  (gathered, check is none)
 }
 
 fn Format.validate(self, record: Record) fails RecordError {
+  claim fails == any name, value in record { not @can_compare(name, value) }
+
   for name, value in record {
     segment = @segments.first_where(each => each.name == name) else fail :unknown_segment(name)
     if segment.own_check is not none { fail :check_segment(name) }

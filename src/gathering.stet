@@ -20,6 +20,7 @@ fn Format.readings(
   proved require enough > 0
   proved require every split in splits { is_readable(split, @segments, keys, @lookalikes) }
 
+  claim splits.size == 0 or result.size > 0
   claim every reading in result { @comes_from(reading, splits, keys) }
   claim result
     .filter(reading => agrees(reading, record))
@@ -71,6 +72,11 @@ fn Format.readings(
 
   found = by_conflicts.values().flat_map(group => group.values())
   proof flattening(self, by_conflicts, found, splits, keys, record, enough)
+  prove every _, group in by_conflicts { group.size == 0 or found.has(group.values()[0]) }
+  prove splits.size == 0 or any conflicting, group in by_conflicts {
+    @serves(group, conflicting, splits[0], keys, record, enough)
+  }
+
   found
 }
 

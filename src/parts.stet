@@ -60,7 +60,7 @@ pub fn best_parts(
 pub fn part_for(segment: Segment, keys: [Keystroke], word: [Char]) -> Part {
   require word.size == keys.size
 
-  claim is_part_for(result, word, segment, keys)
+  claim segment.holds(word) and is_part_for(result, word, segment, keys)
 
   var corrections = List<Correction>()
   for i, key in keys {
@@ -93,7 +93,7 @@ pub spec fn is_part(
   }
 }
 
-spec fn is_part_for(part: Part, word: [Char], segment: Segment, keys: [Keystroke]) -> Bool {
+pub spec fn is_part_for(part: Part, word: [Char], segment: Segment, keys: [Keystroke]) -> Bool {
   part.segment == segment.name
     and chars_in(part.spelling) == segment.standard(word)
     and segment.says(word, part.fact)

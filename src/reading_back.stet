@@ -2,13 +2,16 @@
 
 part of formats
 
-// If the text is the standard spelling of some facts that agree with the record, the verdict offers
-// those facts, unless it's an ambiguity that says it has more.
+// If the text is the standard spelling of some facts that agree with the record, and its check is
+// right, the verdict offers those facts, unless it's an ambiguity that says it has more.
 spec fn Format.reads_back(self, typed: Str, verdict: Verdict, record: Record) -> Bool {
   opaque
 
   every written: Reading {
-    if @is_standard_code(written) and written.spelling == typed and agrees(written, record) {
+    if @is_standard_code(written)
+        and @passes(spellings_of(written.parts))
+        and written.spelling == typed
+        and agrees(written, record) {
       match verdict {
         :accepted(reading) => say_the_same(reading, written)
         :ambiguous(found) => found.has_more

@@ -70,13 +70,7 @@ fn costs_before(options: [Char], scheme: Scheme, after: Costs) -> Costs {
 
 // The costs from the start of a check whose characters have these options.
 pub fn costs_of_check(options: [List<Char>], scheme: Scheme) -> Costs {
-  claim every tally: Tally {
-    every check: Word {
-      if schemes.follows(check, scheme, tally) and is_combination(check, options) {
-        result[tally] == 0
-      }
-    }
-  }
+  claim are_costs_of_check(result, options, scheme)
 
   var costs: Costs = [no_way; tally_count]
   for tally in 0..tally_count {
@@ -238,6 +232,18 @@ fn Route.branches(self, index: Size, before: Tally, budget: Int) -> List<Branch>
 }
 
 // The rest of this file defines the terms that the claims use.
+
+pub spec fn are_costs_of_check(costs: Costs, options: [List<Char>], scheme: Scheme) -> Bool {
+  opaque
+
+  every tally: Tally {
+    every check: Word {
+      if schemes.follows(check, scheme, tally) and is_combination(check, options) {
+        costs[tally] == 0
+      }
+    }
+  }
+}
 
 pub spec fn tally_after(scheme: Scheme?, start: Tally, chars: [Char]) -> Tally {
   if scheme is some(counting) { tallied(counting, start, chars) } else { start }

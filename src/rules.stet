@@ -17,17 +17,44 @@ spec fn Format.is_reading(self, reading: Reading, keys: [Keystroke]) -> Bool {
   }
 }
 
-// Every reading that agrees with the record is offered.
+// Whether a code's last segment has the check that's worked out for the others. With no check
+// segment, every code passes.
+spec fn Format.passes(self, spellings: [Text]) -> Bool {
+  opaque
+
+  claim result or @segments.last()?.own_check is not none
+
+  check = @segments.last()?.own_check else return true
+  last = spellings.last() else return false
+  check.is_right(chars_in(last), @segments, spellings[..spellings.size - 1])
+}
+
+spec fn Format.is_passing(self, reading: Reading, keys: [Keystroke]) -> Bool {
+  @is_reading(reading, keys) and @passes(spellings_of(reading.parts))
+}
+
+spec fn Format.has_passing(self, keys: [Keystroke]) -> Bool {
+  any reading: Reading { @is_passing(reading, keys) }
+}
+
+// The record judges the readings that pass, or all of them if none does.
+spec fn Format.is_judged(self, reading: Reading, keys: [Keystroke]) -> Bool {
+  if @has_passing(keys) { @is_passing(reading, keys) } else { @is_reading(reading, keys) }
+}
+
+// Every reading that passes and agrees with the record is offered.
 spec fn Format.loses_no_reading(self, verdict: Verdict, keys: [Keystroke], record: Record) -> Bool {
   every other: Reading {
-    if @is_reading(other, keys) and agrees(other, record) { allows_for(verdict, other) }
+    if @is_passing(other, keys) and agrees(other, record) { allows_for(verdict, other) }
   }
 }
 
 // So is every one that's plausible, whichever splits are called valid.
 spec fn Format.makes_no_guess(self, verdict: Verdict, keys: [Keystroke], record: Record) -> Bool {
   every other: Reading {
-    if @is_plausible(other, keys) and agrees(other, record) { allows_for(verdict, other) }
+    if @is_plausible(other, keys) and @passes(spellings_of(other.parts)) and agrees(other, record) {
+      allows_for(verdict, other)
+    }
   }
 }
 
@@ -63,7 +90,7 @@ spec fn Format.has_unlisted(self, listed: [Reading], keys: [Keystroke], record: 
   opaque
 
   any other: Reading {
-    @is_reading(other, keys)
+    @is_passing(other, keys)
       and agrees(other, record)
       and every reading in listed { not are_spelled_alike(reading, other) }
   }
@@ -79,7 +106,6 @@ spec fn is_real_choice(readings: [Reading], record: Record) -> Bool {
     and every reading in readings { agrees(reading, record) }
 }
 
-// A segment is named exactly if it's wrong in a reading that's wrong in as few as any.
 spec fn Format.blames_rightly(
   self,
   found: Disagreement,
@@ -94,16 +120,23 @@ spec fn Format.blames_rightly(
       @is_closest(mismatch.reading, keys, record)
         and mismatch.conflicts == verdicts.conflicts_of(mismatch.reading.parts, record)
     })
-    and every name: Text {
-      found.segments.has(name) == any reading: Reading {
-        @is_closest(reading, keys, record) and verdicts.is_wrong_in(reading, name, record)
-      }
+    and @are_to_blame(found.segments, keys, record)
+}
+
+// A segment is named exactly if it's wrong in a reading that's wrong in as few as any.
+spec fn Format.are_to_blame(self, names: [Text], keys: [Keystroke], record: Record) -> Bool {
+  opaque
+
+  every name: Text {
+    names.has(name) == any reading: Reading {
+      @is_closest(reading, keys, record) and is_wrong_in(reading, name, record)
     }
+  }
 }
 
 spec fn Format.is_closest(self, reading: Reading, keys: [Keystroke], record: Record) -> Bool {
-  @is_reading(reading, keys) and every other: Reading {
-    if @is_reading(other, keys) { wrong_count(reading, record) <= wrong_count(other, record) }
+  @is_judged(reading, keys) and every other: Reading {
+    if @is_judged(other, keys) { wrong_count(reading, record) <= wrong_count(other, record) }
   }
 }
 
@@ -138,6 +171,67 @@ spec fn Format.is_exact(self, split: [Span], keys: [Keystroke]) -> Bool {
 
 spec fn is_uncorrected(reading: Reading) -> Bool {
   every part in reading.parts { part.corrections.size == 0 }
+}
+
+spec fn Format.are_all_valid(self, splits: [Split], keys: [Keystroke]) -> Bool {
+  every split: Split {
+    splits.has(split) == is_valid(split, @segments, keys, @lookalikes)
+  }
+}
+
+// Whether judging these readings comes to the same as judging every one.
+spec fn Format.stand_for_all(
+  self,
+  gathered: [Reading],
+  keys: [Keystroke],
+  record: Record,
+  enough: Int,
+) -> Bool {
+  (every reading in gathered { @is_judged(reading, keys) })
+    and gathered
+      .filter(reading => agrees(reading, record))
+      .all_distinct(reading => spellings_of(reading.parts))
+    and @have_the_agreeing(gathered, keys, record, enough)
+    and @have_the_closest(gathered, keys, record)
+}
+
+spec fn Format.have_the_agreeing(
+  self,
+  gathered: [Reading],
+  keys: [Keystroke],
+  record: Record,
+  enough: Int,
+) -> Bool {
+  gathered.count(reading => agrees(reading, record)) >= enough or every other: Reading {
+    if @is_judged(other, keys) and agrees(other, record) {
+      any reading in gathered {
+        agrees(reading, record) and are_spelled_alike(reading, other)
+      }
+    }
+  }
+}
+
+spec fn Format.have_the_closest(
+  self,
+  gathered: [Reading],
+  keys: [Keystroke],
+  record: Record,
+) -> Bool {
+  opaque
+
+  every other: Reading {
+    if @is_judged(other, keys) {
+      (any reading in gathered { wrong_count(reading, record) <= wrong_count(other, record) })
+        and every name: Text {
+          if @is_closest(other, keys, record) and is_wrong_in(other, name, record) {
+            any reading in gathered {
+              wrong_count(reading, record) <= wrong_count(other, record)
+                and is_wrong_in(reading, name, record)
+            }
+          }
+        }
+    }
+  }
 }
 
 proof fn readings_are_faithful(format: Format, keys: [Keystroke]) {
@@ -265,9 +359,40 @@ proof fn the_next_is_unlisted(
   record: Record,
 ) {
   require 0 <= count < agreeing.size, agreeing.all_distinct(reading => spellings_of(reading.parts))
-  require every reading in agreeing { format.is_reading(reading, keys) and agrees(reading, record) }
+  require every reading in agreeing { format.is_passing(reading, keys) and agrees(reading, record) }
 
   claim format.has_unlisted(agreeing[..count], keys, record)
+}
+
+proof fn represented_is_enough(
+  format: Format,
+  gathered: [Reading],
+  keys: [Keystroke],
+  record: Record,
+  enough: Int,
+) {
+  require every reading in gathered { format.is_judged(reading, keys) }
+  require every other: Reading {
+    if format.is_judged(other, keys) { is_represented(other.parts, gathered, record, enough) }
+  }
+
+  claim format.have_the_agreeing(gathered, keys, record, enough)
+  claim format.have_the_closest(gathered, keys, record)
+
+  prove every reading in gathered {
+    every other: Reading {
+      if format.is_judged(other, keys) and is_no_worse(reading.parts, other.parts, record) {
+        wrong_count(reading, record) <= wrong_count(other, record) and every name: Text {
+          if format.is_closest(other, keys, record) and is_wrong_in(other, name, record) {
+            is_wrong_in(reading, name, record)
+          }
+        }
+      }
+    }
+  } by {
+    // Being no worse than a closest reading means being wrong in just the same segments.
+    no_worse_counts(reading.parts, other.parts, record)
+  }
 }
 
 // The closest of the readings that were gathered are as close as any, and are wrong in the same
@@ -278,45 +403,35 @@ proof fn closest_of_all(
   gathered: [Reading],
   keys: [Keystroke],
   record: Record,
-  enough: Int,
 ) {
   require verdicts.reports_closest(found, gathered, record)
+  require format.have_the_closest(gathered, keys, record)
   require every reading in gathered {
-    format.is_reading(reading, keys) and not agrees(reading, record)
-  }
-
-  require every other: Reading {
-    if format.is_reading(other, keys) {
-      any reading in gathered { is_no_worse(reading.parts, other.parts, record) }
-    }
+    format.is_judged(reading, keys) and not agrees(reading, record)
   }
 
   claim format.blames_rightly(found, keys, record)
+  claim format.are_to_blame(found.segments, keys, record)
 
   prove every reading in gathered {
     verdicts.is_closest(reading, gathered, record) == format.is_closest(reading, keys, record)
   }
 
-  prove every reading in gathered {
-    every other: Reading {
-      every i, part in other.parts {
-        if format.is_closest(other, keys, record)
-            and is_no_worse(reading.parts, other.parts, record)
-            and is_wrong(part, record) {
-          found.segments.has(part.segment)
-        }
-      }
-    }
-  } by {
-    // Being no worse than a closest reading means being wrong in just the same segments.
-    no_worse_counts(reading.parts, other.parts, record)
-    prove is_wrong(reading.parts[i], record)
-    prove verdicts.is_wrong_in(reading, part.segment, record)
-  }
+  prove format.are_to_blame(found.segments, keys, record)
 
   spec first = found.closest[0].reading
   prove every part in first.parts {
     if is_wrong(part, record) { found.segments.has(part.segment) }
+  }
+}
+
+proof fn none_is_blamed(format: Format, gathered: [Reading], keys: [Keystroke], record: Record) {
+  require any reading in gathered { format.is_judged(reading, keys) and agrees(reading, record) }
+
+  claim format.are_to_blame([], keys, record)
+
+  prove every reading: Reading {
+    agrees(reading, record) == (wrong_count(reading, record) == 0)
   }
 }
 

@@ -26,7 +26,7 @@ pub fn can_cover(scheme: Scheme, c: Char) -> Bool {
 }
 
 pub fn check_for(scheme: Scheme, covered: [Char]) -> Word {
-  claim is_check(result, scheme, covered)
+  claim every word: Word { is_check(word, scheme, covered) == (word == result) }
 
   proof a_tally_is_enough(scheme, covered)
   finish(scheme, tally_of(scheme, covered))

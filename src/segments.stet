@@ -28,6 +28,9 @@ pub type Segment {
 }
   claim 1 <= @min_width <= @max_width and @alphabet.all_distinct(c => c)
   claim suits(@kind, @alphabet, @min_width, @max_width)
+  claim if @own_check is some(check) {
+    @kind is :text and @min_width == check.scheme.width and @max_width == check.scheme.width
+  }
 
 pub table Flaw       | description: Str {
   bad_width          | "needs a width of at least 1, and no minimum above its maximum"
@@ -148,6 +151,17 @@ pub fn Segment.one_of(name: Str, spellings: [Str]) -> Segment fails FormatError 
 
 // Check characters, which end a format. They cover the segments that are named, or else all others.
 pub fn Segment.check(name: Str, scheme: Scheme, covers: [Str]? = none) -> Segment {
+  claim result.name == name
+    and result.own_check is some(check)
+    and check.scheme == scheme
+    and if covers is some(given) {
+      check.names is some(kept)
+        and kept.size == given.size
+        and every i, each in given { kept[i] == each }
+    } else {
+      check.names is none
+    }
+
   names: List<Text>? = covers.map(given => given.map(each => copy each))
   Segment {
     name,
@@ -274,11 +288,15 @@ spec fn Segment.is_described_by(
   min_width: Int,
   max_width: Int,
 ) -> Bool {
-  @name == name and @alphabet == alphabet and @min_width == min_width and @max_width == max_width
+  @name == name
+    and @alphabet == alphabet
+    and @min_width == min_width
+    and @max_width == max_width
+    and @own_check is none
 }
 
 spec fn Segment.is_list_of(self, name: Str, count: Int) -> Bool {
-  @name == name and @kind is :choice(choices) and choices.size == count
+  @name == name and @kind is :choice(choices) and choices.size == count and @own_check is none
 }
 
 spec fn Segment.lists(self, index: Int, spelling: Str, meaning: Str) -> Bool {

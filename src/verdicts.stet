@@ -70,10 +70,10 @@ pub fn judge(readings: [Reading], record: Record, max_listed: ListLimit) -> Verd
   }
 }
 
-// What to say of a code if none of its readings passes the check.
-pub fn mistyped(readings: [Reading], record: Record) -> Mistyped {
-  :disagrees(found) = judge(readings, record, 2) else return Mistyped { segments: [] }
-  Mistyped { segments: found.segments }
+// What's left of a verdict if none of the readings that it judged has the right check.
+pub fn mistyped(verdict: Verdict) -> Verdict {
+  :disagrees(found) = verdict else return :mistyped(Mistyped { segments: [] })
+  :mistyped(Mistyped { segments: found.segments })
 }
 
 fn disagreement(readings: [Reading], record: Record, max_listed: ListLimit) -> Disagreement {
@@ -130,6 +130,8 @@ fn conflicts(reading: Reading, record: Record) -> List<Conflict> {
 }
 
 pub fn conflicts_in(reading: Reading, segment: Str, record: Record) -> Bool {
+  claim result == is_wrong_in(reading, segment, record)
+
   reading.parts.any(part => part.segment == segment and conflict_in(part, record) is not none)
 }
 
