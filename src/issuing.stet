@@ -18,26 +18,142 @@ pub IssueError is Shown {
 // The standard spelling of a record's code. Values are never corrected, and only a year is
 // shortened to fit.
 pub fn Format.issue(self, record: Record) -> Text fails RecordError | IssueError {
+  // Rule 8 of NOTES.md.
+  claim if succeeds {
+    @accepts_as_spelled(result, record) and @accepts_as_spelled(result, Map())
+  }
+
+  claim if succeeds {
+    any reading: Reading { @is_code_for(reading, record) and reading.spelling == result }
+  }
+
+  // It only fails for a reason, and gives the first.
+  claim (fails RecordError) == any name, value in record { not @can_compare(name, value) }
+  claim if fails IssueError.missing_value(name) {
+    @is_first_fault(name, record) and not record.has(name)
+  }
+
+  claim if fails IssueError.no_spelling(name) { @is_first_fault(name, record) and record.has(name) }
+  claim if fails IssueError.ambiguous {
+    any reading: Reading {
+      @is_code_for(reading, record) and @check(reading.spelling) returns :ambiguous(_)
+    }
+  }
+
   @validate(record)
 
-  var spellings = List<Text>()
-  for segment in @segments {
+  written = @write(record)
+  verdict = @check(written.spelling)
+  if verdict is :ambiguous(_) { fail IssueError.ambiguous }
+
+  prove verdict is :accepted(reading) and reading.spelling == written.spelling
+  proof a_record_adds_no_reading(self, written, record)
+  proof a_record_adds_no_reading(self, written, Map())
+  written.spelling
+}
+
+fn Format.write(self, record: Record) -> Reading fails IssueError {
+  proved require every name, value in record { @can_compare(name, value) }
+
+  claim if succeeds { @is_code_for(result, record) }
+  claim if fails IssueError.missing_value(name) {
+    @is_first_fault(name, record) and not record.has(name)
+  }
+
+  claim if fails IssueError.no_spelling(name) { @is_first_fault(name, record) and record.has(name) }
+  claim never fails IssueError.ambiguous
+
+  var parts = List<Part>(), spellings = List<Text>()
+  for at, segment in @segments {
+    invariant parts.size == at and spellings == spellings_of(parts)
+    invariant every i, part in parts {
+      is_part_of_record(part, @segments[i], record) and can_issue(@segments[i], record)
+    }
+
+    invariant at < @segments.size or @passes(spellings)
+
     word = match segment.own_check {
       some(check) => check.word_for(@segments, spellings)
       none => word_from(record, segment)
     }
 
-    spellings.push(segments.standard_spelling(segment, word))
+    spelling = segments.standard_spelling(segment, word)
+    fact = segments.decode(segment, word)
+    proof segments.a_spelling_reads_back(segment, word, fact)
+    prove chars_in(spelling) == word
+    prove segment.own_check is none or not record.has(segment.name)
+    parts.push(Part { segment: segment.name, spelling, fact, corrections: [] })
+    spellings.push(spelling)
   }
 
-  code = @join(spellings)
-  if @check(code, max_listed: 2) is :ambiguous(_) { fail IssueError.ambiguous }
-  code
+  Reading { spelling: @join(spellings), parts }
 }
 
 fn word_from(record: Record, segment: Segment) -> Word fails IssueError {
   match record.get(segment.name) {
     some(value) => segments.encode(segment, value) else fail :no_spelling(segment.name)
     none => segments.only_word(segment) else fail :missing_value(segment.name)
+  }
+}
+
+// The rest of this file defines the terms that the claims use, and relates them.
+
+spec fn Format.is_code_for(self, reading: Reading, record: Record) -> Bool {
+  @is_standard_code(reading)
+    and @passes(spellings_of(reading.parts))
+    and every i, part in reading.parts {
+      is_part_of_record(part, @segments[i], record) and can_issue(@segments[i], record)
+    }
+}
+
+// It agrees with the record, and no spelling that's listed before it has the same meaning.
+spec fn is_part_of_record(part: Part, segment: Segment, record: Record) -> Bool {
+  is_standard(part, segment)
+    and not is_wrong(part, record)
+    and segment.is_first_listed(chars_in(part.spelling))
+}
+
+spec fn can_issue(segment: Segment, record: Record) -> Bool {
+  if segment.own_check is not none { return true }
+  value =
+    record.get(segment.name) else return segment.kind is :choice(choices) and choices.size == 1
+  segment.can_spell(value)
+}
+
+spec fn Format.is_first_fault(self, name: Str, record: Record) -> Bool {
+  any i, segment in @segments {
+    segment.name == name
+      and not can_issue(segment, record)
+      and every earlier in @segments[..i] { can_issue(earlier, record) }
+  }
+}
+
+spec fn Format.accepts_as_spelled(self, code: Str, record: Record) -> Bool {
+  opaque
+
+  every limit: ListLimit {
+    if @check(code, record, limit) returns verdict {
+      verdict is :accepted(reading) and reading.spelling == code
+    }
+  }
+}
+
+// A code that has one reading with no record can't have more with one.
+proof fn a_record_adds_no_reading(format: Format, written: Reading, record: Record) {
+  require format.is_standard_code(written), format.passes(spellings_of(written.parts))
+  require agrees(written, record), format.check(written.spelling) returns :accepted(_)
+
+  claim format.accepts_as_spelled(written.spelling, record)
+
+  prove every limit: ListLimit {
+    if format.check(written.spelling, record, limit) returns verdict {
+      verdict is not :ambiguous(_)
+    }
+  } by {
+    if format.check(written.spelling, record, limit) returns :ambiguous(found)
+        and format.check(written.spelling) returns alone {
+      prove is_real_choice(found.readings, record)
+      prove allows_for(alone, found.readings[0]) and allows_for(alone, found.readings[1])
+    }
   }
 }

@@ -226,6 +226,34 @@ pub fn decode(segment: Segment, word: [Char]) -> Fact {
 
 // The first word that agrees with a value. Returns none if no word does.
 pub fn encode(segment: Segment, value: Value) -> Word? {
+  claim (result is not none) == segment.can_spell(value)
+  claim if result is some(found) {
+    segment.holds(found)
+      and segment.standard(found) == found
+      and segment.is_first_listed(found)
+      and every fact: Fact {
+        if segment.says(found, fact) { fact.agrees_with(value) }
+      }
+  }
+
+  prove every other: Word {
+    every fact: Fact {
+      if segment.holds(other) and segment.says(other, fact) {
+        segment.holds(segment.standard(other))
+      }
+    }
+  } by {
+    a_spelling_reads_back(segment, other, fact)
+  }
+
+  prove every other: Word {
+    if segment.kind is :year(_) and segment.holds(other) {
+      numeral(number_of(other, decimal), decimal, other.size) == other
+    }
+  } by {
+    numerals.digits_write_back(other, decimal, other.size)
+  }
+
   word: Word = match (segment.kind, value) {
     (:text, :text(text)) => text.char_list()
     (:number(padding), :number(number)) if number >= 0 =>
@@ -236,7 +264,20 @@ pub fn encode(segment: Segment, value: Value) -> Word? {
     else => return none
   }
 
-  if is_word_of(segment, word) { word } else { none }
+  if not is_word_of(segment, word) { return none }
+
+  proof if segment.kind is :number(padding) and value is :number(number) {
+    numerals.a_number_reads_back(number, segment.alphabet, padding.width)
+    prove segment.says(word, :number(number)) and Fact.number(number).agrees_with(value)
+  } else if segment.kind is :year(year_digits) and value is :year(year) {
+    spec coded = CodedYear { ending: ending_of(year, year_digits), digits: year_digits }
+    numerals.a_number_reads_back(coded.ending, decimal, year_digits)
+    prove segment.says(word, :year(coded)) and Fact.year(coded).agrees_with(value)
+  } else if value is :text(text) {
+    prove segment.says(word, :text(text)) and Fact.text(text).agrees_with(value)
+  }
+
+  word
 }
 
 // The word of a segment that lists just one spelling.
@@ -344,6 +385,24 @@ internal spec fn Segment.says(self, word: [Char], fact: Fact) -> Bool {
 internal spec fn Segment.standard(self, word: [Char]) -> [Char] {
   :number(padding) = @kind else return word
   numeral(number_of(word, @alphabet), @alphabet, padding.width)
+}
+
+internal spec fn Segment.can_spell(self, value: Value) -> Bool {
+  opaque
+
+  any word: Word {
+    any fact: Fact {
+      @holds(word) and @says(word, fact) and fact.agrees_with(value)
+    }
+  }
+}
+
+// Whether no spelling that's listed before this one has the same meaning.
+internal spec fn Segment.is_first_listed(self, word: [Char]) -> Bool {
+  :choice(choices) = @kind else return true
+  any i, choice in choices {
+    choice.word == word and every earlier in choices[..i] { earlier.meaning != choice.meaning }
+  }
 }
 
 // A segment's standard spelling is one of its words, says the same, and is its own standard.
