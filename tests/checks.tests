@@ -181,3 +181,38 @@ test "two splits may both pass, and then the code is only issued with a separato
   expect Format(checked).issue(record) fails IssueError.ambiguous
   expect Format(numbers).issue(record) fails IssueError.ambiguous
 }
+
+fn check_of(scheme: Scheme, text: Str) -> Text {
+  id = Segment.text("id", if scheme == :luhn { digits } else { digits + letters }, 1, 40)
+  code = Format([id, Segment.check("check", scheme)]).issue(Map.of_pairs([("id", :text(text))]))
+  code.trim_prefix(text)
+}
+
+test "each scheme catches the changes and swaps that README.md says it does" {
+  scheme = each(Scheme.all)
+  chars = (if scheme == :luhn { digits } else { digits + letters }).char_list()
+  for i, a in chars {
+    for b in chars[..i] {
+      if scheme == :mod_97 and a.is_digit() != b.is_digit() { continue }
+
+      expect check_of(scheme, "7{a}3") != check_of(scheme, "7{b}3")
+      expect (check_of(scheme, "7{a}{b}") == check_of(scheme, "7{b}{a}"))
+        == (scheme == :luhn and "{a}{b}" == "90")
+    }
+  }
+}
+
+test "and misses those that it warns of" {
+  expect check_of(:luhn, "22") == check_of(:luhn, "55")
+  expect check_of(:luhn, "123") == check_of(:luhn, "321")
+  expect check_of(:mod_97, "13") == check_of(:mod_97, "1A")
+  expect check_of(:mod_97, "1B") == check_of(:mod_97, "B1")
+  expect check_of(:mod_37, "12") == check_of(:mod_37, "20")
+  expect Scheme.all.all(scheme => check_of(scheme, "042") == check_of(scheme, "42"))
+
+  // The check has been left off, and then a number's first digit has become a zero.
+  expect summary(register(), "LON-24-S-4240") == "LON-24-S-0042-40"
+  layout = [Segment.number("row", 1, 2), Segment.number("bin", 1, 2), Segment.check("check", :luhn)]
+  expect summary(Format(layout, separator: "-"), "1-93-3") == "1-93-3"
+  expect summary(Format(layout, separator: "-"), "1-03-3") == "1-3-3"
+}
