@@ -31,8 +31,6 @@ fn Check.covered_chars(self, segments: [Segment], spellings: [Text]) -> List<Cha
 
   var covered = List<Char>()
   for i, spelling in spellings {
-    invariant covered == @counted(segments, spellings[..i])
-
     if @covers(segments[i]) { covered.append(spelling.char_list()) }
   }
 

@@ -205,11 +205,7 @@ fn Format.readings_to_judge(
 
   gathered = @readings(splits, keys, record, enough)
   prove every reading in gathered { @is_reading(reading, keys) }
-  prove every other: Reading {
-    if @is_reading(other, keys) { is_represented(other.parts, gathered, record, enough) }
-  }
 
-  prove gathered.size > 0 and @is_reading(gathered[0], keys)
   proof represented_is_enough(self, gathered, keys, record, enough)
   (gathered, check is none)
 }

@@ -46,7 +46,6 @@ pub fn Format.issue(self, record: Record) -> Text fails RecordError | IssueError
   verdict = @check(written.spelling)
   if verdict is :ambiguous(_) { fail IssueError.ambiguous }
 
-  prove verdict is :accepted(reading) and reading.spelling == written.spelling
   proof a_record_adds_no_reading(self, written, record)
   proof a_record_adds_no_reading(self, written, Map())
   written.spelling
@@ -79,9 +78,6 @@ fn Format.write(self, record: Record) -> Reading fails IssueError {
 
     spelling = segments.standard_spelling(segment, word)
     fact = segments.decode(segment, word)
-    proof segments.a_spelling_reads_back(segment, word, fact)
-    prove chars_in(spelling) == word
-    prove segment.own_check is none or not record.has(segment.name)
     parts.push(Part { segment: segment.name, spelling, fact, corrections: [] })
     spellings.push(spelling)
   }

@@ -176,8 +176,8 @@ fn Search.routes_for(self, split: [Span]) -> List<List<Route>> {
   proof check_costs_are_floors(self, split)
   var found = List.filled(split.size - 1, List<Route>()), after = @check_costs
   for i in reverse 0..split.size - 1 {
+    // No reading that passes has fewer conflicts in the later segments than these costs say.
     invariant found.size == split.size - 1 and @are_floors(after, i, split)
-    invariant every j in i..found.size { @are_routes_at(found[j], j, split) }
 
     found[i] = @routes_at(i, split, after)
     after = routes.cheapest(found[i])
@@ -306,7 +306,6 @@ fn Search.with_part(self, start: [Part], spelling: [Char], split: [Span]) -> Lis
   segment = @format.segments[start.size]
   keys = @keys[split[start.size].start..split[start.size].end]
   part = part_for(segment, keys, patterns.word_spelled(spelling, segment, keys.size))
-  prove is_part(part, segment, keys, @format.lookalikes)
   prove every other: Part {
     if is_part(other, segment, keys, @format.lookalikes) and chars_in(other.spelling) == spelling {
       other.spelling == part.spelling

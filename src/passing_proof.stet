@@ -229,7 +229,6 @@ proof fn alike_parts_conflict_alike(
   claim a.segment == b.segment and a.fact == b.fact
 
   segment_parts.what_a_part_is(a, segment, a_keys, format.lookalikes)
-  segment_parts.what_a_part_is(b, segment, b_keys, format.lookalikes)
   segments.a_word_has_one_fact(segment, chars_in(a.spelling), a.fact, b.fact)
 }
 
@@ -257,9 +256,6 @@ proof fn what_is_left_to_spend(search: Search, start: [Part], split: [Span], bud
         keys,
       )
     }
-
-    no_worse_counts(start, parts[..start.size], search.record)
-    prove spellings_of(parts[..start.size]) == spellings_of(start)
   }
 }
 
@@ -282,8 +278,6 @@ proof fn what_a_check_may_be(search: Search, split: [Span]) {
 
   prove segment.kind is :text
   prove splitting.is_legible(search.keys[span.start..span.end], segment, search.format.lookalikes)
-  prove span.end == search.keys.size and span.end - span.start == segment.min_width
-  prove search.check_options.size == segment.min_width
   prove every i, list in search.check_options {
     every c: Char {
       list.has(c)
@@ -306,15 +300,10 @@ proof fn check_costs_are_floors(search: Search, split: [Span]) {
     }
   } by {
     spec before = spellings_of(parts[..last])
-    spec word = chars_in(parts[last].spelling)
-    prove spellings_of(parts)[..last] == before
-    prove is_combination(word, search.check_options)
-    prove search.check.is_right(word, search.format.segments, before)
     schemes.a_tally_is_enough(
       search.check.scheme,
       search.check.counted(search.format.segments, before),
     )
-    prove schemes.follows(word, search.check.scheme, search.tallied(parts[..last]))
   }
 }
 
@@ -373,15 +362,6 @@ proof fn patterns_make_routes(
 
   claim search.are_routes_at(found, i, split)
 
-  prove every pattern in own {
-    patterns.is_sound(
-      pattern.options,
-      search.format.segments[i],
-      typed_in(split[i], search.keys),
-      search.format.lookalikes,
-    )
-  }
-
   prove every parts: List<Part> {
     if search.format.are_passing(parts, split, search.keys) {
       any route in found { search.takes(parts, route, i) }
@@ -389,10 +369,6 @@ proof fn patterns_make_routes(
   } by {
     a_part_has_a_pattern(search.format, own, parts[i], i, split[i], search.keys, search.record)
     a_part_adds_to_the_tally(search, parts, i)
-    prove after[search.tallied(parts[..i + 1])] <= conflict_count(parts[i + 1..], search.record)
-    prove conflict_count(parts[i..], search.record)
-      == conflict_count(parts[i + 1..], search.record)
-        + if is_wrong(parts[i], search.record) { 1 } else { 0 }
   }
 }
 
@@ -451,10 +427,7 @@ proof fn leaving_one_out(
         and is_wrong_in(reading, name, record))
   } by {
     if format.comes_from(reading, splits, keys) {
-      prove reading.parts.size == format.segments.size
-      prove every i, part in reading.parts { part.segment == format.segments[i].name }
       one_conflict_less(reading.parts, name, record, others)
-      prove not format.is_within(reading, splits, keys, record, fewest - 1)
     }
   }
 }
@@ -523,7 +496,6 @@ proof fn alike_readings_say_the_same(
     prove every i, part in a.parts {
       part.segment == b.parts[i].segment and part.fact == b.parts[i].fact
     } by {
-      prove spellings_of(a.parts)[i] == spellings_of(b.parts)[i]
       spec a_keys = keys[a_split[i].start..a_split[i].end]
       spec b_keys = keys[b_split[i].start..b_split[i].end]
       alike_parts_conflict_alike(format, format.segments[i], part, a_keys, b.parts[i], b_keys)
@@ -563,11 +535,6 @@ proof fn the_closest_stand_for_all(
   }
 
   prove closest.filter(reading => agrees(reading, record)) == if fewest > 0 { [] } else { closest }
-  prove every other: Reading {
-    if format.is_closest(other, keys, record) {
-      format.is_within(other, splits, keys, record, fewest)
-    }
-  }
 
   prove format.have_the_closest(closest, keys, record)
   prove format.have_the_agreeing(closest, keys, record, enough)

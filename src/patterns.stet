@@ -33,11 +33,6 @@ pub fn patterns_for(
 
   all = standard_options(options_for(segment, typed, lookalikes), segment)
   prove every options in all { is_sound(options, segment, typed, lookalikes) }
-  prove every word: Word {
-    if may_be_meant(word, typed, segment, lookalikes) {
-      any options in all { is_combination(segment.standard(word), options) }
-    }
-  }
 
   if known is none { return all.map(options => Pattern { options, cost: 0 }) }
   listed.filter(pattern => pattern.cost == 0) + all.map(options => Pattern { options, cost: 1 })
@@ -88,7 +83,6 @@ fn standard_options(options: [List<Char>], segment: Segment) -> List<List<List<C
 
   var found = List<List<List<Char>>>()
   for width in padding.width..max(padding.width, options.size) + 1 {
-    invariant every kept in found { spell_only(kept, options, segment) }
     invariant every word: Word {
       if is_combination(word, options)
           and segment.holds(word)
@@ -102,7 +96,6 @@ fn standard_options(options: [List<Char>], segment: Segment) -> List<List<List<C
 
     var kept = resized(options, width, [zero])
     if width > padding.width { kept[0].retain(c => c != zero) }
-    prove spell_only(kept, options, segment)
     prove every word: Word {
       if is_combination(word, options)
           and segment.holds(word)

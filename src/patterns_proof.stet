@@ -23,14 +23,7 @@ proof fn padding_changes_only_zeros(word: [Char], alphabet: [Char], min_width: I
 
   if word.size > 0 or min_width > 0 {
     before = word[..max(word.size - 1, 0)]
-    shorter = numeral(number_of(before, alphabet), alphabet, min_width - 1)
     padding_changes_only_zeros(before, alphabet, min_width - 1)
-    prove number_of(word, alphabet) / alphabet.size == number_of(before, alphabet)
-    prove alphabet[number_of(word, alphabet) % alphabet.size] == (word.last() else alphabet[0])
-    if number_of(word, alphabet) > 0 or min_width > 0 {
-      prove numeral(number_of(word, alphabet), alphabet, min_width)
-        == shorter + [word.last() else alphabet[0]]
-    }
   }
 }
 
@@ -38,8 +31,6 @@ proof fn a_word_is_its_spelling_resized(word: [Char], segment: Segment) {
   require segment.holds(word)
 
   claim is_spelled(word, segment.standard(word), segment)
-
-  prove segment.alphabet.has(word[0])
 
   if segment.kind is :number(padding) {
     padding_changes_only_zeros(word, segment.alphabet, padding.width)

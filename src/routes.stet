@@ -34,7 +34,6 @@ pub fn Route.new(pattern: Pattern, scheme: Scheme?, after: Costs) -> Route {
   var costs = List.filled(pattern.options.size + 1, last)
   if scheme is some(counting) {
     for i, options in reverse pattern.options {
-      invariant costs.size == pattern.options.size + 1 and costs[pattern.options.size] == last
       invariant every j in i..pattern.options.size {
         are_floors(costs[j], pattern.options[j], scheme, costs[j + 1])
       }
@@ -50,17 +49,9 @@ fn costs_before(options: [Char], scheme: Scheme, after: Costs) -> Costs {
   claim are_floors(result, options, scheme, after)
 
   var costs: Costs = [no_way; tally_count]
-  for at, c in options {
-    invariant are_floors(costs, options[..at], scheme, after)
-
+  for c in options {
     worth = schemes.worth_of(c)
-    spec before = costs
     for tally in 0..tally_count {
-      invariant every other in 0..tally_count { costs[other] <= before[other] }
-      invariant every other in 0..tally {
-        costs[other] <= after[schemes.advance(scheme, other, worth)]
-      }
-
       costs[tally] = min(costs[tally], after[schemes.advance(scheme, tally, worth)])
     }
   }
@@ -74,14 +65,6 @@ pub fn costs_of_check(options: [List<Char>], scheme: Scheme) -> Costs {
 
   var costs: Costs = [no_way; tally_count]
   for tally in 0..tally_count {
-    invariant every other in 0..tally {
-      every check: Word {
-        if schemes.follows(check, scheme, other) and is_combination(check, options) {
-          costs[other] == 0
-        }
-      }
-    }
-
     if is_among(schemes.finish(scheme, tally), options) { costs[tally] = 0 }
   }
 
@@ -108,13 +91,7 @@ pub fn cheapest(routes: [Route]) -> Costs {
       every tally in 0..tally_count { costs[tally] <= earlier.costs[0][tally] }
     }
 
-    spec before = costs
-    for tally in 0..tally_count {
-      invariant every other in 0..tally_count { costs[other] <= before[other] }
-      invariant every other in 0..tally { costs[other] <= route.costs[0][other] }
-
-      costs[tally] = min(costs[tally], route.costs[0][tally])
-    }
+    for tally in 0..tally_count { costs[tally] = min(costs[tally], route.costs[0][tally]) }
   }
 
   costs
@@ -137,7 +114,6 @@ pub fn Walk.new(route: Route, start: Tally, budget: Int) -> Walk {
   } by {
     if is_combination(spelling, route.options) and spelling.size > 0 {
       costs_are_floors(route, start, spelling, 1)
-      one_more(route.scheme, start, spelling, 0)
     }
   }
 
@@ -156,7 +132,6 @@ pub fn Walk.next(edit self, route: Route) -> Word? {
   }
 
   while not @untried.is_empty() {
-    invariant @is_on(route)
     invariant every spelling: Word {
       if (old self).will_give(spelling, route) { @will_give(spelling, route) }
     }
@@ -182,13 +157,9 @@ fn Walk.take_branch(edit self, route: Route) {
   @spelling.truncate(branch.index)
   @spelling.push(branch.char)
   prove every other in @untried { @path_to(other) == (old self).path_to(other) }
-  prove @spelling == (old self).path_to(branch)
   if @spelling.size == route.options.size { return }
 
   next = route.branches(@spelling.size, branch.tally, @budget)
-  prove every other in next { @can_take(other, route) } by {
-    one_more(route.scheme, @start, @spelling + [other.char], @spelling.size)
-  }
 
   prove every spelling: Word {
     if @wants(spelling, route) and @spelling.is_prefix_of(spelling) {
@@ -196,8 +167,6 @@ fn Walk.take_branch(edit self, route: Route) {
     }
   } by {
     costs_are_floors(route, @start, spelling, @spelling.size + 1)
-    one_more(route.scheme, @start, spelling, @spelling.size)
-    prove spelling[..@spelling.size] == @spelling
   }
 
   @untried.append(next)

@@ -31,13 +31,6 @@ spec fn Walk.can_take(self, branch: Branch, route: Route) -> Bool {
     and branch.tally == tally_after(route.scheme, @start, @path_to(branch))
 }
 
-proof fn one_more(scheme: Scheme?, start: Tally, chars: [Char], at: Int) {
-  require 0 <= at < chars.size
-
-  claim tally_after(scheme, start, chars[..at + 1])
-    == step(scheme, tally_after(scheme, start, chars[..at]), chars[at])
-}
-
 proof fn costs_are_floors(route: Route, start: Tally, spelling: [Char], at: Int) {
   require is_combination(spelling, route.options), 0 <= at <= spelling.size
   decreases spelling.size - at
@@ -45,8 +38,5 @@ proof fn costs_are_floors(route: Route, start: Tally, spelling: [Char], at: Int)
   claim route.costs[at][tally_after(route.scheme, start, spelling[..at])]
     <= route.cost_of(start, spelling)
 
-  if at < spelling.size {
-    costs_are_floors(route, start, spelling, at + 1)
-    one_more(route.scheme, start, spelling, at)
-  }
+  if at < spelling.size { costs_are_floors(route, start, spelling, at + 1) }
 }

@@ -318,7 +318,6 @@ proof fn correct_codes_stay(format: Format, keys: [Keystroke]) {
       }
     }
   } by {
-    exact_replaces_nothing(format, exact, keys)
     splitting.an_exact_split_wins(exact, split, format.segments, keys, format.lookalikes)
     prove every i, span in split { reading.parts[i].corrections.size == 0 } by {
       segment_parts.what_a_part_is(

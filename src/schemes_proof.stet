@@ -48,12 +48,7 @@ proof fn luhn_sums_differ(chars: [Char], at: Int, wrong: Char, doubles_last: Boo
     != luhn_sum(chars.with_item_at(at, wrong), doubles_last) % 10
 
   before = chars[..chars.size - 1]
-  if at < before.size {
-    luhn_sums_differ(before, at, wrong, not doubles_last)
-    prove chars.with_item_at(at, wrong)[..before.size] == before.with_item_at(at, wrong)
-  } else {
-    prove chars.with_item_at(at, wrong)[..before.size] == before
-  }
+  if at < before.size { luhn_sums_differ(before, at, wrong, not doubles_last) }
 }
 
 proof fn doubled_totals_differ(chars: [Char], at: Int, wrong: Char) {
@@ -62,10 +57,5 @@ proof fn doubled_totals_differ(chars: [Char], at: Int, wrong: Char) {
   claim doubled_total(chars) % 37 != doubled_total(chars.with_item_at(at, wrong)) % 37
 
   before = chars[..chars.size - 1]
-  if at < before.size {
-    doubled_totals_differ(before, at, wrong)
-    prove chars.with_item_at(at, wrong)[..before.size] == before.with_item_at(at, wrong)
-  } else {
-    prove chars.with_item_at(at, wrong)[..before.size] == before
-  }
+  if at < before.size { doubled_totals_differ(before, at, wrong) }
 }

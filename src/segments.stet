@@ -128,12 +128,8 @@ pub fn Segment.lookup(name: Str, entries: [(Str, Str)]) -> Segment fails FormatE
 
   chars = words.flat_map(word => word)
   alphabet = Set.of(chars).keys()
-  prove every word in words {
-    every c in word { chars.has(c) }
-  }
 
   prove every c in chars { alphabet.has(c) }
-  prove every i, choice in choices { choice.word == words[i] }
 
   check_shape(name, alphabet, min_width, max_width)
   Segment { name, kind: :choice(choices), alphabet, min_width, max_width }
