@@ -93,7 +93,7 @@ pub spec fn is_part(
   }
 }
 
-pub spec fn is_part_for(part: Part, word: [Char], segment: Segment, keys: [Keystroke]) -> Bool {
+spec fn is_part_for(part: Part, word: [Char], segment: Segment, keys: [Keystroke]) -> Bool {
   part.segment == segment.name
     and chars_in(part.spelling) == segment.standard(word)
     and segment.says(word, part.fact)

@@ -1,4 +1,8 @@
 // Finds the readings that pass a format's check, among however many that don't.
+//
+// A scheme has at most 100 tallies. So working back from the check, each position of a split gets a
+// table that says, for each tally, how few conflicts the rest of the code can pass with. Readings
+// are then built from the left, and the tables keep them out of every dead end.
 
 part of formats
 
