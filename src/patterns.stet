@@ -21,6 +21,8 @@ pub fn patterns_for(
   lookalikes: Lookalikes,
   known: Value?,
 ) -> List<Pattern> {
+  require segment.min_width <= typed.size <= segment.max_width
+
   claim are_patterns_for(result, segment, typed, lookalikes, known)
 
   words = possible_words(segment, typed, lookalikes, known, 2)

@@ -26,6 +26,8 @@ pub fn can_cover(scheme: Scheme, c: Char) -> Bool {
 }
 
 pub fn check_for(scheme: Scheme, covered: [Char]) -> Word {
+  require covered.all(c => can_cover(scheme, c))
+
   claim every word: Word { is_check(word, scheme, covered) == (word == result) }
 
   proof a_tally_is_enough(scheme, covered)
