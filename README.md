@@ -96,7 +96,7 @@ A verdict lists up to `max_listed` readings, 20 by default, and `has_more` says 
 
 Checking a code takes about 10 µs for a format like the one above without its check segment, and twice that with it. Time and memory grow with the number of ways to split the code, and there's no limit on that. With segments of one to four characters, all in one alphabet and typed without separators, ten took 0.13 s and 55 MB, and thirteen took 11 s and 3.4 GB, or 31 s for letters in the wrong case. It's slower still if many splits each keep characters that the others replace: with letters and digits by turns, ten such segments took 1 s, and twelve took 50 s. Narrow widths keep checking cheap: thirteen segments of one or two digits took 5 ms.
 
-A check segment adds about 15 to 20 µs for each valid split of such a code, so ten segments in one alphabet took 1.6 s. The number of readings in a split doesn't matter: forty characters that may each be an O or a Q took 0.3 ms.
+A check segment adds about 15 to 20 µs for each valid split of such a code, so ten segments in one alphabet took 1.6 s. The number of readings in a split doesn't matter: forty characters that may each be an O or a Q took 0.3 ms. Each character takes about 1 KB while it's checked.
 
 ## What's proved
 These hold of what `check` returns, for every format, text and record. The numbers are those of the rules in NOTES.md, which also says what's legal in a position and which splits are valid.
