@@ -1,7 +1,8 @@
 # Notes
 
 ## Open questions
-- Should a number with more leading zeros than its padding be refused when it's covered by a check? Rule 9 is about standard spellings, which drop those zeros. So a first digit that's mistyped as 0 shortens what's covered, and the check may miss it: with two numbers of one or two digits and Luhn, `1-93-3` typed as `1-03-3` is accepted as `1-3-3`. For now such a number is read as it always was.
+- Should a year that's typed in full disagree if only its century is wrong? The ticket doesn't say. Rule 4 is kept, so for now `LON-1924-S-0042-40` disagrees with a record of 2024, though `LON-24-S-0042-40` agrees with it.
+- Should a year in full compete with a code that's correct as typed? With a year and a serial of one to four digits, `20241` is the code of 2020 and 241, and could also be 2024 and 1. Rules 1 and 8 are kept, so for now it's only the first, whatever the record says. With any other slip, even of case, it's ambiguous.
 
 ## Rules that must always hold
 1. A character that is legal in its position is never replaced. A code that's correct as typed is never read as another, whatever the record says.
@@ -13,6 +14,8 @@
 7. A code is never accepted unless its check is right.
 8. Every issued code is accepted just as it's spelled, with its own record or with none.
 9. Under Luhn or mod 37, changing any one covered character always changes the check.
+10. A year that's typed in full gets the same standard spelling as when it's typed short.
+11. Typing a year in full never changes which check is right.
 
 ## Other rules
 - In a reading, each typed character has one of three ranks, closest first: it's kept as typed; it becomes its other case, or a lookalike declared for it exactly as typed; it becomes a lookalike that's only declared for its other case.
@@ -27,7 +30,7 @@
 - Splits that give every segment the same standard spelling are one reading.
 - Two codes may share a standard spelling. It's what is printed on the paper, so it never gains a separator.
 - There's no limit on the number of splits.
-- A number's standard spelling drops any leading zeros beyond its padding.
+- A number's standard spelling drops any leading zeros beyond its padding. They may be typed under a check too.
 - A number segment is refused if its largest value doesn't fit in an Int. That allows 18 decimal digits.
 - A negative year agrees with no code.
 - A record's text is compared exactly, case included. Two spellings of a lookup may have one meaning.
@@ -45,3 +48,7 @@
 - Issuing reports a bad record first, then the first segment whose value is missing or has no spelling, and then an ambiguity.
 - A segment with two spellings needs a value to be issued, even if they have one meaning. One with a single spelling needs none, but a value that it's given has to agree.
 - A year of four digits is never shortened, so the year 12024 has no such spelling.
+- Where a year of two digits belongs, four digits that begin with 19 or 20 are read too. Any digit is legal in all four places, so no digit is replaced to make a century.
+- Dropping a century isn't a correction, and its digits are ranked like any others. But a code that's correct as typed, with short years and a right check if it has one, has no reading with a year in full.
+- The fact of a year in full is what its standard spelling says, which is two digits. All four are compared with the record, and shown in a conflict.
+- Readings that differ only in a century, or in which years are in full, are one. A verdict lists one of them that's closest to the record.
