@@ -9,7 +9,8 @@ import ./segments { Segment, Word }
 const four_digit_years = 10_000
 
 // There can be billions of words, so any after the first `enough` may be left out. A word that
-// agrees with the known value never is, and nor is one from a list of spellings.
+// agrees with the known value never is, and nor is one from a list of spellings. A year in full
+// only gets one century, so that no two words are spelled alike.
 pub fn possible_words(
   segment: Segment,
   typed: [Char],
@@ -17,14 +18,15 @@ pub fn possible_words(
   known: Value?,
   enough: Int,
 ) -> List<Word> {
-  require segment.min_width <= typed.size <= segment.max_width
+  require segment.allows_width(typed.size)
 
   claim every word in result { may_be_meant(word, typed, segment, lookalikes) }
-  claim result.all_distinct(word => word)
+  claim result.all_distinct(word => segment.standard(word))
 
   claim every word: Word {
     if may_be_meant(word, typed, segment, lookalikes) {
-      result.has(word) or (result.size >= enough and may_be_left_out(word, segment, known))
+      (any kept in result { can_stand_in(kept, word, segment, known) })
+        or (result.size >= enough and may_be_left_out(word, segment, known))
     }
   }
 
@@ -34,7 +36,21 @@ pub fn possible_words(
     }
   }
 
-  words_among(options_for(segment, typed, lookalikes), segment, known, enough)
+  options = options_for(segment, typed, lookalikes)
+  if not segment.is_in_full(typed.size) { return words_among(options, segment, known, enough) }
+
+  century = century_among(options, known) else return []
+  words_among(options[2..], segment, known, enough).map(ending => century + ending)
+}
+
+// The first two digits of a year in full. If they could be either century, the known year decides.
+pub fn century_among(options: [List<Char>], known: Value?) -> Word? {
+  require options.size >= 2
+
+  may_be_19 = options[0].has('1') and options[1].has('9')
+  may_be_20 = options[0].has('2') and options[1].has('0')
+  if may_be_19 and (not may_be_20 or known is some(:year(1900..=1999))) { return ['1', '9'] }
+  if may_be_20 { ['2', '0'] } else { none }
 }
 
 // What each typed character may stand for.
@@ -131,5 +147,14 @@ spec fn may_be_left_out(word: [Char], segment: Segment, known: Value?) -> Bool {
 }
 
 pub spec fn suits_value(word: [Char], segment: Segment, known: Value?) -> Bool {
-  known is some(value) and any fact: Fact { segment.says(word, fact) and fact.agrees_with(value) }
+  known is some(value)
+    and (any fact: Fact { segment.says(word, fact) and fact.agrees_with(value) })
+    and (not segment.is_full_width(word.size)
+      or (value is :year(year) and segment.says_in_full(word, year)))
+}
+
+// Whether a word is spelled as another is, and suits the known value if the other does.
+pub spec fn can_stand_in(word: [Char], other: [Char], segment: Segment, known: Value?) -> Bool {
+  segment.standard(word) == segment.standard(other)
+    and (suits_value(word, segment, known) or not suits_value(other, segment, known))
 }

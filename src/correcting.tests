@@ -9,6 +9,18 @@ test "every way to correct a segment is found" {
   expect words(Segment.year("year"), "X0").is_empty()
 }
 
+test "a year in full is corrected in all four digits, and has to start with a century" {
+  expect words(Segment.year("year"), "I9IO") == ["1910", "1970"]
+  expect words(Segment.year("year"), each("2I24", "7924", "20X4")).is_empty()
+}
+
+test "where it could be of either century, the known year decides" {
+  (known, word) = each((1924, "1924"), (2024, "2024"), (1824, "2024"))
+  smudged = Lookalikes(["?0123456789"])
+  expect possible_words(Segment.year("year"), "??24".char_list(), smudged, :year(known), 9)
+    == [word.char_list()]
+}
+
 test "a list of spellings narrows the corrections" {
   expect words(Segment.one_of("site", ["LON", "OSL"]), "l0n") == ["LON"]
 }

@@ -1,6 +1,7 @@
 // The segments that a code is made of: what's legal in each, what it means and how it's spelled.
 //
-// A word is what one segment of a code holds once its lookalikes have been corrected.
+// A word is what one segment of a code holds once its lookalikes have been corrected. A year of two
+// digits also has words of four, which are that year in full.
 
 import ./checks { Check }
 import ./facts { CodedYear, Fact, Value, YearDigits, ending_of }
@@ -100,7 +101,8 @@ pub fn Segment.number(
   Segment { name, kind: :number(padding), alphabet: chars, min_width: width, max_width: widest }
 }
 
-// The last digits of a year, or all four.
+// The last digits of a year, or all four. One of two digits may also be typed in full, from 1900 to
+// 2099.
 pub fn Segment.year(name: Str, width: Int = 2) -> Segment fails FormatError {
   claim succeeds == (1 <= width <= 4)
   claim if succeeds {
@@ -197,11 +199,25 @@ internal fn Segment.legal_at(self, width: Int, index: Size) -> List<Char> {
   legal
 }
 
+// Whether this many characters would be a year of two digits that's typed in full.
+internal fn Segment.is_in_full(self, width: Int) -> Bool {
+  claim result == @is_full_width(width)
+
+  width == 4 and @kind is :year(2)
+}
+
+internal fn Segment.allows_width(self, width: Int) -> Bool {
+  claim result == @has_width(width)
+
+  @min_width <= width <= @max_width or @is_in_full(width)
+}
+
 pub fn is_word_of(segment: Segment, word: [Char]) -> Bool {
   claim result == segment.holds(word)
 
   if segment.kind is :choice(choices) { return choices.any(choice => choice.word == word) }
-  segment.min_width <= word.size <= segment.max_width and word.all(c => segment.alphabet.has(c))
+  if segment.is_in_full(word.size) and word is not ['1', '9', ..] | ['2', '0', ..] { return false }
+  segment.allows_width(word.size) and word.all(c => segment.alphabet.has(c))
 }
 
 pub fn decode(segment: Segment, word: [Char]) -> Fact {
@@ -212,12 +228,24 @@ pub fn decode(segment: Segment, word: [Char]) -> Fact {
   match segment.kind {
     :text => :text(text_of(word))
     :number(_) => :number(number_in(segment, word))
-    :year(year_digits) => :year(CodedYear { ending: number_in(segment, word), digits: year_digits })
+    :year(year_digits) => {
+      ending = number_in(segment, word.last_items(year_digits))
+      :year(CodedYear { ending, digits: year_digits })
+    }
     :choice(choices) => {
       choice = choices.first_where(listed => listed.word == word) else panic("the word is listed")
       :text(choice.meaning)
     }
   }
+}
+
+// Returns none unless the word is a short year that's typed in full.
+pub fn full_year_in(segment: Segment, word: [Char]) -> Int? {
+  require is_word_of(segment, word)
+
+  claim segment.says_in_full(word, result)
+
+  if segment.is_in_full(word.size) { number_in(segment, word) } else { none }
 }
 
 // The first word that agrees with a value. Returns none if no word does.
@@ -286,6 +314,7 @@ pub fn standard_spelling(segment: Segment, word: [Char]) -> Text {
 
   claim chars_in(result) == segment.standard(word)
 
+  if segment.is_in_full(word.size) { return text_of(word[2..]) }
   :number(padding) = segment.kind else return text_of(word)
   text_of(numerals.digits_of(number_in(segment, word), segment.alphabet, padding.width))
 }
@@ -357,20 +386,36 @@ spec fn suits(kind: Kind, alphabet: [Char], min_width: Int, max_width: Int) -> B
   }
 }
 
+internal spec fn Segment.is_full_width(self, width: Int) -> Bool {
+  @kind is :year(year_digits) and year_digits == 2 and width == 4
+}
+
+internal spec fn Segment.has_width(self, width: Int) -> Bool {
+  @min_width <= width <= @max_width or @is_full_width(width)
+}
+
+pub spec fn starts_with_century(word: [Char]) -> Bool {
+  word.size >= 2 and ((word[0] == '1' and word[1] == '9') or (word[0] == '2' and word[1] == '0'))
+}
+
 internal spec fn Segment.holds(self, word: [Char]) -> Bool {
   if @kind is :choice(choices) {
     return any choice in choices { choice.word == word }
   }
 
-  @min_width <= word.size <= @max_width and every c in word { @alphabet.has(c) }
+  @has_width(word.size)
+    and (not @is_full_width(word.size) or starts_with_century(word))
+    and every c in word { @alphabet.has(c) }
 }
 
 internal spec fn Segment.says(self, word: [Char], fact: Fact) -> Bool {
   match @kind {
     :text => fact is :text(text) and chars_in(text) == word
     :number(_) => fact is :number(number) and number == number_of(word, @alphabet)
-    :year(_) =>
-      fact is :year(year) and year.digits == word.size and year.ending == number_of(word, decimal)
+    :year(_) => {
+      short = @standard(word)
+      fact is :year(year) and year.digits == short.size and year.ending == number_of(short, decimal)
+    }
     :choice(choices) => {
       fact is :text(text)
         and any choice in choices { choice.word == word and choice.meaning == text }
@@ -378,7 +423,13 @@ internal spec fn Segment.says(self, word: [Char], fact: Fact) -> Bool {
   }
 }
 
+internal spec fn Segment.says_in_full(self, word: [Char], full_year: Int?) -> Bool {
+  if not @is_full_width(word.size) { return full_year is none }
+  full_year is some(year) and year == number_of(word, decimal)
+}
+
 internal spec fn Segment.standard(self, word: [Char]) -> [Char] {
+  if @is_full_width(word.size) { return word[2..] }
   :number(padding) = @kind else return word
   numeral(number_of(word, @alphabet), @alphabet, padding.width)
 }

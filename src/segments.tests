@@ -17,6 +17,25 @@ test "a number has one standard spelling, however many zeros were typed" {
   expect spelled(serial, "0") == "000"
 }
 
+test "a year in full has the spelling and the fact of its last two digits" {
+  year = Segment.year("year")
+  word = each("1907", "2007")
+  expect spelled(year, word) == "07" and fact_in(year, word) == fact_in(year, "07")
+  expect full_year_in(year, word.char_list()) == word.to_int()
+  expect full_year_in(year, ['0', '7']) is none
+  expect full_year_in(Segment.year("year", 4), word.char_list()) is none
+}
+
+test "only a year of two digits may be in full, and only from 1900 to 2099" {
+  for number in 0..10_000 {
+    word = number.zero_pad(4).char_list()
+    expect is_word_of(Segment.year("year"), word) == (1900 <= number <= 2099)
+    expect not is_word_of(Segment.year("year", 1), word)
+    expect not is_word_of(Segment.year("year", 3), word)
+    expect not is_word_of(Segment.number("serial", 2), word)
+  }
+}
+
 test "what's legal in a list of spellings depends on the width and the index" {
   site = Segment.one_of("site", ["LON", "OSL", "B1"])
   expect site.legal_at(3, 1) == ['O', 'S']
