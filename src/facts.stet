@@ -89,6 +89,17 @@ pub fn Fact.agrees_with(self, value: Value) -> Bool {
   }
 }
 
+// Whether a value agrees with a fact, and with the year that was typed in full for it, if one was.
+pub fn both_agree(fact: Fact, full_year: Int?, value: Value) -> Bool {
+  fact.agrees_with(value) and (full_year is none or (value is :year(year) and full_year == year))
+}
+
+// The most that a segment says, given the year that was typed in full for it, if one was.
+pub fn as_typed(fact: Fact, full_year: Int?) -> Fact {
+  ending = full_year else return fact
+  :year(CodedYear { ending, digits: 4 })
+}
+
 // No century is favored, and no other year of a century gets through.
 pub proof fn two_digits_suit_every_century(ending: Int, year: Int, century: Int, within: Int) {
   require century >= 0, 0 <= within < 100, year == century * 100 + within

@@ -71,7 +71,8 @@ pub fn part_for(segment: Segment, keys: [Keystroke], word: [Char]) -> Part {
   }
 
   spelling = standard_spelling(segment, word)
-  Part { segment: segment.name, spelling, fact: decode(segment, word), corrections }
+  full_year = segments.full_year_in(segment, word)
+  Part { segment: segment.name, spelling, fact: decode(segment, word), corrections, full_year }
 }
 
 // The rest of this file defines the terms that the claims use.
@@ -97,6 +98,7 @@ spec fn is_part_for(part: Part, word: [Char], segment: Segment, keys: [Keystroke
   part.segment == segment.name
     and chars_in(part.spelling) == segment.standard(word)
     and segment.says(word, part.fact)
+    and segment.says_in_full(word, part.full_year)
     and are_corrections(part.corrections, keys, word)
 }
 

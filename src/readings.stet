@@ -5,8 +5,15 @@ import ./facts { Fact }
 // The position counts the characters of the typed text from 0, separators included.
 pub data Correction { position: Size, typed: Char, meant: Char }
 
-// One segment of a code, in its standard spelling.
-pub data Part { segment: Text, spelling: Text, fact: Fact, corrections: List<Correction> }
+// One segment of a code, in its standard spelling. If a year of two digits was typed with four, its
+// fact still has two, and full_year has them all.
+pub data Part {
+  segment: Text,
+  spelling: Text,
+  fact: Fact,
+  corrections: List<Correction>,
+  full_year: Int? = none,
+}
 
 // A whole code in its standard spelling, with a part for each segment.
 pub data Reading { spelling: Text, parts: List<Part> }

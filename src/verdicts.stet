@@ -115,11 +115,21 @@ fn disagreement(readings: [Reading], record: Record, max_listed: ListLimit) -> D
     names.has(name) == any mismatch in closest { is_wrong_in(mismatch.reading, name, record) }
   }
 
+  listed = one_per_spelling(closest)
   Disagreement {
     segments: Set.of(names).keys(),
-    closest: closest.first_items(max_listed),
-    has_more: closest.size > max_listed,
+    closest: listed.first_items(max_listed),
+    has_more: listed.size > max_listed,
   }
+}
+
+// Readings that are spelled alike may conflict in different years, if each has another in full.
+fn one_per_spelling(mismatches: [Mismatch]) -> List<Mismatch> {
+  claim result.is_empty() == mismatches.is_empty()
+  claim every kept in result { mismatches.has(kept) }
+
+  if mismatches.size <= 1 { return copy mismatches }
+  Map.of(mismatches, each => (each.reading.parts.map(part => part.spelling), each)).values()
 }
 
 fn conflicts(reading: Reading, record: Record) -> List<Conflict> {
@@ -139,8 +149,8 @@ pub fn conflict_in(part: Part, record: Record) -> Conflict? {
   claim (result is not none) == is_wrong(part, record)
 
   in_record = try record.get(part.segment)
-  if part.fact.agrees_with(in_record) { return none }
-  Conflict { segment: part.segment, in_code: part.fact, in_record }
+  if facts.both_agree(part.fact, part.full_year, in_record) { return none }
+  Conflict { segment: part.segment, in_code: facts.as_typed(part.fact, part.full_year), in_record }
 }
 
 // The rest of this file defines the terms that the claims use.
@@ -157,12 +167,18 @@ pub spec fn offered_by(verdict: Verdict) -> [Reading] {
 
 pub spec fn agrees(reading: Reading, record: Record) -> Bool {
   every part in reading.parts {
-    if record.get(part.segment) is some(value) { part.fact.agrees_with(value) }
+    if record.get(part.segment) is some(value) { is_true_of(part, value) }
   }
 }
 
 pub spec fn is_wrong(part: Part, record: Record) -> Bool {
-  record.get(part.segment) is some(value) and not part.fact.agrees_with(value)
+  record.get(part.segment) is some(value) and not is_true_of(part, value)
+}
+
+// A year that's typed in full stands only for itself.
+pub spec fn is_true_of(part: Part, value: Value) -> Bool {
+  part.fact.agrees_with(value)
+    and (part.full_year is none or (value is :year(year) and part.full_year == year))
 }
 
 pub spec fn is_wrong_in(reading: Reading, segment: Str, record: Record) -> Bool {
@@ -183,8 +199,9 @@ pub spec fn conflicts_of(parts: [Part], record: Record) -> [Conflict] {
   last = parts.last() else return []
   before = conflicts_of(parts[..parts.size - 1], record)
   in_record = record.get(last.segment) else return before
-  if last.fact.agrees_with(in_record) { return before }
-  before + [Conflict { segment: last.segment, in_code: last.fact, in_record }]
+  if is_true_of(last, in_record) { return before }
+  in_code = facts.as_typed(last.fact, last.full_year)
+  before + [Conflict { segment: last.segment, in_code, in_record }]
 }
 
 pub spec fn is_closest(reading: Reading, readings: [Reading], record: Record) -> Bool {

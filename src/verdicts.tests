@@ -1,3 +1,5 @@
+import ./facts { CodedYear }
+
 fn shelf(row: Int, bin: Int) -> Reading {
   parts = [("row", row), ("bin", bin)].map(((segment, number)) => {
     Part { segment, spelling: "{number}", fact: :number(number), corrections: [] }
@@ -44,4 +46,32 @@ test "a list that's cut short says so" {
     and found.has_more
     and found.closest.size == 2
     and found.segments == ["bin", "row"]
+}
+
+// The season 20/20, with one of its years typed as 2020.
+fn season(in_full: Str) -> Reading {
+  parts = ["from", "to"].map(segment => Part {
+    segment,
+    spelling: "20",
+    fact: :year(CodedYear { ending: 20, digits: 2 }),
+    corrections: [],
+    full_year: if segment == in_full { 2020 } else { none },
+  })
+
+  Reading { spelling: "20/20", parts }
+}
+
+test "a year in full only agrees with itself, and its conflict has all four digits" {
+  expect judge([season("to")], Map.of_pairs([("to", :year(2020))]), 2) is :accepted(_)
+  expect judge([season("to")], Map.of_pairs([("from", :year(1920))]), 2) is :accepted(_)
+  expect judge([season("to")], Map.of_pairs([("to", :year(1920))]), 2) is :disagrees(found)
+    and found.closest[0].conflicts.map(each => "{each.in_code} {each.in_record}") == ["2020 1920"]
+}
+
+test "readings that are spelled alike are listed once, though each names its own conflict" {
+  record: Record = Map.of_pairs([("from", :year(1920)), ("to", :year(1920))])
+  expect judge([season("from"), season("to")], record, 2) is :disagrees(found)
+    and found.segments == ["from", "to"]
+    and found.closest.size == 1
+    and not found.has_more
 }
