@@ -309,7 +309,9 @@ fn Search.with_part(self, start: [Part], spelling: [Char], split: [Span]) -> Lis
 
   segment = @format.segments[start.size]
   keys = @keys[split[start.size].start..split[start.size].end]
-  part = part_for(segment, keys, patterns.word_spelled(spelling, segment, keys.size))
+  known = @record.get(segment.name)
+  word = patterns.word_spelled(spelling, segment, typing.chars_of(keys), @format.lookalikes, known)
+  part = part_for(segment, keys, word)
   prove every other: Part {
     if is_part(other, segment, keys, @format.lookalikes) and chars_in(other.spelling) == spelling {
       other.spelling == part.spelling

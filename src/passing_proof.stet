@@ -162,7 +162,7 @@ spec fn Search.can_spell(self, spelling: [Char], i: Int, split: [Span]) -> Bool 
   span = split.get(i) else return false
   typed = typed_in(span, @keys)
   every word: Word {
-    if word.size == typed.size and patterns.is_spelled(word, spelling, segment) {
+    if patterns.is_typed_for(word, spelling, segment, typed, @format.lookalikes) {
       may_be_meant(word, typed, segment, @format.lookalikes)
     }
   }

@@ -3,11 +3,13 @@
 part patterns_proof
 
 import ./combinations { is_combination }
-import ./correcting { may_be_meant, options_for, possible_words, suits_value }
-import ./facts { Value }
+import ./correcting {
+  can_stand_in, century_among, may_be_meant, options_for, possible_words, suits_value,
+}
+import ./facts { Value, both_agree }
 import ./lookalikes { Lookalikes }
 import ./numerals { number_of, numeral }
-import ./segments { Segment, Word, decode, standard_spelling }
+import ./segments { Segment, Word, decode, full_year_in, standard_spelling }
 
 // The spellings that take one character from each list of options. Its cost is 1 if they conflict
 // with the record, and otherwise 0.
@@ -21,7 +23,7 @@ pub fn patterns_for(
   lookalikes: Lookalikes,
   known: Value?,
 ) -> List<Pattern> {
-  require segment.min_width <= typed.size <= segment.max_width
+  require segment.allows_width(typed.size)
 
   claim are_patterns_for(result, segment, typed, lookalikes, known)
 
@@ -40,19 +42,32 @@ pub fn patterns_for(
   listed.filter(pattern => pattern.cost == 0) + all.map(options => Pattern { options, cost: 1 })
 }
 
-// The word of this width that has a standard spelling. They only differ in a number's leading
-// zeros.
-pub fn word_spelled(spelling: [Char], segment: Segment, width: Size) -> Word {
-  claim result.size == width and is_spelled(result, spelling, segment)
+// The word that was typed for a standard spelling. They only differ in a number's leading zeros, or
+// in a year's century.
+pub fn word_spelled(
+  spelling: [Char],
+  segment: Segment,
+  typed: [Char],
+  lookalikes: Lookalikes,
+  known: Value?,
+) -> Word {
+  proved require any word: Word { may_be_meant(word, typed, segment, lookalikes) }
+
+  claim is_typed_for(result, spelling, segment, typed, lookalikes)
   claim every word: Word {
-    if segment.holds(word) and word.size == width and segment.standard(word) == spelling {
-      result == word
+    if may_be_meant(word, typed, segment, lookalikes) and segment.standard(word) == spelling {
+      can_stand_in(result, word, segment, known)
     }
   } by {
     if segment.holds(word) { a_word_is_its_spelling_resized(word, segment) }
   }
 
-  resized(spelling, width, segment.alphabet[0])
+  zero = segment.alphabet[0]
+  if not segment.is_in_full(typed.size) { return resized(spelling, typed.size, zero) }
+
+  options = options_for(segment, typed, lookalikes)
+  century = century_among(options, known) else panic("the year can be read")
+  century + resized(spelling, 2, zero)
 }
 
 fn pattern_of(word: [Char], segment: Segment, known: Value?) -> Pattern {
@@ -62,11 +77,13 @@ fn pattern_of(word: [Char], segment: Segment, known: Value?) -> Pattern {
   }
 
   options: List<List<Char>> = standard_spelling(segment, word).char_list().map(c => [c])
-  is_wrong = known is some(value) and not decode(segment, word).agrees_with(value)
+  is_wrong = known is some(value)
+    and not both_agree(decode(segment, word), full_year_in(segment, word), value)
   Pattern { options, cost: if is_wrong { 1 } else { 0 } }
 }
 
-// A number's spelling gains or loses leading zeros, so it has options for each width it may get.
+// A number's spelling gains or loses leading zeros, so it has options for each width it may get. A
+// year in full loses its century.
 fn standard_options(options: [List<Char>], segment: Segment) -> List<List<List<Char>>> {
   claim every kept in result { spell_only(kept, options, segment) }
   claim every word: Word {
@@ -75,6 +92,7 @@ fn standard_options(options: [List<Char>], segment: Segment) -> List<List<List<C
     }
   }
 
+  if segment.is_in_full(options.size) { return [options[2..]] }
   :number(padding) = segment.kind else return [options]
   zero = segment.alphabet[0]
   prove every word: Word {
@@ -155,12 +173,27 @@ pub spec fn is_sound(
   every spelling: Word {
     every word: Word {
       if is_combination(spelling, options)
-          and word.size == typed.size
-          and is_spelled(word, spelling, segment) {
+          and is_typed_for(word, spelling, segment, typed, lookalikes) {
         may_be_meant(word, typed, segment, lookalikes)
       }
     }
   }
+}
+
+// Whether it's the spelling at the typed width, after any century that may have been meant.
+pub spec fn is_typed_for(
+  word: [Char],
+  spelling: [Char],
+  segment: Segment,
+  typed: [Char],
+  lookalikes: Lookalikes,
+) -> Bool {
+  word.size == typed.size
+    and is_spelled(word, spelling, segment)
+    and (not segment.is_full_width(word.size)
+      or (segments.starts_with_century(word)
+        and lookalikes.may_mean(typed[0], word[0], segment.alphabet)
+        and lookalikes.may_mean(typed[1], word[1], segment.alphabet)))
 }
 
 // Whether each spelling from `kept` is that of a word from `options`.
@@ -171,15 +204,17 @@ spec fn spell_only(kept: [List<Char>], options: [List<Char>], segment: Segment) 
     every word: Word {
       if is_combination(spelling, kept)
           and word.size == options.size
-          and is_spelled(word, spelling, segment) {
+          and is_spelled(word, spelling, segment)
+          and (not segment.is_full_width(word.size) or is_combination(word[..2], options[..2])) {
         is_combination(word, options)
       }
     }
   }
 }
 
-pub spec fn is_spelled(word: [Char], spelling: [Char], segment: Segment) -> Bool {
-  segment.alphabet.size > 0 and is_resized(word, spelling, segment.alphabet[0])
+spec fn is_spelled(word: [Char], spelling: [Char], segment: Segment) -> Bool {
+  kept = if segment.is_full_width(word.size) { word[2..] } else { word }
+  segment.alphabet.size > 0 and is_resized(kept, spelling, segment.alphabet[0])
 }
 
 spec fn is_resized(chars: [Char], original: [Char], zero: Char) -> Bool {
