@@ -50,6 +50,14 @@ pub fn valid_splits(segments: [Segment], keys: [Keystroke], lookalikes: Lookalik
   valid
 }
 
+pub fn has_full_year(split: [Span], segments: [Segment]) -> Bool {
+  require split.size == segments.size
+
+  claim result == not is_short(split, segments)
+
+  any i, span in split { segments[i].is_in_full(span.end - span.start) }
+}
+
 // A code that can be read as it was typed always is, and is never read in any other way.
 pub proof fn an_exact_split_wins(
   exact: Split,
@@ -173,7 +181,7 @@ fn can_read(segment: Segment, keys: [Keystroke], lookalikes: Lookalikes) -> Bool
   claim result == is_legible(keys, segment, lookalikes)
 
   // Reading across a separator would make "LON-24-042" of "LON-2-4042", which has lost a digit.
-  segment.min_width <= keys.size <= segment.max_width
+  segment.allows_width(keys.size)
     and typing.is_unbroken(keys)
     and not possible_words(segment, typing.chars_of(keys), lookalikes, none, 1).is_empty()
 }
@@ -245,6 +253,30 @@ fn spans_from(
       == (span.start == start and span.end >= first_end and fits(span, segment, keys, lookalikes))
   }
 
+  var spans = usual_spans_from(start, first_end, segment, keys, lookalikes)
+  if segment.is_in_full(4) and first_end - 4 <= start <= keys.size - 4 {
+    end = start + 4
+    if can_read(segment, keys[start..end], lookalikes) { spans.push(Span { start, end }) }
+  }
+
+  spans
+}
+
+// Those of a width that the segment was described with, which leaves out a year in full.
+fn usual_spans_from(
+  start: Size,
+  first_end: Size,
+  segment: Segment,
+  keys: [Keystroke],
+  lookalikes: Lookalikes,
+) -> List<Span> {
+  claim every span: Span {
+    result.has(span)
+      == (span.start == start
+        and span.end >= first_end
+        and fits_as_usual(span, segment, keys, lookalikes))
+  }
+
   room = min(segment.max_width, keys.size - start)
   if room < segment.min_width or start + room < first_end { return [] }
 
@@ -256,10 +288,11 @@ fn spans_from(
 
   prove every span: Span {
     if span.start == start and not is_list {
-      fits(span, segment, keys, lookalikes) == (start + segment.min_width <= span.end <= last_end)
+      fits_as_usual(span, segment, keys, lookalikes)
+        == (start + segment.min_width <= span.end <= last_end)
     }
   } by {
-    if start <= span.end <= keys.size {
+    if start <= span.end <= keys.size and span.end - start <= segment.max_width {
       legible_means_a_run(keys[start..span.end], segment, lookalikes)
     }
   }
@@ -270,7 +303,7 @@ fn spans_from(
       spans.has(span)
         == (span.start == start
           and first_end <= span.end < end
-          and fits(span, segment, keys, lookalikes))
+          and fits_as_usual(span, segment, keys, lookalikes))
     }
 
     if not is_list or can_read(segment, keys[start..end], lookalikes) {
@@ -396,8 +429,23 @@ pub spec fn covers(split: [Span], end: Int) -> Bool {
 
 pub spec fn fits(span: Span, segment: Segment, keys: [Keystroke], lookalikes: Lookalikes) -> Bool {
   span.start <= span.end <= keys.size
-    and span.end - span.start <= segment.max_width
+    and segment.has_width(span.end - span.start)
     and is_legible(keys[span.start..span.end], segment, lookalikes)
+}
+
+spec fn fits_as_usual(
+  span: Span,
+  segment: Segment,
+  keys: [Keystroke],
+  lookalikes: Lookalikes,
+) -> Bool {
+  span.end - span.start <= segment.max_width and fits(span, segment, keys, lookalikes)
+}
+
+// Whether a split has no year in full.
+pub spec fn is_short(split: [Span], segments: [Segment]) -> Bool {
+  split.size == segments.size
+    and every i, span in split { not segments[i].is_full_width(span.end - span.start) }
 }
 
 pub spec fn is_legible(keys: [Keystroke], segment: Segment, lookalikes: Lookalikes) -> Bool {
@@ -439,7 +487,7 @@ proof fn chain_meaning(split: [Span], layers: [List<Span>], end: Int) {
 }
 
 proof fn legible_means_a_run(keys: [Keystroke], segment: Segment, lookalikes: Lookalikes) {
-  require segment.kind is not :choice(_)
+  require segment.kind is not :choice(_), keys.size <= segment.max_width
 
   claim is_legible(keys, segment, lookalikes)
     == (segment.min_width <= keys.size <= segment.max_width

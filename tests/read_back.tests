@@ -14,8 +14,11 @@ fn readings_in(verdict: Verdict) -> List<Reading> {
   }
 }
 
-fn without_corrections(reading: Reading) -> Reading {
-  Reading { ..reading, parts: reading.parts.map(part => refcode.Part { ..part, corrections: [] }) }
+fn as_if_typed_right(reading: Reading) -> Reading {
+  Reading {
+    ..reading,
+    parts: reading.parts.map(part => refcode.Part { ..part, corrections: [], full_year: none }),
+  }
 }
 
 test "any code's standard spelling reads back uncorrected, with the same facts" {
@@ -48,7 +51,7 @@ test "every spelling that a verdict offers reads back as that reading" {
     for reading in readings_in(format.check(text, max_listed: 3)) {
       offered += 1
       expect readings_in(format.check(reading.spelling, max_listed: 1000))
-        .has(without_corrections(reading))
+        .has(as_if_typed_right(reading))
     }
   }
 

@@ -270,12 +270,18 @@ pub fn fact_of(field: Field, word: Str) -> Fact {
   match field.kind {
     :text => :text(word)
     :number(_) => :number(number_in(field, word))
-    :year => :year(CodedYear { ending: number_in(field, word), digits: word.size })
+    :year => :year(CodedYear {
+      ending: number_in(field, standard_word(field, word)),
+      digits: field.max_width,
+    })
     :lookup(entries) => :text(entries.filter(entry => entry.0 == word)[0].1)
   }
 }
 
+pub fn is_short_year(field: Field) -> Bool { field.kind is :year and field.max_width == 2 }
+
 pub fn standard_word(field: Field, word: Str) -> Text {
+  if is_short_year(field) { return word.last_bytes(2) }
   :number(pad_to) = field.kind else return word
   zero = field.alphabet.char_list()[0]
   var rest = word

@@ -3,7 +3,8 @@
 
 import random { Rng }
 import refcode {
-  Conflict, Correction, Fact, FormatError, ListLimit, Mismatch, Part, Reading, Record, Value,
+  CodedYear, Conflict, Correction, Fact, FormatError, ListLimit, Mismatch, Part, Reading, Record,
+  Value,
 }
 import ./samples { Field, Layout, fact_of, other_case }
 
@@ -55,6 +56,11 @@ fn extended(layout: Layout, text: [Char], before: Attempt, start: Int, end: Int)
 
   if field.kind is :lookup(entries) { words.retain(word => entries.any(entry => entry.0 == word)) }
 
+  is_in_full = end - start > field.max_width
+  if is_in_full {
+    words.retain(word => word.starts_with("19") or word.starts_with("20"))
+  }
+
   words.map(word => {
     var corrections = List<Correction>(), after = before
     for offset, meant in word.char_list() {
@@ -65,7 +71,15 @@ fn extended(layout: Layout, text: [Char], before: Attempt, start: Int, end: Int)
     }
 
     spelling = samples.standard_word(field, word)
-    part = Part { segment: field.name, spelling, fact: fact_of(field, word), corrections }
+    full_year = if is_in_full { word.to_int() } else { none }
+    part = Part {
+      segment: field.name,
+      spelling,
+      fact: fact_of(field, word),
+      corrections,
+      full_year,
+    }
+
     Attempt { ..after, ends: before.ends + [end], parts: before.parts + [part] }
   })
 }
@@ -83,6 +97,10 @@ fn valid_readings(layout: Layout, text: [Char]) -> List<Reading> {
       var longer = List<Attempt>()
       for end in start + field.min_width..=min(start + field.max_width, text.size) {
         longer.append(extended(layout, text, before, start, end))
+      }
+
+      if samples.is_short_year(field) and start + 4 <= text.size {
+        longer.append(extended(layout, text, before, start, start + 4))
       }
 
       longer
@@ -111,8 +129,14 @@ fn agree(fact: Fact, value: Value) -> Bool {
 fn mismatch_of(reading: Reading, record: Record) -> Mismatch {
   var conflicts = List<Conflict>()
   for part in reading.parts {
-    if record.get(part.segment) is some(in_record) and not agree(part.fact, in_record) {
-      conflicts.push(Conflict { segment: part.segment, in_code: part.fact, in_record })
+    in_code: Fact = if part.full_year is some(year) {
+      :year(CodedYear { ending: year, digits: 4 })
+    } else {
+      part.fact
+    }
+
+    if record.get(part.segment) is some(in_record) and not agree(in_code, in_record) {
+      conflicts.push(Conflict { segment: part.segment, in_code, in_record })
     }
   }
 

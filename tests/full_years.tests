@@ -1,0 +1,112 @@
+// Years of two digits that are typed with four.
+
+import refcode { CodedYear, Correction, Format, Record, Segment, Value, letters }
+
+const lookalikes: [Str] = ["0O", "1I", "2Z", "5S"]
+
+fn site() -> Segment { Segment.lookup("site", [("LON", "London"), ("OSL", "Oslo")]) }
+
+fn register() -> Format {
+  layout = [
+    site(),
+    Segment.year("year"),
+    Segment.text("category", letters, 1),
+    Segment.number("serial", 4),
+    Segment.check("check", :mod_97),
+  ]
+
+  Format(layout, lookalikes, "-")
+}
+
+fn my_record(year: Int = 2024) -> Record {
+  Map.of_pairs([
+    ("site", :text("London")),
+    ("year", :year(year)),
+    ("category", :text("S")),
+    ("serial", :number(42)),
+  ])
+}
+
+fn season(check: [Segment] = []) -> Format {
+  Format([Segment.year("from"), Segment.year("to")][..] + check, ["?0123456789"], "/")
+}
+
+fn years(from: Int, to: Int) -> Record { Map.of_pairs([("from", :year(from)), ("to", :year(to))]) }
+
+fn summary(format: Format, typed: Str, record: Record = Map()) -> Text {
+  match format.check(typed, record) {
+    :accepted(reading) => reading.spelling
+    :ambiguous(found) => found.readings.map(reading => reading.spelling).sorted().join(" or ")
+    :disagrees(found) => "wrong {found.segments.sorted().join(", ")}"
+    :mistyped(found) => "mistyped {found.segments.sorted().join(", ")}".trim()
+    :unreadable(found) => "can't read {found.segment}"
+  }
+}
+
+test "a year in full is accepted in its short spelling, with no corrections" {
+  expect register().issue(my_record()) == "LON-24-S-0042-40"
+
+  typed = each("LON-2024-S-0042-40", "LON2024S004240")
+  expect register().check(typed, each(my_record(), Map())) is :accepted(reading)
+    and reading.spelling == "LON-24-S-0042-40"
+    and reading.corrections().is_empty()
+    and reading.fact("year") == :year(CodedYear { ending: 24, digits: 2 })
+    and reading.parts[1].full_year == 2024
+}
+
+test "lookalikes are corrected in all four digits" {
+  record = each(my_record(), Map())
+  expect summary(register(), "l0n zo24 5 oo42 4o", record) == "LON-24-S-0042-40"
+  expect register().check("LON-2O24-S-0042-40", record) is :accepted(reading)
+    and reading.spelling == "LON-24-S-0042-40"
+    and reading.corrections() == [Correction { position: 5, typed: 'O', meant: '0' }]
+}
+
+test "the record judges a year in full" {
+  expect summary(register(), "LON-1998-S-0042-60", my_record(1998)) == "LON-98-S-0042-60"
+  expect summary(register(), "LON-1998-S-0042-60", my_record()) == "wrong year"
+}
+
+test "and its century too" {
+  expect summary(register(), "LON-1924-S-0042-40") == "LON-24-S-0042-40"
+  expect summary(register(), "LON-1924-S-0042-40", my_record()) == "wrong year"
+  expect summary(register(), "LON-2024-S-0042-40", my_record(each(1924, 12024))) == "wrong year"
+  expect summary(register(), "LON-1924-S-0042-41", my_record()) == "mistyped year"
+  expect summary(season(), "1999/1900", years(1999, 2000)) == "wrong to"
+}
+
+test "the check is worked out from the short year" {
+  expect summary(register(), "LON-2024-S-0043-40", my_record()) == "mistyped serial"
+  expect summary(register(), "LON-2024-S-0042-37", my_record()) == "mistyped"
+}
+
+test "the four digits have to be together, and to begin with 19 or 20" {
+  expect summary(register(), each("LON-2124-S-0042-40", "LON-024-S-0042-40")) == "can't read year"
+  expect register().check("LON-20-24-S-0042-40") is :unreadable(_)
+}
+
+test "a year in full isn't blamed for another segment's fault" {
+  expect summary(register(), each("LON-2024-S-004X-40", "LON1998S004X60")) == "can't read serial"
+}
+
+test "each of several years may be short or in full" {
+  expect summary(season(), each("2023/24", "23/2024", "2023/2024", "20232024")) == "23/24"
+  expect summary(season(), "192024") == "19/24 or 20/24"
+  expect summary(season(), "192024", years(2019, 2024)) == "19/24"
+}
+
+test "readings that differ only in their centuries are one" {
+  checked = season([Segment.check("check", :luhn)])
+  (format, check) = each((season(), ""), (checked, "/6"))
+  expect summary(format, each("202020", "??20/??20") + check) == "20/20" + check
+  expect summary(format, "??20/??20" + check, years(1920, 2020)) == "20/20" + check
+  expect summary(format, "202020" + check, each(years(1920, 2020), years(2020, 1920)))
+    == "20/20" + check
+  expect summary(format, "202020" + check, years(1920, 1920)) == "wrong from, to"
+}
+
+test "a year of one, three or four digits has no other width" {
+  (width, typed) = each((1, "LON-2024-0042"), (3, "LON-2024-0042"), (4, "LON-24-0042"))
+  format = Format([site(), Segment.year("year", width), Segment.number("serial", 4)], [], "-")
+  expect summary(format, typed) == "can't read year"
+}
