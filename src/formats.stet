@@ -16,7 +16,7 @@ import ./routes { Costs, Route, Walk }
 import ./schemes
 import ./segments { FormatError, Segment, Word, chars_in, flawed }
 import ./slips
-import ./splitting { Span, Split, is_readable, is_valid }
+import ./splitting { Span, Split, has_full_year, is_readable, is_short, is_valid }
 import ./typing { Keystroke }
 import ./verdicts {
   Disagreement, ListLimit, Unreadable, Verdict, agrees, is_wrong, is_wrong_in, offered_by,
@@ -144,13 +144,17 @@ pub fn Format.check(self, typed: Str, record: Record = Map(), max_listed: ListLi
     result is not :unreadable(_) and every reading in offered_by(result) { is_uncorrected(reading) }
   }
 
+  claim if succeeds and @is_right_as_typed(@keystrokes(typed)) {
+    every reading in offered_by(result) { has_short_years(reading) }
+  }
+
   // A standard spelling reads back with the same facts (rule 6).
   claim if succeeds { @reads_back(typed, result, record) }
 
   @validate(record)
 
   keys = @keystrokes(typed)
-  splits = splitting.valid_splits(@segments, keys, @lookalikes)
+  splits = @splits_that_count(keys)
   proof readings_are_faithful(self, keys)
   proof plausible_readings_count(self, keys)
   proof correct_codes_stay(self, keys)
@@ -181,6 +185,35 @@ pub fn Format.check(self, typed: Str, record: Record = Map(), max_listed: ListLi
   }
 
   if do_pass { verdict } else { verdicts.mistyped(verdict) }
+}
+
+// The valid splits. But a year in full is a slip, so it's never read into a code that needs none.
+// Otherwise 20241, once issued for the year 2020 and the serial 241, could be taken for 2024 and 1.
+fn Format.splits_that_count(self, keys: [Keystroke]) -> List<Split> {
+  claim @are_all_valid(result, keys)
+  claim result.is_empty()
+    == every split: Split { not is_readable(split, @segments, keys, @lookalikes) }
+
+  valid = splitting.valid_splits(@segments, keys, @lookalikes)
+  if not valid.any(split => has_full_year(split, @segments)) { return valid }
+
+  short = valid.filter(split => not has_full_year(split, @segments))
+  if short.any(split => @needs_no_change(split, keys)) { short } else { valid }
+}
+
+// Whether each span is a word just as it was typed, and the check is right if there is one.
+fn Format.needs_no_change(self, split: [Span], keys: [Keystroke]) -> Bool {
+  proved require is_readable(split, @segments, keys, @lookalikes)
+
+  claim result == @is_right_in(split, keys)
+
+  words = split.map(span => typing.chars_of(keys[span.start..span.end]))
+  if any i, word in words { not segments.is_word_of(@segments[i], word) } { return false }
+
+  check = @segments.last()?.own_check else return true
+  last = words.size - 1
+  spellings = List.filled_by(last, i => segments.standard_spelling(@segments[i], words[i]))
+  check.word_for(@segments, spellings) == words[last]
 }
 
 // The readings that pass the check, or if none does, those that don't. It also says which they are.

@@ -55,8 +55,7 @@ fn Format.passing_readings(
 
     // With a year in full, one spelling may conflict in different segments in different splits.
     if budget > 0
-        and (closest.size >= enough
-          or affordable.any(split => splitting.has_full_year(split, @segments))) {
+        and (closest.size >= enough or affordable.any(split => has_full_year(split, @segments))) {
       search.add_each_conflict(edit closest, affordable, budget)
     } else {
       proof a_short_list_has_each_conflict(self, closest, affordable, keys, record, budget, enough)

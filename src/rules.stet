@@ -3,7 +3,7 @@
 
 part of formats
 
-// Whether some valid split has a span for each of the reading's parts that can be read as it.
+// Whether some split that counts has a span for each of the reading's parts that can be read as it.
 spec fn Format.is_reading(self, reading: Reading, keys: [Keystroke]) -> Bool {
   opaque
 
@@ -13,8 +13,44 @@ spec fn Format.is_reading(self, reading: Reading, keys: [Keystroke]) -> Bool {
   }
 
   reading.spelling == @joined(spellings_of(reading.parts)) and any split: Split {
-    is_valid(split, @segments, keys, @lookalikes) and @are_parts(reading.parts, split, keys)
+    @counts(split, keys) and @are_parts(reading.parts, split, keys)
   }
+}
+
+spec fn Format.counts(self, split: [Span], keys: [Keystroke]) -> Bool {
+  is_valid(split, @segments, keys, @lookalikes) and @may_be_read(split, keys)
+}
+
+// A year in full isn't read into a code that's right as it was typed.
+spec fn Format.may_be_read(self, split: [Span], keys: [Keystroke]) -> Bool {
+  is_short(split, @segments) or not @is_right_as_typed(keys)
+}
+
+// Whether the code is correct with its years short, and has the right check.
+spec fn Format.is_right_as_typed(self, keys: [Keystroke]) -> Bool {
+  opaque
+
+  any split: Split { is_short(split, @segments) and @is_right_in(split, keys) }
+}
+
+spec fn Format.is_right_in(self, split: [Span], keys: [Keystroke]) -> Bool {
+  opaque
+
+  claim if result { @is_exact(split, keys) }
+
+  if not @is_exact(split, keys) { return false }
+  check = @segments.last()?.own_check else return true
+  any spellings: List<Text> {
+    spellings.size == split.size - 1
+      and (every i, spelling in spellings {
+        chars_in(spelling) == @segments[i].standard(typed_in(split[i], keys))
+      })
+      and check.is_right(typed_in(split[split.size - 1], keys), @segments, spellings)
+  }
+}
+
+spec fn has_short_years(reading: Reading) -> Bool {
+  every part in reading.parts { part.full_year is none }
 }
 
 // Whether a code's last segment has the check that's worked out for the others. With no check
@@ -81,6 +117,7 @@ spec fn Format.is_plausible(self, reading: Reading, keys: [Keystroke]) -> Bool {
     })
     and any split: Split {
       is_readable(split, @segments, keys, @lookalikes)
+        and @may_be_read(split, keys)
         and @are_parts(reading.parts, split, keys)
         and not splitting.replaces_needlessly(split, @segments, keys, @lookalikes)
     }
@@ -174,9 +211,7 @@ spec fn is_uncorrected(reading: Reading) -> Bool {
 }
 
 spec fn Format.are_all_valid(self, splits: [Split], keys: [Keystroke]) -> Bool {
-  every split: Split {
-    splits.has(split) == is_valid(split, @segments, keys, @lookalikes)
-  }
+  every split: Split { splits.has(split) == @counts(split, keys) }
 }
 
 // Whether judging these readings comes to the same as judging every one.

@@ -110,3 +110,42 @@ test "a year of one, three or four digits has no other width" {
   format = Format([site(), Segment.year("year", width), Segment.number("serial", 4)], [], "-")
   expect summary(format, typed) == "can't read year"
 }
+
+fn year_and_serial(check: [Segment] = []) -> Format {
+  Format([Segment.year("year"), Segment.number("serial", 1, 4)][..] + check, lookalikes)
+}
+
+fn item(year: Int, serial: Int) -> Record {
+  Map.of_pairs([("year", :year(year)), ("serial", :number(serial))])
+}
+
+test "a code that's correct with its short year is never read as another with a year in full" {
+  expect summary(year_and_serial(), "20241", each(item(2020, 241), Map())) == "20241"
+  expect summary(year_and_serial(), "20241", item(2024, 1)) == "wrong serial, year"
+  expect summary(year_and_serial(), each("2024 1", "2024-1"), item(2024, 1)) == "241"
+  expect summary(year_and_serial(), "2024123") == "24123"
+}
+
+test "with any other slip, a year in full is one side of an ambiguity" {
+  expect summary(year_and_serial(), "2024I") == "20241 or 241"
+  expect summary(year_and_serial(), "2024I", item(2024, 1)) == "241"
+  expect summary(year_and_serial(), "2024I", item(2020, 241)) == "20241"
+}
+
+test "a code whose check is wrong with its short year may have a year in full" {
+  format = year_and_serial([Segment.check("check", :luhn)])
+  expect format.issue(item(2024, 1)) == "2410" and format.issue(item(2020, 241)) == "202416"
+  expect summary(format, "202410") == "2410"
+  expect summary(format, "202416") == "202416"
+}
+
+test "every code of 2019 and 2020 is still issued, and accepted as it's spelled" {
+  check: List<Segment> = each([], [Segment.check("check", :luhn)])
+  format = year_and_serial(check)
+  year = each(2019, 2020)
+  for serial in 0..2_000 {
+    code = format.issue(item(year, serial))
+    expect code.starts_with("{year % 100}{serial}")
+    expect summary(format, code) == code and summary(format, code, item(year, serial)) == code
+  }
+}

@@ -154,6 +154,8 @@ fn passes(layout: Layout, reading: Reading) -> Bool {
   code.last() == check
 }
 
+fn is_short(reading: Reading) -> Bool { reading.parts.all(part => part.full_year is none) }
+
 fn is_refused(layout: Layout) -> Bool {
   if not layout.fields.any(field => field.separator.chars.any(c => is_content(layout, c))) {
     return false
@@ -175,7 +177,14 @@ fn compare(edit rng: Rng) -> Text {
 }
 
 fn compare_verdicts(layout: Layout, text: Str, record: Record, limit: ListLimit) -> Text {
-  all = valid_readings(layout, text.char_list()).map(reading => mismatch_of(reading, record))
+  var readings = valid_readings(layout, text.char_list())
+  if readings.any(
+    each => is_short(each) and each.corrections().is_empty() and passes(layout, each)
+  ) {
+    readings.retain(is_short)
+  }
+
+  all = readings.map(reading => mismatch_of(reading, record))
   passing = all.filter(each => passes(layout, each.reading))
   valid = if passing.is_empty() { all } else { passing }
   fewest = valid.map(each => each.conflicts.size).min()
