@@ -149,3 +149,29 @@ test "every code of 2019 and 2020 is still issued, and accepted as it's spelled"
     expect summary(format, code) == code and summary(format, code, item(year, serial)) == code
   }
 }
+
+test "every year from 1900 to 2099 has one spelling and one right check, short or in full" {
+  scheme = each(refcode.Scheme.all)
+  format = Format(
+    [Segment.year("year"), Segment.number("serial", 2), Segment.check("check", scheme)],
+    [],
+    "-",
+  )
+  for year in 1900..2100 {
+    code = format.issue(item(year, 42))
+    for other in [year, year + 1, year + 10] {
+      typed = code.first_bytes(6) + format.issue(item(other, 42))[6..]
+      expected = if other == year { code } else { "mistyped" }
+      expect summary(format, typed, item(year, 42)) == expected
+      expect summary(format, "{year / 100}{typed}", item(year, 42)) == expected
+    }
+  }
+}
+
+test "forty years whose centuries are all smudged still get their exact verdict" {
+  layout = List.filled_by(40, i => Segment.year("{i}"))
+  format = Format(layout + [Segment.check("check", :mod_97)], ["?0123456789"], "-")
+  record = Map.of(layout, segment => (segment.name, Value.year(1924)))
+  code = format.issue(record)
+  expect summary(format, "??24".repeat(40) + code.last_bytes(2), each(record, Map())) == code
+}

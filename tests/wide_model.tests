@@ -4,7 +4,7 @@
 import random { Rng }
 import refcode {
   CodedYear, Conflict, Correction, Fact, FormatError, ListLimit, Mismatch, Part, Reading, Record,
-  Value,
+  Value, digits, letters,
 }
 import ./samples { Field, Layout, fact_of, other_case }
 
@@ -321,4 +321,58 @@ test "a verdict on a code with a check is the model's, from any seed" (seed: u32
   set_time_limit(120s)
   var rng = random.new(seed)
   _ = compare_checked(edit rng)
+}
+
+// Most of its fields are short years, beside digits that a century could be taken for.
+fn layout_with_years(edit rng: Rng) -> Layout {
+  var fields = List.filled_by(2 + rng.below(2), i => {
+    year = Field { name: "{i}", kind: :year, alphabet: digits, min_width: 2, max_width: 2 }
+    match rng.below(5) {
+      0 => Field { ..year, kind: :number(1 + rng.below(3)), min_width: 1, max_width: 3 }
+      1 => Field { ..year, kind: :text, alphabet: "2OI", min_width: 1, max_width: 3 }
+      else => year
+    }
+  })
+
+  if rng.below(2) == 0 {
+    covers = fields.filter(field => field.name == "0" or rng.below(3) > 0).map(field => field.name)
+    check = samples.Check { scheme: :mod_37, covers }
+    alphabet = digits + letters + "*"
+    fields.push(Field { name: "check", kind: :text, alphabet, min_width: 1, max_width: 1, check })
+  }
+
+  Layout { fields, groups: ["0O", "1I", "?12", "?09", "!1290"] }
+}
+
+fn compare_with_years(edit rng: Rng) -> Text {
+  layout = layout_with_years(edit rng)
+  var code = samples.random_code(edit rng, layout), record: Record = Map(), text = List<Char>()
+  for i, field in layout.fields {
+    if samples.is_short_year(field) {
+      year = [1900, 2000][rng.below(2)] + [19, 20, 20, 91][rng.below(4)]
+      code[i] = if rng.below(2) == 0 { "{year}" } else { "{year % 100}" }
+      if rng.below(3) > 0 {
+        record[field.name] = :year(year + [0, 0, 0, 100, -100, 1][rng.below(6)])
+      }
+    } else if field.check is not none and rng.below(6) > 0 {
+      code[i] = samples.right_check(layout, code) else panic("there's a check")
+    }
+
+    text.append(code[i].char_list())
+    if rng.below(6) == 0 { text.push('-') }
+  }
+
+  for _ in 0..rng.below(4) {
+    text[rng.below(text.size)] = ['?', '!', '!', 'O', 'i'][rng.below(5)]
+  }
+
+  compare_verdicts(layout, Text.from_chars(text), record, 2 + rng.below(2))
+}
+
+test "a verdict is the model's, where years may be in full" {
+  set_time_limit(120s)
+  var rng = random.new(1), seen = Map<Text, Int>()
+  for _ in 0..5_000 { seen.increment(compare_with_years(edit rng)) }
+
+  expect seen.size == 8 and seen.values().all(count => count >= 50)
 }
