@@ -4,7 +4,7 @@ import ./combinations { count_of, first_combinations, is_combination }
 import ./facts { Fact, Value }
 import ./lookalikes { Lookalikes }
 import ./numerals
-import ./segments { Segment, Word }
+import ./segments { Segment, Word, starts_with_century }
 
 const four_digit_years = 10_000
 
@@ -37,15 +37,63 @@ pub fn possible_words(
   }
 
   options = options_for(segment, typed, lookalikes)
-  if not segment.is_in_full(typed.size) { return words_among(options, segment, known, enough) }
+  if segment.is_in_full(typed.size) {
+    full_years_among(options, segment, known)
+  } else {
+    words_among(options, segment, known, enough)
+  }
+}
+
+fn full_years_among(options: [List<Char>], segment: Segment, known: Value?) -> List<Word> {
+  proved require segment.is_full_width(options.size)
+  proved require every list in options {
+    list.all_distinct(c => c) and every c in list { segment.alphabet.has(c) }
+  }
+
+  claim every word in result { is_combination(word, options) and segment.holds(word) }
+  claim result.all_distinct(word => segment.standard(word))
+
+  claim every word: Word {
+    if is_combination(word, options) and segment.holds(word) {
+      any kept in result { can_stand_in(kept, word, segment, known) }
+    }
+  }
 
   century = century_among(options, known) else return []
-  words_among(options[2..], segment, known, enough).map(ending => century + ending)
+  endings = words_among(options[2..], segment, known, four_digit_years)
+  words = endings.map(ending => century + ending)
+  prove every i, word in words {
+    word.size == 4 and word[2..] == endings[i] and word[..2] == century
+  }
+
+  prove every word: Word {
+    if is_combination(word, options) and segment.holds(word) {
+      any kept in words { can_stand_in(kept, word, segment, known) }
+    }
+  } by {
+    prove is_combination(word[2..], options[2..]) and segment.holds(word[2..])
+    prove endings.has(word[2..])
+    if endings.find(word[2..]) is some(i) {
+      the_best_century_stands_in(words[i], word, options, segment, known)
+    }
+  }
+
+  words
 }
 
 // The first two digits of a year in full. If they could be either century, the known year decides.
 pub fn century_among(options: [List<Char>], known: Value?) -> Word? {
   require options.size >= 2
+
+  claim if result is some(century) {
+    century.size == 2 and has_best_century(century, options, known)
+  }
+
+  claim if result is none {
+    every word: Word {
+      not (is_combination(word, options) and starts_with_century(word))
+    }
+  }
 
   may_be_19 = options[0].has('1') and options[1].has('9')
   may_be_20 = options[0].has('2') and options[1].has('0')
@@ -72,7 +120,7 @@ fn words_among(options: [List<Char>], segment: Segment, known: Value?, enough: I
   }
 
   claim every word in result { is_combination(word, options) and segment.holds(word) }
-  claim result.all_distinct(word => word)
+  claim result.all_distinct(word => segment.standard(word))
 
   claim every word: Word {
     if is_combination(word, options) and segment.holds(word) {
@@ -80,7 +128,7 @@ fn words_among(options: [List<Char>], segment: Segment, known: Value?, enough: I
     }
   }
 
-  match segment.kind {
+  found = match segment.kind {
     :choice(choices) => {
       choices.filter(choice => is_among(choice.word, options)).map(choice => choice.word)
     }
@@ -102,6 +150,16 @@ fn words_among(options: [List<Char>], segment: Segment, known: Value?, enough: I
       words
     }
   }
+
+  prove found.all_distinct(word => word)
+  prove every word in found { is_combination(word, options) and segment.holds(word) }
+  prove every i in 0..found.size {
+    every j in 0..i { segment.standard(found[i]) != segment.standard(found[j]) }
+  } by {
+    segments.spellings_differ(segment, found[i], found[j])
+  }
+
+  found
 }
 
 pub fn is_among(word: [Char], options: [List<Char>]) -> Bool {
@@ -143,7 +201,7 @@ pub spec fn may_be_meant(
 }
 
 spec fn may_be_left_out(word: [Char], segment: Segment, known: Value?) -> Bool {
-  segment.kind is not :choice(_) and not suits_value(word, segment, known)
+  segment.kind is :text | :number(_) and not suits_value(word, segment, known)
 }
 
 pub spec fn suits_value(word: [Char], segment: Segment, known: Value?) -> Bool {
@@ -157,4 +215,33 @@ pub spec fn suits_value(word: [Char], segment: Segment, known: Value?) -> Bool {
 pub spec fn can_stand_in(word: [Char], other: [Char], segment: Segment, known: Value?) -> Bool {
   segment.standard(word) == segment.standard(other)
     and (suits_value(word, segment, known) or not suits_value(other, segment, known))
+}
+
+// Whether a word starts with a century from the options, and with the known year's if they have it.
+pub spec fn has_best_century(word: [Char], options: [List<Char>], known: Value?) -> Bool {
+  starts_with_century(word)
+    and options.size >= 2
+    and options[0].has(word[0])
+    and options[1].has(word[1])
+    and if known is some(:year(year)) and 1900 <= year <= 1999 {
+      word[0] == '1' or not (options[0].has('1') and options[1].has('9'))
+    } else {
+      word[0] == '2' or not (options[0].has('2') and options[1].has('0'))
+    }
+}
+
+pub proof fn the_best_century_stands_in(
+  best: [Char],
+  word: [Char],
+  options: [List<Char>],
+  segment: Segment,
+  known: Value?,
+) {
+  require segment.is_full_width(word.size), segment.holds(word), is_combination(word, options)
+  require best.size == 4, best[2..] == word[2..], has_best_century(best, options, known)
+
+  claim can_stand_in(best, word, segment, known)
+
+  segments.a_full_year_has_two_halves(segment, word)
+  prove if suits_value(word, segment, known) { best == word }
 }

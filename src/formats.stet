@@ -1,14 +1,15 @@
 // A kind of code, and the steps that take typed text to a verdict.
 
-part gathering, gathering_proof, issuing, passing, passing_proof, rules, reading_back
+part full_years, gathering, gathering_proof, issuing, passing, passing_proof, rules, reading_back
 
 import ./checks { Check }
 import ./combinations { count_of, first_combinations, is_combination }
 import ./correcting { is_among, may_be_meant, options_for }
-import ./facts { Record, Value }
+import ./facts { Fact, Record, Value }
 import ./lookalikes { Lookalikes, is_case_of, match_in_some_case }
 import ./parts as segment_parts {
-  are_best, are_exact, best_parts, is_allowed, is_part, is_standard, part_for,
+  are_best, are_exact, best_parts, is_allowed, is_part, is_part_for, is_standard, keeps_its_ending,
+  part_for,
 }
 import ./patterns { Pattern, patterns_for }
 import ./readings { Part, Reading }
@@ -148,6 +149,15 @@ pub fn Format.check(self, typed: Str, record: Record = Map(), max_listed: ListLi
     every reading in offered_by(result) { has_short_years(reading) }
   }
 
+  // A year in full is never accepted for a record of another century (rule 4).
+  claim if succeeds and result is :accepted(reading) {
+    every part in reading.parts {
+      if part.full_year is some(year) and record.get(part.segment) is some(value) {
+        value == :year(year)
+      }
+    }
+  }
+
   // A standard spelling reads back with the same facts (rule 6).
   claim if succeeds { @reads_back(typed, result, record) }
 
@@ -158,6 +168,7 @@ pub fn Format.check(self, typed: Str, record: Record = Map(), max_listed: ListLi
   proof readings_are_faithful(self, keys)
   proof plausible_readings_count(self, keys)
   proof correct_codes_stay(self, keys)
+  proof right_codes_stay_short(self, keys)
   proof standard_spellings_read_back(self, typed, keys, record)
 
   if splits.is_empty() {
@@ -195,9 +206,15 @@ fn Format.splits_that_count(self, keys: [Keystroke]) -> List<Split> {
     == every split: Split { not is_readable(split, @segments, keys, @lookalikes) }
 
   valid = splitting.valid_splits(@segments, keys, @lookalikes)
+  proof a_right_split_is_valid(self, keys)
   if not valid.any(split => has_full_year(split, @segments)) { return valid }
 
   short = valid.filter(split => not has_full_year(split, @segments))
+  prove every split: Split {
+    if is_short(split, @segments) and @is_right_in(split, keys) { short.has(split) }
+  }
+
+  prove @is_right_as_typed(keys) == any split in short { @is_right_in(split, keys) }
   if short.any(split => @needs_no_change(split, keys)) { short } else { valid }
 }
 
@@ -213,6 +230,16 @@ fn Format.needs_no_change(self, split: [Span], keys: [Keystroke]) -> Bool {
   check = @segments.last()?.own_check else return true
   last = words.size - 1
   spellings = List.filled_by(last, i => segments.standard_spelling(@segments[i], words[i]))
+  prove every i, word in words { word == typed_in(split[i], keys) }
+  prove @are_spellings_in(spellings, split, keys)
+  prove every others: List<Text> {
+    if @are_spellings_in(others, split, keys) { others == spellings }
+  } by {
+    prove every i, other in others { other == spellings[i] } by {
+      segments.chars_tell_texts_apart(other, spellings[i])
+    }
+  }
+
   check.word_for(@segments, spellings) == words[last]
 }
 

@@ -1,7 +1,7 @@
 // The ways to read one segment, each with its spelling, its fact and its corrections.
 
-import ./correcting { may_be_meant, possible_words, suits_value }
-import ./facts { Record }
+import ./correcting { can_stand_in, may_be_meant, possible_words, suits_value }
+import ./facts { Fact, Record }
 import ./lookalikes { Lookalikes, is_case_of }
 import ./readings { Correction, Part }
 import ./segments { Segment, Word, chars_in, decode, standard_spelling }
@@ -31,8 +31,6 @@ pub fn best_parts(
 
   prove every i in 0..parts.size {
     every j in 0..i { parts[i].spelling != parts[j].spelling }
-  } by {
-    segments.spellings_differ(segment, words[i], words[j])
   }
 
   agreeing = parts.filter(part => verdicts.conflict_in(part, record) is none)
@@ -46,9 +44,8 @@ pub fn best_parts(
       }
     }
   } by {
-    if words.find(word) is some(i) {
-      segments.a_word_has_one_fact(segment, word, other.fact, parts[i].fact)
-      segments.chars_tell_texts_apart(other.spelling, parts[i].spelling)
+    if words.find_where(kept => can_stand_in(kept, word, segment, known)) is some(i) {
+      a_stand_in_is_no_worse(parts[i], words[i], other, word, segment, keys, record)
     } else {
       prove agreeing.size == parts.size
     }
@@ -94,7 +91,7 @@ pub spec fn is_part(
   }
 }
 
-spec fn is_part_for(part: Part, word: [Char], segment: Segment, keys: [Keystroke]) -> Bool {
+pub spec fn is_part_for(part: Part, word: [Char], segment: Segment, keys: [Keystroke]) -> Bool {
   part.segment == segment.name
     and chars_in(part.spelling) == segment.standard(word)
     and segment.says(word, part.fact)
@@ -144,6 +141,16 @@ pub spec fn is_standard(part: Part, segment: Segment) -> Bool {
     and segment.says(word, part.fact)
 }
 
+// A year in full is from 1900 to 2099, and its part has the fact of its last two digits.
+pub spec fn keeps_its_ending(part: Part, segment: Segment) -> Bool {
+  year = part.full_year else return true
+  segment.kind is :year(2)
+    and 1900 <= year <= 2099
+    and part.fact is :year(coded)
+    and coded.digits == 2
+    and coded.ending == year % 100
+}
+
 // Whether some keystrokes are one of a segment's words already.
 pub spec fn are_exact(keys: [Keystroke], segment: Segment) -> Bool {
   segment.holds(keys.map(key => key.char))
@@ -175,7 +182,8 @@ pub proof fn what_a_part_is(
 ) {
   require is_part(part, segment, keys, lookalikes)
 
-  claim is_standard(part, segment)
+  claim is_standard(part, segment) and keeps_its_ending(part, segment)
+  claim (part.full_year is not none) == segment.is_full_width(keys.size)
   claim every correction in part.corrections { is_allowed(correction, segment, keys, lookalikes) }
 
   prove every word: Word {
@@ -183,6 +191,55 @@ pub proof fn what_a_part_is(
   } by {
     segments.a_spelling_reads_back(segment, word, part.fact)
   }
+
+  prove every word: Word {
+    if segment.holds(word)
+        and segment.is_full_width(word.size)
+        and is_part_for(part, word, segment, keys) {
+      keeps_its_ending(part, segment)
+    }
+  } by {
+    segments.a_full_year_has_two_halves(segment, word)
+  }
+}
+
+pub proof fn a_part_is_wrong_as_its_word_is(
+  part: Part,
+  word: [Char],
+  segment: Segment,
+  keys: [Keystroke],
+  record: Record,
+) {
+  require is_part_for(part, word, segment, keys)
+
+  spec known = record.get(segment.name)
+
+  claim is_wrong(part, record) == (known is not none and not suits_value(word, segment, known))
+
+  prove every fact: Fact {
+    if segment.says(word, fact) { fact == part.fact }
+  } by {
+    segments.a_word_has_one_fact(segment, word, fact, part.fact)
+  }
+}
+
+pub proof fn a_stand_in_is_no_worse(
+  part: Part,
+  word: [Char],
+  other: Part,
+  other_word: [Char],
+  segment: Segment,
+  keys: [Keystroke],
+  record: Record,
+) {
+  require is_part_for(part, word, segment, keys), is_part_for(other, other_word, segment, keys)
+  require can_stand_in(word, other_word, segment, record.get(segment.name))
+
+  claim part.spelling == other.spelling and (is_wrong(other, record) or not is_wrong(part, record))
+
+  segments.chars_tell_texts_apart(part.spelling, other.spelling)
+  a_part_is_wrong_as_its_word_is(part, word, segment, keys, record)
+  a_part_is_wrong_as_its_word_is(other, other_word, segment, keys, record)
 }
 
 pub proof fn corrections_show_single_slips(
@@ -224,7 +281,8 @@ pub proof fn a_word_means_itself(keys: [Keystroke], segment: Segment, lookalikes
   claim every part: Part {
     if is_standard(part, segment)
         and chars_in(part.spelling) == word
-        and part.corrections.size == 0 {
+        and part.corrections.size == 0
+        and part.full_year is none {
       is_part(part, segment, keys, lookalikes)
     }
   }

@@ -314,13 +314,21 @@ fn Search.with_part(self, start: [Part], spelling: [Char], split: [Span]) -> Lis
   known = @record.get(segment.name)
   word = patterns.word_spelled(spelling, segment, typing.chars_of(keys), @format.lookalikes, known)
   part = part_for(segment, keys, word)
+  prove may_be_meant(word, keys.map(key => key.char), segment, @format.lookalikes)
   prove every other: Part {
-    if is_part(other, segment, keys, @format.lookalikes) and chars_in(other.spelling) == spelling {
-      other.spelling == part.spelling
+    every other_word: Word {
+      if may_be_meant(other_word, keys.map(key => key.char), segment, @format.lookalikes)
+          and is_part_for(other, other_word, segment, keys)
+          and (chars_in(other.spelling) == spelling or other.spelling == part.spelling) {
+        other.spelling == part.spelling
+          and (is_wrong(other, @record) or not is_wrong(part, @record))
+      }
     }
   } by {
-    segments.chars_tell_texts_apart(other.spelling, part.spelling)
+    segment_parts.a_stand_in_is_no_worse(part, word, other, other_word, segment, keys, @record)
   }
+
+  prove @is_best_so_spelled(part, segment, keys)
 
   start + [part]
 }

@@ -186,7 +186,8 @@ spec fn Search.are_routes_for(self, by_segment: [List<Route>], split: [Span]) ->
     and every i, found in by_segment { @are_routes_at(found, i, split) }
 }
 
-// Whether these are parts for the first few segments, though not for the check.
+// Whether these are parts for the first few segments, though not for the check. None conflicts if
+// another of its spelling wouldn't.
 spec fn Search.can_start(self, start: [Part], split: [Span]) -> Bool {
   opaque
 
@@ -194,6 +195,17 @@ spec fn Search.can_start(self, start: [Part], split: [Span]) -> Bool {
 
   @can_read(split) and start.size < split.size and every i, part in start {
     is_part(part, @format.segments[i], @keys[split[i].start..split[i].end], @format.lookalikes)
+      and @is_best_so_spelled(part, @format.segments[i], @keys[split[i].start..split[i].end])
+  }
+}
+
+spec fn Search.is_best_so_spelled(self, part: Part, segment: Segment, keys: [Keystroke]) -> Bool {
+  opaque
+
+  every other: Part {
+    if is_part(other, segment, keys, @format.lookalikes) and other.spelling == part.spelling {
+      is_wrong(other, @record) or not is_wrong(part, @record)
+    }
   }
 }
 
@@ -214,7 +226,7 @@ spec fn Search.has_grown(self, found: Group, before: Group, split: [Span], budge
 }
 
 // Parts that are spelled alike have the same fact, whatever was typed for them.
-proof fn alike_parts_conflict_alike(
+proof fn alike_parts_say_the_same(
   format: Format,
   segment: Segment,
   a: Part,
@@ -243,19 +255,8 @@ proof fn what_is_left_to_spend(search: Search, start: [Part], split: [Span], bud
           == search.check.tallied(search.format.segments, spellings_of(start))
     }
   } by {
-    prove every i, part in start {
-      is_wrong(part, search.record) == is_wrong(parts[i], search.record)
-    } by {
-      spec keys = search.keys[split[i].start..split[i].end]
-      alike_parts_conflict_alike(
-        search.format,
-        search.format.segments[i],
-        part,
-        keys,
-        parts[i],
-        keys,
-      )
-    }
+    prove is_no_worse(start, parts[..start.size], search.record)
+    no_worse_counts(start, parts[..start.size], search.record)
   }
 }
 
@@ -457,7 +458,8 @@ proof fn a_short_list_has_each_conflict(
   enough: Int,
 ) {
   require format.are_first_within(found, splits, keys, record, budget, enough)
-  require budget <= 0 or found.size < enough
+  require budget <= 0
+    or (found.size < enough and every split in splits { is_short(split, format.segments) })
 
   claim every name: Text {
     format.show_conflict(found, name, splits, keys, record, budget)
@@ -465,7 +467,9 @@ proof fn a_short_list_has_each_conflict(
 
   prove every reading in found {
     every other: Reading {
-      if format.comes_from(other, splits, keys) and are_spelled_alike(reading, other) {
+      if budget > 0
+          and format.comes_from(other, splits, keys)
+          and are_spelled_alike(reading, other) {
         every name: Text {
           is_wrong_in(reading, name, record) == is_wrong_in(other, name, record)
         }
@@ -486,19 +490,23 @@ proof fn alike_readings_say_the_same(
   require format.comes_from(a, splits, keys),
     format.comes_from(b, splits, keys),
     are_spelled_alike(a, b)
+  require every split in splits { is_short(split, format.segments) }
 
+  claim has_short_years(a) and has_short_years(b)
   claim a.parts.size == b.parts.size and every i, part in a.parts {
     part.segment == b.parts[i].segment and part.fact == b.parts[i].fact
   }
 
   if splits.first_where(split => format.are_parts(a.parts, split, keys)) is some(a_split)
       and splits.first_where(split => format.are_parts(b.parts, split, keys)) is some(b_split) {
+    short_splits_have_short_years(format, a.parts, a_split, keys)
+    short_splits_have_short_years(format, b.parts, b_split, keys)
     prove every i, part in a.parts {
       part.segment == b.parts[i].segment and part.fact == b.parts[i].fact
     } by {
       spec a_keys = keys[a_split[i].start..a_split[i].end]
       spec b_keys = keys[b_split[i].start..b_split[i].end]
-      alike_parts_conflict_alike(format, format.segments[i], part, a_keys, b.parts[i], b_keys)
+      alike_parts_say_the_same(format, format.segments[i], part, a_keys, b.parts[i], b_keys)
     }
   }
 }

@@ -55,19 +55,60 @@ pub fn word_spelled(
 
   claim is_typed_for(result, spelling, segment, typed, lookalikes)
   claim every word: Word {
-    if may_be_meant(word, typed, segment, lookalikes) and segment.standard(word) == spelling {
-      can_stand_in(result, word, segment, known)
+    if may_be_meant(word, typed, segment, lookalikes)
+        and (segment.standard(word) == spelling
+          or segment.standard(word) == segment.standard(result)) {
+      not segment.holds(result) or can_stand_in(result, word, segment, known)
     }
+  }
+
+  claim every word: Word {
+    if may_be_meant(word, typed, segment, lookalikes) and segment.standard(word) == spelling {
+      segment.standard(result) == spelling
+    }
+  }
+
+  prove every word: Word {
+    if segment.holds(word) { is_spelled(word, segment.standard(word), segment) }
   } by {
-    if segment.holds(word) { a_word_is_its_spelling_resized(word, segment) }
+    a_word_is_its_spelling_resized(word, segment)
   }
 
   zero = segment.alphabet[0]
-  if not segment.is_in_full(typed.size) { return resized(spelling, typed.size, zero) }
+  if not segment.is_in_full(typed.size) {
+    found = resized(spelling, typed.size, zero)
+    prove every word: Word {
+      if segment.holds(word) and word.size == typed.size and is_spelled(word, spelling, segment) {
+        word == found
+      }
+    }
+
+    prove every word: Word {
+      if segment.holds(word)
+          and segment.holds(found)
+          and word.size == typed.size
+          and word != found {
+        segment.standard(word) != segment.standard(found)
+      }
+    } by {
+      segments.spellings_differ(segment, word, found)
+    }
+
+    return found
+  }
 
   options = options_for(segment, typed, lookalikes)
   century = century_among(options, known) else panic("the year can be read")
-  century + resized(spelling, 2, zero)
+  best = century + resized(spelling, 2, zero)
+  prove every word: Word {
+    if may_be_meant(word, typed, segment, lookalikes) and word[2..] == best[2..] {
+      can_stand_in(best, word, segment, known)
+    }
+  } by {
+    correcting.the_best_century_stands_in(best, word, options, segment, known)
+  }
+
+  best
 }
 
 fn pattern_of(word: [Char], segment: Segment, known: Value?) -> Pattern {

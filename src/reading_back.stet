@@ -97,7 +97,7 @@ proof fn standard_spellings_read_back(
   } by {
     spec again = Reading {
       ..written,
-      parts: written.parts.map(part => Part { ..part, corrections: [] }),
+      parts: written.parts.map(part => Part { ..part, corrections: [], full_year: none }),
     }
 
     prove are_spelled_alike(again, written) and agrees(again, record)
@@ -129,7 +129,7 @@ proof fn standard_spellings_read_back(
 }
 
 proof fn a_standard_code_is_a_reading(format: Format, reading: Reading, keys: List<Keystroke>) {
-  require format.is_standard_code(reading), is_uncorrected(reading)
+  require format.is_standard_code(reading), is_uncorrected(reading), has_short_years(reading)
   require format.are_keys_of(keys, chars_in(reading.spelling))
 
   claim format.is_reading(reading, keys)
@@ -165,6 +165,7 @@ proof fn a_standard_code_is_a_reading(format: Format, reading: Reading, keys: Li
 
   // The split that the spelling was written in replaces nothing, so no other can beat it.
   exact_replaces_nothing(format, split, keys)
+  prove is_short(split, format.segments)
   splitting.an_exact_split_wins(split, split, format.segments, keys, format.lookalikes)
 }
 

@@ -41,12 +41,18 @@ spec fn Format.is_right_in(self, split: [Span], keys: [Keystroke]) -> Bool {
   if not @is_exact(split, keys) { return false }
   check = @segments.last()?.own_check else return true
   any spellings: List<Text> {
-    spellings.size == split.size - 1
-      and (every i, spelling in spellings {
-        chars_in(spelling) == @segments[i].standard(typed_in(split[i], keys))
-      })
+    @are_spellings_in(spellings, split, keys)
       and check.is_right(typed_in(split[split.size - 1], keys), @segments, spellings)
   }
+}
+
+// Whether these are the standard spellings of what was typed before the check.
+spec fn Format.are_spellings_in(self, spellings: [Text], split: [Span], keys: [Keystroke]) -> Bool {
+  split.size == @segments.size
+    and spellings.size == split.size - 1
+    and every i, spelling in spellings {
+      chars_in(spelling) == @segments[i].standard(typed_in(split[i], keys))
+    }
 }
 
 spec fn has_short_years(reading: Reading) -> Bool {
@@ -186,6 +192,7 @@ spec fn Format.is_faithful(self, reading: Reading, keys: [Keystroke]) -> Bool {
     split.size == @segments.size and splitting.covers(split, keys.size) and every i, span in split {
       span.start <= span.end <= keys.size
         and is_standard(reading.parts[i], @segments[i])
+        and keeps_its_ending(reading.parts[i], @segments[i])
         and every correction in reading.parts[i].corrections {
           is_allowed(correction, @segments[i], keys[span.start..span.end], @lookalikes)
         }
@@ -279,6 +286,7 @@ proof fn readings_are_faithful(format: Format, keys: [Keystroke]) {
       every i, span in split {
         if format.are_parts(reading.parts, split, keys) {
           is_standard(reading.parts[i], format.segments[i])
+            and keeps_its_ending(reading.parts[i], format.segments[i])
             and every correction in reading.parts[i].corrections {
               is_allowed(
                 correction,
@@ -364,6 +372,53 @@ proof fn correct_codes_stay(format: Format, keys: [Keystroke]) {
 
       prove reading.parts[i].corrections.first() is none
     }
+  }
+}
+
+proof fn a_right_split_is_valid(format: Format, keys: [Keystroke]) {
+  claim every split: Split {
+    if format.is_right_in(split, keys) { is_valid(split, format.segments, keys, format.lookalikes) }
+  } by {
+    exact_replaces_nothing(format, split, keys)
+    splitting.an_exact_split_wins(split, split, format.segments, keys, format.lookalikes)
+  }
+}
+
+proof fn right_codes_stay_short(format: Format, keys: [Keystroke]) {
+  claim every reading: Reading {
+    if format.is_right_as_typed(keys) and format.is_reading(reading, keys) {
+      has_short_years(reading)
+    }
+  }
+
+  prove every reading: Reading {
+    every split: Split {
+      if is_short(split, format.segments) and format.are_parts(reading.parts, split, keys) {
+        has_short_years(reading)
+      }
+    }
+  } by {
+    short_splits_have_short_years(format, reading.parts, split, keys)
+  }
+}
+
+proof fn short_splits_have_short_years(
+  format: Format,
+  parts: [Part],
+  split: [Span],
+  keys: [Keystroke],
+) {
+  require is_short(split, format.segments), format.are_parts(parts, split, keys)
+
+  claim every part in parts { part.full_year is none }
+
+  prove every i, span in split { parts[i].full_year is none } by {
+    segment_parts.what_a_part_is(
+      parts[i],
+      format.segments[i],
+      keys[span.start..span.end],
+      format.lookalikes,
+    )
   }
 }
 

@@ -272,10 +272,11 @@ pub fn encode(segment: Segment, value: Value) -> Word? {
 
   prove every other: Word {
     if segment.kind is :year(_) and segment.holds(other) {
-      numeral(number_of(other, decimal), decimal, other.size) == other
+      short = segment.standard(other)
+      numeral(number_of(short, decimal), decimal, short.size) == short
     }
   } by {
-    numerals.digits_write_back(other, decimal, other.size)
+    numerals.digits_write_back(segment.standard(other), decimal, segment.standard(other).size)
   }
 
   word: Word = match (segment.kind, value) {
@@ -470,6 +471,7 @@ internal proof fn a_spelling_reads_back(segment: Segment, word: [Char], fact: Fa
 // Merging readings by their spellings can only merge words that differ in their leading zeros.
 internal proof fn spellings_differ(segment: Segment, a: [Char], b: [Char]) {
   require segment.holds(a), segment.holds(b), a.size == b.size, a != b
+  require not segment.is_full_width(a.size)
 
   claim segment.standard(a) != segment.standard(b)
 
@@ -480,6 +482,24 @@ internal proof fn spellings_differ(segment: Segment, a: [Char], b: [Char]) {
     numerals.a_number_reads_back(number_of(b, segment.alphabet), segment.alphabet, padding.width)
     numerals.digits_write_back(a, segment.alphabet, a.size)
     numerals.digits_write_back(b, segment.alphabet, b.size)
+  }
+}
+
+internal proof fn a_full_year_has_two_halves(segment: Segment, word: [Char]) {
+  require segment.holds(word), segment.is_full_width(word.size)
+
+  spec ending = number_of(word[2..], decimal)
+
+  claim segment.holds(word[2..]) and 0 <= ending < 100
+  claim number_of(word, decimal) == ending + if word[0] == '1' { 1900 } else { 2000 }
+
+  prove number_of(word[..2], decimal) == if word[0] == '1' { 19 } else { 20 } by {
+    unfold number_of(word[..2], decimal) 3
+  }
+
+  prove number_of(word, decimal) == 100 * number_of(word[..2], decimal) + ending by {
+    unfold number_of(word, decimal) 3
+    unfold number_of(word[2..], decimal) 3
   }
 }
 
