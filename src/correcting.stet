@@ -71,8 +71,6 @@ fn full_years_among(options: [List<Char>], segment: Segment, known: Value?) -> L
       any kept in words { can_stand_in(kept, word, segment, known) }
     }
   } by {
-    prove is_combination(word[2..], options[2..]) and segment.holds(word[2..])
-    prove endings.has(word[2..])
     if endings.find(word[2..]) is some(i) {
       the_best_century_stands_in(words[i], word, options, segment, known)
     }
@@ -243,5 +241,4 @@ pub proof fn the_best_century_stands_in(
   claim can_stand_in(best, word, segment, known)
 
   segments.a_full_year_has_two_halves(segment, word)
-  prove if suits_value(word, segment, known) { best == word }
 }

@@ -61,8 +61,6 @@ pub fn part_for(segment: Segment, keys: [Keystroke], word: [Char]) -> Part {
 
   var corrections = List<Correction>()
   for i, key in keys {
-    invariant are_corrections(corrections, keys[..i], word[..i])
-
     if word[i] == key.char { continue }
     corrections.push(Correction { position: key.position, typed: key.char, meant: word[i] })
   }
@@ -238,6 +236,8 @@ pub proof fn a_stand_in_is_no_worse(
   claim part.spelling == other.spelling and (is_wrong(other, record) or not is_wrong(part, record))
 
   segments.chars_tell_texts_apart(part.spelling, other.spelling)
+
+  // What's known of the two words carries over to both parts.
   a_part_is_wrong_as_its_word_is(part, word, segment, keys, record)
   a_part_is_wrong_as_its_word_is(other, other_word, segment, keys, record)
 }

@@ -255,8 +255,8 @@ proof fn what_is_left_to_spend(search: Search, start: [Part], split: [Span], bud
           == search.check.tallied(search.format.segments, spellings_of(start))
     }
   } by {
+    // Each part so far is the best of its spelling, so no reading that starts alike has spent less.
     prove is_no_worse(start, parts[..start.size], search.record)
-    no_worse_counts(start, parts[..start.size], search.record)
   }
 }
 
@@ -277,8 +277,6 @@ proof fn what_a_check_may_be(search: Search, split: [Span]) {
     }
   }
 
-  prove segment.kind is :text
-  prove splitting.is_legible(search.keys[span.start..span.end], segment, search.format.lookalikes)
   prove every i, list in search.check_options {
     every c: Char {
       list.has(c)
@@ -533,7 +531,6 @@ proof fn the_closest_stand_for_all(
 
   claim format.has_passing(keys) and format.stand_for_all(closest, keys, record, enough)
 
-  prove format.is_passing(closest[0], keys)
   prove every reading: Reading {
     agrees(reading, record) == (wrong_count(reading, record) == 0)
   }

@@ -75,27 +75,7 @@ pub fn word_spelled(
   }
 
   zero = segment.alphabet[0]
-  if not segment.is_in_full(typed.size) {
-    found = resized(spelling, typed.size, zero)
-    prove every word: Word {
-      if segment.holds(word) and word.size == typed.size and is_spelled(word, spelling, segment) {
-        word == found
-      }
-    }
-
-    prove every word: Word {
-      if segment.holds(word)
-          and segment.holds(found)
-          and word.size == typed.size
-          and word != found {
-        segment.standard(word) != segment.standard(found)
-      }
-    } by {
-      segments.spellings_differ(segment, word, found)
-    }
-
-    return found
-  }
+  if not segment.is_in_full(typed.size) { return resized(spelling, typed.size, zero) }
 
   options = options_for(segment, typed, lookalikes)
   century = century_among(options, known) else panic("the year can be read")

@@ -397,8 +397,6 @@ proof fn right_codes_stay_short(format: Format, keys: [Keystroke]) {
         has_short_years(reading)
       }
     }
-  } by {
-    short_splits_have_short_years(format, reading.parts, split, keys)
   }
 }
 
@@ -411,15 +409,6 @@ proof fn short_splits_have_short_years(
   require is_short(split, format.segments), format.are_parts(parts, split, keys)
 
   claim every part in parts { part.full_year is none }
-
-  prove every i, span in split { parts[i].full_year is none } by {
-    segment_parts.what_a_part_is(
-      parts[i],
-      format.segments[i],
-      keys[span.start..span.end],
-      format.lookalikes,
-    )
-  }
 }
 
 proof fn exact_replaces_nothing(format: Format, split: [Span], keys: [Keystroke]) {

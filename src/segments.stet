@@ -492,15 +492,6 @@ internal proof fn a_full_year_has_two_halves(segment: Segment, word: [Char]) {
 
   claim segment.holds(word[2..]) and 0 <= ending < 100
   claim number_of(word, decimal) == ending + if word[0] == '1' { 1900 } else { 2000 }
-
-  prove number_of(word[..2], decimal) == if word[0] == '1' { 19 } else { 20 } by {
-    unfold number_of(word[..2], decimal) 3
-  }
-
-  prove number_of(word, decimal) == 100 * number_of(word[..2], decimal) + ending by {
-    unfold number_of(word, decimal) 3
-    unfold number_of(word[2..], decimal) 3
-  }
 }
 
 internal proof fn a_word_has_one_fact(segment: Segment, word: [Char], a: Fact, b: Fact) {
