@@ -25,7 +25,8 @@ fn main() {
 
   Console.print(format.issue(record))  // LON-24-S-0042-40
 
-  match format.check("l0n z4 5 oo42 4o", record) {
+  // It has lookalikes, the wrong case, and the year in full.
+  match format.check("l0n zo24 5 oo42 4o", record) {
     :accepted(reading) => Console.print(reading.spelling)  // LON-24-S-0042-40
     :ambiguous(found) => Console.print("which of {found.readings.map(each => each.spelling)}?")
     :disagrees(found) => Console.print("the record has another {found.segments.join(", ")}")
@@ -43,7 +44,7 @@ demo/main.stet is a longer program, which meets each verdict of a format with no
 | `Segment.text("batch", "ABC123", 2, max_width: 3)` | Two or three of those characters. An alphabet lists each one, and has no ranges. `refcode.letters` and `refcode.digits` are ready made. | `:text("A1")` |
 | `Segment.one_of("size", ["S", "XL"])` | One of those spellings. With just one, it's a fixed prefix. | `:text("XL")` |
 | `Segment.lookup("site", [("LON", "London")])` | The same, with what a record calls each. | `:text("London")` |
-| `Segment.year("year")` | A year's last two digits. Add `width: 1` or `3` for other endings, or `4` for the whole year. | `:year(2024)` |
+| `Segment.year("year")` | A year's last two digits, which may be [typed in full](#years-in-full). Add `width: 1` or `3` for other endings, or `4` for the whole year. | `:year(2024)` |
 | `Segment.number("serial", 1, max_width: 6, pad_to: 4)` | One to six digits, spelled with at least four. Add `alphabet: "0123456789ABCDEF"` for another base. | `:number(42)` |
 | `Segment.check("check", :mod_97)` | Check characters, which come last. They cover all the other segments, or those that you name, as in `covers: ["year", "serial"]`. | Never |
 
@@ -54,6 +55,21 @@ Each of the `lookalikes` is a group of characters that may be confused. The wron
 A character that's legal in its position is never replaced, and in a list of spellings it's legal if any spelling of that length has it there. So beware that with `LON` and `S01` listed, `L0N` is unreadable, even if you declared `0O`.
 
 If a code can be split in several ways, those that are closest to what was typed count. Keeping a character is closest. Next come its other case and the lookalikes that you declared for it as typed, which are equal. Last come the lookalikes of its other case. A split only loses to one that's at least as close at every character, and closer at one. So with two or three capitals, then two or three digits, and `1l` and `5S` declared, `ABl12` is `AB-112` or `ABL-12`, but `abs12` is only `ABS-12`.
+
+## Years in full
+Where a year of two digits belongs, four digits that begin with 19 or 20 are read too, with no separator among them. With the format and the record above:
+
+| Typed | Verdict |
+|-|-|
+| `LON-2024-S-0042-40` or `LON2024S004240` | Accepted as `LON-24-S-0042-40`, with no corrections |
+| `LON-2O24-S-0042-40` | The same, with one correction |
+| `LON-1924-S-0042-40` | Disagrees in year, since all four digits are compared with the record |
+| `LON-2024-S-0042-37` | Mistyped, since the check only covers `24` |
+| `LON-2124-S-0042-40` | Unreadable in year |
+
+The year's spelling and its fact keep two digits, and its part's `full_year` has all four. Each of several years may be short or in full, so with two in a row, `192024` is ambiguous between `19/24` and `20/24`. A year of one, three or four digits is only read at its own width.
+
+A code that's correct as typed, with short years and the right check if it has one, never gets a year in full. So with a year and then a serial of one to four digits, `20241` is only 2020 and 241, whatever the record says, and 2024 and 1 needs a separator. With any other slip in it, even of case, such a code is ambiguous unless the record or the check settles it.
 
 ## Check characters
 A check is worked out from the covered segments' standard spellings, in the format's order and without separators. A to Z count as 10 to 35. A format is refused if a covered segment allows a character that the scheme can't cover.
@@ -98,17 +114,20 @@ Checking a code takes about 10 µs for a format like the one above without its c
 
 A check segment adds about 15 to 20 µs for each valid split of such a code, so ten segments in one alphabet took 1.6 s. The number of readings in a split doesn't matter: forty characters that may each be an O or a Q took 0.3 ms. Each character takes about 1 KB while it's checked.
 
+A year in full takes about as long as a short one. But each year that could be read either way may double the splits: twenty years in a row, typed as thirty `20`s without separators, took 1.4 s.
+
 ## What's proved
 These hold of what `check` returns, for every format, text and record. The numbers are those of the rules in NOTES.md, which also says what's legal in a position and which splits are valid.
 
 - **Checks (7).** Every reading that a verdict accepts or lists has exactly the check that its scheme defines for the covered spellings. A code is mistyped exactly when it has readings and none passes, which takes a check segment.
 - **Corrections (1, 2).** In every reading that a verdict lists, a character is only replaced if it's illegal in its position. It becomes a legal one that is its other case, or a declared lookalike of either case. Each replacement is listed.
-- **Correct codes (1).** A code that's correct as typed is never unreadable, and no reading of it replaces anything, whatever the record says.
-- **Closest splits (5).** A split is valid exactly if one of its readings is beaten by no reading of any split, by the three ranks above and whatever the record says. So take a reading that passes, agrees with the record, and only changes case or uses lookalikes declared for the characters as typed. It's accepted, or listed in an ambiguity, unless that says `has_more` or another split keeps all the characters that it keeps, and more.
+- **Correct codes (1).** A code that's correct as typed is never unreadable, and no reading of it replaces anything, whatever the record says. That holds with years in full too. If it's correct with its years short, and any check is right, no reading of it has a year in full.
+- **Closest splits (5).** A split is valid exactly if one of its readings is beaten by no reading of any split, by the three ranks above and whatever the record says. So take a reading that passes, agrees with the record, and only changes case or uses lookalikes declared for the characters as typed. It's accepted, or listed in an ambiguity, unless that says `has_more` or another split keeps all the characters that it keeps, and more, or it has a year in full that the point above rules out.
 - **Years (3).** A year of one, two or three digits agrees with every year from 0 on that ends in them, and with no other. One of four digits agrees only with itself. `between` lists just those years in its range. Text and numbers agree only if they're equal.
+- **Years in full (4, 10, 11).** A year of two digits may have 19 or 20 before it, and then has the same standard spelling and fact. Two codes that differ only in that way pass or fail their check together. In a reading that a verdict lists, a `full_year` is from 1900 to 2099 and belongs to a year of two digits. It's only accepted if the record has that very year, or none.
 - **Facts (4).** A reading has a part for each segment, in its standard spelling, with the fact that this spelling says. None of an accepted reading's facts disagrees with the record. `fact(name)` and `corrections()` give what the parts hold.
 - **Blame (4).** A disagreement names a segment exactly if it's wrong in one of the closest readings that pass, listed or not. The listed ones are among the closest, and come with their conflicts. A mistyped code names a segment exactly if it's wrong in one of the closest of all its readings.
-- **Ambiguity (5).** Of all the readings that pass, in all the valid splits, a code is accepted exactly when one agrees with the record, and is ambiguous exactly when several do. Readings that spell every segment alike count as one. An ambiguity lists at least two that agree, and all of them unless it says `has_more`, which it only does if there are more than `max_listed`. A code is unreadable exactly when no split can be read.
+- **Ambiguity (5).** Of all the readings that pass, in all the valid splits that aren't ruled out for a year in full, a code is accepted exactly when one agrees with the record, and is ambiguous exactly when several do. Readings that spell every segment alike count as one. An ambiguity lists at least two that agree, and all of them unless it says `has_more`, which it only does if there are more than `max_listed`. A code is unreadable exactly when no split can be read.
 - **Reading back (6).** Take a standard spelling whose check, if any, is right, and a record that its facts agree with. It's accepted with those facts, or else it's ambiguous, and they're listed unless it says `has_more`.
 - **Separators.** A character is dropped exactly if it's a space, a dash, `/`, `.`, `_` or in one of the format's separators in either case, and can't be read as a character of any segment.
 - **Records.** `check` fails exactly when the record has an unknown name, a value of the wrong kind, or a value for the check.
@@ -119,7 +138,7 @@ These hold of `issue` and of the schemes:
 - **Refusals.** `issue` fails with a `RecordError` exactly when `check` would. Otherwise it names the first segment whose value is missing or has no spelling, if there is one, and says which. It only fails as ambiguous if the record's code is.
 - **One wrong character (9).** Under Luhn or mod 37, changing any one of the covered characters always changes the check. That's about the characters of standard spellings, so it doesn't rule out the slips with varying widths that are described above.
 
-The claims are on `Format.check` in src/formats.stet, on `Format.issue` in src/issuing.stet, and in src/schemes.stet. The terms of `check`'s are in src/rules.stet and src/reading_back.stet. Which splits are valid is defined in src/splitting.stet, and the ranks in src/slips.stet.
+The claims are on `Format.check` in src/formats.stet, on `Format.issue` in src/issuing.stet, and in src/schemes.stet and src/full_years.stet. The terms of `check`'s are in src/rules.stet and src/reading_back.stet. Which splits are valid is defined in src/splitting.stet, and the ranks in src/slips.stet.
 
 ## Where the proofs stop
 - They're about calls that return. That `check` and `issue` don't panic is only tested, and nothing is proved about their time or memory. Indexes, arithmetic and conditions that the compiler can't prove safe are checked at run time.
@@ -129,11 +148,12 @@ The claims are on `Format.check` in src/formats.stet, on `Format.issue` in src/i
 ## What's only tested
 Besides those:
 - a disagreement's `has_more`, and that it lists as many readings as `max_listed` allows, and none twice
-- that a format of only A to Z and digits gives the same verdict in either case
+- that a format of only A to Z and digits gives the same verdict in either case, unless a year could be read both short and in full
+- that years in full don't make `issue` refuse any more codes as ambiguous
 - the order of a reading's corrections, and of the years from `between`
 - that `between` is quick on a wide range with few years to list, and `check` on one very long segment
 - that `check` is quick on a code with a check segment and very many readings
 - what mod 97 catches, which swaps each scheme catches, and the examples of what they miss
 - which segment an unreadable code names, which error a bad record gets, and how facts and errors are printed
 
-There are examples of each, and two slow models. One lists every code of 10,000 tiny random formats. The other compares whole verdicts on 5,000 wider ones, with long segments, other bases, both cases and many separators, on 2,000 whose listed spellings are easily confused, on 3,000 where changes of case compete with lookalikes, and on 3,000 with a check segment. Every letter of Unicode is also tried in the wrong case.
+There are examples of each, and two slow models. One lists every code of 10,000 tiny random formats. The other compares whole verdicts on 5,000 wider ones, with long segments, other bases, both cases and many separators, on 2,000 whose listed spellings are easily confused, on 3,000 where changes of case compete with lookalikes, on 3,000 with a check segment, and on 5,000 where years may be in full. Every letter of Unicode is also tried in the wrong case.
