@@ -69,7 +69,7 @@ Where a year of two digits belongs, four digits that begin with 19 or 20 are rea
 
 The year's spelling and its fact keep two digits, and its part's `full_year` has all four. Each of several years may be short or in full, so with two in a row, `192024` is ambiguous between `19/24` and `20/24`. A year of one, three or four digits is only read at its own width.
 
-A code that's correct as typed, with short years and the right check if it has one, never gets a year in full. So with a year and then a serial of one to four digits, `20241` is only 2020 and 241, whatever the record says, and 2024 and 1 needs a separator. With any other slip in it, even of case, such a code is ambiguous unless the record or the check settles it.
+A code that's correct as typed, with short years and the right check if it has one, never gets a year in full. So with a year and then a serial of one to four digits, `20241` is only 2020 and 241, whatever the record says, and 2024 and 1 needs a separator. With any other slip in it, even of case, such a code may be ambiguous, unless the record or the check settles it.
 
 ## Check characters
 A check is worked out from the covered segments' standard spellings, in the format's order and without separators. A to Z count as 10 to 35. A format is refused if a covered segment allows a character that the scheme can't cover.
@@ -149,7 +149,7 @@ The claims are on `Format.check` in src/formats.stet, on `Format.issue` in src/i
 Besides those:
 - a disagreement's `has_more`, and that it lists as many readings as `max_listed` allows, and none twice
 - that a format of only A to Z and digits gives the same verdict in either case, unless a year could be read both short and in full
-- that years in full don't make `issue` refuse any more codes as ambiguous
+- that years in full don't make `issue` refuse any more codes as ambiguous, and that a conflict shows all four digits
 - the order of a reading's corrections, and of the years from `between`
 - that `between` is quick on a wide range with few years to list, and `check` on one very long segment
 - that `check` is quick on a code with a check segment and very many readings
