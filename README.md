@@ -82,9 +82,9 @@ A check is worked out from the covered segments' standard spellings, in the form
 
 No scheme notices a zero that's added or lost at the very start of what it covers, or a mistake in a segment that it doesn't cover.
 
-**If the check is left off, the end of a serial of varying width may be taken for it.** Had the serial above allowed one to four digits, padded to four, `LON-24-S-4240` would be accepted as `LON-24-S-0042-40`. Fixed widths prevent that, and a record with the serial catches it.
+**If the check is left off, the end of a serial of varying width may be taken for it.** Had the serial above allowed one to four digits, padded to four, `LON-24-S-4240` would be accepted as `LON-24-S-0042-40`. Fixed widths prevent that, unless the year is typed in full too: `LON2024S0090` is accepted as `LON-20-Z-4500-90`. A record with the serial catches both.
 
-Varying widths can let one wrong character through, too. Where separators are left out, another split may pass. And a number's standard spelling drops zeros beyond its padding, so with two numbers of one or two digits and Luhn, `1-93-3` typed as `1-03-3` is accepted as `1-3-3`. Padding a number to its full width prevents that.
+Varying widths can let one wrong character through, too. Where separators are left out, another split may pass. And a number's standard spelling drops zeros beyond its padding, so with two numbers of one or two digits and Luhn, `1-93-3` typed as `1-03-3` is accepted as `1-3-3`. Padding a number to its full width prevents that slip, but not this one: without separators, a wrong digit may pass as part of a year in full. With a year, a serial of one to four digits padded to four, and Luhn, `2404978` typed as `2004978` is accepted as `0400978`. With fixed widths, none of these can happen to a code whose years are short.
 
 ## Issuing
 `format.issue(record)` gives the standard spelling of a record's code, in any format. A year is shortened to its width, and a meaning gets the first spelling that's listed for it. A segment that lists just one spelling needs no value. Values are never corrected, even in case, and text and numbers are never cut to fit.
@@ -117,26 +117,34 @@ A check segment adds about 15 to 20 µs for each valid split of such a code, so 
 A year in full takes about as long as a short one. But each year that could be read either way may double the splits: twenty years in a row, typed as thirty `20`s without separators, took 1.4 s.
 
 ## What's proved
-These hold of what `check` returns, for every format, text and record. The numbers are those of the rules in NOTES.md, which also says what's legal in a position and which splits are valid.
+These hold for every format, text and record. The numbers are those of the rules in NOTES.md, which also says what's legal in a position.
+
+A *split* is a way to cut the typed code into its segments, and a *reading* is what a split says once it's corrected. A reading *passes* if its check is right, or the format has none. A code is *correct as typed* if some split needs no character replaced.
+
+**The rules only cover the readings that count, and the one that was meant may not be among them.** A split doesn't count if a closer one beats it. Nor does one with a year in full, if the code is correct as typed and passes with its years short. The record can't bring either back. So with a site, a year and a serial of one to six digits, `LON20240042` is only read as 2020 and 240042, and never as 2024 and 42. Typing a separator between every two segments prevents that.
+
+Of `check`:
 
 - **Checks (7).** Every reading that a verdict accepts or lists has exactly the check that its scheme defines for the covered spellings. A code is mistyped exactly when it has readings and none passes, which takes a check segment.
 - **Corrections (1, 2).** In every reading that a verdict lists, a character is only replaced if it's illegal in its position. It becomes a legal one that is its other case, or a declared lookalike of either case. Each replacement is listed.
-- **Correct codes (1).** A code that's correct as typed is never unreadable, and no reading of it replaces anything, whatever the record says. That holds with years in full too. If it's correct with its years short, and any check is right, no reading of it has a year in full.
-- **Closest splits (5).** A split is valid exactly if one of its readings is beaten by no reading of any split, by the three ranks above and whatever the record says. So take a reading that passes, agrees with the record, and only changes case or uses lookalikes declared for the characters as typed. It's accepted, or listed in an ambiguity, unless that says `has_more` or another split keeps all the characters that it keeps, and more, or it has a year in full that the point above rules out.
+- **Correct codes (1).** A code that's correct as typed is never unreadable, and no reading of it replaces anything, whatever the record says. If it's correct and passes with its years short, no reading of it has a year in full.
+- **Closest splits (5).** Splits are compared by the three ranks under [Segments](#segments), whatever the record says. A split is only beaten by one that's at least as close at every character, and closer at one. So a reading that only needs changes of case, or lookalikes declared for the characters as typed, only loses to a split that keeps every character that it keeps, and more.
 - **Years (3).** A year of one, two or three digits agrees with every year from 0 on that ends in them, and with no other. One of four digits agrees only with itself. `between` lists just those years in its range. Text and numbers agree only if they're equal.
-- **Years in full (4, 10, 11).** A year of two digits may have 19 or 20 before it, and then has the same standard spelling and fact. Two codes that differ only in that way pass or fail their check together. In a reading that a verdict lists, a `full_year` is from 1900 to 2099 and belongs to a year of two digits. It's only accepted if the record has that very year, or none.
+- **Years in full (4).** A `full_year` is from 1900 to 2099, and belongs to a year of two digits. It's only accepted if the record has that very year, or none.
+- **Short or in full (10, 11).** Once four digits are read as a year in full, they have the same standard spelling and fact as their last two, and the same check is right. That's the only part of these rules that's proved. The whole code may get another verdict than it does with its short year, since it may be split in another way.
 - **Facts (4).** A reading has a part for each segment, in its standard spelling, with the fact that this spelling says. None of an accepted reading's facts disagrees with the record. `fact(name)` and `corrections()` give what the parts hold.
 - **Blame (4).** A disagreement names a segment exactly if it's wrong in one of the closest readings that pass, listed or not. The listed ones are among the closest, and come with their conflicts. A mistyped code names a segment exactly if it's wrong in one of the closest of all its readings.
-- **Ambiguity (5).** Of all the readings that pass, in all the valid splits that aren't ruled out for a year in full, a code is accepted exactly when one agrees with the record, and is ambiguous exactly when several do. Readings that spell every segment alike count as one. An ambiguity lists at least two that agree, and all of them unless it says `has_more`, which it only does if there are more than `max_listed`. A code is unreadable exactly when no split can be read.
+- **Ambiguity (5).** Of the readings that count and pass, a code is accepted exactly when one agrees with the record, and is ambiguous exactly when several do. Readings that spell every segment alike are one. An ambiguity lists at least two that agree, and all of them unless there are more than `max_listed`, when it says `has_more`.
+- **Unreadable codes.** A code is unreadable exactly when no split can be read.
 - **Reading back (6).** Take a standard spelling whose check, if any, is right, and a record that its facts agree with. It's accepted with those facts, or else it's ambiguous, and they're listed unless it says `has_more`.
 - **Separators.** A character is dropped exactly if it's a space, a dash, `/`, `.`, `_` or in one of the format's separators in either case, and can't be read as a character of any segment.
 - **Records.** `check` fails exactly when the record has an unknown name, a value of the wrong kind, or a value for the check.
 
-These hold of `issue` and of the schemes:
+Of `issue` and the schemes:
 
 - **Issued codes (8).** An issued code is accepted just as it's spelled, with its own record or with none. Its facts agree with the record, its check is right, and it uses the first spelling that's listed for a meaning. That it has no second reading is checked on every call.
 - **Refusals.** `issue` fails with a `RecordError` exactly when `check` would. Otherwise it names the first segment whose value is missing or has no spelling, if there is one, and says which. It only fails as ambiguous if the record's code is.
-- **One wrong character (9).** Under Luhn or mod 37, changing any one of the covered characters always changes the check. That's about the characters of standard spellings, so it doesn't rule out the slips with varying widths that are described above.
+- **One wrong character (9).** Under Luhn or mod 37, changing any one of the covered characters always changes the check. That's about the characters of standard spellings. So it doesn't cover the century of a year in full, and with varying widths a code with one wrong character [may still be accepted](#check-characters).
 
 The claims are on `Format.check` in src/formats.stet, on `Format.issue` in src/issuing.stet, and in src/schemes.stet and src/full_years.stet. The terms of `check`'s are in src/rules.stet and src/reading_back.stet. Which splits are valid is defined in src/splitting.stet, and the ranks in src/slips.stet.
 
