@@ -30,3 +30,30 @@ The rules allow each of these. But with no record to compare, the first three gi
 4. **A wrong century is only caught by a record.** `LON-1924-S-0042-40` is accepted with none, and disagrees with a record of 2024. That's the first open question in NOTES.md, and it seems right to me.
 
 README.md's other warnings held as written: `L0N` beside `S01`, the time for many splits, and `1-03-3`, which the owner has already accepted.
+
+## 2027-01-08, a second review, at 91d9e7e
+One bug, which is of speed, and four gaps for the owner. The code hasn't changed since the review above, so its findings still stand. Unless it says otherwise, a format below has the separator `-`, a `year` of two digits, and a `serial` of one to four digits padded to four.
+
+### What I tried
+I kept to what the review above says little about, and called the package from another project.
+
+- 12,000 random descriptions against a model of my own, with every scheme, partial `covers`, `preceded_by`, letters as separators, and alphabets with punctuation or other scripts. It matched on which are refused, on 25,000 calls of `issue` with their checks and errors, and on reading each issued code back.
+- 110,000 damaged codes in those formats. The model matched on which are unreadable, and on the segment that each names. Nothing panicked.
+- Pasted text, segments that are left out, and lists in mixed case. An invisible character or a minus sign (U+2212) makes a code unreadable, as the rules say.
+- A `const` format, one format used by 200 tasks, and 18-digit numbers under each scheme. They also work as JavaScript and, but for the tasks, which couldn't run here, as Wasm.
+- Times as a list grows, and as `max_listed` does. With no check segment and 2^40 readings, a limit of a million took 1.7 s even though the record settled it, which I don't count as real input.
+
+### Bug: with a long list of spellings, a batch of correct codes takes minutes
+**Input.** The format has a `zip`, a `year`, a serial of exactly four digits and a mod 97 check. `zip` lists 42,000 spellings of five digits, about as many as there are US ZIP codes. I used the even numbers from `01000` up. Check 50,000 issued codes such as `01000-24-0000-27`, each typed exactly and with its own record.
+
+**Right answer.** All are accepted within a few seconds. Each has one split and nothing to correct. README.md gives about 20 µs for such a code, and its warnings on time never mention the length of a list. With `zip` as a text segment of five digits, the same batch gets the same verdicts in 1.1 s.
+
+**What it did.** The verdicts were right, but took 147 s, or 3 ms each. `issue` is as slow. In README.md's format, a code took 25 µs with 2 sites, 0.13 ms with 1,000, 0.9 ms with 9,000 (about the world's airports) and 20 ms with 110,000. One code at a time is still quick enough for a person, so this hurts imports and bulk issuing. Unlike the slow lookup in the review above, it needs no odd lookalikes or typing.
+
+### Gaps for the owner to decide
+The rules allow each of these. But with no record to compare, the first three give another record's code with no warning.
+
+1. **Any segment that's left out can be made up from a serial of varying width.** README.md only warns of that for the check. With a site, a year and a serial, `LON-1234` is accepted as `LON-12-0034`, with no corrections. With a category of one capital too, and `0O`, `LON-24-0042` is accepted as `LON-24-O-0042`. A check may not help: with a year, a serial and Luhn, all 10,000 codes of 2024 were accepted without their year, as `9999-4` is as `99-0099-4`. Should README.md's warning cover every segment?
+2. **A letter in a separator is dropped wherever it's typed.** With `preceded_by("INV-")` on the year and no lookalikes, `INV-24-1042` typed as `INV-24-I042` is accepted as `INV-24-0042`, with no corrections. Declaring `1I` gets the format refused. With two numbers preceded by `S` and `E`, `E02S01` is accepted as `S02E01`. A prefix that's a `one_of` is safe, and calls the first code unreadable. Should a separator with letters be refused, or only be dropped in its own place?
+3. **A common separator silently stops being one, in the whole code, once any segment could hold it.** NOTES.md and README.md's proved rules say so, but its Segments section says without exception that a space, a dash, `/`, `.` or `_` may be typed. With a site, a year, a serial and the lookalikes `1/`, `LON/24/42` is accepted as `LON-12-4142`. With three digits and then a version of digits and dots, `001.1.2` is accepted as `001-.1.2`. And once `NEW YORK` is listed beside `OSLO`, `OSLO 24 0042` is unreadable, and so is `OSLO-24-0042` with a space after it. Should such a code be read both ways, or README.md warn of it?
+4. **The wrong case isn't "always corrected", as README.md has it, in a list of mixed case.** With `Lon` and `ROM` listed, `LON` and `rom` are both unreadable. That's the rule for `L0N` beside `S01`, which the owner has accepted, but here it needs no lookalike.
