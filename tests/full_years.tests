@@ -175,3 +175,32 @@ test "forty years whose centuries are all smudged still get their exact verdict"
   code = format.issue(record)
   expect summary(format, "??24".repeat(40) + code.last_bytes(2), each(record, Map())) == code
 }
+
+fn long_serial() -> Segment { Segment.number("serial", 1, max_width: 6, pad_to: 4) }
+
+fn in_london(year: Int, serial: Int) -> Record {
+  Map.of_pairs([("site", :text("London")), ("year", :year(year)), ("serial", :number(serial))])
+}
+
+test "a year in full competes with a code that's typed without its separators" {
+  format = Format([site(), Segment.year("year"), long_serial()], lookalikes, "-")
+  typed = each("LON20240042", "LON-20240042")
+  expect summary(format, typed) == "LON-20-240042 or LON-24-0042"
+  expect summary(format, typed, in_london(2024, 42)) == "LON-24-0042"
+  expect summary(format, typed, in_london(2020, 240042)) == "LON-20-240042"
+
+  expect summary(format, "LON-20-240042") == "LON-20-240042"
+  expect summary(format, "LON-20-240042", in_london(2024, 42)) == "wrong serial, year"
+}
+
+test "it does so even if both have the right check" {
+  layout = [Segment.year("year"), long_serial(), Segment.check("check", :luhn)]
+  format = Format(layout, lookalikes, "-")
+  expect summary(format, "199800426") == "19-980042-6 or 98-0042-6"
+  expect summary(format, "199800426", item(1998, 42)) == "98-0042-6"
+}
+
+test "and where the year comes last" {
+  format = Format([Segment.number("serial", 1, 4), Segment.year("year")], lookalikes, "/")
+  expect summary(format, "422024") == "42/24 or 4220/24"
+}
