@@ -132,10 +132,11 @@ test "with any other slip, a year in full is one side of an ambiguity" {
   expect summary(year_and_serial(), "2024I", item(2020, 241)) == "20241"
 }
 
-test "a code whose check is wrong with its short year may have a year in full" {
+test "a code that's typed as printed gets no year in full, even if its check is wrong" {
   format = year_and_serial([Segment.check("check", :luhn)])
   expect format.issue(item(2024, 1)) == "2410" and format.issue(item(2020, 241)) == "202416"
-  expect summary(format, "202410") == "2410"
+  expect summary(format, "202410") == "mistyped"
+  expect summary(format, "2024-1-0") == "2410"
   expect summary(format, "202416") == "202416"
 }
 
@@ -203,4 +204,22 @@ test "it does so even if both have the right check" {
 test "and where the year comes last" {
   format = Format([Segment.number("serial", 1, 4), Segment.year("year")], lookalikes, "/")
   expect summary(format, "422024") == "42/24 or 4220/24"
+}
+
+test "one wrong digit doesn't get past Luhn as part of a year in full" {
+  serial = Segment.number("serial", 1, 4, pad_to: 4)
+  format = Format([Segment.year("year"), serial, Segment.check("check", :luhn)], lookalikes)
+  code = format.issue(item(2024, 497))
+  expect code == "2404978"
+  expect summary(format, "2004978") == "mistyped" and summary(format, " 2004978 ") == "mistyped"
+  expect summary(format, "2004978", item(2024, 497)) == "mistyped year"
+
+  for at in 0..code.size {
+    for digit in 0..10 {
+      typed = "{code[..at]}{digit}{code[at + 1..]}"
+      expect summary(format, typed) == if typed == code { code } else { "mistyped" }
+    }
+  }
+
+  for typed in ["202404978", "20244978", "2024-497-8"] { expect summary(format, typed) == code }
 }
