@@ -145,7 +145,8 @@ pub fn Format.check(self, typed: Str, record: Record = Map(), max_listed: ListLi
     result is not :unreadable(_) and every reading in offered_by(result) { is_uncorrected(reading) }
   }
 
-  claim if succeeds and @is_right_as_typed(@keystrokes(typed)) {
+  // A code that's typed as printed gets no year in full, whatever its check (rule 12).
+  claim if succeeds and @is_as_printed(@keystrokes(typed)) {
     every reading in offered_by(result) { has_short_years(reading) }
   }
 
@@ -168,7 +169,7 @@ pub fn Format.check(self, typed: Str, record: Record = Map(), max_listed: ListLi
   proof readings_are_faithful(self, keys)
   proof plausible_readings_count(self, keys)
   proof correct_codes_stay(self, keys)
-  proof right_codes_stay_short(self, keys)
+  proof printed_codes_stay_short(self, keys)
   proof standard_spellings_read_back(self, typed, keys, record)
 
   if splits.is_empty() {

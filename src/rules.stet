@@ -21,9 +21,28 @@ spec fn Format.counts(self, split: [Span], keys: [Keystroke]) -> Bool {
   is_valid(split, @segments, keys, @lookalikes) and @may_be_read(split, keys)
 }
 
-// A year in full isn't read into a code that's right as it was typed.
+// A year in full is read like anything else, unless the code is typed as printed.
 spec fn Format.may_be_read(self, split: [Span], keys: [Keystroke]) -> Bool {
-  is_short(split, @segments) or not @is_right_as_typed(keys)
+  is_short(split, @segments) or not @is_as_printed(keys)
+}
+
+spec fn Format.is_as_printed(self, keys: [Keystroke]) -> Bool {
+  opaque
+
+  any split: Split { @is_printed_in(split, keys) }
+}
+
+// Whether each segment is typed in its standard spelling, and is apart from the one before wherever
+// that spelling has a separator. The check needn't be right.
+spec fn Format.is_printed_in(self, split: [Span], keys: [Keystroke]) -> Bool {
+  opaque
+
+  claim if result { is_short(split, @segments) and @is_exact(split, keys) }
+
+  is_short(split, @segments) and @is_exact(split, keys) and every i, span in split {
+    @segments[i].standard(typed_in(span, keys)) == typed_in(span, keys)
+      and (i == 0 or @separators[i].size == 0 or typing.follows_a_separator(span.start, keys))
+  }
 }
 
 // Whether the code is correct with its years short, and has the right check.
@@ -384,11 +403,9 @@ proof fn a_right_split_is_valid(format: Format, keys: [Keystroke]) {
   }
 }
 
-proof fn right_codes_stay_short(format: Format, keys: [Keystroke]) {
+proof fn printed_codes_stay_short(format: Format, keys: [Keystroke]) {
   claim every reading: Reading {
-    if format.is_right_as_typed(keys) and format.is_reading(reading, keys) {
-      has_short_years(reading)
-    }
+    if format.is_as_printed(keys) and format.is_reading(reading, keys) { has_short_years(reading) }
   }
 
   prove every reading: Reading {

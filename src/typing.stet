@@ -61,3 +61,7 @@ pub spec fn are_from(keys: [Keystroke], chars: [Char]) -> Bool {
 pub spec fn is_kept(position: Int, keys: [Keystroke]) -> Bool {
   any key in keys { key.position == position }
 }
+
+pub spec fn follows_a_separator(index: Int, keys: [Keystroke]) -> Bool {
+  0 < index < keys.size and keys[index].position != keys[index - 1].position + 1
+}

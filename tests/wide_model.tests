@@ -156,6 +156,19 @@ fn passes(layout: Layout, reading: Reading) -> Bool {
 
 fn is_short(reading: Reading) -> Bool { reading.parts.all(part => part.full_year is none) }
 
+// Whether the text has just these spellings, with some separator wherever the layout has one.
+fn is_as_printed(layout: Layout, text: [Char], reading: Reading) -> Bool {
+  var end = 0
+  for i, part in reading.parts {
+    start = past_separators(layout, text, end)
+    if i > 0 and layout.fields[i].separator != "" and start == end { return false }
+    if not Text.from_chars(text[start..]).starts_with(part.spelling) { return false }
+    end = start + part.spelling.char_count()
+  }
+
+  past_separators(layout, text, end) == text.size
+}
+
 fn is_refused(layout: Layout) -> Bool {
   if not layout.fields.any(field => field.separator.chars.any(c => is_content(layout, c))) {
     return false
@@ -178,9 +191,7 @@ fn compare(edit rng: Rng) -> Text {
 
 fn compare_verdicts(layout: Layout, text: Str, record: Record, limit: ListLimit) -> Text {
   var readings = valid_readings(layout, text.char_list())
-  if readings.any(
-    each => is_short(each) and each.corrections().is_empty() and passes(layout, each)
-  ) {
+  if readings.any(each => is_as_printed(layout, text.char_list(), each)) {
     readings.retain(is_short)
   }
 
@@ -339,6 +350,10 @@ fn layout_with_years(edit rng: Rng) -> Layout {
     check = samples.Check { scheme: :mod_37, covers }
     alphabet = digits + letters + "*"
     fields.push(Field { name: "check", kind: :text, alphabet, min_width: 1, max_width: 1, check })
+  }
+
+  for edit field in fields {
+    if rng.below(4) == 0 { field.separator = "-" }
   }
 
   Layout { fields, groups: ["0O", "1I", "?12", "?09", "!1290"] }
