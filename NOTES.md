@@ -1,11 +1,10 @@
 # Notes
 
 ## Open questions
-- Should a year that's typed in full disagree if only its century is wrong? The ticket doesn't say. Rule 4 is kept, so for now `LON-1924-S-0042-40` disagrees with a record of 2024, though `LON-24-S-0042-40` agrees with it.
-- Should a year in full compete with a code that's correct as typed? With a year and a serial of one to four digits, `20241` is the code of 2020 and 241, and could also be 2024 and 1. Rules 1 and 8 are kept, so for now it's only the first, whatever the record says. With any other slip, even of case, it's ambiguous.
+None.
 
 ## Rules that must always hold
-1. A character that is legal in its position is never replaced. A code that's correct as typed is never read as another, whatever the record says.
+1. A character that is legal in its position is never replaced. A code that's correct as typed is never read as another, whatever the record says, though that doesn't shut out a year in full unless the code is typed as printed.
 2. Any other character only becomes its other case or a lookalike that I declared for either case, and only one that is legal there.
 3. A shortened year agrees with every full year that it could stand for, and with no other.
 4. A code is never accepted if a fact in it disagrees with my record, and I'm told which segment does.
@@ -14,8 +13,9 @@
 7. A code is never accepted unless its check is right.
 8. Every issued code is accepted just as it's spelled, with its own record or with none.
 9. Under Luhn or mod 37, changing any one covered character always changes the check.
-10. A year that's typed in full gets the same standard spelling as when it's typed short.
-11. Typing a year in full never changes which check is right.
+10. A year that's typed in full gets the same standard spelling as when it's typed short, except where rule 12 applies.
+11. Typing a year in full never changes which check is right, except where rule 12 applies.
+12. A code gets no year in full exactly when it's typed as printed, whether or not its check is right. That means that some split with short years has every segment typed exactly in its standard spelling, and some separator typed wherever the standard spelling has one between two segments. Otherwise a year in full competes like any other reading.
 
 ## Other rules
 - In a reading, each typed character has one of three ranks, closest first: it's kept as typed; it becomes its other case, or a lookalike declared for it exactly as typed; it becomes a lookalike that's only declared for its other case.
@@ -49,6 +49,7 @@
 - A segment with two spellings needs a value to be issued, even if they have one meaning. One with a single spelling needs none, but a value that it's given has to agree.
 - A year of four digits is never shortened, so the year 12024 has no such spelling.
 - Where a year of two digits belongs, four digits that begin with 19 or 20 are read too. Any digit is legal in all four places, so no digit is replaced to make a century.
-- Dropping a century isn't a correction, and its digits are ranked like any others. But a code that's correct as typed, with short years and a right check if it has one, has no reading with a year in full.
-- The fact of a year in full is what its standard spelling says, which is two digits. All four are compared with the record, and shown in a conflict.
+- Dropping a century isn't a correction, and its digits are ranked like any others.
+- A code is still typed as printed if it has more separators than its standard spelling, or lacks the one before its first segment.
+- The fact of a year in full is what its standard spelling says, which is two digits. All four are compared with the record, so a wrong century disagrees, and they're shown in a conflict.
 - Readings that differ only in a century, or in which years are in full, are one. A verdict lists one of them that's closest to the record.

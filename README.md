@@ -69,7 +69,10 @@ Where a year of two digits belongs, four digits that begin with 19 or 20 are rea
 
 The year's spelling and its fact keep two digits, and its part's `full_year` has all four. Each of several years may be short or in full, so with two in a row, `192024` is ambiguous between `19/24` and `20/24`. A year of one, three or four digits is only read at its own width.
 
-A code that's correct as typed, with short years and the right check if it has one, never gets a year in full. So with a year and then a serial of one to four digits, `20241` is only 2020 and 241, whatever the record says, and 2024 and 1 needs a separator. With any other slip in it, even of case, such a code may be ambiguous, unless the record or the check settles it.
+A code gets no year in full exactly when it's *typed as printed*, whether or not its check is right. That means that it can be split with short years so that every segment is typed exactly in its standard spelling, with some separator wherever the standard spelling has one between two segments. Otherwise a year in full competes like any other reading. The text can't always show which was meant, so there are two limits:
+
+- **A year in full is missed if the text is also another code as printed.** With a year, a serial of one to four digits and no separator, `20241` is only 2020 and 241, whatever the record says. With Luhn too, `202410` is mistyped, though 2024 and 1 is issued as `2410`. There a year in full has neither the spelling nor the check of its short form, unless it's typed with a separator, as in `2024-1-0`.
+- **A code that isn't typed as printed may also be read with a year in full, even if each character is right.** So codes of 2019 and 2020 that are typed without their separators may need a record. With a site, a year and a serial of one to six digits, padded to four, `LON20240042` is ambiguous between `LON-20-240042` and `LON-24-0042`.
 
 ## Check characters
 A check is worked out from the covered segments' standard spellings, in the format's order and without separators. A to Z count as 10 to 35. A format is refused if a covered segment allows a character that the scheme can't cover.
@@ -84,7 +87,7 @@ No scheme notices a zero that's added or lost at the very start of what it cover
 
 **If the check is left off, the end of a serial of varying width may be taken for it.** Had the serial above allowed one to four digits, padded to four, `LON-24-S-4240` would be accepted as `LON-24-S-0042-40`. Fixed widths prevent that, unless the year is typed in full too: `LON2024S0090` is accepted as `LON-20-Z-4500-90`. A record with the serial catches both.
 
-Varying widths can let one wrong character through, too. Where separators are left out, another split may pass. And a number's standard spelling drops zeros beyond its padding, so with two numbers of one or two digits and Luhn, `1-93-3` typed as `1-03-3` is accepted as `1-3-3`. Padding a number to its full width prevents that slip, but not this one: without separators, a wrong digit may pass as part of a year in full. With a year, a serial of one to four digits padded to four, and Luhn, `2404978` typed as `2004978` is accepted as `0400978`. With fixed widths, none of these can happen to a code whose years are short.
+Varying widths can let one wrong character through, too. Where separators are left out, another split may pass. And a number's standard spelling drops zeros beyond its padding, so with two numbers of one or two digits and Luhn, `1-93-3` typed as `1-03-3` is accepted as `1-3-3`. Padding a number to its full width prevents that slip. A wrong digit never passes as part of a year in full if the code is still [typed as printed](#years-in-full), but it may otherwise, as when its separators are left out. With fixed widths, none of these can happen to a code whose years are short.
 
 ## Issuing
 `format.issue(record)` gives the standard spelling of a record's code, in any format. A year is shortened to its width, and a meaning gets the first spelling that's listed for it. A segment that lists just one spelling needs no value. Values are never corrected, even in case, and text and numbers are never cut to fit.
@@ -121,13 +124,14 @@ These hold for every format, text and record. The numbers are those of the rules
 
 A *split* is a way to cut the typed code into its segments, and a *reading* is what a split says once it's corrected. A reading *passes* if its check is right, or the format has none. A code is *correct as typed* if some split needs no character replaced.
 
-**The rules only cover the readings that count, and the one that was meant may not be among them.** A split doesn't count if a closer one beats it. Nor does one with a year in full, if the code is correct as typed and passes with its years short. The record can't bring either back. So with a site, a year and a serial of one to six digits, `LON20240042` is only read as 2020 and 240042, and never as 2024 and 42. Typing a separator between every two segments prevents that.
+**The rules only cover the readings that count, and the one that was meant may not be among them.** A split doesn't count if a closer one beats it. Nor does one with a year in full, if the code is [typed as printed](#years-in-full). The record can't bring either back. Typing a separator between every two segments prevents both.
 
 Of `check`:
 
 - **Checks (7).** Every reading that a verdict accepts or lists has exactly the check that its scheme defines for the covered spellings. A code is mistyped exactly when it has readings and none passes, which takes a check segment.
 - **Corrections (1, 2).** In every reading that a verdict lists, a character is only replaced if it's illegal in its position. It becomes a legal one that is its other case, or a declared lookalike of either case. Each replacement is listed.
-- **Correct codes (1).** A code that's correct as typed is never unreadable, and no reading of it replaces anything, whatever the record says. If it's correct and passes with its years short, no reading of it has a year in full.
+- **Correct codes (1).** A code that's correct as typed is never unreadable, and no reading of it replaces anything, whatever the record says.
+- **Typed as printed (12).** No reading of a code that's typed as printed has a year in full, whatever its check. In any other code, a split with a year in full counts just as others do.
 - **Closest splits (5).** Splits are compared by the three ranks under [Segments](#segments), whatever the record says. A split is only beaten by one that's at least as close at every character, and closer at one. So a reading that only needs changes of case, or lookalikes declared for the characters as typed, only loses to a split that keeps every character that it keeps, and more.
 - **Years (3).** A year of one, two or three digits agrees with every year from 0 on that ends in them, and with no other. One of four digits agrees only with itself. `between` lists just those years in its range. Text and numbers agree only if they're equal.
 - **Years in full (4).** A `full_year` is from 1900 to 2099, and belongs to a year of two digits. It's only accepted if the record has that very year, or none.

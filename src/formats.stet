@@ -199,49 +199,39 @@ pub fn Format.check(self, typed: Str, record: Record = Map(), max_listed: ListLi
   if do_pass { verdict } else { verdicts.mistyped(verdict) }
 }
 
-// The valid splits. But a year in full is a slip, so it's never read into a code that needs none.
-// Otherwise 20241, once issued for the year 2020 and the serial 241, could be taken for 2024 and 1.
+// The valid splits. But a year in full is never read into a code that's typed as printed. Otherwise
+// 20241, once issued for the year 2020 and the serial 241, could be taken for 2024 and 1, and a
+// wrong digit could get past the check as a century.
 fn Format.splits_that_count(self, keys: [Keystroke]) -> List<Split> {
   claim @are_all_valid(result, keys)
   claim result.is_empty()
     == every split: Split { not is_readable(split, @segments, keys, @lookalikes) }
 
   valid = splitting.valid_splits(@segments, keys, @lookalikes)
-  proof a_right_split_is_valid(self, keys)
+  proof a_printed_split_is_valid(self, keys)
   if not valid.any(split => has_full_year(split, @segments)) { return valid }
 
   short = valid.filter(split => not has_full_year(split, @segments))
   prove every split: Split {
-    if is_short(split, @segments) and @is_right_in(split, keys) { short.has(split) }
+    if @is_printed_in(split, keys) { short.has(split) }
   }
 
-  prove @is_right_as_typed(keys) == any split in short { @is_right_in(split, keys) }
-  if short.any(split => @needs_no_change(split, keys)) { short } else { valid }
+  prove @is_as_printed(keys) == any split in short { @is_printed_in(split, keys) }
+  if short.any(split => @matches_print(split, keys)) { short } else { valid }
 }
 
-// Whether each span is a word just as it was typed, and the check is right if there is one.
-fn Format.needs_no_change(self, split: [Span], keys: [Keystroke]) -> Bool {
-  proved require is_readable(split, @segments, keys, @lookalikes)
+// Whether each span is typed in its standard spelling, and after a separator if that has one.
+fn Format.matches_print(self, split: [Span], keys: [Keystroke]) -> Bool {
+  proved require is_readable(split, @segments, keys, @lookalikes) and is_short(split, @segments)
 
-  claim result == @is_right_in(split, keys)
+  claim result == @is_printed_in(split, keys)
 
-  words = split.map(span => typing.chars_of(keys[span.start..span.end]))
-  if any i, word in words { not segments.is_word_of(@segments[i], word) } { return false }
-
-  check = @segments.last()?.own_check else return true
-  last = words.size - 1
-  spellings = List.filled_by(last, i => segments.standard_spelling(@segments[i], words[i]))
-  prove every i, word in words { word == typed_in(split[i], keys) }
-  prove @are_spellings_in(spellings, split, keys)
-  prove every others: List<Text> {
-    if @are_spellings_in(others, split, keys) { others == spellings }
-  } by {
-    prove every i, other in others { other == spellings[i] } by {
-      segments.chars_tell_texts_apart(other, spellings[i])
-    }
+  every i, span in split {
+    segments.is_standard_word(@segments[i], typing.chars_of(keys[span.start..span.end]))
+      and (i == 0
+        or @separators[i].is_empty()
+        or not typing.is_unbroken(keys[span.start - 1..span.start + 1]))
   }
-
-  check.word_for(@segments, spellings) == words[last]
 }
 
 // The readings that pass the check, or if none does, those that don't. It also says which they are.

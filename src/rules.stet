@@ -45,35 +45,6 @@ spec fn Format.is_printed_in(self, split: [Span], keys: [Keystroke]) -> Bool {
   }
 }
 
-// Whether the code is correct with its years short, and has the right check.
-spec fn Format.is_right_as_typed(self, keys: [Keystroke]) -> Bool {
-  opaque
-
-  any split: Split { is_short(split, @segments) and @is_right_in(split, keys) }
-}
-
-spec fn Format.is_right_in(self, split: [Span], keys: [Keystroke]) -> Bool {
-  opaque
-
-  claim if result { @is_exact(split, keys) }
-
-  if not @is_exact(split, keys) { return false }
-  check = @segments.last()?.own_check else return true
-  any spellings: List<Text> {
-    @are_spellings_in(spellings, split, keys)
-      and check.is_right(typed_in(split[split.size - 1], keys), @segments, spellings)
-  }
-}
-
-// Whether these are the standard spellings of what was typed before the check.
-spec fn Format.are_spellings_in(self, spellings: [Text], split: [Span], keys: [Keystroke]) -> Bool {
-  split.size == @segments.size
-    and spellings.size == split.size - 1
-    and every i, spelling in spellings {
-      chars_in(spelling) == @segments[i].standard(typed_in(split[i], keys))
-    }
-}
-
 spec fn has_short_years(reading: Reading) -> Bool {
   every part in reading.parts { part.full_year is none }
 }
@@ -394,9 +365,11 @@ proof fn correct_codes_stay(format: Format, keys: [Keystroke]) {
   }
 }
 
-proof fn a_right_split_is_valid(format: Format, keys: [Keystroke]) {
+proof fn a_printed_split_is_valid(format: Format, keys: [Keystroke]) {
   claim every split: Split {
-    if format.is_right_in(split, keys) { is_valid(split, format.segments, keys, format.lookalikes) }
+    if format.is_printed_in(split, keys) {
+      is_valid(split, format.segments, keys, format.lookalikes)
+    }
   } by {
     exact_replaces_nothing(format, split, keys)
     splitting.an_exact_split_wins(split, split, format.segments, keys, format.lookalikes)

@@ -320,6 +320,12 @@ pub fn standard_spelling(segment: Segment, word: [Char]) -> Text {
   text_of(numerals.digits_of(number_in(segment, word), segment.alphabet, padding.width))
 }
 
+pub fn is_standard_word(segment: Segment, word: [Char]) -> Bool {
+  claim result == (segment.holds(word) and segment.standard(word) == word)
+
+  is_word_of(segment, word) and standard_spelling(segment, word).char_list() == word
+}
+
 fn text_of(word: [Char]) -> Text {
   claim chars_in(result) == word
 
