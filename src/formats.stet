@@ -150,6 +150,13 @@ pub fn Format.check(self, typed: Str, record: Record = Map(), max_listed: ListLi
     every reading in offered_by(result) { has_short_years(reading) }
   }
 
+  // No letter or digit is lost between what was typed and what's offered (rule 13).
+  claim if succeeds {
+    every reading in offered_by(result) {
+      @accounts_for(reading, typed.char_list(), @keystrokes(typed))
+    }
+  }
+
   // A year in full is never accepted for a record of another century (rule 4).
   claim if succeeds and result is :accepted(reading) {
     every part in reading.parts {

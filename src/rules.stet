@@ -190,6 +190,25 @@ spec fn Format.is_faithful(self, reading: Reading, keys: [Keystroke]) -> Bool {
   }
 }
 
+// Each typed letter or digit is read into a part, or is dropped just before a segment whose own
+// separator has it.
+spec fn Format.accounts_for(self, reading: Reading, chars: [Char], keys: [Keystroke]) -> Bool {
+  opaque
+
+  any split: Split {
+    splitting.covers(split, keys.size)
+      and @are_parts(reading.parts, split, keys)
+      and every position, c in chars {
+        not typing.is_alphanumeric(c)
+          or typing.is_kept(position, keys)
+          or any i, span in split {
+            typing.lies_before(position, span.start, keys)
+              and any own in chars_in(@separators[i]) { is_case_of(c, own) }
+          }
+      }
+  }
+}
+
 // Whether the code can be cut into words of its segments, just as it was typed.
 spec fn Format.is_correct(self, keys: [Keystroke]) -> Bool {
   opaque

@@ -65,3 +65,12 @@ pub spec fn is_kept(position: Int, keys: [Keystroke]) -> Bool {
 pub spec fn follows_a_separator(index: Int, keys: [Keystroke]) -> Bool {
   0 < index < keys.size and keys[index].position != keys[index - 1].position + 1
 }
+
+// Whether a position is among the separators that were typed just before a keystroke.
+pub spec fn lies_before(position: Int, index: Int, keys: [Keystroke]) -> Bool {
+  0 <= index < keys.size
+    and position < keys[index].position
+    and (index == 0 or keys[index - 1].position < position)
+}
+
+pub spec fn is_alphanumeric(c: Char) -> Bool { unicode.is_letter(c) or unicode.is_digit(c) }

@@ -56,7 +56,7 @@ const gaps: [Str] = [
 ]
 
 // Each character is beside its other case.
-const cases = "AaBbCcDdEeFfIiLlOoQqSsÅåØø"
+const cases = "AaBbCcDdEeFfIiLlOoQqSsÅåØøЖжЩщ"
 
 pub fn other_case(c: Char) -> Char {
   pairs = cases.char_list()

@@ -30,13 +30,22 @@ fn is_content(layout: Layout, c: Char) -> Bool {
   layout.fields.any(field => not meanings(layout, c, field.alphabet.char_list()).is_empty())
 }
 
-fn is_separator(layout: Layout, c: Char) -> Bool {
-  (" \t\u{a0}-–/._".chars.has(c) or layout.fields.any(field => field.separator.chars.has(c)))
+fn is_in(separator: Str, c: Char) -> Bool {
+  separator.chars.has(c) or separator.chars.has(other_case(c))
+}
+
+// The letters and the digit that a separator may have. No alphabet has them.
+const separator_letters = "ЖжЩщ٣"
+
+// `own` is the separator whose place this is, which is empty after the last field.
+fn is_separator(layout: Layout, c: Char, own: Str) -> Bool {
+  if separator_letters.chars.has(c) { return is_in(own, c) }
+  (" \t\u{a0}-–/._".chars.has(c) or layout.fields.any(field => is_in(field.separator, c)))
     and not is_content(layout, c)
 }
 
-fn past_separators(layout: Layout, text: [Char], at: Int) -> Int {
-  at + (text[at..].find_where(c => not is_separator(layout, c)) else text.size - at)
+fn past_separators(layout: Layout, text: [Char], at: Int, own: Str = "") -> Int {
+  at + (text[at..].find_where(c => not is_separator(layout, c, own)) else text.size - at)
 }
 
 fn legal_at(field: Field, width: Int, offset: Int) -> List<Char> {
@@ -93,7 +102,7 @@ fn valid_readings(layout: Layout, text: [Char]) -> List<Reading> {
   var attempts: List<Attempt> = [Attempt {}]
   for field in layout.fields {
     attempts = attempts.flat_map(before => {
-      start = past_separators(layout, text, before.ends.last() else 0)
+      start = past_separators(layout, text, before.ends.last() else 0, field.separator)
       var longer = List<Attempt>()
       for end in start + field.min_width..=min(start + field.max_width, text.size) {
         longer.append(extended(layout, text, before, start, end))
@@ -160,7 +169,7 @@ fn is_short(reading: Reading) -> Bool { reading.parts.all(part => part.full_year
 fn is_as_printed(layout: Layout, text: [Char], reading: Reading) -> Bool {
   var end = 0
   for i, part in reading.parts {
-    start = past_separators(layout, text, end)
+    start = past_separators(layout, text, end, layout.fields[i].separator)
     if i > 0 and layout.fields[i].separator != "" and start == end { return false }
     if not Text.from_chars(text[start..]).starts_with(part.spelling) { return false }
     end = start + part.spelling.char_count()
@@ -390,4 +399,48 @@ test "a verdict is the model's, where years may be in full" {
   for _ in 0..5_000 { seen.increment(compare_with_years(edit rng)) }
 
   expect seen.size == 8 and seen.values().all(count => count >= 50)
+}
+
+fn compare_with_letters(edit rng: Rng) -> Text {
+  var layout = match rng.below(3) {
+    0 => samples.random_layout(edit rng)
+    1 => samples.checked_layout(edit rng)
+    else => layout_with_years(edit rng)
+  }
+
+  for edit field in layout.fields {
+    field.separator = ["", "", "Ж", "щ", "ЖЩ-", "٣#"][rng.below(6)]
+  }
+
+  var code = samples.random_code(edit rng, layout), text = List<Char>()
+  if samples.right_check(layout, code) is some(check) { code[code.size - 1] = check }
+
+  for i, field in layout.fields {
+    if rng.below(3) > 0 { text.append(field.separator.char_list()) }
+    if samples.is_short_year(field) and rng.below(3) == 0 { text.extend(['2', '0']) }
+    text.append(code[i].char_list())
+  }
+
+  for _ in 0..rng.below(3) {
+    at = rng.below(text.size)
+    stray = samples.random_word(edit rng, separator_letters + "#-", 1).char_list()[0]
+    match rng.below(3) {
+      0 => text.insert(at + rng.below(2), stray)
+      1 => text[at] = stray
+      else => text[at] = other_case(text[at])
+    }
+  }
+
+  var record = samples.random_record(edit rng, layout, code)
+  record.swap_remove("check")
+  compare_verdicts(layout, Text.from_chars(text), record, 20)
+}
+
+test "a verdict is the model's, where separators have letters and digits" {
+  set_time_limit(120s)
+  var rng = random.new(1), seen = Map<Text, Int>()
+  for _ in 0..4_000 { seen.increment(compare_with_letters(edit rng)) }
+
+  outcomes = ["accepted", "ambiguous", "disagrees", "unreadable"]
+  expect outcomes.all(outcome => (seen.get(outcome) else 0) >= 100)
 }
