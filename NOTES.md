@@ -16,6 +16,7 @@ None.
 10. A year that's typed in full gets the same standard spelling as when it's typed short, except where rule 12 applies.
 11. Typing a year in full never changes which check is right, except where rule 12 applies.
 12. A code gets no year in full exactly when it's typed as printed, whether or not its check is right. That means that some split with short years has every segment typed exactly in its standard spelling, and some separator typed wherever the standard spelling has one between two segments. Otherwise a year in full competes like any other reading.
+13. A typed letter or digit is never dropped, except as a year's century, a number's leading zero, or a separator's own in its own place, which is just before the segment that it precedes.
 
 ## Other rules
 - In a reading, each typed character has one of three ranks, closest first: it's kept as typed; it becomes its other case, or a lookalike declared for it exactly as typed; it becomes a lookalike that's only declared for its other case.
@@ -36,8 +37,11 @@ None.
 - A record's text is compared exactly, case included. Two spellings of a lookup may have one meaning.
 - A character that's in some segment's alphabet, or could be corrected to one that is, never counts as a separator. A format whose own separator has one is refused.
 - A typed separator always ends a segment, so `LON-2-4042` is never `LON-24-042`.
-- Repeated separators, and those at either end of a typed code, are ignored.
-- An unreadable code names the first segment that can't be read from the left. But its groups are read one by one if it has a group for each segment, or if it has the standard spelling's groups and only one of them is at fault. Where separators are misplaced, the segment that it names is a guess.
+- Repeated separators, and those at either end of a typed code, are ignored, apart from letters and digits that are out of place.
+- A letter or digit is a character of Unicode's categories L or Nd. So `é`, `年` and `٣` only go in their own place, but `№` and `²` go wherever a dash does.
+- A split that would drop a letter or digit out of place doesn't exist, so it beats no other, and doesn't make a code typed as printed.
+- In its own place, a separator's letters and digits may come in any order, and any one of them counts as a typed separator.
+- An unreadable code names the first segment that can't be read from the left. But its groups are read one by one if it has a group for each segment, or if it has the standard spelling's groups and only one of them is at fault. Then a stray letter on the end of a group, as in `104N-7`, is that group's fault. Where separators are misplaced, the segment that it names is a guess.
 - A disagreement's closest readings are those that disagree in the fewest segments, and a tie reports them all.
 - A character is a Unicode code point, and text isn't normalized.
 - A check is worked out from the covered segments' standard spellings, in the format's order, without separators. A segment that's named twice is covered once.

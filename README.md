@@ -50,6 +50,8 @@ demo/main.stet is a longer program, which meets each verdict of a format with no
 
 A format's `separator` goes between the segments of the standard spelling, and `segment.preceded_by("/")` changes it for one. Typed codes may leave it out, or use a space, a dash, `/`, `.` or `_`. A typed separator always ends a segment. Give the format one if more than one segment varies in width, or two codes such as `1-23` and `12-3` may get the same standard spelling.
 
+A letter or digit of a separator, in any script, is only dropped in that separator's own place, just before its segment. There it may be left out, repeated or in the other case. So with a year that's preceded by `INV-`, `inv 24 1042` and `24-1042` are accepted as `INV-24-1042`, but `INV-24-I042` is unreadable.
+
 Each of the `lookalikes` is a group of characters that may be confused. The wrong case is always corrected. A description that makes no sense fails with a `FormatError`.
 
 A character that's legal in its position is never replaced, and in a list of spellings it's legal if any spelling of that length has it there. So beware that with `LON` and `S01` listed, `L0N` is unreadable, even if you declared `0O`.
@@ -122,7 +124,7 @@ A year in full takes about as long as a short one. But each year that could be r
 ## What's proved
 These hold for every format, text and record. The numbers are those of the rules in NOTES.md, which also says what's legal in a position.
 
-A *split* is a way to cut the typed code into its segments, and a *reading* is what a split says once it's corrected. A reading *passes* if its check is right, or the format has none. A code is *correct as typed* if some split needs no character replaced.
+A *split* is a way to cut the typed code into its segments that drops no letter or digit out of place, and a *reading* is what a split says once it's corrected. A reading *passes* if its check is right, or the format has none. A code is *correct as typed* if some split needs no character replaced.
 
 **The rules only cover the readings that count, and the one that was meant may not be among them.** A split doesn't count if a closer one beats it. Nor does one with a year in full, if the code is [typed as printed](#years-in-full). The record can't bring either back. Typing a separator between every two segments prevents both.
 
@@ -141,7 +143,8 @@ Of `check`:
 - **Ambiguity (5).** Of the readings that count and pass, a code is accepted exactly when one agrees with the record, and is ambiguous exactly when several do. Readings that spell every segment alike are one. An ambiguity lists at least two that agree, and all of them unless there are more than `max_listed`, when it says `has_more`.
 - **Unreadable codes.** A code is unreadable exactly when no split can be read.
 - **Reading back (6).** Take a standard spelling whose check, if any, is right, and a record that its facts agree with. It's accepted with those facts, or else it's ambiguous, and they're listed unless it says `has_more`.
-- **Separators.** A character is dropped exactly if it's a space, a dash, `/`, `.`, `_` or in one of the format's separators in either case, and can't be read as a character of any segment.
+- **Separators.** A character is dropped exactly if it's a space, a dash, `/`, `.`, `_` or in one of the format's separators in either case, and can't be read as a character of any segment. But a letter or digit after the last segment never is.
+- **Letters and digits (13).** In every reading that a verdict lists, each typed letter or digit is read into a part, or is dropped just before a segment whose own separator has it. A part's standard spelling has all that's read into it, but for a year's century or a number's leading zeros.
 - **Records.** `check` fails exactly when the record has an unknown name, a value of the wrong kind, or a value for the check.
 
 Of `issue` and the schemes:
@@ -154,8 +157,8 @@ The claims are on `Format.check` in src/formats.stet, on `Format.issue` in src/i
 
 ## Where the proofs stop
 - They're about calls that return. That `check` and `issue` don't panic is only tested, and nothing is proved about their time or memory. Indexes, arithmetic and conditions that the compiler can't prove safe are checked at run time.
-- They start from a `Format`. It's proved to keep the segments, separators and lookalikes that it's given, and a `Segment` to have the name, alphabet, widths, padding, spellings, scheme and covered names that you described. No format has a check that isn't last, covers nothing, names anything but an earlier segment, or covers a character that its scheme can't. Beyond that, which numbers, lists and formats are refused is only tested, and so is `preceded_by`.
-- They take Stet's own libraries' word for what a space, a dash and a character's other case are. A test compares the common separators with a written list, over all of Unicode.
+- They start from a `Format`. It's proved to keep the segments, separators and lookalikes that it's given, and a `Segment` to have the name, alphabet, widths, padding, spellings, scheme and covered names that you described. No format has a check that isn't last, covers nothing, names anything but an earlier segment, or covers a character that its scheme can't. Beyond that, which numbers, lists and formats are refused is only tested.
+- They take Stet's own libraries' word for what a space, a dash, a letter, a digit and a character's other case are. A test compares the common separators with a written list, over all of Unicode.
 
 ## What's only tested
 Besides those:
@@ -168,4 +171,4 @@ Besides those:
 - what mod 97 catches, which swaps each scheme catches, and the examples of what they miss
 - which segment an unreadable code names, which error a bad record gets, and how facts and errors are printed
 
-There are examples of each, and two slow models. One lists every code of 10,000 tiny random formats. The other compares whole verdicts on 5,000 wider ones, with long segments, other bases, both cases and many separators, on 2,000 whose listed spellings are easily confused, on 3,000 where changes of case compete with lookalikes, on 3,000 with a check segment, and on 5,000 where years may be in full. Every letter of Unicode is also tried in the wrong case.
+There are examples of each, and two slow models. One lists every code of 10,000 tiny random formats. The other compares whole verdicts on 5,000 wider ones, with long segments, other bases, both cases and many separators, on 2,000 whose listed spellings are easily confused, on 3,000 where changes of case compete with lookalikes, on 3,000 with a check segment, on 5,000 where years may be in full, and on 4,000 whose separators have letters and digits. Every letter of Unicode is also tried in the wrong case.

@@ -6,7 +6,7 @@ import ./checks { Check }
 import ./combinations { count_of, first_combinations, is_combination }
 import ./correcting { is_among, may_be_meant, options_for }
 import ./facts { Fact, Record, Value }
-import ./lookalikes { Lookalikes, is_case_of, match_in_some_case }
+import ./lookalikes { Lookalikes, is_case_of }
 import ./parts as segment_parts {
   are_best, are_exact, best_parts, is_allowed, is_part, is_part_for, is_standard, keeps_its_ending,
   part_for,
@@ -24,12 +24,11 @@ import ./verdicts {
   wrong_count,
 }
 
-// There's a separator before each segment, which may be empty.
-pub type Format { segments: List<Segment>, separators: List<Text>, lookalikes: Lookalikes }
-  where separators.size == segments.size
+// Each segment has the separator that goes before it, which may be empty.
+pub type Format { segments: List<Segment>, lookalikes: Lookalikes }
   claim @segments.all_distinct(segment => segment.name)
-  claim every separator in @separators {
-    every c in chars_in(separator) { not may_be_content(c, @segments, @lookalikes) }
+  claim every segment in @segments {
+    every c in chars_in(segment.separator) { not may_be_content(c, @segments, @lookalikes) }
   }
   claim every i, segment in @segments {
     if segment.own_check is some(check) { check.suits(@segments, i) }
@@ -53,34 +52,38 @@ pub RecordError is Shown {
 pub fn Format.new(segments: [Segment], lookalikes: [Str] = [], separator: Str = "") -> Format
     fails FormatError {
   claim if succeeds {
-    result.segments == segments and result.lookalikes.are_declared_by(lookalikes)
+    result.segments.size == segments.size and result.lookalikes.are_declared_by(lookalikes)
   }
 
   claim if succeeds {
     every i, segment in segments {
-      result.separators[i] == (segment.separator else if i == 0 { "" } else { separator })
+      identical(
+        result.segments[i],
+        if i == 0 or segment.has_own_separator { segment } else { segment.preceded_by(separator) },
+      )
     }
   }
 
   if segments.is_empty() { fail FormatError { segment: none, flaw: :no_segments } }
 
-  separators: List<Text> = List.filled_by(segments.size, i => {
-    segments[i].separator else if i == 0 { "" } else { separator }
+  separated: List<Segment> = List.filled_by(segments.size, i => {
+    segment = segments[i]
+    if i == 0 or segment.has_own_separator { segment } else { segment.preceded_by(separator) }
   })
 
   groups = Lookalikes(lookalikes)
-  for i, segment in segments {
+  for i, segment in separated {
     name = segment.name
-    if segments[..i].any(earlier => earlier.name == name) { fail flawed(name, :repeated_name) }
-    if segment.own_check is some(check) { check.validate(segments, i) }
+    if separated[..i].any(earlier => earlier.name == name) { fail flawed(name, :repeated_name) }
+    if segment.own_check is some(check) { check.validate(separated, i) }
 
-    chars = separators[i].char_list()
-    if chars.any(c => could_be_content(c, segments, groups)) {
+    chars = segment.separator.char_list()
+    if chars.any(c => could_be_content(c, separated, groups)) {
       fail flawed(name, :unclear_separator)
     }
   }
 
-  Format { segments, separators, lookalikes: groups }
+  Format { segments: separated, lookalikes: groups }
 }
 
 // Reads a typed code and compares it with its record. A segment that the record leaves out isn't
@@ -175,12 +178,13 @@ pub fn Format.check(self, typed: Str, record: Record = Map(), max_listed: ListLi
   splits = @splits_that_count(keys)
   proof readings_are_faithful(self, keys)
   proof plausible_readings_count(self, keys)
+  proof letters_are_accounted_for(self, typed.char_list(), keys)
   proof correct_codes_stay(self, keys)
   proof printed_codes_stay_short(self, keys)
   proof standard_spellings_read_back(self, typed, keys, record)
 
   if splits.is_empty() {
-    index = splitting.unreadable_segment(@segments, @separators, keys, @lookalikes)
+    index = splitting.unreadable_segment(@segments, keys, @lookalikes)
     return :unreadable(Unreadable { segment: @segments[index].name })
   }
 
@@ -235,9 +239,7 @@ fn Format.matches_print(self, split: [Span], keys: [Keystroke]) -> Bool {
 
   every i, span in split {
     segments.is_standard_word(@segments[i], typing.chars_of(keys[span.start..span.end]))
-      and (i == 0
-        or @separators[i].is_empty()
-        or not typing.is_unbroken(keys[span.start - 1..span.start + 1]))
+      and (i == 0 or @segments[i].separator.is_empty() or not keys[span.start].gap.is_empty())
   }
 }
 
@@ -289,7 +291,14 @@ fn is_right_kind(value: Value, segment: Segment) -> Bool {
 fn Format.keystrokes(self, typed: Str) -> List<Keystroke> {
   claim typing.are_from(result, typed.char_list())
   claim every position, c in typed.char_list() {
-    typing.is_kept(position, result) == not @may_drop(c)
+    typing.is_kept(position, result)
+      == (not @may_drop(c)
+        or (typing.is_alphanumeric(c)
+          and every later in typed.char_list()[position..] { @may_drop(later) }))
+  }
+
+  claim every position, c in typed.char_list() {
+    not typing.is_alphanumeric(c) or any key in result { position <= key.position }
   }
 
   // Dropping a legal character would turn one code into another.
@@ -303,8 +312,7 @@ fn Format.keystrokes(self, typed: Str) -> List<Keystroke> {
 fn Format.is_separator(self, c: Char) -> Bool {
   claim result == @may_drop(c)
 
-  (typing.is_common_separator(c)
-      or @separators.any(separator => separator.chars.any(each => match_in_some_case(c, each))))
+  (typing.is_common_separator(c) or @segments.any(segment => segment.has_in_separator(c)))
     and not could_be_content(c, @segments, @lookalikes)
 }
 
@@ -327,9 +335,8 @@ spec fn Format.can_compare(self, name: Str, value: Value) -> Bool {
 }
 
 spec fn Format.may_drop(self, c: Char) -> Bool {
-  (typing.is_gap(c) or any separator in @separators {
-    any each in separator.chars { is_case_of(c, each) }
-  }) and not may_be_content(c, @segments, @lookalikes)
+  (typing.is_gap(c) or any segment in @segments { segment.is_separated_by(c) })
+    and not may_be_content(c, @segments, @lookalikes)
 }
 
 spec fn may_be_content(c: Char, segments: [Segment], lookalikes: Lookalikes) -> Bool {

@@ -164,7 +164,7 @@ fn Format.join(self, spellings: [Text]) -> Text {
   claim result == @joined(spellings)
 
   var code = ""
-  for i, spelling in spellings { code.add("{@separators[i]}{spelling}") }
+  for i, spelling in spellings { code.add("{@segments[i].separator}{spelling}") }
 
   code
 }
@@ -175,7 +175,9 @@ spec fn spellings_of(parts: [Part]) -> [Text] { parts.map(part => part.spelling)
 
 spec fn Format.joined(self, spellings: [Text]) -> [u8] {
   last = spellings.last() else return []
-  @joined(spellings[..spellings.size - 1]) + (@separators.get(spellings.size - 1) else "") + last
+  @joined(spellings[..spellings.size - 1])
+    + (@segments.get(spellings.size - 1)?.separator else "")
+    + last
 }
 
 // Whether there's a part for each segment, which its span can be read as.

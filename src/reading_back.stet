@@ -41,10 +41,14 @@ spec fn Format.are_keys_of(self, keys: [Keystroke], chars: [Char]) -> Bool {
     and every position, c in chars { typing.is_kept(position, keys) == not @may_drop(c) }
 }
 
+spec fn Format.ends_in_separator(self, chars: [Char]) -> Bool {
+  chars.last() is some(last) and @may_drop(last)
+}
+
 spec fn Format.joined_chars(self, spellings: [Text]) -> [Char] {
   last = spellings.last() else return []
   @joined_chars(spellings[..spellings.size - 1])
-    + chars_in(@separators.get(spellings.size - 1) else "")
+    + chars_in(@segments.get(spellings.size - 1)?.separator else "")
     + chars_in(last)
 }
 
@@ -64,11 +68,15 @@ spec fn spell(keys: [Keystroke], word: [Char]) -> Bool {
     and every i in 1..keys.size { keys[i].position == keys[i - 1].position + 1 }
 }
 
-spec fn cuts_into(split: [Span], keys: [Keystroke], spellings: [Text]) -> Bool {
-  split.size == spellings.size and splitting.covers(split, keys.size) and every i, span in split {
-    span.start <= span.end <= keys.size
-      and spell(keys[span.start..span.end], chars_in(spellings[i]))
-  }
+spec fn Format.cuts_into(self, split: [Span], keys: [Keystroke], spellings: [Text]) -> Bool {
+  split.size == spellings.size
+    and split.size <= @segments.size
+    and splitting.covers(split, keys.size)
+    and every i, span in split {
+      span.start < span.end <= keys.size
+        and spell(keys[span.start..span.end], chars_in(spellings[i]))
+        and keys[span.start].gap == chars_in(@segments[i].separator)
+    }
 }
 
 proof fn standard_spellings_read_back(
@@ -77,7 +85,7 @@ proof fn standard_spellings_read_back(
   keys: List<Keystroke>,
   record: Record,
 ) {
-  require format.are_keys_of(keys, chars_in(typed))
+  require format.ends_in_separator(chars_in(typed)) or format.are_keys_of(keys, chars_in(typed))
 
   claim every verdict: Verdict {
     if format.loses_no_reading(verdict, keys, record)
@@ -130,7 +138,8 @@ proof fn standard_spellings_read_back(
 
 proof fn a_standard_code_is_a_reading(format: Format, reading: Reading, keys: List<Keystroke>) {
   require format.is_standard_code(reading), is_uncorrected(reading), has_short_years(reading)
-  require format.are_keys_of(keys, chars_in(reading.spelling))
+  require format.ends_in_separator(chars_in(reading.spelling))
+    or format.are_keys_of(keys, chars_in(reading.spelling))
 
   claim format.is_reading(reading, keys)
 
@@ -144,6 +153,8 @@ proof fn a_standard_code_is_a_reading(format: Format, reading: Reading, keys: Li
     prove format.segments[i].alphabet.has(c)
   }
 
+  prove every spelling in spellings { chars_in(spelling).size > 0 }
+  prove not format.ends_in_separator(format.joined_chars(spellings))
   keys_of_joined(format, keys, spellings)
   spec split = split_for(spellings, keys.size)
   prove every i, span in split {
@@ -162,6 +173,8 @@ proof fn a_standard_code_is_a_reading(format: Format, reading: Reading, keys: Li
       format.lookalikes,
     )
   }
+
+  prove every i, span in split { splitting.may_start_at(span.start, format.segments[i], keys) }
 
   // The split that the spelling was written in replaces nothing, so no other can beat it.
   exact_replaces_nothing(format, split, keys)
@@ -185,7 +198,7 @@ proof fn chars_of_joined(format: Format, spellings: [Text]) {
 
   if spellings.last() is some(last) {
     before = format.joined(spellings[..spellings.size - 1])
-    separator = format.separators.get(spellings.size - 1) else ""
+    separator = format.segments.get(spellings.size - 1)?.separator else ""
     chars_of_joined(format, spellings[..spellings.size - 1])
     chars_are_code_points(separator)
     utf8_join(before, separator)
@@ -194,18 +207,24 @@ proof fn chars_of_joined(format: Format, spellings: [Text]) {
 
 proof fn keys_of_joined(format: Format, keys: [Keystroke], spellings: [Text]) {
   require keys.size <= 1 << 48, format.are_keys_of(keys, format.joined_chars(spellings))
+  require spellings.size <= format.segments.size
   require every spelling in spellings {
-    every c in chars_in(spelling) { not format.may_drop(c) }
+    chars_in(spelling).size > 0 and every c in chars_in(spelling) { not format.may_drop(c) }
   }
 
-  claim cuts_into(split_for(spellings, keys.size), keys, spellings)
+  claim format.cuts_into(split_for(spellings, keys.size), keys, spellings)
 
   if spellings.last() is some(last) {
     earlier = spellings[..spellings.size - 1]
-    separator = chars_in(format.separators.get(spellings.size - 1) else "")
+    separator = chars_in(format.segments.get(spellings.size - 1)?.separator else "")
     start = keys.size - chars_in(last).size
     a_word_is_kept(format, keys, format.joined_chars(earlier) + separator, chars_in(last))
+    prove every c in separator { format.may_drop(c) }
+    a_separator_is_dropped(format, keys[..start], format.joined_chars(earlier), separator)
     keys_of_joined(format, keys[..start], earlier)
+    prove not format.ends_in_separator(format.joined_chars(earlier))
+    the_last_key_ends_the_code(format, keys[..start], format.joined_chars(earlier))
+    prove keys[start].gap == separator
   }
 }
 
@@ -223,4 +242,23 @@ proof fn a_word_is_kept(format: Format, keys: [Keystroke], before: [Char], word:
     shorter = word[..word.size - 1]
     a_word_is_kept(format, keys[..keys.size - 1], before, shorter)
   }
+}
+
+proof fn a_separator_is_dropped(
+  format: Format,
+  keys: [Keystroke],
+  before: [Char],
+  separator: [Char],
+) {
+  require format.are_keys_of(keys, before + separator), every c in separator { format.may_drop(c) }
+
+  claim format.are_keys_of(keys, before)
+
+  prove every key in keys { key.position < before.size }
+}
+
+proof fn the_last_key_ends_the_code(format: Format, keys: [Keystroke], chars: [Char]) {
+  require format.are_keys_of(keys, chars), not format.ends_in_separator(chars)
+
+  claim typing.end_of(keys) == chars.size
 }

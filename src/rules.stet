@@ -41,7 +41,7 @@ spec fn Format.is_printed_in(self, split: [Span], keys: [Keystroke]) -> Bool {
 
   is_short(split, @segments) and @is_exact(split, keys) and every i, span in split {
     @segments[i].standard(typed_in(span, keys)) == typed_in(span, keys)
-      and (i == 0 or @separators[i].size == 0 or typing.follows_a_separator(span.start, keys))
+      and (i == 0 or @segments[i].separator.size == 0 or keys[span.start].gap.size > 0)
   }
 }
 
@@ -190,22 +190,27 @@ spec fn Format.is_faithful(self, reading: Reading, keys: [Keystroke]) -> Bool {
   }
 }
 
-// Each typed letter or digit is read into a part, or is dropped just before a segment whose own
-// separator has it.
+// Each typed letter or digit is read into one of its parts, or is dropped in its own place.
 spec fn Format.accounts_for(self, reading: Reading, chars: [Char], keys: [Keystroke]) -> Bool {
   opaque
 
   any split: Split {
     splitting.covers(split, keys.size)
       and @are_parts(reading.parts, split, keys)
-      and every position, c in chars {
-        not typing.is_alphanumeric(c)
-          or typing.is_kept(position, keys)
-          or any i, span in split {
-            typing.lies_before(position, span.start, keys)
-              and any own in chars_in(@separators[i]) { is_case_of(c, own) }
-          }
+      and @drops_in_place(split, chars, keys)
+  }
+}
+
+// Whether each letter or digit that's dropped is just before a segment whose own separator has it.
+spec fn Format.drops_in_place(self, split: [Span], chars: [Char], keys: [Keystroke]) -> Bool {
+  opaque
+
+  split.size == @segments.size and every position, c in chars {
+    if typing.is_alphanumeric(c) and not typing.is_kept(position, keys) {
+      any i, span in split {
+        typing.lies_before(position, span.start, keys) and @segments[i].is_separated_by(c)
       }
+    }
   }
 }
 
@@ -218,7 +223,9 @@ spec fn Format.is_correct(self, keys: [Keystroke]) -> Bool {
 
 spec fn Format.is_exact(self, split: [Span], keys: [Keystroke]) -> Bool {
   split.size == @segments.size and splitting.covers(split, keys.size) and every i, span in split {
-    span.start <= span.end <= keys.size and are_exact(keys[span.start..span.end], @segments[i])
+    span.start <= span.end <= keys.size
+      and are_exact(keys[span.start..span.end], @segments[i])
+      and splitting.may_start_at(span.start, @segments[i], keys)
   }
 }
 
@@ -314,6 +321,65 @@ proof fn readings_are_faithful(format: Format, keys: [Keystroke]) {
       keys[span.start..span.end],
       format.lookalikes,
     )
+  }
+}
+
+proof fn letters_are_accounted_for(format: Format, chars: [Char], keys: [Keystroke]) {
+  require typing.are_from(keys, chars)
+  require every position, c in chars {
+    not typing.is_alphanumeric(c) or any key in keys { position <= key.position }
+  }
+
+  claim every reading: Reading {
+    if format.is_reading(reading, keys) { format.accounts_for(reading, chars, keys) }
+  }
+
+  prove every split: Split {
+    if is_readable(split, format.segments, keys, format.lookalikes) {
+      format.drops_in_place(split, chars, keys)
+    }
+  } by {
+    a_split_drops_in_place(format, split, chars, keys)
+  }
+}
+
+proof fn a_split_drops_in_place(format: Format, split: [Span], chars: [Char], keys: [Keystroke]) {
+  require typing.are_from(keys, chars), is_readable(split, format.segments, keys, format.lookalikes)
+  require every position, c in chars {
+    not typing.is_alphanumeric(c) or any key in keys { position <= key.position }
+  }
+
+  claim format.drops_in_place(split, chars, keys)
+
+  // A dropped character is in the gap of the next keystroke, and only a span's first has a gap.
+  prove every position, c in chars {
+    if typing.is_alphanumeric(c) and not typing.is_kept(position, keys) {
+      any i, span in split {
+        typing.lies_before(position, span.start, keys) and format.segments[i].is_separated_by(c)
+      }
+    }
+  } by {
+    if keys.find_where(key => position <= key.position) is some(next) {
+      prove typing.lies_before(position, next, keys)
+      prove keys[next].gap[position - typing.end_of(keys[..next])] == c
+      if split.find_where(span => next < span.end) is some(i) {
+        prove split[i].start <= next
+        prove splitting.is_legible(
+          keys[split[i].start..split[i].end],
+          format.segments[i],
+          format.lookalikes,
+        )
+        prove split[i].start == next by {
+          if split[i].start < next {
+            spec own = keys[split[i].start..split[i].end]
+            prove own[next - split[i].start].position == own[next - split[i].start - 1].position + 1
+          }
+        }
+
+        prove splitting.may_start_at(next, format.segments[i], keys)
+        prove splitting.may_precede(c, format.segments[i])
+      }
+    }
   }
 }
 

@@ -5,6 +5,7 @@
 
 import ./checks { Check }
 import ./facts { CodedYear, Fact, Value, YearDigits, ending_of }
+import ./lookalikes { is_case_of, match_in_some_case }
 import ./numerals { number_of, numeral }
 import ./schemes { Scheme }
 
@@ -24,7 +25,8 @@ pub type Segment {
   internal readonly alphabet: List<Char>,
   internal readonly min_width: Int,
   internal readonly max_width: Int,
-  internal readonly separator: Text? = none,
+  internal readonly separator: Text = "",
+  internal readonly has_own_separator: Bool = false,
   internal readonly own_check: Check? = none,
 }
   claim 1 <= @min_width <= @max_width and @alphabet.all_distinct(c => c)
@@ -172,7 +174,18 @@ pub fn Segment.check(name: Str, scheme: Scheme, covers: [Str]? = none) -> Segmen
 }
 
 // Sets what the standard spelling puts before this segment, in place of the format's separator.
-pub fn Segment.preceded_by(self, separator: Str) -> Segment { Segment { ..self, separator } }
+pub fn Segment.preceded_by(self, separator: Str) -> Segment {
+  claim identical(result, Segment { ..self, separator, has_own_separator: true })
+
+  Segment { ..self, separator, has_own_separator: true }
+}
+
+// Whether the separator before this segment has a character, in either case.
+internal fn Segment.has_in_separator(self, c: Char) -> Bool {
+  claim result == @is_separated_by(c)
+
+  @separator.chars.any(own => match_in_some_case(c, own))
+}
 
 fn check_shape(name: Str, alphabet: [Char], min_width: Int, max_width: Int) {
   claim succeeds == is_shape(alphabet, min_width, max_width)
@@ -346,6 +359,10 @@ internal spec fn Segment.legal_chars(self, width: Int, index: Int) -> [Char] {
   } else {
     none
   })
+}
+
+internal spec fn Segment.is_separated_by(self, c: Char) -> Bool {
+  any own in chars_in(@separator) { is_case_of(c, own) }
 }
 
 pub spec fn chars_in(text: Str) -> [Char] { text.chars.remaining() }

@@ -130,30 +130,29 @@ pub proof fn single_slips_tie(
   }
 }
 
-// The index of the segment that's likeliest to be mistyped, in a code that has no splits. The
-// separators are those that the standard spelling puts before each segment.
-pub fn unreadable_segment(
-  segments: [Segment],
-  separators: [Text],
-  keys: [Keystroke],
-  lookalikes: Lookalikes,
-) -> Int {
+// The index of the segment that's likeliest to be mistyped, in a code that has no splits.
+pub fn unreadable_segment(segments: [Segment], keys: [Keystroke], lookalikes: Lookalikes) -> Int {
   require valid_splits(segments, keys, lookalikes).is_empty()
 
   // Reading from the left would let a group that's too long spill over, and blame a later one.
   groups = typing.groups(keys)
   if groups.size == segments.size {
     for i, group in groups {
-      if not can_read(segments[i], group, lookalikes) { return i }
+      if i > 0 and has_overrun(group[0].gap, segments[i]) { return i - 1 }
+      if first_unreadable(segments[i..i + 1], group, lookalikes) is not none { return i }
     }
   }
 
-  bounds = group_bounds(separators)
+  bounds = group_bounds(segments)
   if groups.size == bounds.size - 1 {
     var faults = List<Int>()
     for i, group in groups {
       own = segments[bounds[i]..bounds[i + 1]]
-      if first_unreadable(own, group, lookalikes) is some(at) { faults.push(bounds[i] + at) }
+      if i > 0 and has_overrun(group[0].gap, own[0]) {
+        faults.push_unique(bounds[i] - 1)
+      } else if first_unreadable(own, group, lookalikes) is some(at) {
+        faults.push(bounds[i] + at)
+      }
     }
 
     // With several faults, it's likelier that the separators were typed in other places.
@@ -163,14 +162,26 @@ pub fn unreadable_segment(
   first_unreadable(segments, keys, lookalikes) else panic("the code has no splits")
 }
 
+// Whether the gap before a segment has a stray on the end of the group before, as in "104N-7".
+fn has_overrun(gap: [Char], segment: Segment) -> Bool {
+  gap is [first, .., last] and is_stray(first, segment) and not is_stray(last, segment)
+}
+
+// Whether it's a letter or digit that mustn't be dropped just before this segment.
+fn is_stray(c: Char, segment: Segment) -> Bool {
+  claim result == not may_precede(c, segment)
+
+  typing.is_letter_or_digit(c) and not segment.has_in_separator(c)
+}
+
 // The index of the segment that starts each group of the standard spelling, and then their end.
-fn group_bounds(separators: [Text]) -> List<Int> {
+fn group_bounds(segments: [Segment]) -> List<Int> {
   var bounds = List<Int>()
-  for i, separator in separators {
-    if i == 0 or not separator.is_empty() { bounds.push(i) }
+  for i, segment in segments {
+    if i == 0 or not segment.separator.is_empty() { bounds.push(i) }
   }
 
-  bounds + [separators.size]
+  bounds + [segments.size]
 }
 
 fn first_unreadable(segments: [Segment], keys: [Keystroke], lookalikes: Lookalikes) -> Int? {
@@ -252,6 +263,9 @@ fn spans_from(
     result.has(span)
       == (span.start == start and span.end >= first_end and fits(span, segment, keys, lookalikes))
   }
+
+  first = keys.get(start) else return []
+  if first.gap.any(c => is_stray(c, segment)) { return [] }
 
   var spans = usual_spans_from(start, first_end, segment, keys, lookalikes)
   if segment.is_in_full(4) and first_end - 4 <= start <= keys.size - 4 {
@@ -428,6 +442,26 @@ pub spec fn covers(split: [Span], end: Int) -> Bool {
 }
 
 pub spec fn fits(span: Span, segment: Segment, keys: [Keystroke], lookalikes: Lookalikes) -> Bool {
+  may_start_at(span.start, segment, keys) and has_a_word(span, segment, keys, lookalikes)
+}
+
+// Whether all that's dropped just before a keystroke may be dropped before this segment.
+pub spec fn may_start_at(start: Int, segment: Segment, keys: [Keystroke]) -> Bool {
+  opaque
+
+  keys.get(start) is some(key) and every c in key.gap { may_precede(c, segment) }
+}
+
+pub spec fn may_precede(c: Char, segment: Segment) -> Bool {
+  not typing.is_alphanumeric(c) or segment.is_separated_by(c)
+}
+
+spec fn has_a_word(
+  span: Span,
+  segment: Segment,
+  keys: [Keystroke],
+  lookalikes: Lookalikes,
+) -> Bool {
   span.start <= span.end <= keys.size
     and segment.has_width(span.end - span.start)
     and is_legible(keys[span.start..span.end], segment, lookalikes)
@@ -439,7 +473,7 @@ spec fn fits_as_usual(
   keys: [Keystroke],
   lookalikes: Lookalikes,
 ) -> Bool {
-  span.end - span.start <= segment.max_width and fits(span, segment, keys, lookalikes)
+  span.end - span.start <= segment.max_width and has_a_word(span, segment, keys, lookalikes)
 }
 
 // Whether a split has no year in full.

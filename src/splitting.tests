@@ -17,8 +17,7 @@ fn splits(layout: [Segment], text: Str) -> List<Text> {
 }
 
 fn blamed(layout: [Segment], text: Str) -> Int {
-  separators: List<Text> = List.filled(layout.size, "")
-  unreadable_segment(layout, separators, keys_of(text), Lookalikes(["0O", "5S"]))
+  unreadable_segment(layout, keys_of(text), Lookalikes(["0O", "5S"]))
 }
 
 test "alphabets and widths decide where a code is cut" {

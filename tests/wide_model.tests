@@ -412,6 +412,8 @@ fn compare_with_letters(edit rng: Rng) -> Text {
     field.separator = ["", "", "Ж", "щ", "ЖЩ-", "٣#"][rng.below(6)]
   }
 
+  if is_refused(layout) { return "refused" }
+
   var code = samples.random_code(edit rng, layout), text = List<Char>()
   if samples.right_check(layout, code) is some(check) { code[code.size - 1] = check }
 
@@ -421,12 +423,14 @@ fn compare_with_letters(edit rng: Rng) -> Text {
     text.append(code[i].char_list())
   }
 
-  for _ in 0..rng.below(3) {
+  smudge = if layout.groups.any(group => group.starts_with("?")) { '?' } else { 'X' }
+  for _ in 0..rng.below(4) {
     at = rng.below(text.size)
     stray = samples.random_word(edit rng, separator_letters + "#-", 1).char_list()[0]
-    match rng.below(3) {
+    match rng.below(5) {
       0 => text.insert(at + rng.below(2), stray)
       1 => text[at] = stray
+      2 | 3 => text[at] = smudge
       else => text[at] = other_case(text[at])
     }
   }
