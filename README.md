@@ -119,6 +119,8 @@ Checking a code takes about 10 µs for a format like the one above without its c
 
 A check segment adds about 15 to 20 µs for each valid split of such a code, so ten segments in one alphabet took 1.6 s. The number of readings in a split doesn't matter: forty characters that may each be an O or a Q took 0.3 ms. Each character takes about 1 KB while it's checked.
 
+A long list costs time and memory once, when it's described, so keep the format and use it again. With 42,000 ZIP codes, that took under 50 ms, and the whole program took 23 MB. Issuing or checking a code then takes about as long as with a text segment, also with lookalikes or the wrong case: 50,000 codes with a check were issued and checked in 2.5 s. Spellings of three to twelve letters, typed sloppily and without separators, took twice as long, since each width is tried. But characters that may each stand for several legal ones cost time for every listed spelling that they could make. With a `?` that may be any digit, a ZIP code with one took 0.04 ms, with two 0.3 ms, with three 5 ms and with five 0.3 s.
+
 A year in full takes about as long as a short one. But each year that could be read either way may double the splits: twenty years in a row, typed as thirty `20`s without separators, took 1.4 s.
 
 ## What's proved
@@ -168,6 +170,7 @@ Besides those:
 - the order of a reading's corrections, and of the years from `between`
 - that `between` is quick on a wide range with few years to list, and `check` on one very long segment
 - that `check` is quick on a code with a check segment and very many readings
+- that a long list is quick to describe and to use, which test/speed.sh times, and that its readings come in the order that they're listed
 - what mod 97 catches, which swaps each scheme catches, and the examples of what they miss
 - which segment an unreadable code names, which error a bad record gets, and how facts and errors are printed
 

@@ -86,7 +86,7 @@ fn is_quick(shape: Shape, has_check: Bool) -> Bool {
   for job in Job.all {
     samples = List.filled_by(100, i => sample_for(job, text, spellings[i * 419], spellings[i + 1]))
     var with_text = 1h, with_list = 1h
-    for _ in 0..7 {
+    for _ in 0..20 {
       with_text = min(with_text, time_of(job, text, samples))
       with_list = min(with_list, time_of(job, list, samples))
     }

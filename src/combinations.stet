@@ -43,6 +43,13 @@ pub fn first_combinations<T: Owned + Copy + Equal>(lists: [List<T>], limit: Int)
   found
 }
 
+// It doesn't count them, since their number may not fit in an Int.
+pub fn has_more_than<T: Owned + Copy + Equal>(lists: [List<T>], count: Size) -> Bool {
+  claim result == (count_of(lists) > count)
+
+  combination(lists, count) is not none
+}
+
 // Returns none if there aren't that many.
 fn combination<T: Owned + Copy + Equal>(lists: [List<T>], number: Int) -> List<T>? {
   require number >= 0

@@ -127,9 +127,7 @@ fn words_among(options: [List<Char>], segment: Segment, known: Value?, enough: I
   }
 
   found = match segment.kind {
-    :choice(choices) => {
-      choices.filter(choice => is_among(choice.word, options)).map(choice => choice.word)
-    }
+    :choice(listing) => listing.words_among(options)
     :year(_) => {
       prove every list in options { list.size <= 10 } by {
         pigeonhole(list, c => c, segment.alphabet)

@@ -111,8 +111,8 @@ spec fn is_part_of_record(part: Part, segment: Segment, record: Record) -> Bool 
 
 spec fn can_issue(segment: Segment, record: Record) -> Bool {
   if segment.own_check is not none { return true }
-  value =
-    record.get(segment.name) else return segment.kind is :choice(choices) and choices.size == 1
+  value = record.get(segment.name)
+    else return segment.kind is :choice(listing) and listing.choices.size == 1
   segment.can_spell(value)
 }
 

@@ -5,6 +5,7 @@
 
 import ./checks { Check }
 import ./facts { CodedYear, Fact, Value, YearDigits, ending_of }
+import ./listings { Choice, Listing }
 import ./lookalikes { is_case_of, match_in_some_case }
 import ./numerals { number_of, numeral }
 import ./schemes { Scheme }
@@ -15,9 +16,8 @@ const decimal: List<Char> = digits.char_list()
 
 pub type Word = List<Char>
 
-pub data Choice { word: Word, meaning: Text }
 pub data Padding { width: Int }
-pub type Kind = text | number(Padding) | year(YearDigits) | choice(List<Choice>)
+pub type Kind = text | number(Padding) | year(YearDigits) | choice(Listing)
 
 pub type Segment {
   pub readonly name: Text,
@@ -136,7 +136,7 @@ pub fn Segment.lookup(name: Str, entries: [(Str, Str)]) -> Segment fails FormatE
   prove every c in chars { alphabet.has(c) }
 
   check_shape(name, alphabet, min_width, max_width)
-  Segment { name, kind: :choice(choices), alphabet, min_width, max_width }
+  Segment { name, kind: :choice(Listing(choices)), alphabet, min_width, max_width }
 }
 
 // One of some spellings, each of which means itself. With just one, this is a fixed prefix.
@@ -198,18 +198,11 @@ fn check_shape(name: Str, alphabet: [Char], min_width: Int, max_width: Int) {
 pub fn flawed(segment: Str, flaw: Flaw) -> FormatError { FormatError { segment, flaw } }
 
 // The characters that a word of this width may have at an index.
-internal fn Segment.legal_at(self, width: Int, index: Size) -> List<Char> {
+internal fn Segment.legal_at(self, width: Int, index: Size) -> [Char] {
   claim every c: Char { result.has(c) == @legal_chars(width, index).has(c) }
   claim result.all_distinct(c => c)
 
-  :choice(choices) = @kind else return @alphabet
-
-  var legal = List<Char>()
-  for choice in choices {
-    if choice.word.size == width and index < width { legal.push_unique(choice.word[index]) }
-  }
-
-  legal
+  if @kind is :choice(listing) { listing.chars_at(width, index) } else { @alphabet }
 }
 
 // Whether this many characters would be a year of two digits that's typed in full.
@@ -228,7 +221,7 @@ internal fn Segment.allows_width(self, width: Int) -> Bool {
 pub fn is_word_of(segment: Segment, word: [Char]) -> Bool {
   claim result == segment.holds(word)
 
-  if segment.kind is :choice(choices) { return choices.any(choice => choice.word == word) }
+  if segment.kind is :choice(listing) { return listing.choice_spelled(word) is not none }
   if segment.is_in_full(word.size) and word is not ['1', '9', ..] | ['2', '0', ..] { return false }
   segment.allows_width(word.size) and word.all(c => segment.alphabet.has(c))
 }
@@ -245,8 +238,8 @@ pub fn decode(segment: Segment, word: [Char]) -> Fact {
       ending = number_in(segment, word.last_items(year_digits))
       :year(CodedYear { ending, digits: year_digits })
     }
-    :choice(choices) => {
-      choice = choices.first_where(listed => listed.word == word) else panic("the word is listed")
+    :choice(listing) => {
+      choice = listing.choice_spelled(word) else panic("the word is listed")
       :text(choice.meaning)
     }
   }
@@ -298,7 +291,7 @@ pub fn encode(segment: Segment, value: Value) -> Word? {
       numerals.digits_of(number, segment.alphabet, padding.width)
     (:year(year_digits), :year(year)) if year >= 0 =>
       numerals.digits_of(ending_of(year, year_digits), decimal, year_digits)
-    (:choice(choices), :text(text)) => (try choices.first_where(each => each.meaning == text)).word
+    (:choice(listing), :text(text)) => (try listing.first_meaning(text)).word
     else => return none
   }
 
@@ -320,7 +313,7 @@ pub fn encode(segment: Segment, value: Value) -> Word? {
 
 // The word of a segment that lists just one spelling.
 pub fn only_word(segment: Segment) -> Word? {
-  if segment.kind is :choice([only]) { only.word } else { none }
+  if segment.kind is :choice(listing) and listing.choices is [only] { only.word } else { none }
 }
 
 pub fn standard_spelling(segment: Segment, word: [Char]) -> Text {
@@ -353,8 +346,8 @@ fn number_in(segment: Segment, word: [Char]) -> Int {
 
 // A list of spellings allows whatever any spelling of that width has at the index.
 internal spec fn Segment.legal_chars(self, width: Int, index: Int) -> [Char] {
-  :choice(choices) = @kind else return @alphabet
-  choices.filter_map(choice => if choice.word.size == width {
+  :choice(listing) = @kind else return @alphabet
+  listing.choices.filter_map(choice => if choice.word.size == width {
     choice.word.get(index)
   } else {
     none
@@ -386,12 +379,15 @@ spec fn Segment.is_described_by(
 }
 
 spec fn Segment.is_list_of(self, name: Str, count: Int) -> Bool {
-  @name == name and @kind is :choice(choices) and choices.size == count and @own_check is none
+  @name == name
+    and @kind is :choice(listing)
+    and listing.choices.size == count
+    and @own_check is none
 }
 
 spec fn Segment.lists(self, index: Int, spelling: Str, meaning: Str) -> Bool {
-  @kind is :choice(choices)
-    and choices.get(index) is some(choice)
+  @kind is :choice(listing)
+    and listing.choices.get(index) is some(choice)
     and choice.word == chars_in(spelling)
     and choice.meaning == meaning
 }
@@ -402,8 +398,8 @@ spec fn suits(kind: Kind, alphabet: [Char], min_width: Int, max_width: Int) -> B
     :number(padding) => alphabet.size >= 2 and min_width <= padding.width <= max_width
     :year(year_digits) =>
       alphabet == decimal and min_width == year_digits and max_width == year_digits
-    :choice(choices) => {
-      choices.all_distinct(choice => choice.word) and every choice in choices {
+    :choice(listing) => {
+      every choice in listing.choices {
         min_width <= choice.word.size <= max_width and every c in choice.word { alphabet.has(c) }
       }
     }
@@ -423,8 +419,8 @@ pub spec fn starts_with_century(word: [Char]) -> Bool {
 }
 
 internal spec fn Segment.holds(self, word: [Char]) -> Bool {
-  if @kind is :choice(choices) {
-    return any choice in choices { choice.word == word }
+  if @kind is :choice(listing) {
+    return any choice in listing.choices { choice.word == word }
   }
 
   @has_width(word.size)
@@ -440,9 +436,9 @@ internal spec fn Segment.says(self, word: [Char], fact: Fact) -> Bool {
       short = @standard(word)
       fact is :year(year) and year.digits == short.size and year.ending == number_of(short, decimal)
     }
-    :choice(choices) => {
+    :choice(listing) => {
       fact is :text(text)
-        and any choice in choices { choice.word == word and choice.meaning == text }
+        and any choice in listing.choices { choice.word == word and choice.meaning == text }
     }
   }
 }
@@ -470,9 +466,10 @@ internal spec fn Segment.can_spell(self, value: Value) -> Bool {
 
 // Whether no spelling that's listed before this one has the same meaning.
 internal spec fn Segment.is_first_listed(self, word: [Char]) -> Bool {
-  :choice(choices) = @kind else return true
-  any i, choice in choices {
-    choice.word == word and every earlier in choices[..i] { earlier.meaning != choice.meaning }
+  :choice(listing) = @kind else return true
+  any i, choice in listing.choices {
+    choice.word == word
+      and every earlier in listing.choices[..i] { earlier.meaning != choice.meaning }
   }
 }
 

@@ -139,7 +139,8 @@ pub fn unreadable_segment(segments: [Segment], keys: [Keystroke], lookalikes: Lo
   if groups.size == segments.size {
     for i, group in groups {
       if i > 0 and has_overrun(group[0].gap, segments[i]) { return i - 1 }
-      if first_unreadable(segments[i..i + 1], group, lookalikes) is not none { return i }
+      if group[0].gap.any(c => is_stray(c, segments[i])) { return i }
+      if not can_read(segments[i], group, lookalikes) { return i }
     }
   }
 

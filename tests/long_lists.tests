@@ -24,3 +24,11 @@ test "a listed ZIP code is issued and corrected, and any other is unreadable" {
     and reading.corrections().size == 5
   expect format.check("01001-24-0000-27") is :unreadable(found) and found.segment == "zip"
 }
+
+test "a code with more ways to be corrected than an Int can count still finds its spellings" {
+  spellings = List.filled_by(100, i => i.zero_pad(2).repeat(20))
+  format = Format([Segment.one_of("key", spellings.map(each => each[..]))], ["?0123456789"])
+  expect format.check("?".repeat(39) + "7") is :ambiguous(found)
+    and found.readings.map(reading => reading.spelling)
+      == spellings.filter(each => each.ends_with("7"))
+}

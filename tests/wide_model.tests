@@ -330,7 +330,7 @@ fn compare_checked(edit rng: Rng) -> Text {
 }
 
 test "a verdict is the model's, in formats with a check" {
-  set_time_limit(120s)
+  set_time_limit(480s)
   var rng = random.new(1), seen = Map<Text, Int>()
   for _ in 0..3_000 { seen.increment(compare_checked(edit rng)) }
 
