@@ -48,7 +48,9 @@ demo/main.stet is a longer program, which meets each verdict of a format with no
 | `Segment.number("serial", 1, max_width: 6, pad_to: 4)` | One to six digits, spelled with at least four. Add `alphabet: "0123456789ABCDEF"` for another base. | `:number(42)` |
 | `Segment.check("check", :mod_97)` | Check characters, which come last. They cover all the other segments, or those that you name, as in `covers: ["year", "serial"]`. | Never |
 
-A format's `separator` goes between the segments of the standard spelling, and `segment.preceded_by("/")` changes it for one. Typed codes may leave it out, or use a space, a dash, `/`, `.` or `_`. A typed separator always ends a segment. Give the format one if more than one segment varies in width, or two codes such as `1-23` and `12-3` may get the same standard spelling.
+A format's `separator` goes between the segments of the standard spelling, and `segment.preceded_by("/")` changes it for one. Typed codes may leave it out, or use a space, a dash, `/`, `.` or `_`. **But a character that any segment could hold, even as a lookalike, is no separator anywhere in the code.** With `NEW YORK` listed beside `OSLO`, `OSLO 24 0042` is unreadable. With a site, a year, a serial of one to four digits and the lookalikes `1/`, `LON/24/42` is accepted as `LON-12-4142`.
+
+A typed separator always ends a segment. Give the format one if more than one segment varies in width, or two codes such as `1-23` and `12-3` may get the same standard spelling.
 
 A letter or digit of a separator, in any script, is only dropped in that separator's own place, just before its segment. There it may be left out, repeated or in the other case. So with a year that's preceded by `INV-`, `inv 24 1042` and `24-1042` are accepted as `INV-24-1042`, but `INV-24-I042` is unreadable.
 

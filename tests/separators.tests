@@ -1,6 +1,6 @@
 // Where a separator's characters are dropped, and where they aren't.
 
-import refcode { Format, Record, Segment, Value }
+import refcode { Format, Record, Segment }
 
 fn summary(format: Format, typed: Str) -> Text {
   match format.check(typed) {
@@ -83,4 +83,22 @@ test "a letter that's typed on the end of a group is that group's fault" {
   expect summary(format, "INV-24I-1042-7") == "can't read year"
   expect summary(format, each("INV-24-104N-7", "INV-24-I042-7", "INV-24-1042N 7"))
     == "can't read serial"
+}
+
+test "a character that any segment could hold is no separator anywhere in the code" {
+  towns = Format(
+    [Segment.one_of("site", ["NEW YORK", "OSLO"]), Segment.year("year"), serial()],
+    separator: "-",
+  )
+
+  for code in ["NEW YORK-24-0042", "OSLO-24-0042"] { expect summary(towns, code) == code }
+  expect towns.check("OSLO 24 0042") is :unreadable(_)
+}
+
+test "nor is a lookalike of one" {
+  site = Segment.lookup("site", [("LON", "London"), ("OSL", "Oslo")])
+  format = Format([site, Segment.year("year"), serial()], ["1/"], "-")
+  expect format.check("LON/24/42") is :accepted(reading)
+    and reading.spelling == "LON-12-4142"
+    and reading.corrections().size == 2
 }
