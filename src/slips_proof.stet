@@ -99,3 +99,15 @@ pub proof fn fewer_slips_weigh_less(slips: [Slip], others: [Slip]) {
     fewer_slips_weigh_less(slips[..slips.size - 1], others[..others.size - 1])
   }
 }
+
+proof fn only_the_members_matter(
+  typed: Char,
+  meant: Char,
+  legal: [Char],
+  same: [Char],
+  lookalikes: Lookalikes,
+) {
+  require every c: Char { legal.has(c) == same.has(c) }
+
+  claim lookalikes.may_mean(typed, meant, legal) == lookalikes.may_mean(typed, meant, same)
+}
