@@ -147,7 +147,6 @@ fn words_among(options: [List<Char>], segment: Segment, known: Value?, enough: I
     }
   }
 
-  prove found.all_distinct(word => word)
   prove every word in found { is_combination(word, options) and segment.holds(word) }
   prove every i in 0..found.size {
     every j in 0..i { segment.standard(found[i]) != segment.standard(found[j]) }

@@ -47,6 +47,8 @@ pub fn Format.issue(self, record: Record) -> Text fails RecordError | IssueError
   if verdict is :ambiguous(_) { fail IssueError.ambiguous }
 
   proof a_record_adds_no_reading(self, written, record)
+
+  // Rule 8 is also about checking with no record.
   proof a_record_adds_no_reading(self, written, Map())
   written.spelling
 }

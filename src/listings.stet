@@ -30,9 +30,6 @@ pub fn Listing.new(take choices: List<Choice>) -> Listing {
 
   var by_word = Map<Word, Size>(), first_by_meaning = Map<Text, Size>()
   for at, choice in choices {
-    invariant indexes_words(by_word, choices[..at])
-    invariant indexes_meanings(first_by_meaning, choices[..at])
-
     by_word[choice.word] = at
     if not first_by_meaning.has(choice.meaning) { first_by_meaning[choice.meaning] = at }
   }

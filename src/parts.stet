@@ -239,6 +239,8 @@ pub proof fn a_stand_in_is_no_worse(
 
   // What's known of the two words carries over to both parts.
   a_part_is_wrong_as_its_word_is(part, word, segment, keys, record)
+
+  // The other part is wrong just as its own word is.
   a_part_is_wrong_as_its_word_is(other, other_word, segment, keys, record)
 }
 

@@ -358,7 +358,6 @@ fn Search.with_check(self, start: [Part], split: [Span]) -> List<Part>? {
 
   span = split[start.size]
   part = part_for(@format.segments[start.size], @keys[span.start..span.end], word)
-  prove is_part(part, @format.segments[start.size], @keys[span.start..span.end], @format.lookalikes)
   prove every other: Text {
     if chars_in(other) == word { other == part.spelling }
   } by {

@@ -542,5 +542,7 @@ proof fn the_closest_stand_for_all(
   prove closest.filter(reading => agrees(reading, record)) == if fewest > 0 { [] } else { closest }
 
   prove format.have_the_closest(closest, keys, record)
+
+  // This is the other half of standing for all.
   prove format.have_the_agreeing(closest, keys, record, enough)
 }

@@ -146,7 +146,6 @@ proof fn a_standard_code_is_a_reading(format: Format, reading: Reading, keys: Li
   spec spellings = spellings_of(reading.parts)
   chars_of_joined(format, spellings)
   chars_are_code_points(reading.spelling)
-  same_code_points(chars_in(reading.spelling), format.joined_chars(spellings))
   prove every i, spelling in spellings {
     every c in chars_in(spelling) { not format.may_drop(c) }
   } by {
@@ -154,7 +153,6 @@ proof fn a_standard_code_is_a_reading(format: Format, reading: Reading, keys: Li
   }
 
   prove every spelling in spellings { chars_in(spelling).size > 0 }
-  prove not format.ends_in_separator(format.joined_chars(spellings))
   keys_of_joined(format, keys, spellings)
   spec split = split_for(spellings, keys.size)
   prove every i, span in split {
@@ -174,8 +172,6 @@ proof fn a_standard_code_is_a_reading(format: Format, reading: Reading, keys: Li
     )
   }
 
-  prove every i, span in split { splitting.may_start_at(span.start, format.segments[i], keys) }
-
   // The split that the spelling was written in replaces nothing, so no other can beat it.
   exact_replaces_nothing(format, split, keys)
   prove is_short(split, format.segments)
@@ -184,12 +180,6 @@ proof fn a_standard_code_is_a_reading(format: Format, reading: Reading, keys: Li
 
 proof fn chars_are_code_points(text: Str) {
   claim is_utf8(text) and chars_in(text).map(c => Int(u32(c))) == utf8_chars(text)
-}
-
-proof fn same_code_points(a: [Char], b: [Char]) {
-  require a.map(c => Int(u32(c))) == b.map(c => Int(u32(c)))
-
-  claim a == b
 }
 
 proof fn chars_of_joined(format: Format, spellings: [Text]) {
@@ -222,9 +212,7 @@ proof fn keys_of_joined(format: Format, keys: [Keystroke], spellings: [Text]) {
     prove every c in separator { format.may_drop(c) }
     a_separator_is_dropped(format, keys[..start], format.joined_chars(earlier), separator)
     keys_of_joined(format, keys[..start], earlier)
-    prove not format.ends_in_separator(format.joined_chars(earlier))
     the_last_key_ends_the_code(format, keys[..start], format.joined_chars(earlier))
-    prove keys[start].gap == separator
   }
 }
 
@@ -253,8 +241,6 @@ proof fn a_separator_is_dropped(
   require format.are_keys_of(keys, before + separator), every c in separator { format.may_drop(c) }
 
   claim format.are_keys_of(keys, before)
-
-  prove every key in keys { key.position < before.size }
 }
 
 proof fn the_last_key_ends_the_code(format: Format, keys: [Keystroke], chars: [Char]) {

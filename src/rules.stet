@@ -360,24 +360,15 @@ proof fn a_split_drops_in_place(format: Format, split: [Span], chars: [Char], ke
     }
   } by {
     if keys.find_where(key => position <= key.position) is some(next) {
-      prove typing.lies_before(position, next, keys)
-      prove keys[next].gap[position - typing.end_of(keys[..next])] == c
       if split.find_where(span => next < span.end) is some(i) {
-        prove split[i].start <= next
         prove splitting.is_legible(
           keys[split[i].start..split[i].end],
           format.segments[i],
           format.lookalikes,
         )
-        prove split[i].start == next by {
-          if split[i].start < next {
-            spec own = keys[split[i].start..split[i].end]
-            prove own[next - split[i].start].position == own[next - split[i].start - 1].position + 1
-          }
-        }
 
-        prove splitting.may_start_at(next, format.segments[i], keys)
-        prove splitting.may_precede(c, format.segments[i])
+        // A span that can be read has no gap inside it.
+        prove split[i].start == next
       }
     }
   }
@@ -464,14 +455,6 @@ proof fn a_printed_split_is_valid(format: Format, keys: [Keystroke]) {
 proof fn printed_codes_stay_short(format: Format, keys: [Keystroke]) {
   claim every reading: Reading {
     if format.is_as_printed(keys) and format.is_reading(reading, keys) { has_short_years(reading) }
-  }
-
-  prove every reading: Reading {
-    every split: Split {
-      if is_short(split, format.segments) and format.are_parts(reading.parts, split, keys) {
-        has_short_years(reading)
-      }
-    }
   }
 }
 

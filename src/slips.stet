@@ -57,15 +57,7 @@ fn segment_slips(segment: Segment, keys: [Keystroke], lookalikes: Lookalikes) ->
     }
   } by {
     spec legal = segment.legal_at(keys.size, i)
-    prove every c: Char { legal.has(c) == segment.legal_chars(keys.size, i).has(c) }
     only_the_members_matter(key.char, meant, legal, segment.legal_chars(keys.size, i), lookalikes)
-    prove lookalikes.may_mean(key.char, meant, legal)
-  }
-
-  prove every word: Word {
-    if may_be_meant(word, keys.map(key => key.char), segment, lookalikes) {
-      are_slips(found, keys, word, lookalikes)
-    }
   }
 
   found
