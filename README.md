@@ -54,7 +54,7 @@ A typed separator always ends a segment. Give the format one if more than one se
 
 A letter or digit of a separator, in any script, is only dropped in that separator's own place, just before its segment. There it may be left out, repeated or in the other case. So with a year that's preceded by `INV-`, `inv 24 1042` and `24-1042` are accepted as `INV-24-1042`, but `INV-24-I042` is unreadable.
 
-Each of the `lookalikes` is a group of characters that may be confused. The wrong case is always corrected. A description that makes no sense fails with a `FormatError`.
+Each of the `lookalikes` is a group of characters that may be confused. The wrong case is corrected too, wherever the typed one isn't legal. A description that makes no sense fails with a `FormatError`.
 
 A character that's legal in its position is never replaced, and in a list of spellings it's legal if any spelling of that length has it there. So beware that with `LON` and `S01` listed, `L0N` is unreadable, even if you declared `0O`.
 
