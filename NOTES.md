@@ -1,10 +1,7 @@
 # Notes
 
-## Open questions
-None.
-
 ## Rules that must always hold
-1. A character that is legal in its position is never replaced. A code that's correct as typed is never read as another, whatever the record says, though that doesn't shut out a year in full unless the code is typed as printed.
+1. A character that is legal in its position is never replaced. A code that's correct as typed is never read as another, whatever the record says, except as rule 10 allows.
 2. Any other character only becomes its other case or a lookalike that I declared for either case, and only one that is legal there.
 3. A shortened year agrees with every full year that it could stand for, and with no other.
 4. A code is never accepted if a fact in it disagrees with my record, and I'm told which segment does.
@@ -13,10 +10,8 @@ None.
 7. A code is never accepted unless its check is right.
 8. Every issued code is accepted just as it's spelled, with its own record or with none.
 9. Under Luhn or mod 37, changing any one covered character always changes the check.
-10. A year that's typed in full gets the same standard spelling as when it's typed short, except where rule 12 applies.
-11. Typing a year in full never changes which check is right, except where rule 12 applies.
-12. A code gets no year in full exactly when it's typed as printed, whether or not its check is right. That means that some split with short years has every segment typed exactly in its standard spelling, and some separator typed wherever the standard spelling has one between two segments. Otherwise a year in full competes like any other reading.
-13. A typed letter or digit is never dropped, except as a year's century, a number's leading zero, or a separator's own in its own place, which is just before the segment that it precedes.
+10. A code gets no year in full exactly when it's typed as printed, whether or not its check is right. That means that some split with short years has every segment typed exactly in its standard spelling, and some separator typed wherever the standard spelling has one between two segments. In any other code, even one that's correct as typed, a year in full competes like any other reading. It then has the same standard spelling, and the same check is right, as when it's typed short.
+11. A typed letter or digit is never dropped, except as a year's century, a number's leading zero, or a separator's own in its own place, which is just before the segment that it precedes.
 
 ## Other rules
 - In a reading, each typed character has one of three ranks, closest first: it's kept as typed; it becomes its other case, or a lookalike declared for it exactly as typed; it becomes a lookalike that's only declared for its other case.

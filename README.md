@@ -137,18 +137,18 @@ Of `check`:
 - **Checks (7).** Every reading that a verdict accepts or lists has exactly the check that its scheme defines for the covered spellings. A code is mistyped exactly when it has readings and none passes, which takes a check segment.
 - **Corrections (1, 2).** In every reading that a verdict lists, a character is only replaced if it's illegal in its position. It becomes a legal one that is its other case, or a declared lookalike of either case. Each replacement is listed.
 - **Correct codes (1).** A code that's correct as typed is never unreadable, and no reading of it replaces anything, whatever the record says.
-- **Typed as printed (12).** No reading of a code that's typed as printed has a year in full, whatever its check. In any other code, a split with a year in full counts just as others do.
+- **Typed as printed (10).** No reading of a code that's typed as printed has a year in full, whatever its check. In any other code, a split with a year in full counts just as others do.
 - **Closest splits (5).** Splits are compared by the three ranks under [Segments](#segments), whatever the record says. A split is only beaten by one that's at least as close at every character, and closer at one. So a reading that only needs changes of case, or lookalikes declared for the characters as typed, only loses to a split that keeps every character that it keeps, and more.
 - **Years (3).** A year of one, two or three digits agrees with every year from 0 on that ends in them, and with no other. One of four digits agrees only with itself. `between` lists just those years in its range. Text and numbers agree only if they're equal.
 - **Years in full (4).** A `full_year` is from 1900 to 2099, and belongs to a year of two digits. It's only accepted if the record has that very year, or none.
-- **Short or in full (10, 11).** Once four digits are read as a year in full, they have the same standard spelling and fact as their last two, and the same check is right. That's the only part of these rules that's proved. The whole code may get another verdict than it does with its short year, since it may be split in another way.
+- **Short or in full (10).** Once four digits are read as a year in full, they have the same standard spelling and fact as their last two, and the same check is right. That's the only part of this comparison that's proved. The whole code may get another verdict than it does with its short year, since it may be split in another way.
 - **Facts (4).** A reading has a part for each segment, in its standard spelling, with the fact that this spelling says. None of an accepted reading's facts disagrees with the record. `fact(name)` and `corrections()` give what the parts hold.
 - **Blame (4).** A disagreement names a segment exactly if it's wrong in one of the closest readings that pass, listed or not. The listed ones are among the closest, and come with their conflicts. A mistyped code names a segment exactly if it's wrong in one of the closest of all its readings.
 - **Ambiguity (5).** Of the readings that count and pass, a code is accepted exactly when one agrees with the record, and is ambiguous exactly when several do. Readings that spell every segment alike are one. An ambiguity lists at least two that agree, and all of them unless there are more than `max_listed`, when it says `has_more`.
 - **Unreadable codes.** A code is unreadable exactly when no split can be read.
 - **Reading back (6).** Take a standard spelling whose check, if any, is right, and a record that its facts agree with. It's accepted with those facts, or else it's ambiguous, and they're listed unless it says `has_more`.
 - **Separators.** A character is dropped exactly if it's a space, a dash, `/`, `.`, `_` or in one of the format's separators in either case, and can't be read as a character of any segment. But a letter or digit after the last segment never is.
-- **Letters and digits (13).** In every reading that a verdict lists, each typed letter or digit is read into a part, or is dropped just before a segment whose own separator has it. A part's standard spelling has all that's read into it, but for a year's century or a number's leading zeros.
+- **Letters and digits (11).** In every reading that a verdict lists, each typed letter or digit is read into a part, or is dropped just before a segment whose own separator has it. A part's standard spelling has all that's read into it, but for a year's century or a number's leading zeros.
 - **Records.** `check` fails exactly when the record has an unknown name, a value of the wrong kind, or a value for the check.
 
 Of `issue` and the schemes:

@@ -148,12 +148,12 @@ pub fn Format.check(self, typed: Str, record: Record = Map(), max_listed: ListLi
     result is not :unreadable(_) and every reading in offered_by(result) { is_uncorrected(reading) }
   }
 
-  // A code that's typed as printed gets no year in full, whatever its check (rule 12).
+  // A code that's typed as printed gets no year in full, whatever its check (rule 10).
   claim if succeeds and @is_as_printed(@keystrokes(typed)) {
     every reading in offered_by(result) { has_short_years(reading) }
   }
 
-  // No letter or digit is lost between what was typed and what's offered (rule 13).
+  // No letter or digit is lost between what was typed and what's offered (rule 11).
   claim if succeeds {
     every reading in offered_by(result) {
       @accounts_for(reading, typed.char_list(), @keystrokes(typed))

@@ -18,7 +18,7 @@ pub proof fn a_century_changes_no_spelling(
   claim segment.says(century + short, fact) == segment.says(short, fact)
 }
 
-// Two codes that differ only in which years are in full pass or fail together (rule 11).
+// Two codes that differ only in which years are in full pass or fail together (rule 10).
 pub proof fn a_century_changes_no_check(format: Format, parts: [Part], others: [Part]) {
   require parts.size == format.segments.size, others.size == parts.size
   require every i, segment in format.segments { differ_in_century(parts[i], others[i], segment) }

@@ -37,7 +37,7 @@ proof fn a_word_is_its_spelling_resized(word: [Char], segment: Segment) {
   }
 }
 
-// A standard spelling has all of a word but a year's century or a number's leading zeros (rule 13).
+// A standard spelling has all of a word but a year's century or a number's leading zeros (rule 11).
 pub proof fn a_spelling_drops_nothing_else(segment: Segment, word: [Char]) {
   require segment.holds(word)
 
