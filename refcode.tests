@@ -1,3 +1,5 @@
+import ./tests/common { dept_ab, dept_and_serial, record_of, summary }
+
 fn assets() -> Format {
   layout = [
     Segment.lookup("site", [("LON", "London"), ("OSL", "Oslo"), ("ÅS", "Ås")]),
@@ -7,16 +9,6 @@ fn assets() -> Format {
   ]
 
   Format(layout, lookalikes: ["0O", "1Il", "2Z", "5S", "8B"], separator: "-")
-}
-
-fn summary(format: Format, typed: Str, known: [(Text, Value)] = []) -> Text {
-  match format.check(typed, Map.of_pairs(known)) {
-    :accepted(reading) => reading.spelling
-    :ambiguous(found) => found.readings.map(reading => reading.spelling).join(" or ")
-    :disagrees(found) => "wrong {found.segments.join(", ")}"
-    :mistyped(_) => panic("the format has no check")
-    :unreadable(found) => "can't read {found.segment}"
-  }
 }
 
 test "sloppy typing comes back in the standard spelling" {
@@ -37,45 +29,38 @@ test "a reading gives its facts, and where it was corrected" {
 }
 
 test "the record's year may be of any century" {
-  expect summary(assets(), "OSL24B7", [("year", :year(each(1924, 2024, 9924)))]) == "OSL-24-B-0007"
+  expect summary(assets(), "OSL24B7", record_of([("year", :year(each(1924, 2024, 9924)))]))
+    == "OSL-24-B-0007"
 }
 
 test "each segment that disagrees is named" {
-  expect summary(assets(), "OSL24B7", [("site", :text("Oslo")), ("year", :year(2025))])
+  expect summary(assets(), "OSL24B7", record_of([("site", :text("Oslo")), ("year", :year(2025))]))
     == "wrong year"
-  expect summary(assets(), "OSL24B7", [("serial", :number(8)), ("site", :text("Paris"))])
+  expect summary(assets(), "OSL24B7", record_of([("serial", :number(8)), ("site", :text("Paris"))]))
     == "wrong site, serial"
 }
 
 test "two splits are ambiguous, unless the record or a separator rules one out" {
   both = "OSL-24-A-0123 or OSL-24-A1-0023"
   expect summary(assets(), "OSL24A123") == both
-  expect summary(assets(), "OSL24A123", [("year", :year(2024))]) == both
-  expect summary(assets(), "OSL24A123", [("category", :text("A1"))]) == "OSL-24-A1-0023"
+  expect summary(assets(), "OSL24A123", record_of([("year", :year(2024))])) == both
+  expect summary(assets(), "OSL24A123", record_of([("category", :text("A1"))])) == "OSL-24-A1-0023"
   expect summary(assets(), "OSL24A 123") == "OSL-24-A-0123"
 }
 
 test "another record's correct code is never corrected into this one's" {
   format = Format([Segment.text("site", letters, 2, 3), Segment.number("serial", 2, 3)], ["5S"])
-  expect summary(format, "ABS12", [("site", :text("AB"))]) == "wrong site"
+  expect summary(format, "ABS12", record_of([("site", :text("AB"))])) == "wrong site"
 
   mixed = Format([Segment.text("batch", letters + digits, 2)], ["0O"])
-  expect summary(mixed, "A0", [("batch", :text("AO"))]) == "wrong batch"
+  expect summary(mixed, "A0", record_of([("batch", :text("AO"))])) == "wrong batch"
 }
 
 test "nor is its case changed to make this one's" {
   format = Format([Segment.text("site", "AB", 1, 2), Segment.text("room", "ab", 1, 2)], [], "-")
   expect summary(format, "ABa") == "AB-a"
-  expect summary(format, "ABa", [("site", :text("A"))]) == "wrong site"
-  expect summary(format, "A Ba", [("site", :text("A"))]) == "A-ba"
-}
-
-fn dept_and_serial(lookalikes: [Str]) -> Format {
-  Format([Segment.text("dept", letters, 2, 3), Segment.number("serial", 2, 3)], lookalikes, "-")
-}
-
-fn dept_ab(serial: Int) -> List<(Text, Value)> {
-  [("dept", :text("AB")), ("serial", :number(serial))]
+  expect summary(format, "ABa", record_of([("site", :text("A"))])) == "wrong site"
+  expect summary(format, "A Ba", record_of([("site", :text("A"))])) == "A-ba"
 }
 
 test "a declared lookalike is as close as a change of case" {
@@ -85,10 +70,10 @@ test "a declared lookalike is as close as a change of case" {
 
 test "the record chooses between a declared lookalike and a change of case" {
   format = dept_and_serial(["1l", "5S"])
-  expect format.check("ABl12", Map.of_pairs(dept_ab(112))) is :accepted(reading)
+  expect format.check("ABl12", dept_ab(112)) is :accepted(reading)
     and reading.spelling == "AB-112"
     and reading.corrections() == [Correction { position: 2, typed: 'l', meant: '1' }]
-  expect summary(format, "ABl12", [("dept", :text("ABL"))]) == "ABL-12"
+  expect summary(format, "ABl12", record_of([("dept", :text("ABL"))])) == "ABL-12"
 
   rest = each(0..100)
   expect summary(dept_and_serial(["1Il"]), "ABl{rest.zero_pad(2)}", dept_ab(100 + rest))
@@ -111,7 +96,7 @@ test "a listed spelling in the wrong case doesn't beat a declared lookalike" {
   layout = [Segment.one_of("category", ["A", "AL"]), Segment.number("serial", 2, 3)]
   format = Format(layout, ["1l"], "-")
   expect summary(format, "Al23") == "A-123 or AL-23"
-  expect summary(format, "Al23", [("category", :text("A"))]) == "A-123"
+  expect summary(format, "Al23", record_of([("category", :text("A"))])) == "A-123"
 }
 
 test "two splits are ambiguous if each keeps a character that the other replaces" {
@@ -132,7 +117,7 @@ test "the wrong case is corrected, even where changing it back gives another let
 test "a letter that's the other case of two isn't taken for one of them on a guess" {
   format = Format([Segment.text("site", letters + "İ", 3)])
   expect summary(format, "ist") == "IST or İST"
-  expect summary(format, "ist", [("site", :text("İST"))]) == "İST"
+  expect summary(format, "ist", record_of([("site", :text("İST"))])) == "İST"
 }
 
 test "a separator may be typed in the wrong case" {
@@ -144,13 +129,13 @@ test "a spelling that the code can't be doesn't hide an ambiguity" {
   layout = [Segment.one_of("category", ["A", "AI", "XL"]), Segment.number("serial", 2, 3)]
   format = Format(layout, ["1Il"], "-")
   expect summary(format, "Al23") == "A-123 or AI-23"
-  expect summary(format, "Al23", [("category", :text("A"))]) == "A-123"
+  expect summary(format, "Al23", record_of([("category", :text("A"))])) == "A-123"
 }
 
 test "nor does it hide one between a lookalike and another segment's change of case" {
   layout = [Segment.one_of("category", ["A", "AI", "XL"]), Segment.text("shelf", "LM", 1, 2)]
   format = Format(layout, ["1Il"], "-")
-  expect summary(format, "AlM", [("category", :text("AI"))]) == "AI-M"
+  expect summary(format, "AlM", record_of([("category", :text("AI"))])) == "AI-M"
   expect summary(format, "AlM") == "A-LM or AI-M"
 }
 
@@ -205,9 +190,10 @@ test "the widest numbers are read in full" {
     each((digits, 18, 999_999_999_999_999_999), ("01", 63, Int.max_value()))
   format = Format([Segment.number("serial", 1, width, alphabet: alphabet)])
   typed = alphabet.last_bytes(1).repeat(width)
-  expect summary(format, typed, [("serial", :number(largest))]) == typed
-  expect summary(format, typed, [("serial", :number(each(largest - 1, Int.min_value())))])
-    == "wrong serial"
+  expect summary(format, typed, record_of([("serial", :number(largest))])) == typed
+
+  other = each(largest - 1, Int.min_value())
+  expect summary(format, typed, record_of([("serial", :number(other))])) == "wrong serial"
   expect summary(format, typed + "0") == "can't read serial"
 }
 
@@ -215,8 +201,8 @@ test "a code with 3^40 readings still gets its exact verdict" {
   format = Format([Segment.text("key", letters + digits, 40)], ["1Il"])
   typed = "l".repeat(40)
   expect format.check(typed) is :ambiguous(found) and found.has_more and found.readings.size == 20
-  expect summary(format, typed, [("key", :text("1L".repeat(20)))]) == "1L".repeat(20)
-  expect summary(format, typed, [("key", :text("X".repeat(40)))]) == "wrong key"
+  expect summary(format, typed, record_of([("key", :text("1L".repeat(20)))])) == "1L".repeat(20)
+  expect summary(format, typed, record_of([("key", :text("X".repeat(40)))])) == "wrong key"
 }
 
 test "a code with thousands of splits still gets its exact verdict" {
@@ -225,8 +211,8 @@ test "a code with thousands of splits still gets its exact verdict" {
   expect format.check(typed) is :ambiguous(found) and found.has_more
 
   known = List.filled_by(4, i => ("{i}", Value.number(1111)))
-  expect summary(format, typed, known) == "1111-1111-1111-1111-1-1-1-1"
-  expect summary(format, typed, known + [("7", :number(2))]) == "wrong 7"
+  expect summary(format, typed, record_of(known)) == "1111-1111-1111-1111-1-1-1-1"
+  expect summary(format, typed, record_of(known + [("7", :number(2))])) == "wrong 7"
 }
 
 test "any text gets a verdict, and what's accepted is stable" (before: Text, after: Text) {
@@ -237,10 +223,11 @@ test "any text gets a verdict, and what's accepted is stable" (before: Text, aft
 }
 
 test "a record that can't be checked is refused" {
-  expect summary(assets(), "OSL24B7", [("yaer", :year(2025))]) fails RecordError.unknown_segment(
-    "yaer"
-  )
-  expect summary(assets(), "OSL24B7", [("year", :number(24))]) fails RecordError.wrong_kind("year")
+  misspelled = record_of([("yaer", :year(2025))])
+  expect assets().check("OSL24B7", misspelled) fails RecordError.unknown_segment("yaer")
+
+  numbered = record_of([("year", :number(24))])
+  expect assets().check("OSL24B7", numbered) fails RecordError.wrong_kind("year")
 }
 
 test "a record's error says which name is at fault" {

@@ -3,44 +3,26 @@
 import refcode {
   Format, FormatError, IssueError, Record, RecordError, Scheme, Segment, Value, digits, letters,
 }
+import ./common { dept_ab, dept_and_serial, lookalikes, my_record, padded_serial, summary }
 
-fn register(scheme: Scheme = :mod_97) -> Format {
+// Unlike the usual register, it has two spellings of London and a serial of varying width.
+fn loose_register(scheme: Scheme = :mod_97) -> Format {
   layout = [
     Segment.lookup("site", [("LON", "London"), ("LDN", "London"), ("OSL", "Oslo")]),
     Segment.year("year"),
     Segment.text("category", letters, 1),
-    Segment.number("serial", 1, max_width: 4, pad_to: 4),
+    padded_serial(),
     Segment.check("check", scheme),
   ]
 
-  Format(layout, lookalikes: ["0O", "1I", "2Z", "5S"], separator: "-")
-}
-
-fn my_record(changes: [(Text, Value)] = []) -> Record {
-  var record: Record = Map()
-  record["site"] = :text("London")
-  record["year"] = :year(2024)
-  record["category"] = :text("S")
-  record["serial"] = :number(42)
-  for (name, value) in changes { record[name] = value }
-
-  record
-}
-
-fn summary(format: Format, typed: Str, record: Record = Map()) -> Text {
-  match format.check(typed, record) {
-    :accepted(reading) => reading.spelling
-    :ambiguous(found) => found.readings.map(reading => reading.spelling).join(" or ")
-    :disagrees(found) => "wrong {found.segments.join(", ")}"
-    :mistyped(found) => "mistyped {found.segments.join(", ")}".trim()
-    :unreadable(found) => "can't read {found.segment}"
-  }
+  Format(layout, lookalikes, "-")
 }
 
 test "a code is issued with its check" {
-  expect register().issue(my_record([("year", :year(each(2024, 1924)))])) == "LON-24-S-0042-40"
-  expect register().issue(my_record([("serial", :number(87))])) == "LON-24-S-0087-02"
-  expect register(:mod_37).issue(my_record()) == "LON-24-S-0042-0"
+  expect loose_register().issue(my_record([("year", :year(each(2024, 1924)))]))
+    == "LON-24-S-0042-40"
+  expect loose_register().issue(my_record([("serial", :number(87))])) == "LON-24-S-0087-02"
+  expect loose_register(:mod_37).issue(my_record()) == "LON-24-S-0042-0"
 }
 
 test "each scheme gives its published check" {
@@ -64,23 +46,23 @@ test "a value that's missing or has no spelling isn't issued" {
     ("year", Value.year(-1)),
   )
 
-  expect register().issue(my_record([(name, value)])) fails IssueError.no_spelling(named)
+  expect loose_register().issue(my_record([(name, value)])) fails IssueError.no_spelling(named)
     and named == name
 
   var record = my_record([("serial", :number(10000))])
   record.swap_remove("year")
-  expect register().issue(record) fails IssueError.missing_value("year")
+  expect loose_register().issue(record) fails IssueError.missing_value("year")
 }
 
 test "a record may not give the check a value" {
   record = my_record([("check", each(Value.text("40"), Value.number(40)))])
-  expect register().issue(record) fails RecordError.check_segment("check")
-  expect register().check("LON-24-S-0042-40", record) fails RecordError.check_segment("check")
+  expect loose_register().issue(record) fails RecordError.check_segment("check")
+  expect loose_register().check("LON-24-S-0042-40", record) fails RecordError.check_segment("check")
   expect "{RecordError.check_segment("sum")}"
     == `the record has a value for "sum", which is the check segment`
 }
 
-fn invoices(check: Segment) -> Format {
+fn prefixed_invoices(check: Segment) -> Format {
   layout = [Segment.one_of("prefix", ["INV"]), Segment.year("year"), Segment.number("serial", 5)]
   Format(layout + [check], separator: "-")
 }
@@ -88,11 +70,12 @@ fn invoices(check: Segment) -> Format {
 test "a check covers the segments that it names, once each and in the format's order" {
   names: List<Str> = each(["serial", "year"], ["year", "serial", "year"])
   record: Record = Map.of_pairs([("year", :year(2007)), ("serial", :number(42))])
-  expect invoices(Segment.check("check", :luhn, covers: names)).issue(record) == "INV-07-00042-5"
+  expect prefixed_invoices(Segment.check("check", :luhn, covers: names)).issue(record)
+    == "INV-07-00042-5"
 }
 
 test "a check may only cover what its scheme can count" {
-  expect invoices(Segment.check("check", :luhn)) fails FormatError {
+  expect prefixed_invoices(Segment.check("check", :luhn)) fails FormatError {
     segment: "prefix",
     flaw: :not_coverable,
   }
@@ -126,48 +109,38 @@ test "a check has to be last, and to cover some earlier segments" {
 
 test "a check is split and corrected like any text" {
   typed = each("l0n z4 5 42 4o", "LON24S4240")
-  expect summary(register(), typed, each(my_record(), Map())) == "LON-24-S-0042-40"
-  expect summary(register(), typed, Map.of_pairs([("site", :text("Oslo"))])) == "wrong site"
-  expect summary(register(), "LON-24-S-0042-X") == "can't read check"
-  expect summary(register(:mod_37), "LON-24-S-0042-O") == "mistyped"
-  expect register().check("LON24S424o") is :accepted(reading)
+  expect summary(loose_register(), typed, each(my_record(), Map())) == "LON-24-S-0042-40"
+  expect summary(loose_register(), typed, Map.of_pairs([("site", :text("Oslo"))])) == "wrong site"
+  expect summary(loose_register(), "LON-24-S-0042-X") == "can't read check"
+  expect summary(loose_register(:mod_37), "LON-24-S-0042-O") == "mistyped"
+  expect loose_register().check("LON24S424o") is :accepted(reading)
     and reading.fact("check") == :text("40")
     and reading.corrections() == [refcode.Correction { position: 9, typed: 'o', meant: '0' }]
 }
 
 test "a mistyped code names the segments that disagree with the record" {
   typed = each("LON-24-S-0043-40", "LON-24-S-0024-40")
-  expect summary(register(), typed) == "mistyped"
-  expect summary(register(), typed, my_record()) == "mistyped serial"
-  expect summary(register(), each("LON-24-S-0042-11", "LDN-24-S-0042-40"), my_record())
+  expect summary(loose_register(), typed) == "mistyped"
+  expect summary(loose_register(), typed, my_record()) == "mistyped serial"
+  expect summary(loose_register(), each("LON-24-S-0042-11", "LDN-24-S-0042-40"), my_record())
     == "mistyped"
 }
 
 test "a check with the right remainder isn't enough" {
-  expect summary(register(), "LON-24-S-0087-99") == "mistyped"
-}
-
-fn dept_and_serial() -> Format {
-  layout = [
-    Segment.text("dept", letters, 2, 3),
-    Segment.number("serial", 2, 3),
-    Segment.check("check", :mod_97),
-  ]
-
-  Format(layout, ["1l", "5S"], "-")
+  expect summary(loose_register(), "LON-24-S-0087-99") == "mistyped"
 }
 
 test "a check settles an ambiguity, whatever the record says" {
-  expect summary(dept_and_serial(), "ABl1249") == "AB-112-49"
-  expect summary(dept_and_serial(), "ABl1227") == "ABL-12-27"
-
-  record: Record = Map.of_pairs([("dept", :text("AB")), ("serial", :number(112))])
-  expect summary(dept_and_serial(), "ABl1227", record) == "wrong dept, serial"
+  format = dept_and_serial(["1l", "5S"], [Segment.check("check", :mod_97)])
+  expect summary(format, "ABl1249") == "AB-112-49"
+  expect summary(format, "ABl1227") == "ABL-12-27"
+  expect summary(format, "ABl1227", dept_ab(112)) == "wrong dept, serial"
 }
 
 test "a check has no say in which splits are valid" {
-  expect summary(dept_and_serial(), "AB-S12-13") == "AB-512-13"
-  expect summary(dept_and_serial(), "ABS1213") == "mistyped"
+  format = dept_and_serial(["1l", "5S"], [Segment.check("check", :mod_97)])
+  expect summary(format, "AB-S12-13") == "AB-512-13"
+  expect summary(format, "ABS1213") == "mistyped"
 }
 
 test "two splits may both pass, and then the code is only issued with a separator" {
@@ -211,7 +184,7 @@ test "and misses those that it warns of" {
   expect Scheme.all.all(scheme => check_of(scheme, "042") == check_of(scheme, "42"))
 
   // The check has been left off, and then a number's first digit has become a zero.
-  expect summary(register(), "LON-24-S-4240") == "LON-24-S-0042-40"
+  expect summary(loose_register(), "LON-24-S-4240") == "LON-24-S-0042-40"
   layout = [Segment.number("row", 1, 2), Segment.number("bin", 1, 2), Segment.check("check", :luhn)]
   expect summary(Format(layout, separator: "-"), "1-93-3") == "1-93-3"
   expect summary(Format(layout, separator: "-"), "1-03-3") == "1-3-3"

@@ -1,47 +1,13 @@
 // Years of two digits that are typed with four.
 
-import refcode { CodedYear, Correction, Format, Record, Segment, Value, letters }
-
-const lookalikes: [Str] = ["0O", "1I", "2Z", "5S"]
-
-fn site() -> Segment { Segment.lookup("site", [("LON", "London"), ("OSL", "Oslo")]) }
-
-fn register() -> Format {
-  layout = [
-    site(),
-    Segment.year("year"),
-    Segment.text("category", letters, 1),
-    Segment.number("serial", 4),
-    Segment.check("check", :mod_97),
-  ]
-
-  Format(layout, lookalikes, "-")
-}
-
-fn my_record(year: Int = 2024) -> Record {
-  Map.of_pairs([
-    ("site", :text("London")),
-    ("year", :year(year)),
-    ("category", :text("S")),
-    ("serial", :number(42)),
-  ])
-}
+import refcode { CodedYear, Correction, Format, Record, Segment, Value }
+import ./common { lookalikes, my_record, padded_serial, register, site, summary }
 
 fn season(check: [Segment] = []) -> Format {
   Format([Segment.year("from"), Segment.year("to")][..] + check, ["?0123456789"], "/")
 }
 
 fn years(from: Int, to: Int) -> Record { Map.of_pairs([("from", :year(from)), ("to", :year(to))]) }
-
-fn summary(format: Format, typed: Str, record: Record = Map()) -> Text {
-  match format.check(typed, record) {
-    :accepted(reading) => reading.spelling
-    :ambiguous(found) => found.readings.map(reading => reading.spelling).sorted().join(" or ")
-    :disagrees(found) => "wrong {found.segments.sorted().join(", ")}"
-    :mistyped(found) => "mistyped {found.segments.sorted().join(", ")}".trim()
-    :unreadable(found) => "can't read {found.segment}"
-  }
-}
 
 test "a year in full is accepted in its short spelling, with no corrections" {
   expect register().issue(my_record()) == "LON-24-S-0042-40"
@@ -63,14 +29,16 @@ test "lookalikes are corrected in all four digits" {
 }
 
 test "the record judges a year in full" {
-  expect summary(register(), "LON-1998-S-0042-60", my_record(1998)) == "LON-98-S-0042-60"
+  expect summary(register(), "LON-1998-S-0042-60", my_record([("year", :year(1998))]))
+    == "LON-98-S-0042-60"
   expect summary(register(), "LON-1998-S-0042-60", my_record()) == "wrong year"
 }
 
 test "and its century too" {
   expect summary(register(), "LON-1924-S-0042-40") == "LON-24-S-0042-40"
   expect summary(register(), "LON-1924-S-0042-40", my_record()) == "wrong year"
-  expect summary(register(), "LON-2024-S-0042-40", my_record(each(1924, 12024))) == "wrong year"
+  expect summary(register(), "LON-2024-S-0042-40", my_record([("year", :year(each(1924, 12024)))]))
+    == "wrong year"
   expect summary(register(), "LON-1924-S-0042-41", my_record()) == "mistyped year"
   expect summary(season(), "1999/1900", years(1999, 2000)) == "wrong to"
 }
@@ -102,7 +70,10 @@ test "readings that differ only in their centuries are one" {
   expect summary(format, "??20/??20" + check, years(1920, 2020)) == "20/20" + check
   expect summary(format, "202020" + check, each(years(1920, 2020), years(2020, 1920)))
     == "20/20" + check
-  expect summary(format, "202020" + check, years(1920, 1920)) == "wrong from, to"
+
+  // Each is wrong in another split, and no rule says which of them is named first.
+  expect format.check("202020" + check, years(1920, 1920)) is :disagrees(found)
+    and found.segments.sorted() == ["from", "to"]
 }
 
 test "a year of one, three or four digits has no other width" {
@@ -121,7 +92,7 @@ fn item(year: Int, serial: Int) -> Record {
 
 test "a code that's correct with its short year is never read as another with a year in full" {
   expect summary(year_and_serial(), "20241", each(item(2020, 241), Map())) == "20241"
-  expect summary(year_and_serial(), "20241", item(2024, 1)) == "wrong serial, year"
+  expect summary(year_and_serial(), "20241", item(2024, 1)) == "wrong year, serial"
   expect summary(year_and_serial(), each("2024 1", "2024-1"), item(2024, 1)) == "241"
   expect summary(year_and_serial(), "2024123") == "24123"
 }
@@ -191,7 +162,7 @@ test "a year in full competes with a code that's typed without its separators" {
   expect summary(format, typed, in_london(2020, 240042)) == "LON-20-240042"
 
   expect summary(format, "LON-20-240042") == "LON-20-240042"
-  expect summary(format, "LON-20-240042", in_london(2024, 42)) == "wrong serial, year"
+  expect summary(format, "LON-20-240042", in_london(2024, 42)) == "wrong year, serial"
 }
 
 test "it does so even if both have the right check" {
@@ -207,8 +178,8 @@ test "and where the year comes last" {
 }
 
 test "one wrong digit doesn't get past Luhn as part of a year in full" {
-  serial = Segment.number("serial", 1, 4, pad_to: 4)
-  format = Format([Segment.year("year"), serial, Segment.check("check", :luhn)], lookalikes)
+  format =
+    Format([Segment.year("year"), padded_serial(), Segment.check("check", :luhn)], lookalikes)
   code = format.issue(item(2024, 497))
   expect code == "2404978"
   expect summary(format, "2004978") == "mistyped" and summary(format, " 2004978 ") == "mistyped"

@@ -1,21 +1,10 @@
 // Where a separator's characters are dropped, and where they aren't.
 
 import refcode { Format, Record, Segment }
-
-fn summary(format: Format, typed: Str) -> Text {
-  match format.check(typed) {
-    :accepted(reading) => reading.spelling
-    :ambiguous(found) => found.readings.map(reading => reading.spelling).join(" or ")
-    :disagrees(_) => panic("there's no record")
-    :mistyped(_) => "mistyped"
-    :unreadable(found) => "can't read {found.segment}"
-  }
-}
-
-fn serial() -> Segment { Segment.number("serial", 1, 4, pad_to: 4) }
+import ./common { padded_serial, site, summary }
 
 fn invoices(check: [Segment] = []) -> Format {
-  Format([Segment.year("year").preceded_by("INV-"), serial()][..] + check, separator: "-")
+  Format([Segment.year("year").preceded_by("INV-"), padded_serial()][..] + check, separator: "-")
 }
 
 test "a separator's letter isn't dropped from another place" {
@@ -74,7 +63,7 @@ test "that goes for the letters and digits of any script" {
 }
 
 test "a separator's other characters may be typed between any segments, and at either end" {
-  format = Format([Segment.year("year").preceded_by("No#"), serial()])
+  format = Format([Segment.year("year").preceded_by("No#"), padded_serial()])
   expect summary(format, "#24#42#") == "No#240042"
 }
 
@@ -87,7 +76,7 @@ test "a letter that's typed on the end of a group is that group's fault" {
 
 test "a character that any segment could hold is no separator anywhere in the code" {
   towns = Format(
-    [Segment.one_of("site", ["NEW YORK", "OSLO"]), Segment.year("year"), serial()],
+    [Segment.one_of("site", ["NEW YORK", "OSLO"]), Segment.year("year"), padded_serial()],
     separator: "-",
   )
 
@@ -96,8 +85,7 @@ test "a character that any segment could hold is no separator anywhere in the co
 }
 
 test "nor is a lookalike of one" {
-  site = Segment.lookup("site", [("LON", "London"), ("OSL", "Oslo")])
-  format = Format([site, Segment.year("year"), serial()], ["1/"], "-")
+  format = Format([site(), Segment.year("year"), padded_serial()], ["1/"], "-")
   expect format.check("LON/24/42") is :accepted(reading)
     and reading.spelling == "LON-12-4142"
     and reading.corrections().size == 2
