@@ -111,6 +111,20 @@ test "a code that's typed as printed gets no year in full, even if its check is 
   expect summary(format, "202416") == "202416"
 }
 
+test "a code with an extra separator is still typed as printed, but one in the wrong case isn't" {
+  format = Format([site(), Segment.year("year"), Segment.number("serial", 1, 4)], lookalikes)
+  expect summary(format, "LON-20241") == "LON20241"
+  expect summary(format, "LON-20241", item(2024, 1)) == "wrong year, serial"
+  expect summary(format, "lon20241") == "LON20241 or LON241"
+  expect summary(format, "lon20241", item(2024, 1)) == "LON241"
+}
+
+test "a code is still typed as printed without the separator before its first segment" {
+  layout = [Segment.year("year").preceded_by("#"), Segment.number("serial", 1, 4)]
+  expect summary(Format(layout, lookalikes), "20241") == "#20241"
+  expect summary(Format(layout, lookalikes), "#2024 1") == "#241"
+}
+
 test "every code of 2019 and 2020 is still issued, and accepted as it's spelled" {
   check: List<Segment> = each([], [Segment.check("check", :luhn)])
   format = year_and_serial(check)

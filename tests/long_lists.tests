@@ -1,6 +1,7 @@
 // Answers with a long list of spellings. The programs in bench/ time them.
 
 import refcode { Format, Record, Segment }
+import ./common { lookalikes, record_of, summary }
 
 fn zip_codes() -> Format {
   zips = List.filled_by(42_000, i => (1_000 + 2 * i).zero_pad(5))
@@ -11,7 +12,7 @@ fn zip_codes() -> Format {
     Segment.check("check", :mod_97),
   ]
 
-  Format(layout, ["0O", "1I", "2Z", "5S"], "-")
+  Format(layout, lookalikes, "-")
 }
 
 test "a listed ZIP code is issued and corrected, and any other is unreadable" {
@@ -31,4 +32,17 @@ test "a code with more ways to be corrected than an Int can count still finds it
   expect format.check("?".repeat(39) + "7") is :ambiguous(found)
     and found.readings.map(reading => reading.spelling)
       == spellings.filter(each => each.ends_with("7"))
+}
+
+test "a long list is issued from and read in the order that it's listed" {
+  numbers = List.filled_by(100, i => 99 - i)
+  spellings = numbers.map(number => number.zero_pad(2))
+  entries = List.filled_by(100, i => (spellings[i][..], ["even", "odd"][numbers[i] % 2]))
+  format = Format([Segment.lookup("bay", entries)], ["?17"])
+
+  even = record_of([("bay", :text("even"))])
+  odd = record_of([("bay", :text("odd"))])
+  expect format.issue(even) == "98" and format.issue(odd) == "99"
+  expect summary(format, "?7", each(Map(), odd)) == "77 or 17"
+  expect summary(format, "?7", even) == "wrong bay"
 }

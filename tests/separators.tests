@@ -1,7 +1,7 @@
 // Where a separator's characters are dropped, and where they aren't.
 
 import refcode { Format, Record, Segment }
-import ./common { padded_serial, site, summary }
+import ./common { lookalikes, padded_serial, site, summary }
 
 fn invoices(check: [Segment] = []) -> Format {
   Format([Segment.year("year").preceded_by("INV-"), padded_serial()][..] + check, separator: "-")
@@ -67,11 +67,41 @@ test "a separator's other characters may be typed between any segments, and at e
   expect summary(format, "#24#42#") == "No#240042"
 }
 
+fn numbered(sign: Str) -> Format {
+  Format([Segment.year("year").preceded_by(sign), padded_serial()], lookalikes, "-")
+}
+
+test "a sign such as № goes wherever a dash does, but letters go only in their own place" {
+  expect summary(numbered("№"), "24№42№") == "№24-0042"
+  expect summary(numbered("Nr"), "rn 24 42") == "Nr24-0042"
+  expect summary(numbered("Nr"), each("24Nr42", "24 42 n")) == "can't read serial"
+}
+
 test "a letter that's typed on the end of a group is that group's fault" {
   format = invoices([Segment.check("check", :luhn)])
   expect summary(format, "INV-24I-1042-7") == "can't read year"
   expect summary(format, each("INV-24-104N-7", "INV-24-I042-7", "INV-24-1042N 7"))
     == "can't read serial"
+}
+
+test "of two stray letters the first is blamed, and one that ends the code is the check's fault" {
+  format = invoices([Segment.check("check", :luhn)])
+  expect summary(format, "INV-24I-104N-7") == "can't read year"
+  expect summary(format, "INV-24-1042-7N") == "can't read check"
+}
+
+test "a stray letter is blamed on the segment that it touches, where a group has two" {
+  layout = [
+    Segment.year("year").preceded_by("INV-"),
+    Segment.one_of("category", ["A", "B"]),
+    Segment.number("serial", 4).preceded_by(""),
+    Segment.number("copy", 1),
+  ]
+
+  format = Format(layout, separator: "-")
+  expect summary(format, "INV-24N-A0042-1") == "can't read year"
+  expect summary(format, "INV-24-NA0042-1") == "can't read category"
+  expect summary(format, "INV-24-A0042N-1") == "can't read serial"
 }
 
 test "a character that any segment could hold is no separator anywhere in the code" {
