@@ -19,6 +19,7 @@ import ./segments { FormatError, Segment, Word, chars_in, flawed }
 import ./slips
 import ./splitting { Span, Split, has_full_year, is_readable, is_short, is_valid }
 import ./typing { Keystroke }
+import ./unreadable
 import ./verdicts {
   Disagreement, ListLimit, Unreadable, Verdict, agrees, is_wrong, is_wrong_in, offered_by,
   wrong_count,
@@ -184,7 +185,7 @@ pub fn Format.check(self, typed: Str, record: Record = Map(), max_listed: ListLi
   proof standard_spellings_read_back(self, typed, keys, record)
 
   if splits.is_empty() {
-    index = splitting.unreadable_segment(@segments, keys, @lookalikes)
+    index = unreadable.segment_at_fault(@segments, keys, @lookalikes)
     return :unreadable(Unreadable { segment: @segments[index].name })
   }
 

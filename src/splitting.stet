@@ -130,63 +130,11 @@ pub proof fn single_slips_tie(
   }
 }
 
-// The index of the segment that's likeliest to be mistyped, in a code that has no splits.
-pub fn unreadable_segment(segments: [Segment], keys: [Keystroke], lookalikes: Lookalikes) -> Int {
-  require valid_splits(segments, keys, lookalikes).is_empty()
-
-  // Reading from the left would let a group that's too long spill over, and blame a later one.
-  groups = typing.groups(keys)
-  if groups.size == segments.size {
-    for i, group in groups {
-      if i > 0 and has_overrun(group[0].gap, segments[i]) { return i - 1 }
-      if group[0].gap.any(c => is_stray(c, segments[i])) { return i }
-      if not can_read(segments[i], group, lookalikes) { return i }
-    }
-  }
-
-  bounds = group_bounds(segments)
-  if groups.size == bounds.size - 1 {
-    var faults = List<Int>()
-    for i, group in groups {
-      own = segments[bounds[i]..bounds[i + 1]]
-      if i > 0 and has_overrun(group[0].gap, own[0]) {
-        faults.push_unique(bounds[i] - 1)
-      } else if first_unreadable(own, group, lookalikes) is some(at) {
-        faults.push(bounds[i] + at)
-      }
-    }
-
-    // With several faults, it's likelier that the separators were typed in other places.
-    if faults is [only] { return only }
-  }
-
-  first_unreadable(segments, keys, lookalikes) else panic("the code has no splits")
-}
-
-// Whether the gap before a segment has a stray on the end of the group before, as in "104N-7".
-fn has_overrun(gap: [Char], segment: Segment) -> Bool {
-  gap is [first, .., last] and is_stray(first, segment) and not is_stray(last, segment)
-}
-
 // Whether it's a letter or digit that mustn't be dropped just before this segment.
-fn is_stray(c: Char, segment: Segment) -> Bool {
+pub fn is_stray(c: Char, segment: Segment) -> Bool {
   claim result == not may_precede(c, segment)
 
   typing.is_letter_or_digit(c) and not segment.has_in_separator(c)
-}
-
-// The index of the segment that starts each group of the standard spelling, and then their end.
-fn group_bounds(segments: [Segment]) -> List<Int> {
-  var bounds = List<Int>()
-  for i, segment in segments {
-    if i == 0 or not segment.separator.is_empty() { bounds.push(i) }
-  }
-
-  bounds + [segments.size]
-}
-
-fn first_unreadable(segments: [Segment], keys: [Keystroke], lookalikes: Lookalikes) -> Int? {
-  readable_spans(segments, keys, lookalikes).find_where(spans => spans.is_empty())
 }
 
 fn can_read(segment: Segment, keys: [Keystroke], lookalikes: Lookalikes) -> Bool {
@@ -216,7 +164,7 @@ fn readable_splits(segments: [Segment], keys: [Keystroke], lookalikes: Lookalike
 }
 
 // For each segment, the spans that it can be read from once those before it have been read.
-fn readable_spans(
+pub fn readable_spans(
   segments: [Segment],
   keys: [Keystroke],
   lookalikes: Lookalikes,
@@ -240,9 +188,10 @@ fn readable_spans(
       }
     }
 
-    first_end = if at == segments.size - 1 { keys.size } else { 0 }
+    is_last = at == segments.size - 1
+    first_end = if is_last { keys.size } else { 0 }
     found = starts.flat_map(start => spans_from(start, first_end, segment, keys, lookalikes))
-    starts = Set.of(found.map(span => span.end)).keys()
+    if not is_last { starts = Set.of(found.map(span => span.end)).keys() }
     prove every split: Split {
       if is_readable(split, segments, keys, lookalikes) { found.has(split[at]) }
     }

@@ -16,10 +16,6 @@ fn splits(layout: [Segment], text: Str) -> List<Text> {
   })
 }
 
-fn blamed(layout: [Segment], text: Str) -> Int {
-  unreadable_segment(layout, keys_of(text), Lookalikes(["0O", "5S"]))
-}
-
 test "alphabets and widths decide where a code is cut" {
   expect splits(site_and_serial(), "ABC12") == ["ABC|12"]
   expect splits(site_and_serial(), "AB123") == ["AB|123"]
@@ -68,9 +64,4 @@ test "splits that replace different characters both stand, even if one replaces 
 test "twenty segments of varying width don't take exponential time to find one split" {
   expect splits(numbers(20, 4), "1".repeat(80)).size == 1
   expect splits(numbers(20, 4), "1".repeat(50) + "X").is_empty()
-}
-
-test "the segment that can't be read is named" {
-  expect blamed(site_and_serial(), each("", "A?12", "A 12", "ABC12 34")) == 0
-  expect blamed(site_and_serial(), each("ABC", "ABC1?", "ABC1234", "ABC 12 3")) == 1
 }
