@@ -13,6 +13,7 @@ import ./schemes { Scheme }
 pub const digits = "0123456789"
 pub const letters = "ABCDEFGHIJKLMNOPQRSTUVWXYZ"
 const decimal: List<Char> = digits.char_list()
+const full_year_width = 4
 
 pub type Word = List<Char>
 
@@ -209,7 +210,14 @@ internal fn Segment.legal_at(self, width: Int, index: Size) -> [Char] {
 internal fn Segment.is_in_full(self, width: Int) -> Bool {
   claim result == @is_full_width(width)
 
-  width == 4 and @kind is :year(2)
+  width == full_year_width and @kind is :year(2)
+}
+
+// The most characters that may be typed for it, which is more than max_width for a year in full.
+internal fn Segment.max_typed_width(self) -> Int {
+  claim @has_width(result) and every width: Int { not @has_width(width) or width <= result }
+
+  if @is_in_full(full_year_width) { full_year_width } else { @max_width }
 }
 
 internal fn Segment.allows_width(self, width: Int) -> Bool {

@@ -132,6 +132,7 @@ pub fn readable_spans(
   layers
 }
 
+// The spans that a segment can be read from, if they begin at start and end at first_end or later.
 fn spans_from(
   start: Size,
   first_end: Size,
@@ -147,62 +148,45 @@ fn spans_from(
   first = keys.get(start) else return []
   if first.gap.any(c => is_stray(c, segment)) { return [] }
 
-  var spans = usual_spans_from(start, first_end, segment, keys, lookalikes)
-  if segment.is_in_full(4) and first_end - 4 <= start <= keys.size - 4 {
-    end = start + 4
-    if can_read(segment, keys[start..end], lookalikes) { spans.push(Span { start, end }) }
+  narrowest = max(segment.min_width, first_end - start)
+  widest = min(segment.max_typed_width(), keys.size - start)
+
+  // Up to this width, any run of the alphabet is a word, so each character is only tried once.
+  widest_run = if segment.kind is :choice(_) { 0 } else { min(segment.max_width, widest) }
+  reach = if narrowest <= widest_run {
+    run_length(keys[start..start + widest_run], segment.alphabet, lookalikes)
+  } else {
+    0
   }
-
-  spans
-}
-
-// Those of a width that the segment was described with, which leaves out a year in full.
-fn usual_spans_from(
-  start: Size,
-  first_end: Size,
-  segment: Segment,
-  keys: [Keystroke],
-  lookalikes: Lookalikes,
-) -> List<Span> {
-  claim every span: Span {
-    result.has(span)
-      == (span.start == start
-        and span.end >= first_end
-        and fits_as_usual(span, segment, keys, lookalikes))
-  }
-
-  room = min(segment.max_width, keys.size - start)
-  if room < segment.min_width or start + room < first_end { return [] }
-
-  // Outside a list of spellings, a character reads the same at any width, so it's only tried once.
-  is_list = segment.kind is :choice(_)
-  widest = keys[start..start + room]
-  reach = if is_list { room } else { run_length(widest, segment.alphabet, lookalikes) }
-  last_end = start + reach
 
   prove every span: Span {
-    if span.start == start and not is_list {
-      fits_as_usual(span, segment, keys, lookalikes)
-        == (start + segment.min_width <= span.end <= last_end)
+    if span.start == start and narrowest <= span.end - start <= widest_run {
+      fits(span, segment, keys, lookalikes) == (span.end - start <= reach)
     }
   } by {
-    if start <= span.end <= keys.size and span.end - start <= segment.max_width {
-      legible_means_a_run(keys[start..span.end], segment, lookalikes)
-    }
+    legible_means_a_run(keys[start..span.end], segment, lookalikes)
   }
 
   var spans = List<Span>()
-  for end in max(start + segment.min_width, first_end)..last_end + 1 {
+  for width in narrowest..reach + 1 {
+    invariant every span: Span {
+      spans.has(span) == (span.start == start and narrowest <= span.end - start < width)
+    }
+
+    spans.push(Span { start, end: start + width })
+  }
+
+  // Any wider word is a listed spelling or a year in full, and has to be read as a whole.
+  for width in max(narrowest, widest_run + 1)..widest + 1 {
     invariant every span: Span {
       spans.has(span)
         == (span.start == start
-          and first_end <= span.end < end
-          and fits_as_usual(span, segment, keys, lookalikes))
+          and narrowest <= span.end - start < width
+          and fits(span, segment, keys, lookalikes))
     }
 
-    if not is_list or can_read(segment, keys[start..end], lookalikes) {
-      spans.push(Span { start, end })
-    }
+    end = start + width
+    if can_read(segment, keys[start..end], lookalikes) { spans.push(Span { start, end }) }
   }
 
   spans
@@ -322,7 +306,10 @@ pub spec fn covers(split: [Span], end: Int) -> Bool {
 }
 
 pub spec fn fits(span: Span, segment: Segment, keys: [Keystroke], lookalikes: Lookalikes) -> Bool {
-  may_start_at(span.start, segment, keys) and has_a_word(span, segment, keys, lookalikes)
+  span.start <= span.end <= keys.size
+    and may_start_at(span.start, segment, keys)
+    and segment.has_width(span.end - span.start)
+    and is_legible(keys[span.start..span.end], segment, lookalikes)
 }
 
 // Whether all that's dropped just before a keystroke may be dropped before this segment.
@@ -334,26 +321,6 @@ pub spec fn may_start_at(start: Int, segment: Segment, keys: [Keystroke]) -> Boo
 
 pub spec fn may_precede(c: Char, segment: Segment) -> Bool {
   not typing.is_alphanumeric(c) or segment.is_separated_by(c)
-}
-
-spec fn has_a_word(
-  span: Span,
-  segment: Segment,
-  keys: [Keystroke],
-  lookalikes: Lookalikes,
-) -> Bool {
-  span.start <= span.end <= keys.size
-    and segment.has_width(span.end - span.start)
-    and is_legible(keys[span.start..span.end], segment, lookalikes)
-}
-
-spec fn fits_as_usual(
-  span: Span,
-  segment: Segment,
-  keys: [Keystroke],
-  lookalikes: Lookalikes,
-) -> Bool {
-  span.end - span.start <= segment.max_width and has_a_word(span, segment, keys, lookalikes)
 }
 
 // Whether a split has no year in full.
