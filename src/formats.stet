@@ -60,7 +60,7 @@ pub fn Format.new(segments: [Segment], lookalikes: [Str] = [], separator: Str = 
     every i, segment in segments {
       identical(
         result.segments[i],
-        if i == 0 or segment.has_own_separator { segment } else { segment.preceded_by(separator) },
+        if i == 0 { segment } else { segment.with_default_separator(separator) },
       )
     }
   }
@@ -68,8 +68,7 @@ pub fn Format.new(segments: [Segment], lookalikes: [Str] = [], separator: Str = 
   if segments.is_empty() { fail FormatError { segment: none, flaw: :no_segments } }
 
   separated: List<Segment> = List.filled_by(segments.size, i => {
-    segment = segments[i]
-    if i == 0 or segment.has_own_separator { segment } else { segment.preceded_by(separator) }
+    if i == 0 { segments[i] } else { segments[i].with_default_separator(separator) }
   })
 
   groups = Lookalikes(lookalikes)
@@ -240,7 +239,7 @@ fn Format.matches_print(self, split: [Span], keys: [Keystroke]) -> Bool {
 
   every i, span in split {
     segments.is_standard_word(@segments[i], typing.chars_of(keys[span.start..span.end]))
-      and (i == 0 or @segments[i].separator.is_empty() or not keys[span.start].gap.is_empty())
+      and (i == 0 or @segments[i].separator.is_empty() or keys[span.start].follows_separator())
   }
 }
 
@@ -336,7 +335,7 @@ spec fn Format.can_compare(self, name: Str, value: Value) -> Bool {
 }
 
 spec fn Format.may_drop(self, c: Char) -> Bool {
-  (typing.is_gap(c) or any segment in @segments { segment.is_separated_by(c) })
+  (typing.commonly_separates(c) or any segment in @segments { segment.is_separated_by(c) })
     and not may_be_content(c, @segments, @lookalikes)
 }
 

@@ -151,8 +151,7 @@ pub spec fn keeps_its_ending(part: Part, segment: Segment) -> Bool {
 
 // Whether some keystrokes are one of a segment's words already.
 pub spec fn are_exact(keys: [Keystroke], segment: Segment) -> Bool {
-  segment.holds(keys.map(key => key.char))
-    and every i in 1..keys.size { keys[i].position == keys[i - 1].position + 1 }
+  segment.holds(keys.map(key => key.char)) and typing.are_adjacent(keys)
 }
 
 // Whether it replaces an illegal keystroke by a legal character: its other case, or a lookalike.

@@ -65,7 +65,7 @@ spec fn split_for(spellings: [Text], end: Size) -> [Span] {
 spec fn spell(keys: [Keystroke], word: [Char]) -> Bool {
   keys.size == word.size
     and (every i, key in keys { key.char == word[i] })
-    and every i in 1..keys.size { keys[i].position == keys[i - 1].position + 1 }
+    and typing.are_adjacent(keys)
 }
 
 spec fn Format.cuts_into(self, split: [Span], keys: [Keystroke], spellings: [Text]) -> Bool {

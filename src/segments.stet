@@ -27,7 +27,7 @@ pub type Segment {
   internal readonly min_width: Int,
   internal readonly max_width: Int,
   internal readonly separator: Text = "",
-  internal readonly has_own_separator: Bool = false,
+  has_own_separator: Bool = false,
   internal readonly own_check: Check? = none,
 }
   claim 1 <= @min_width <= @max_width and @alphabet.all_distinct(c => c)
@@ -179,6 +179,13 @@ pub fn Segment.preceded_by(self, separator: Str) -> Segment {
   claim identical(result, Segment { ..self, separator, has_own_separator: true })
 
   Segment { ..self, separator, has_own_separator: true }
+}
+
+// Gives it the format's separator, unless it has its own.
+internal fn Segment.with_default_separator(self, separator: Str) -> Segment {
+  claim identical(result, if @has_own_separator { self } else { Segment { ..self, separator } })
+
+  if @has_own_separator { self } else { Segment { ..self, separator } }
 }
 
 // Whether the separator before this segment has a character, in either case.

@@ -202,7 +202,7 @@ fn run_length(keys: [Keystroke], alphabet: [Char], lookalikes: Lookalikes) -> Si
   for i, key in keys {
     invariant is_run(keys[..i], alphabet, lookalikes)
 
-    if i > 0 and not typing.is_unbroken(keys[i - 1..i + 1]) { return i }
+    if i > 0 and key.follows_separator() { return i }
     if lookalikes.options(key.char, alphabet).is_empty() { return i }
   }
 
@@ -332,7 +332,7 @@ pub spec fn is_short(split: [Span], segments: [Segment]) -> Bool {
 pub spec fn is_legible(keys: [Keystroke], segment: Segment, lookalikes: Lookalikes) -> Bool {
   opaque
 
-  (every i in 1..keys.size { keys[i].position == keys[i - 1].position + 1 }) and any word: Word {
+  typing.are_adjacent(keys) and any word: Word {
     may_be_meant(word, keys.map(key => key.char), segment, lookalikes)
   }
 }

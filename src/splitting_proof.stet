@@ -77,7 +77,7 @@ pub proof fn single_slips_tie(
 spec fn is_run(keys: [Keystroke], alphabet: [Char], lookalikes: Lookalikes) -> Bool {
   opaque
 
-  (every i in 1..keys.size { keys[i].position == keys[i - 1].position + 1 }) and every key in keys {
+  typing.are_adjacent(keys) and every key in keys {
     any meant in alphabet { lookalikes.may_mean(key.char, meant, alphabet) }
   }
 }

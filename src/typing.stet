@@ -8,7 +8,7 @@ pub data Keystroke { char: Char, position: Size, gap: List<Char> }
 
 // What people put between segments, whatever the format says.
 pub fn is_common_separator(c: Char) -> Bool {
-  claim result == is_gap(c)
+  claim result == commonly_separates(c)
 
   c.is_space() or c is '/' | '.' | '_' or unicode.category(c) == :dash_punctuation
 }
@@ -52,16 +52,20 @@ pub fn keystrokes(text: Str, is_separator: fn(Char) -> Bool) -> List<Keystroke> 
 
 pub fn chars_of(keys: [Keystroke]) -> List<Char> { keys.map(key => key.char) }
 
+pub fn Keystroke.follows_separator(self) -> Bool { not @gap.is_empty() }
+
 // Whether these were typed with no separator between them.
 pub fn is_unbroken(keys: [Keystroke]) -> Bool {
-  every i in 1..keys.size { keys[i].position == keys[i - 1].position + 1 }
+  claim result == are_adjacent(keys)
+
+  every i in 1..keys.size { not keys[i].follows_separator() }
 }
 
 // The runs that the separators cut the code into.
 pub fn groups(keys: [Keystroke]) -> List<List<Keystroke>> {
   var found = List<List<Keystroke>>()
   for i, key in keys {
-    if i == 0 or not is_unbroken(keys[i - 1..i + 1]) { found.push([]) }
+    if i == 0 or key.follows_separator() { found.push([]) }
     found[found.size - 1].push(key)
   }
 
@@ -70,7 +74,7 @@ pub fn groups(keys: [Keystroke]) -> List<List<Keystroke>> {
 
 // The rest of this file defines the terms that the claims use.
 
-pub spec fn is_gap(c: Char) -> Bool {
+pub spec fn commonly_separates(c: Char) -> Bool {
   c.is_space() or c == '/' or c == '.' or c == '_' or unicode.category(c) == :dash_punctuation
 }
 
@@ -82,6 +86,11 @@ pub spec fn are_from(keys: [Keystroke], chars: [Char]) -> Bool {
       and end_of(keys[..i]) <= key.position
       and key.gap == chars[end_of(keys[..i])..key.position]
   }
+}
+
+// Whether no separator was typed between any two of them.
+pub spec fn are_adjacent(keys: [Keystroke]) -> Bool {
+  every i in 1..keys.size { keys[i].gap.size == 0 }
 }
 
 pub spec fn end_of(keys: [Keystroke]) -> Int {
