@@ -289,14 +289,7 @@ fn is_right_kind(value: Value, segment: Segment) -> Bool {
 }
 
 fn Format.keystrokes(self, typed: Str) -> List<Keystroke> {
-  claim typing.are_from(result, typed.char_list())
-  claim every position, c in typed.char_list() {
-    typing.is_kept(position, result)
-      == (not @may_drop(c)
-        or (typing.is_alphanumeric(c)
-          and every later in typed.char_list()[position..] { @may_drop(later) }))
-  }
-
+  claim @are_keys_of(result, typed.char_list())
   claim every position, c in typed.char_list() {
     not typing.is_alphanumeric(c) or any key in result { position <= key.position }
   }
@@ -332,6 +325,22 @@ spec fn Format.can_compare(self, name: Str, value: Value) -> Bool {
       :year(_) => segment.kind is :year(_)
     }
   }
+}
+
+// Whether there's a keystroke for just the characters that aren't separators, and for any strays at
+// the end.
+spec fn Format.are_keys_of(self, keys: [Keystroke], chars: [Char]) -> Bool {
+  typing.are_from(keys, chars) and every position, c in chars {
+    typing.is_kept(position, keys) == (not @may_drop(c) or @is_stray_at_end(position, chars))
+  }
+}
+
+// Whether it's a separator's letter or digit that no segment comes after, so that it's out of
+// place.
+spec fn Format.is_stray_at_end(self, position: Int, chars: [Char]) -> Bool {
+  chars.get(position) is some(c)
+    and typing.is_alphanumeric(c)
+    and every later in chars[position..] { @may_drop(later) }
 }
 
 spec fn Format.may_drop(self, c: Char) -> Bool {

@@ -34,15 +34,12 @@ spec fn say_the_same(a: Reading, b: Reading) -> Bool {
     and every i, part in a.parts { part.fact == b.parts[i].fact }
 }
 
-spec fn Format.are_keys_of(self, keys: [Keystroke], chars: [Char]) -> Bool {
+// Unlike are_keys_of, this has no exception for the end of a code, so it suits a code's start too.
+spec fn Format.drops_each_separator(self, keys: [Keystroke], chars: [Char]) -> Bool {
   opaque
 
   typing.are_from(keys, chars)
     and every position, c in chars { typing.is_kept(position, keys) == not @may_drop(c) }
-}
-
-spec fn Format.ends_in_separator(self, chars: [Char]) -> Bool {
-  chars.last() is some(last) and @may_drop(last)
 }
 
 spec fn Format.joined_chars(self, spellings: [Text]) -> [Char] {
@@ -85,7 +82,7 @@ proof fn standard_spellings_read_back(
   keys: List<Keystroke>,
   record: Record,
 ) {
-  require format.ends_in_separator(chars_in(typed)) or format.are_keys_of(keys, chars_in(typed))
+  require format.are_keys_of(keys, chars_in(typed))
 
   claim every verdict: Verdict {
     if format.loses_no_reading(verdict, keys, record)
@@ -138,8 +135,7 @@ proof fn standard_spellings_read_back(
 
 proof fn a_standard_code_is_a_reading(format: Format, reading: Reading, keys: List<Keystroke>) {
   require format.is_standard_code(reading), is_uncorrected(reading), has_short_years(reading)
-  require format.ends_in_separator(chars_in(reading.spelling))
-    or format.are_keys_of(keys, chars_in(reading.spelling))
+  require format.are_keys_of(keys, chars_in(reading.spelling))
 
   claim format.is_reading(reading, keys)
 
@@ -153,6 +149,10 @@ proof fn a_standard_code_is_a_reading(format: Format, reading: Reading, keys: Li
   }
 
   prove every spelling in spellings { chars_in(spelling).size > 0 }
+
+  // The code ends in a character of its last segment, so it has no stray at the end.
+  prove chars_in(reading.spelling) == format.joined_chars(spellings)
+  a_clean_ending_has_no_stray(format, keys, chars_in(reading.spelling))
   keys_of_joined(format, keys, spellings)
   spec split = split_for(spellings, keys.size)
   prove every i, span in split {
@@ -178,6 +178,13 @@ proof fn a_standard_code_is_a_reading(format: Format, reading: Reading, keys: Li
   splitting.an_exact_split_wins(split, split, format.segments, keys, format.lookalikes)
 }
 
+proof fn a_clean_ending_has_no_stray(format: Format, keys: [Keystroke], chars: [Char]) {
+  require format.are_keys_of(keys, chars)
+  require chars.size == 0 or not format.may_drop(chars[chars.size - 1])
+
+  claim format.drops_each_separator(keys, chars)
+}
+
 proof fn chars_are_code_points(text: Str) {
   claim is_utf8(text) and chars_in(text).map(c => Int(u32(c))) == utf8_chars(text)
 }
@@ -196,7 +203,7 @@ proof fn chars_of_joined(format: Format, spellings: [Text]) {
 }
 
 proof fn keys_of_joined(format: Format, keys: [Keystroke], spellings: [Text]) {
-  require keys.size <= 1 << 48, format.are_keys_of(keys, format.joined_chars(spellings))
+  require keys.size <= 1 << 48, format.drops_each_separator(keys, format.joined_chars(spellings))
   require spellings.size <= format.segments.size
   require every spelling in spellings {
     chars_in(spelling).size > 0 and every c in chars_in(spelling) { not format.may_drop(c) }
@@ -217,11 +224,12 @@ proof fn keys_of_joined(format: Format, keys: [Keystroke], spellings: [Text]) {
 }
 
 proof fn a_word_is_kept(format: Format, keys: [Keystroke], before: [Char], word: [Char]) {
-  require format.are_keys_of(keys, before + word), every c in word { not format.may_drop(c) }
+  require format.drops_each_separator(keys, before + word),
+    every c in word { not format.may_drop(c) }
 
   spec start = keys.size - word.size
 
-  claim start >= 0 and format.are_keys_of(keys[..start], before)
+  claim start >= 0 and format.drops_each_separator(keys[..start], before)
   claim every i, c in word {
     keys[start + i].char == c and keys[start + i].position == before.size + i
   }
@@ -238,13 +246,15 @@ proof fn a_separator_is_dropped(
   before: [Char],
   separator: [Char],
 ) {
-  require format.are_keys_of(keys, before + separator), every c in separator { format.may_drop(c) }
+  require format.drops_each_separator(keys, before + separator),
+    every c in separator { format.may_drop(c) }
 
-  claim format.are_keys_of(keys, before)
+  claim format.drops_each_separator(keys, before)
 }
 
 proof fn the_last_key_ends_the_code(format: Format, keys: [Keystroke], chars: [Char]) {
-  require format.are_keys_of(keys, chars), not format.ends_in_separator(chars)
+  require format.drops_each_separator(keys, chars)
+  require chars.size == 0 or not format.may_drop(chars[chars.size - 1])
 
   claim typing.end_of(keys) == chars.size
 }

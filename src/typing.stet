@@ -19,8 +19,12 @@ pub fn is_letter_or_digit(c: Char) -> Bool {
   unicode.is_letter(c) or unicode.is_digit(c)
 }
 
-// No separator has its place after the last segment, so a letter or digit there is kept. No segment
-// can read it, which leaves the code with no split.
+// The characters that aren't separators, and then any strays at the end.
+//
+// A separator's letter or digit belongs just before its segment, so one that ends the code mustn't
+// be dropped. There's no later keystroke whose gap could hold it, so it's a keystroke itself. No
+// segment can read it, which makes the code unreadable, and it counts in guessing where the fault
+// is.
 pub fn keystrokes(text: Str, is_separator: fn(Char) -> Bool) -> List<Keystroke> {
   spec typed = text.char_list()
 
@@ -36,18 +40,47 @@ pub fn keystrokes(text: Str, is_separator: fn(Char) -> Bool) -> List<Keystroke> 
   }
 
   chars = text.char_list()
-  last = chars.find_last_where(c => not is_separator(c)) else -1
-  var keys = List<Keystroke>(), gap_start = 0
+  var keys = List<Keystroke>()
   for position, char in chars {
-    invariant are_from(keys, chars) and gap_start == end_of(keys) and gap_start <= position
+    invariant are_from(keys, chars) and end_of(keys) <= position
+    invariant every at, c in chars { is_kept(at, keys) == (at < position and not is_separator(c)) }
 
-    if not is_separator(char) or (position > last and is_letter_or_digit(char)) {
-      keys.push(Keystroke { char, position, gap: chars[gap_start..position] })
-      gap_start = position + 1
+    if not is_separator(char) { add_key(edit keys, chars, position) }
+  }
+
+  tail = gap_start(keys)
+  prove every at in 0..chars.size {
+    (at >= tail) == every later in chars[at..] { is_separator(later) }
+  }
+
+  for position in tail..chars.size {
+    invariant are_from(keys, chars) and tail <= end_of(keys) <= position
+    invariant every at, c in chars {
+      is_kept(at, keys) == (not is_separator(c) or (tail <= at < position and is_alphanumeric(c)))
     }
+
+    if is_letter_or_digit(chars[position]) { add_key(edit keys, chars, position) }
   }
 
   keys
+}
+
+fn add_key(edit keys: List<Keystroke>, chars: [Char], position: Size) {
+  proved require are_from(keys, chars) and end_of(keys) <= position < chars.size
+
+  claim are_from(keys, chars) and end_of(keys) == position + 1
+  claim every at: Int {
+    is_kept(at, keys) == (at == position or is_kept(at, old keys))
+  }
+
+  keys.push(Keystroke { char: chars[position], position, gap: chars[gap_start(keys)..position] })
+}
+
+// Where the gap after these keystrokes starts.
+fn gap_start(keys: [Keystroke]) -> Size {
+  claim result == end_of(keys)
+
+  if keys.last() is some(last) { last.position + 1 } else { 0 }
 }
 
 pub fn chars_of(keys: [Keystroke]) -> List<Char> { keys.map(key => key.char) }
