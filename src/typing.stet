@@ -23,8 +23,7 @@ pub fn is_letter_or_digit(c: Char) -> Bool {
 //
 // A separator's letter or digit belongs just before its segment, so one that ends the code mustn't
 // be dropped. There's no later keystroke whose gap could hold it, so it's a keystroke itself. No
-// segment can read it, which makes the code unreadable, and it counts in guessing where the fault
-// is.
+// segment can read it, which makes the code unreadable, and it helps to show where the fault is.
 pub fn keystrokes(text: Str, is_separator: fn(Char) -> Bool) -> List<Keystroke> {
   spec typed = text.char_list()
 
@@ -94,15 +93,15 @@ pub fn is_unbroken(keys: [Keystroke]) -> Bool {
   every i in 1..keys.size { not keys[i].follows_separator() }
 }
 
-// The runs that the separators cut the code into.
-pub fn groups(keys: [Keystroke]) -> List<List<Keystroke>> {
-  var found = List<List<Keystroke>>()
+// The separators cut a code into groups. These are the index that starts each, and then their end.
+pub fn group_bounds(keys: [Keystroke]) -> List<Int> {
+  var bounds = List<Int>()
   for i, key in keys {
-    if i == 0 or key.follows_separator() { found.push([]) }
-    found[found.size - 1].push(key)
+    if i == 0 or key.follows_separator() { bounds.push(i) }
   }
 
-  found
+  bounds.push(keys.size)
+  bounds
 }
 
 // The rest of this file defines the terms that the claims use.

@@ -10,20 +10,23 @@ pub fn segment_at_fault(segments: [Segment], keys: [Keystroke], lookalikes: Look
   require valid_splits(segments, keys, lookalikes).is_empty()
 
   // Reading from the left would let a group that's too long spill over, and blame a later one.
-  fault_by_groups(segments, typing.groups(keys), lookalikes)
+  fault_by_groups(segments, keys, lookalikes)
     else first_unreadable(segments, keys, lookalikes)
     else panic("the code has no splits")
 }
 
 // Reads the groups one by one, if there's one for each segment or for each group of the standard
 // spelling. Returns none if there isn't, or if they don't single out a segment.
-fn fault_by_groups(segments: [Segment], groups: [List<Keystroke>], lookalikes: Lookalikes) -> Int? {
-  is_fully_separated = groups.size == segments.size
-  bounds = group_bounds(segments, is_fully_separated)
-  if groups.size != bounds.size - 1 { return none }
+fn fault_by_groups(segments: [Segment], keys: [Keystroke], lookalikes: Lookalikes) -> Int? {
+  key_bounds = typing.group_bounds(keys)
+  group_count = key_bounds.size - 1
+  is_fully_separated = group_count == segments.size
+  bounds = segment_bounds(segments, is_fully_separated)
+  if bounds.size != key_bounds.size { return none }
 
   var found: Int? = none
-  for i, group in groups {
+  for i in 0..group_count {
+    group = keys[key_bounds[i]..key_bounds[i + 1]]
     own = segments[bounds[i]..bounds[i + 1]]
     fault = if i > 0 and has_overrun(group[0].gap, own[0]) {
       bounds[i] - 1
@@ -42,7 +45,7 @@ fn fault_by_groups(segments: [Segment], groups: [List<Keystroke>], lookalikes: L
 }
 
 // The index of the segment that starts each group, and then their end.
-fn group_bounds(segments: [Segment], is_fully_separated: Bool) -> List<Int> {
+fn segment_bounds(segments: [Segment], is_fully_separated: Bool) -> List<Int> {
   var bounds = List<Int>()
   for i, segment in segments {
     if i == 0 or is_fully_separated or not segment.separator.is_empty() { bounds.push(i) }
