@@ -1,6 +1,14 @@
 // A kind of code, and the steps that take typed text to a verdict.
 
-part full_years, gathering, gathering_proof, issuing, passing, passing_proof, rules, reading_back
+part full_years
+part gathering
+part gathering_proof
+part issuing
+part passing
+part passing_proof
+part reading_back_proof
+part rules
+part rules_proof
 
 import ./checks { Check }
 import ./combinations { count_of, first_combinations, is_combination }
@@ -89,7 +97,7 @@ pub fn Format.new(segments: [Segment], lookalikes: [Str] = [], separator: Str = 
 // Reads a typed code and compares it with its record. A segment that the record leaves out isn't
 // compared. max_listed cuts short the lists in a verdict, and never changes which verdict it is.
 //
-// The rules are those of NOTES.md, in terms that rules.stet and reading_back.stet define.
+// The rules are those of NOTES.md, in terms that rules.stet defines.
 pub fn Format.check(self, typed: Str, record: Record = Map(), max_listed: ListLimit = 20) -> Verdict
     fails RecordError {
   claim fails == any name, value in record { not @can_compare(name, value) }
@@ -313,43 +321,4 @@ fn could_be_content(c: Char, segments: [Segment], lookalikes: Lookalikes) -> Boo
   claim result == may_be_content(c, segments, lookalikes)
 
   segments.any(segment => not lookalikes.options(c, segment.alphabet).is_empty())
-}
-
-// The rest of this file defines the terms that the claims use.
-
-spec fn Format.can_compare(self, name: Str, value: Value) -> Bool {
-  any segment in @segments {
-    segment.name == name and segment.own_check is none and match value {
-      :text(_) => segment.kind is :text | :choice(_)
-      :number(_) => segment.kind is :number(_)
-      :year(_) => segment.kind is :year(_)
-    }
-  }
-}
-
-// Whether there's a keystroke for just the characters that aren't separators, and for any strays at
-// the end.
-spec fn Format.are_keys_of(self, keys: [Keystroke], chars: [Char]) -> Bool {
-  typing.are_from(keys, chars) and every position, c in chars {
-    typing.is_kept(position, keys) == (not @may_drop(c) or @is_stray_at_end(position, chars))
-  }
-}
-
-// Whether it's a separator's letter or digit that no segment comes after, so that it's out of
-// place.
-spec fn Format.is_stray_at_end(self, position: Int, chars: [Char]) -> Bool {
-  chars.get(position) is some(c)
-    and typing.is_alphanumeric(c)
-    and every later in chars[position..] { @may_drop(later) }
-}
-
-spec fn Format.may_drop(self, c: Char) -> Bool {
-  (typing.commonly_separates(c) or any segment in @segments { segment.is_separated_by(c) })
-    and not may_be_content(c, @segments, @lookalikes)
-}
-
-spec fn may_be_content(c: Char, segments: [Segment], lookalikes: Lookalikes) -> Bool {
-  any segment in segments {
-    any meant in segment.alphabet { lookalikes.may_mean(c, meant, segment.alphabet) }
-  }
 }

@@ -171,23 +171,6 @@ fn Format.join(self, spellings: [Text]) -> Text {
 
 // The rest of this file defines the terms that the claims use.
 
-spec fn spellings_of(parts: [Part]) -> [Text] { parts.map(part => part.spelling) }
-
-spec fn Format.joined(self, spellings: [Text]) -> [u8] {
-  last = spellings.last() else return []
-  @joined(spellings[..spellings.size - 1])
-    + (@segments.get(spellings.size - 1)?.separator else "")
-    + last
-}
-
-// Whether there's a part for each segment, which its span can be read as.
-spec fn Format.are_parts(self, parts: [Part], split: [Span], keys: [Keystroke]) -> Bool {
-  parts.size == @segments.size and split.size == @segments.size and every i, span in split {
-    span.start <= span.end <= keys.size
-      and is_part(parts[i], @segments[i], keys[span.start..span.end], @lookalikes)
-  }
-}
-
 spec fn Format.comes_from(self, reading: Reading, splits: [Split], keys: [Keystroke]) -> Bool {
   opaque
 

@@ -96,14 +96,6 @@ spec fn Format.are_patterns_at(
   )
 }
 
-spec fn typed_in(span: Span, keys: [Keystroke]) -> [Char] {
-  if span.start <= span.end <= keys.size {
-    keys[span.start..span.end].map(key => key.char)
-  } else {
-    []
-  }
-}
-
 spec fn Format.are_check_options(self, options: [List<Char>], keys: [Keystroke]) -> Bool {
   opaque
 

@@ -1,5 +1,10 @@
 // The terms in which `check` states its rules. They speak of every reading that a code has, and not
-// only of those that the search builds. Nothing here is compiled.
+// only of those that the search builds. Nothing here is compiled, and the proofs are elsewhere.
+//
+// They build on the terms that end other modules. splitting.stet and slips.stet say which splits
+// are valid, parts.stet and correcting.stet what a span may be read as, segments.stet what a word
+// says, verdicts.stet what agrees with a record, and checks.stet and schemes.stet which check is
+// right.
 
 part of formats
 
@@ -14,6 +19,23 @@ spec fn Format.is_reading(self, reading: Reading, keys: [Keystroke]) -> Bool {
 
   reading.spelling == @joined(spellings_of(reading.parts)) and any split: Split {
     @counts(split, keys) and @are_parts(reading.parts, split, keys)
+  }
+}
+
+spec fn spellings_of(parts: [Part]) -> [Text] { parts.map(part => part.spelling) }
+
+spec fn Format.joined(self, spellings: [Text]) -> [u8] {
+  last = spellings.last() else return []
+  @joined(spellings[..spellings.size - 1])
+    + (@segments.get(spellings.size - 1)?.separator else "")
+    + last
+}
+
+// Whether there's a part for each segment, which its span can be read as.
+spec fn Format.are_parts(self, parts: [Part], split: [Span], keys: [Keystroke]) -> Bool {
+  parts.size == @segments.size and split.size == @segments.size and every i, span in split {
+    span.start <= span.end <= keys.size
+      and is_part(parts[i], @segments[i], keys[span.start..span.end], @lookalikes)
   }
 }
 
@@ -42,6 +64,14 @@ spec fn Format.is_printed_in(self, split: [Span], keys: [Keystroke]) -> Bool {
   is_short(split, @segments) and @is_exact(split, keys) and every i, span in split {
     @segments[i].standard(typed_in(span, keys)) == typed_in(span, keys)
       and (i == 0 or @segments[i].separator.size == 0 or keys[span.start].gap.size > 0)
+  }
+}
+
+spec fn typed_in(span: Span, keys: [Keystroke]) -> [Char] {
+  if span.start <= span.end <= keys.size {
+    keys[span.start..span.end].map(key => key.char)
+  } else {
+    []
   }
 }
 
@@ -233,354 +263,71 @@ spec fn is_uncorrected(reading: Reading) -> Bool {
   every part in reading.parts { part.corrections.size == 0 }
 }
 
-spec fn Format.are_all_valid(self, splits: [Split], keys: [Keystroke]) -> Bool {
-  every split: Split { splits.has(split) == @counts(split, keys) }
-}
-
-// Whether judging these readings comes to the same as judging every one.
-spec fn Format.stand_for_all(
-  self,
-  gathered: [Reading],
-  keys: [Keystroke],
-  record: Record,
-  enough: Int,
-) -> Bool {
-  (every reading in gathered { @is_judged(reading, keys) })
-    and gathered
-      .filter(reading => agrees(reading, record))
-      .all_distinct(reading => spellings_of(reading.parts))
-    and @have_the_agreeing(gathered, keys, record, enough)
-    and @have_the_closest(gathered, keys, record)
-}
-
-spec fn Format.have_the_agreeing(
-  self,
-  gathered: [Reading],
-  keys: [Keystroke],
-  record: Record,
-  enough: Int,
-) -> Bool {
-  gathered.count(reading => agrees(reading, record)) >= enough or every other: Reading {
-    if @is_judged(other, keys) and agrees(other, record) {
-      any reading in gathered {
-        agrees(reading, record) and are_spelled_alike(reading, other)
-      }
-    }
-  }
-}
-
-spec fn Format.have_the_closest(
-  self,
-  gathered: [Reading],
-  keys: [Keystroke],
-  record: Record,
-) -> Bool {
+// If the text is the standard spelling of some facts that agree with the record, and its check is
+// right, the verdict offers those facts, unless it's an ambiguity that says it has more.
+spec fn Format.reads_back(self, typed: Str, verdict: Verdict, record: Record) -> Bool {
   opaque
 
-  every other: Reading {
-    if @is_judged(other, keys) {
-      (any reading in gathered { wrong_count(reading, record) <= wrong_count(other, record) })
-        and every name: Text {
-          if @is_closest(other, keys, record) and is_wrong_in(other, name, record) {
-            any reading in gathered {
-              wrong_count(reading, record) <= wrong_count(other, record)
-                and is_wrong_in(reading, name, record)
-            }
-          }
-        }
-    }
-  }
-}
-
-proof fn readings_are_faithful(format: Format, keys: [Keystroke]) {
-  claim every reading: Reading {
-    if format.is_reading(reading, keys) { format.is_faithful(reading, keys) }
-  }
-
-  prove every reading: Reading {
-    every split: Split {
-      every i, span in split {
-        if format.are_parts(reading.parts, split, keys) {
-          is_standard(reading.parts[i], format.segments[i])
-            and keeps_its_ending(reading.parts[i], format.segments[i])
-            and every correction in reading.parts[i].corrections {
-              is_allowed(
-                correction,
-                format.segments[i],
-                keys[span.start..span.end],
-                format.lookalikes,
-              )
-            }
-        }
-      }
-    }
-  } by {
-    segment_parts.what_a_part_is(
-      reading.parts[i],
-      format.segments[i],
-      keys[span.start..span.end],
-      format.lookalikes,
-    )
-  }
-}
-
-proof fn letters_are_accounted_for(format: Format, chars: [Char], keys: [Keystroke]) {
-  require typing.are_from(keys, chars)
-  require every position, c in chars {
-    not typing.is_alphanumeric(c) or any key in keys { position <= key.position }
-  }
-
-  claim every reading: Reading {
-    if format.is_reading(reading, keys) { format.accounts_for(reading, chars, keys) }
-  }
-
-  prove every split: Split {
-    if is_readable(split, format.segments, keys, format.lookalikes) {
-      format.drops_in_place(split, chars, keys)
-    }
-  } by {
-    a_split_drops_in_place(format, split, chars, keys)
-  }
-}
-
-proof fn a_split_drops_in_place(format: Format, split: [Span], chars: [Char], keys: [Keystroke]) {
-  require typing.are_from(keys, chars), is_readable(split, format.segments, keys, format.lookalikes)
-  require every position, c in chars {
-    not typing.is_alphanumeric(c) or any key in keys { position <= key.position }
-  }
-
-  claim format.drops_in_place(split, chars, keys)
-
-  // A dropped character is in the gap of the next keystroke, and only a span's first has a gap.
-  prove every position, c in chars {
-    if typing.is_alphanumeric(c) and not typing.is_kept(position, keys) {
-      any i, span in split {
-        typing.lies_before(position, span.start, keys) and format.segments[i].is_separated_by(c)
-      }
-    }
-  } by {
-    if keys.find_where(key => position <= key.position) is some(next) {
-      if split.find_where(span => next < span.end) is some(i) {
-        prove splitting.is_legible(
-          keys[split[i].start..split[i].end],
-          format.segments[i],
-          format.lookalikes,
-        )
-
-        // A span that can be read has no gap inside it.
-        prove split[i].start == next
+  every written: Reading {
+    if @is_standard_code(written)
+        and @passes(spellings_of(written.parts))
+        and written.spelling == typed
+        and agrees(written, record) {
+      match verdict {
+        :accepted(reading) => say_the_same(reading, written)
+        :ambiguous(found) => found.has_more
+          or any reading in found.readings { say_the_same(reading, written) }
+        :disagrees(_) | :mistyped(_) | :unreadable(_) => false
       }
     }
   }
 }
 
-proof fn plausible_readings_count(format: Format, keys: [Keystroke]) {
-  claim every reading: Reading {
-    if format.is_plausible(reading, keys) { format.is_reading(reading, keys) }
-  }
-
-  prove every reading: Reading {
-    every split: Split {
-      if format.is_plausible(reading, keys)
-          and is_readable(split, format.segments, keys, format.lookalikes)
-          and format.are_parts(reading.parts, split, keys)
-          and not splitting.replaces_needlessly(split, format.segments, keys, format.lookalikes) {
-        is_valid(split, format.segments, keys, format.lookalikes)
-      }
-    }
-  } by {
-    prove every i, span in split {
-      slips.are_one_slip_off(keys[span.start..span.end], format.segments[i], format.lookalikes)
-    } by {
-      segment_parts.corrections_show_single_slips(
-        reading.parts[i],
-        format.segments[i],
-        keys[span.start..span.end],
-        format.lookalikes,
-      )
-    }
-
-    splitting.single_slips_tie(split, format.segments, keys, format.lookalikes)
-  }
+spec fn Format.is_standard_code(self, reading: Reading) -> Bool {
+  reading.spelling == @joined(spellings_of(reading.parts))
+    and reading.parts.size == @segments.size
+    and every i, part in reading.parts { is_standard(part, @segments[i]) }
 }
 
-proof fn correct_codes_stay(format: Format, keys: [Keystroke]) {
-  claim if format.is_correct(keys) {
-    (any split: Split { is_readable(split, format.segments, keys, format.lookalikes) })
-      and every reading: Reading {
-        if format.is_reading(reading, keys) { is_uncorrected(reading) }
-      }
-  }
+spec fn say_the_same(a: Reading, b: Reading) -> Bool {
+  a.spelling == b.spelling
+    and a.parts.size == b.parts.size
+    and every i, part in a.parts { part.fact == b.parts[i].fact }
+}
 
-  prove every exact: Split {
-    if format.is_exact(exact, keys) { is_readable(exact, format.segments, keys, format.lookalikes) }
-  }
-
-  prove every exact: Split {
-    every split: Split {
-      every reading: Reading {
-        if format.is_exact(exact, keys)
-            and is_valid(split, format.segments, keys, format.lookalikes)
-            and format.are_parts(reading.parts, split, keys) {
-          is_uncorrected(reading)
-        }
-      }
-    }
-  } by {
-    splitting.an_exact_split_wins(exact, split, format.segments, keys, format.lookalikes)
-    prove every i, span in split { reading.parts[i].corrections.size == 0 } by {
-      segment_parts.what_a_part_is(
-        reading.parts[i],
-        format.segments[i],
-        keys[span.start..span.end],
-        format.lookalikes,
-      )
-
-      prove reading.parts[i].corrections.first() is none
+spec fn Format.can_compare(self, name: Str, value: Value) -> Bool {
+  any segment in @segments {
+    segment.name == name and segment.own_check is none and match value {
+      :text(_) => segment.kind is :text | :choice(_)
+      :number(_) => segment.kind is :number(_)
+      :year(_) => segment.kind is :year(_)
     }
   }
 }
 
-proof fn a_printed_split_is_valid(format: Format, keys: [Keystroke]) {
-  claim every split: Split {
-    if format.is_printed_in(split, keys) {
-      is_valid(split, format.segments, keys, format.lookalikes)
-    }
-  } by {
-    exact_replaces_nothing(format, split, keys)
-    splitting.an_exact_split_wins(split, split, format.segments, keys, format.lookalikes)
+// Whether there's a keystroke for just the characters that aren't separators, and for any strays at
+// the end.
+spec fn Format.are_keys_of(self, keys: [Keystroke], chars: [Char]) -> Bool {
+  typing.are_from(keys, chars) and every position, c in chars {
+    typing.is_kept(position, keys) == (not @may_drop(c) or @is_stray_at_end(position, chars))
   }
 }
 
-proof fn printed_codes_stay_short(format: Format, keys: [Keystroke]) {
-  claim every reading: Reading {
-    if format.is_as_printed(keys) and format.is_reading(reading, keys) { has_short_years(reading) }
-  }
+// Whether it's a separator's letter or digit that no segment comes after, so that it's out of
+// place.
+spec fn Format.is_stray_at_end(self, position: Int, chars: [Char]) -> Bool {
+  chars.get(position) is some(c)
+    and typing.is_alphanumeric(c)
+    and every later in chars[position..] { @may_drop(later) }
 }
 
-proof fn short_splits_have_short_years(
-  format: Format,
-  parts: [Part],
-  split: [Span],
-  keys: [Keystroke],
-) {
-  require is_short(split, format.segments), format.are_parts(parts, split, keys)
-
-  claim every part in parts { part.full_year is none }
+spec fn Format.may_drop(self, c: Char) -> Bool {
+  (typing.commonly_separates(c) or any segment in @segments { segment.is_separated_by(c) })
+    and not may_be_content(c, @segments, @lookalikes)
 }
 
-proof fn exact_replaces_nothing(format: Format, split: [Span], keys: [Keystroke]) {
-  require format.is_exact(split, keys)
-
-  claim is_readable(split, format.segments, keys, format.lookalikes)
-  claim every index: Int { not slips.replaces(split, index, format.segments, keys) }
-
-  prove every i, span in split {
-    splitting.is_legible(keys[span.start..span.end], format.segments[i], format.lookalikes)
-      and every index: Int { not slips.is_illegal(index, span, format.segments[i], keys) }
-  } by {
-    segment_parts.a_word_means_itself(
-      keys[span.start..span.end],
-      format.segments[i],
-      format.lookalikes,
-    )
-  }
-}
-
-proof fn the_next_is_unlisted(
-  format: Format,
-  agreeing: [Reading],
-  count: Int,
-  keys: [Keystroke],
-  record: Record,
-) {
-  require 0 <= count < agreeing.size, agreeing.all_distinct(reading => spellings_of(reading.parts))
-  require every reading in agreeing { format.is_passing(reading, keys) and agrees(reading, record) }
-
-  claim format.has_unlisted(agreeing[..count], keys, record)
-}
-
-proof fn represented_is_enough(
-  format: Format,
-  gathered: [Reading],
-  keys: [Keystroke],
-  record: Record,
-  enough: Int,
-) {
-  require every reading in gathered { format.is_judged(reading, keys) }
-  require every other: Reading {
-    if format.is_judged(other, keys) { is_represented(other.parts, gathered, record, enough) }
-  }
-
-  claim format.have_the_agreeing(gathered, keys, record, enough)
-  claim format.have_the_closest(gathered, keys, record)
-
-  prove every reading in gathered {
-    every other: Reading {
-      if format.is_judged(other, keys) and is_no_worse(reading.parts, other.parts, record) {
-        wrong_count(reading, record) <= wrong_count(other, record) and every name: Text {
-          if format.is_closest(other, keys, record) and is_wrong_in(other, name, record) {
-            is_wrong_in(reading, name, record)
-          }
-        }
-      }
-    }
-  } by {
-    // Being no worse than a closest reading means being wrong in just the same segments.
-    no_worse_counts(reading.parts, other.parts, record)
-  }
-}
-
-// The closest of the readings that were gathered are as close as any, and are wrong in the same
-// places.
-proof fn closest_of_all(
-  format: Format,
-  found: Disagreement,
-  gathered: [Reading],
-  keys: [Keystroke],
-  record: Record,
-) {
-  require verdicts.reports_closest(found, gathered, record)
-  require format.have_the_closest(gathered, keys, record)
-  require every reading in gathered {
-    format.is_judged(reading, keys) and not agrees(reading, record)
-  }
-
-  claim format.blames_rightly(found, keys, record)
-  claim format.are_to_blame(found.segments, keys, record)
-
-  prove every reading in gathered {
-    verdicts.is_closest(reading, gathered, record) == format.is_closest(reading, keys, record)
-  }
-
-  prove format.are_to_blame(found.segments, keys, record)
-
-  spec first = found.closest[0].reading
-  prove every part in first.parts {
-    if is_wrong(part, record) { found.segments.has(part.segment) }
-  }
-}
-
-proof fn none_is_blamed(format: Format, gathered: [Reading], keys: [Keystroke], record: Record) {
-  require any reading in gathered { format.is_judged(reading, keys) and agrees(reading, record) }
-
-  claim format.are_to_blame([], keys, record)
-
-  prove every reading: Reading {
-    agrees(reading, record) == (wrong_count(reading, record) == 0)
-  }
-}
-
-proof fn no_worse_counts(parts: [Part], others: [Part], record: Record) {
-  require is_no_worse(parts, others, record)
-
-  spec count = parts.count(part => is_wrong(part, record))
-  spec other_count = others.count(part => is_wrong(part, record))
-
-  claim count <= other_count
-  claim if count == other_count { is_no_worse(others, parts, record) }
-
-  if parts.size > 0 {
-    no_worse_counts(parts[..parts.size - 1], others[..parts.size - 1], record)
+spec fn may_be_content(c: Char, segments: [Segment], lookalikes: Lookalikes) -> Bool {
+  any segment in segments {
+    any meant in segment.alphabet { lookalikes.may_mean(c, meant, segment.alphabet) }
   }
 }

@@ -2,38 +2,6 @@
 
 part of formats
 
-// If the text is the standard spelling of some facts that agree with the record, and its check is
-// right, the verdict offers those facts, unless it's an ambiguity that says it has more.
-spec fn Format.reads_back(self, typed: Str, verdict: Verdict, record: Record) -> Bool {
-  opaque
-
-  every written: Reading {
-    if @is_standard_code(written)
-        and @passes(spellings_of(written.parts))
-        and written.spelling == typed
-        and agrees(written, record) {
-      match verdict {
-        :accepted(reading) => say_the_same(reading, written)
-        :ambiguous(found) => found.has_more
-          or any reading in found.readings { say_the_same(reading, written) }
-        :disagrees(_) | :mistyped(_) | :unreadable(_) => false
-      }
-    }
-  }
-}
-
-spec fn Format.is_standard_code(self, reading: Reading) -> Bool {
-  reading.spelling == @joined(spellings_of(reading.parts))
-    and reading.parts.size == @segments.size
-    and every i, part in reading.parts { is_standard(part, @segments[i]) }
-}
-
-spec fn say_the_same(a: Reading, b: Reading) -> Bool {
-  a.spelling == b.spelling
-    and a.parts.size == b.parts.size
-    and every i, part in a.parts { part.fact == b.parts[i].fact }
-}
-
 // Unlike are_keys_of, this has no exception for the end of a code, so it suits a code's start too.
 spec fn Format.drops_each_separator(self, keys: [Keystroke], chars: [Char]) -> Bool {
   opaque
