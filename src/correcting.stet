@@ -1,5 +1,7 @@
 // The words that some typed characters may stand for, if they make up one segment.
 
+part correcting_proof
+
 import ./combinations { count_of, first_combinations, is_combination }
 import ./facts { Fact, Value }
 import ./lookalikes { Lookalikes }
@@ -223,19 +225,4 @@ pub spec fn has_best_century(word: [Char], options: [List<Char>], known: Value?)
     } else {
       word[0] == '2' or not (options[0].has('2') and options[1].has('0'))
     }
-}
-
-pub proof fn the_best_century_stands_in(
-  best: [Char],
-  word: [Char],
-  options: [List<Char>],
-  segment: Segment,
-  known: Value?,
-) {
-  require segment.is_full_width(word.size), segment.holds(word), is_combination(word, options)
-  require best.size == 4, best[2..] == word[2..], has_best_century(best, options, known)
-
-  claim can_stand_in(best, word, segment, known)
-
-  segments.a_full_year_has_two_halves(segment, word)
 }

@@ -4,6 +4,7 @@ part full_years
 part gathering
 part gathering_proof
 part issuing
+part issuing_proof
 part passing
 part passing_proof
 part reading_back_proof

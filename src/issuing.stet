@@ -94,7 +94,7 @@ fn word_from(record: Record, segment: Segment) -> Word fails IssueError {
   }
 }
 
-// The rest of this file defines the terms that the claims use, and relates them.
+// The rest of this file defines the terms that the claims use.
 
 spec fn Format.is_code_for(self, reading: Reading, record: Record) -> Bool {
   @is_standard_code(reading)
@@ -132,26 +132,6 @@ spec fn Format.accepts_as_spelled(self, code: Str, record: Record) -> Bool {
   every limit: ListLimit {
     if @check(code, record, limit) returns verdict {
       verdict is :accepted(reading) and reading.spelling == code
-    }
-  }
-}
-
-// A code that has one reading with no record can't have more with one.
-proof fn a_record_adds_no_reading(format: Format, written: Reading, record: Record) {
-  require format.is_standard_code(written), format.passes(spellings_of(written.parts))
-  require agrees(written, record), format.check(written.spelling) returns :accepted(_)
-
-  claim format.accepts_as_spelled(written.spelling, record)
-
-  prove every limit: ListLimit {
-    if format.check(written.spelling, record, limit) returns verdict {
-      verdict is not :ambiguous(_)
-    }
-  } by {
-    if format.check(written.spelling, record, limit) returns :ambiguous(found)
-        and format.check(written.spelling) returns alone {
-      prove is_real_choice(found.readings, record)
-      prove allows_for(alone, found.readings[0]) and allows_for(alone, found.readings[1])
     }
   }
 }

@@ -1,5 +1,7 @@
 // Whole numbers in any alphabet. Its first character is zero, and its size is the base.
 
+part numerals_proof
+
 // Returns none if a digit isn't in the alphabet, or if the number is too large for an Int.
 pub fn value_of(digits: [Char], alphabet: [Char]) -> Int? {
   claim if result is some(value) { value == number_of(digits, alphabet) }
@@ -52,7 +54,7 @@ pub fn all_fit(width: Int, base: Int) -> Bool {
   true
 }
 
-// The rest of this file defines the terms that the claims use, and relates them.
+// The rest of this file defines the terms that the claims use.
 
 pub spec fn number_of(digits: [Char], alphabet: [Char]) -> Int {
   claim result >= 0
@@ -69,36 +71,4 @@ pub spec fn numeral(value: Int, alphabet: [Char], min_width: Int) -> [Char] {
 
   if alphabet.size < 2 or value < 0 or (value == 0 and min_width <= 0) { return [] }
   numeral(value / alphabet.size, alphabet, min_width - 1) + [alphabet[value % alphabet.size]]
-}
-
-pub proof fn a_number_reads_back(value: Int, alphabet: [Char], min_width: Int) {
-  require value >= 0, alphabet.size >= 2, alphabet.all_distinct(c => c)
-  decreases value + max(min_width, 0)
-
-  claim number_of(numeral(value, alphabet, min_width), alphabet) == value
-
-  if value > 0 or min_width > 0 {
-    a_number_reads_back(value / alphabet.size, alphabet, min_width - 1)
-  }
-}
-
-// So no other digits of that width have the same value.
-pub proof fn digits_write_back(digits: [Char], alphabet: [Char], min_width: Int) {
-  require alphabet.size >= 2, every digit in digits { alphabet.has(digit) }
-
-  spec written = numeral(number_of(digits, alphabet), alphabet, min_width)
-
-  claim if min_width == digits.size { written == digits }
-  claim written.size <= max(digits.size, min_width)
-
-  if digits.last() is some(last) {
-    before = digits[..digits.size - 1]
-    digits_write_back(before, alphabet, min_width - 1)
-  } else {
-    zeros_fill_the_width(alphabet, min_width)
-  }
-}
-
-proof fn zeros_fill_the_width(alphabet: [Char], min_width: Int) {
-  claim numeral(0, alphabet, min_width).size <= max(min_width, 0)
 }
