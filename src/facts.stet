@@ -100,31 +100,6 @@ pub fn as_typed(fact: Fact, full_year: Int?) -> Fact {
   :year(CodedYear { ending, digits: 4 })
 }
 
-// No century is favored, and no other year of a century gets through.
-pub proof fn two_digits_suit_every_century(ending: Int, year: Int, century: Int, within: Int) {
-  require century >= 0, 0 <= within < 100, year == century * 100 + within
-
-  claim Fact.year(CodedYear { ending, digits: 2 }).agrees_with(:year(year)) == (ending == within)
-}
-
-// The same goes for one digit and every decade, and for three digits and every millennium.
-pub proof fn one_digit_suits_every_decade(ending: Int, year: Int, decade: Int, within: Int) {
-  require decade >= 0, 0 <= within < 10, year == decade * 10 + within
-
-  claim Fact.year(CodedYear { ending, digits: 1 }).agrees_with(:year(year)) == (ending == within)
-}
-
-pub proof fn three_digits_suit_every_millennium(
-  ending: Int,
-  year: Int,
-  millennium: Int,
-  within: Int,
-) {
-  require millennium >= 0, 0 <= within < 1000, year == millennium * 1000 + within
-
-  claim Fact.year(CodedYear { ending, digits: 3 }).agrees_with(:year(year)) == (ending == within)
-}
-
 pub Fact is Shown {
   fn text(self) -> Text {
     match self {

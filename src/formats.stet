@@ -1,10 +1,10 @@
 // A kind of code, and the steps that take typed text to a verdict.
 
-part full_years
 part gathering
 part gathering_proof
 part issuing
 part issuing_proof
+part laws
 part passing
 part passing_proof
 part reading_back_proof
@@ -14,7 +14,7 @@ part rules_proof
 import ./checks { Check }
 import ./combinations { count_of, first_combinations, is_combination }
 import ./correcting { is_among, may_be_meant, options_for }
-import ./facts { Fact, Record, Value }
+import ./facts { CodedYear, Fact, Record, Value }
 import ./lookalikes { Lookalikes, is_case_of }
 import ./parts as segment_parts {
   are_best, are_exact, best_parts, is_allowed, is_part, is_part_for, is_standard, keeps_its_ending,
@@ -23,7 +23,7 @@ import ./parts as segment_parts {
 import ./patterns { Pattern, patterns_for }
 import ./readings { Part, Reading }
 import ./routes { Costs, Route, Walk }
-import ./schemes
+import ./schemes { Scheme, can_cover, is_check }
 import ./segments { FormatError, Segment, Word, chars_in, flawed }
 import ./slips
 import ./splitting { Span, Split, has_full_year, is_readable, is_short, is_valid }

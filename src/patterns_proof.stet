@@ -27,27 +27,10 @@ proof fn padding_changes_only_zeros(word: [Char], alphabet: [Char], min_width: I
   }
 }
 
-proof fn a_word_is_its_spelling_resized(word: [Char], segment: Segment) {
+pub proof fn a_word_is_its_spelling_resized(word: [Char], segment: Segment) {
   require segment.holds(word)
 
   claim is_spelled(word, segment.standard(word), segment)
-
-  if segment.kind is :number(padding) {
-    padding_changes_only_zeros(word, segment.alphabet, padding.width)
-  }
-}
-
-// A standard spelling has all of a word but a year's century or a number's leading zeros (rule 11).
-pub proof fn a_spelling_drops_nothing_else(segment: Segment, word: [Char]) {
-  require segment.holds(word)
-
-  spec spelling = segment.standard(word)
-  spec dropped = max(word.size - spelling.size, 0)
-
-  claim every i in dropped..word.size { spelling[i + spelling.size - word.size] == word[i] }
-  claim dropped == 0
-    or (segment.kind is :year(2) and dropped == 2 and segments.starts_with_century(word))
-    or (segment.kind is :number(_) and every c in word[..dropped] { c == segment.alphabet[0] })
 
   if segment.kind is :number(padding) {
     padding_changes_only_zeros(word, segment.alphabet, padding.width)

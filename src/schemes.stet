@@ -91,27 +91,6 @@ fn char_for(value: Worth) -> Char {
   }
 }
 
-// Rule 9 of NOTES.md.
-pub proof fn one_wrong_character_changes_the_check(
-  scheme: Scheme,
-  covered: [Char],
-  at: Int,
-  wrong: Char,
-  check: [Char],
-) {
-  require scheme is :luhn | :mod_37, 0 <= at < covered.size
-  require can_cover(scheme, covered[at]), can_cover(scheme, wrong), wrong != covered[at]
-  require is_check(check, scheme, covered)
-
-  claim not is_check(check, scheme, covered.with_item_at(at, wrong))
-
-  if scheme is :luhn {
-    luhn_sums_differ(covered, at, wrong, true)
-  } else {
-    doubled_totals_differ(covered, at, wrong)
-  }
-}
-
 // The rest of this file defines the terms that the claims use.
 
 // Each scheme as its standard defines it, with numbers of any size.

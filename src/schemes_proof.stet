@@ -41,7 +41,7 @@ proof fn mod_37_tally(chars: [Char]) {
   if chars.size > 0 { mod_37_tally(chars[..chars.size - 1]) }
 }
 
-proof fn luhn_sums_differ(chars: [Char], at: Int, wrong: Char, doubles_last: Bool) {
+pub proof fn luhn_sums_differ(chars: [Char], at: Int, wrong: Char, doubles_last: Bool) {
   require 0 <= at < chars.size, chars[at] is '0'..='9', wrong is '0'..='9', wrong != chars[at]
 
   claim luhn_sum(chars, doubles_last) % 10
@@ -51,7 +51,7 @@ proof fn luhn_sums_differ(chars: [Char], at: Int, wrong: Char, doubles_last: Boo
   if at < before.size { luhn_sums_differ(before, at, wrong, not doubles_last) }
 }
 
-proof fn doubled_totals_differ(chars: [Char], at: Int, wrong: Char) {
+pub proof fn doubled_totals_differ(chars: [Char], at: Int, wrong: Char) {
   require 0 <= at < chars.size, counted_as(wrong) != counted_as(chars[at])
 
   claim doubled_total(chars) % 37 != doubled_total(chars.with_item_at(at, wrong)) % 37
