@@ -141,7 +141,7 @@ fn words_among(options: [List<Char>], segment: Segment, known: Value?, enough: I
     }
     :text | :number(_) => {
       var words = first_combinations(options, enough)
-      if word_for(known, segment, options.size) is some(word) and is_among(word, options) {
+      if known_word(known, segment, options.size) is some(word) and is_among(word, options) {
         words.push_unique(word)
       }
 
@@ -164,7 +164,7 @@ pub fn is_among(word: [Char], options: [List<Char>]) -> Bool {
 }
 
 // How a text or a number segment would hold the known value, if it can.
-fn word_for(known: Value?, segment: Segment, width: Int) -> Word? {
+fn known_word(known: Value?, segment: Segment, width: Int) -> Word? {
   proved require segment.kind is :text | :number(_)
 
   claim every word: Word {

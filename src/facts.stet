@@ -1,6 +1,7 @@
 // What a code says, what a record knows, and when the two agree.
 
-// Four digits are a full year, and fewer are a shortened one.
+// Four digits are a whole year, and fewer are a shortened one. A year in full is something else: a
+// year of two digits that's typed with four.
 pub type YearDigits = Int where 1 <= it <= 4
 
 // A year as a code gives it. In "07", the ending is 7 and there are two digits.
@@ -9,13 +10,13 @@ pub data CodedYear { ending: Int, digits: YearDigits }
 // What one segment of a code says.
 pub type Fact = text(Text) | number(Int) | year(CodedYear)
 
-// What a record knows about one segment. Its years are full ones, such as 2024.
+// What a record knows about one segment. Its years are whole ones, such as 2024.
 pub type Value = text(Text) | number(Int) | year(Int)
 
 // What's known about the thing that a code belongs to, by the names of the segments.
 pub type Record = Map<Text, Value>
 
-// A shortened year stands for every year that ends in its digits, and a full one only for itself.
+// A shortened year stands for every year that ends in its digits, and a whole one only for itself.
 pub spec fn stands_for(coded: CodedYear, year: Int) -> Bool {
   year >= 0 and coded.ending == if coded.digits == 4 { year } else { year % 10.power(coded.digits) }
 }
@@ -36,7 +37,7 @@ pub fn ending_of(year: Int, digits: YearDigits) -> Int {
   }
 }
 
-// The full years that this could stand for, from first to last, both included.
+// The whole years that this could stand for, from first to last, both included.
 pub fn CodedYear.between(self, first: Int, last: Int) -> List<Int> {
   claim every year: Int {
     result.has(year) == (first <= year <= last and stands_for(self, year))

@@ -29,8 +29,8 @@ test "any range that has few of a code's years is listed at once" (
   last: Int,
   year: u8,
 ) {
-  full = CodedYear { ending: year, digits: 4 }
-  expect full.between(first, last).size == if first <= year <= last { 1 } else { 0 }
+  whole = CodedYear { ending: year, digits: 4 }
+  expect whole.between(first, last).size == if first <= year <= last { 1 } else { 0 }
 
   short = CodedYear { ending: year % 10, digits: each(1, 2, 3) }
   expect short.between(first, 9).size == if first <= short.ending { 1 } else { 0 }

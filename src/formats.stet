@@ -30,8 +30,8 @@ import ./splitting { Span, Split, has_full_year, is_readable, is_short, is_valid
 import ./typing { Keystroke }
 import ./unreadable
 import ./verdicts {
-  Disagreement, ListLimit, Unreadable, Verdict, agrees, is_wrong, is_wrong_in, offered_by,
-  wrong_count,
+  Disagreement, ListLimit, Unreadable, Verdict, agrees, conflict_count, is_wrong, is_wrong_in,
+  offered_by,
 }
 
 // Each segment has the separator that goes before it, which may be empty.
@@ -104,8 +104,8 @@ pub fn Format.check(self, typed: Str, record: Record = Map(), max_listed: ListLi
   claim fails == any name, value in record { not @can_compare(name, value) }
   claim if succeeds and result is :accepted(reading) { agrees(reading, record) }
 
-  // No reading is offered unless its check is right, and a code with only others is mistyped (rule
-  // 7).
+  // No reading is offered unless its check is right, and a code with no such reading is mistyped
+  // (rule 7).
   claim if succeeds {
     every reading in offered_by(result) { @passes(spellings_of(reading.parts)) }
   }
@@ -223,7 +223,7 @@ pub fn Format.check(self, typed: Str, record: Record = Map(), max_listed: ListLi
 // 20241, once issued for the year 2020 and the serial 241, could be taken for 2024 and 1, and a
 // wrong digit could get past the check as a century.
 fn Format.splits_that_count(self, keys: [Keystroke]) -> List<Split> {
-  claim @are_all_valid(result, keys)
+  claim @are_those_that_count(result, keys)
   claim result.is_empty()
     == every split: Split { not is_readable(split, @segments, keys, @lookalikes) }
 
@@ -260,7 +260,7 @@ fn Format.readings_to_judge(
   record: Record,
   enough: Int,
 ) -> (List<Reading>, Bool) {
-  proved require enough > 0 and splits.size > 0 and @are_all_valid(splits, keys)
+  proved require enough > 0 and splits.size > 0 and @are_those_that_count(splits, keys)
   proved require every name, value in record { @can_compare(name, value) }
 
   claim @stand_for_all(result.0, keys, record, enough)

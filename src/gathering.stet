@@ -35,7 +35,7 @@ fn Format.readings(
   var parts_at: PartCache = Map()
   var by_conflicts = Map<List<Int>, Group>()
   for at, split in splits {
-    invariant @is_sound(parts_at, keys, record, enough)
+    invariant @has_best_parts(parts_at, keys, record, enough)
     invariant every conflicting, group in by_conflicts {
       @is_group(group, conflicting, splits, keys, record)
     }
@@ -90,9 +90,9 @@ fn Format.conflicting_in(
   enough: Int,
 ) -> List<Int> {
   proved require enough > 0 and is_readable(split, @segments, keys, @lookalikes)
-  proved require @is_sound(parts_at, keys, record, enough)
+  proved require @has_best_parts(parts_at, keys, record, enough)
 
-  claim @is_sound(parts_at, keys, record, enough)
+  claim @has_best_parts(parts_at, keys, record, enough)
   claim every i in result { 0 <= i < split.size }
   claim every i, span in split {
     parts_at.get((i, span)) is some(parts)

@@ -2,7 +2,7 @@
 
 part of formats
 
-spec fn Format.is_sound(
+spec fn Format.has_best_parts(
   self,
   parts_at: PartCache,
   keys: [Keystroke],

@@ -33,7 +33,7 @@ fn Format.passing_readings(
   record: Record,
   enough: Int,
 ) -> List<Reading> {
-  proved require enough > 0 and @are_all_valid(splits, keys)
+  proved require enough > 0 and @are_those_that_count(splits, keys)
   proved require @ends_with(check, record)
 
   claim result.is_empty() == not @has_passing(keys)
@@ -44,7 +44,7 @@ fn Format.passing_readings(
 
   for budget in 0..@segments.size + 1 {
     invariant every other: Reading {
-      if @is_passing(other, keys) { wrong_count(other, record) >= budget }
+      if @is_passing(other, keys) { conflict_count(other.parts, record) >= budget }
     }
 
     affordable = within_budget(splits, costs, budget)

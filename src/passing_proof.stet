@@ -4,10 +4,6 @@
 
 part of formats
 
-spec fn conflict_count(parts: [Part], record: Record) -> Int {
-  parts.count(part => is_wrong(part, record))
-}
-
 // Whether the last segment is this check, and the record has no value for it.
 spec fn Format.ends_with(self, check: Check, record: Record) -> Bool {
   @segments.last() is some(last) and last.own_check == check and not record.has(last.name)
@@ -32,7 +28,7 @@ spec fn Format.is_within(
 ) -> Bool {
   @comes_from(reading, splits, keys)
     and @passes(spellings_of(reading.parts))
-    and wrong_count(reading, record) <= budget
+    and conflict_count(reading.parts, record) <= budget
 }
 
 spec fn Format.are_first_within(
@@ -372,7 +368,7 @@ proof fn affordable_splits_suffice(
   record: Record,
   budget: Int,
 ) {
-  require format.are_all_valid(splits, keys), costs.size == splits.size
+  require format.are_those_that_count(splits, keys), costs.size == splits.size
   require every split in affordable { splits.has(split) }
   require every i, split in splits {
     format.is_floor(costs[i], split, keys, record) and (costs[i] > budget or affordable.has(split))
@@ -391,7 +387,7 @@ spec fn Format.suffice(
 ) -> Bool {
   every reading: Reading {
     @is_within(reading, splits, keys, record, budget)
-      == (@is_passing(reading, keys) and wrong_count(reading, record) <= budget)
+      == (@is_passing(reading, keys) and conflict_count(reading.parts, record) <= budget)
   }
 }
 
@@ -518,17 +514,17 @@ proof fn the_closest_stand_for_all(
   }
 
   require every other: Reading {
-    if format.is_passing(other, keys) { wrong_count(other, record) >= fewest }
+    if format.is_passing(other, keys) { conflict_count(other.parts, record) >= fewest }
   }
 
   claim format.has_passing(keys) and format.stand_for_all(closest, keys, record, enough)
 
   prove every reading: Reading {
-    agrees(reading, record) == (wrong_count(reading, record) == 0)
+    agrees(reading, record) == (conflict_count(reading.parts, record) == 0)
   }
 
   prove every reading in closest {
-    format.is_passing(reading, keys) and wrong_count(reading, record) == fewest
+    format.is_passing(reading, keys) and conflict_count(reading.parts, record) == fewest
   }
 
   prove closest.filter(reading => agrees(reading, record)) == if fewest > 0 { [] } else { closest }

@@ -29,14 +29,16 @@ pub fn patterns_for(
 
   words = possible_words(segment, typed, lookalikes, known, 2)
   listed = words.map(word => pattern_of(word, segment, known))
-  prove every i, pattern in listed { is_sound(pattern.options, segment, typed, lookalikes) } by {
+  prove every i, pattern in listed {
+    may_all_be_meant(pattern.options, segment, typed, lookalikes)
+  } by {
     a_word_is_its_spelling_resized(words[i], segment)
   }
 
   if words.size < 2 or segment.kind is :choice(_) { return listed }
 
   all = standard_options(options_for(segment, typed, lookalikes), segment)
-  prove every options in all { is_sound(options, segment, typed, lookalikes) }
+  prove every options in all { may_all_be_meant(options, segment, typed, lookalikes) }
 
   if known is none { return all.map(options => Pattern { options, cost: 0 }) }
   listed.filter(pattern => pattern.cost == 0) + all.map(options => Pattern { options, cost: 1 })
@@ -92,7 +94,7 @@ pub fn word_spelled(
 }
 
 fn pattern_of(word: [Char], segment: Segment, known: Value?) -> Pattern {
-  claim stands_for(result, word, segment, known)
+  claim includes_word(result, word, segment, known)
   claim every spelling: Word {
     if is_combination(spelling, result.options) { spelling == segment.standard(word) }
   }
@@ -170,20 +172,22 @@ pub spec fn are_patterns_for(
   lookalikes: Lookalikes,
   known: Value?,
 ) -> Bool {
-  (every pattern in found { is_sound(pattern.options, segment, typed, lookalikes) })
+  (every pattern in found {
+    may_all_be_meant(pattern.options, segment, typed, lookalikes)
+  })
     and every word: Word {
       if may_be_meant(word, typed, segment, lookalikes) {
-        any pattern in found { stands_for(pattern, word, segment, known) }
+        any pattern in found { includes_word(pattern, word, segment, known) }
       }
     }
 }
 
-pub spec fn stands_for(pattern: Pattern, word: [Char], segment: Segment, known: Value?) -> Bool {
+pub spec fn includes_word(pattern: Pattern, word: [Char], segment: Segment, known: Value?) -> Bool {
   is_combination(segment.standard(word), pattern.options)
     and pattern.cost <= if known is none or suits_value(word, segment, known) { 0 } else { 1 }
 }
 
-pub spec fn is_sound(
+pub spec fn may_all_be_meant(
   options: [List<Char>],
   segment: Segment,
   typed: [Char],

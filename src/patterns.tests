@@ -7,7 +7,7 @@ fn shown(segment: Segment, typed: Str, known: Value? = none) -> List<Text> {
   })
 }
 
-fn word_for(spelling: Str, segment: Segment, typed: Str, known: Value? = none) -> Text {
+fn typed_word(spelling: Str, segment: Segment, typed: Str, known: Value? = none) -> Text {
   smudged = Lookalikes(["?0123456789"])
   Text.from_chars(word_spelled(spelling.char_list(), segment, typed.char_list(), smudged, known))
 }
@@ -30,8 +30,8 @@ test "a number has just the leading zeros of its padding" {
   expect shown(serial, "?") == ["0 017: 0"]
   expect shown(serial, "0??5") == ["017 5: 0", "17 017 5: 0"]
   expect shown(serial, "?5?5") == ["5 017 5: 0", "17 5 017 5: 0"]
-  expect word_for("07", serial, "?") == "7"
-  expect word_for("15", serial, "0??5") == "0015"
+  expect typed_word("07", serial, "?") == "7"
+  expect typed_word("15", serial, "0??5") == "0015"
 }
 
 test "a year in full is spelled without its century, which still has to agree" {
@@ -40,6 +40,6 @@ test "a year in full is spelled without its century, which still has to agree" {
   expect shown(year, "2O24", :year(1924)) == ["2 4: 1"]
   expect shown(year, "?92?", :year(1927)) == ["2 7: 0", "2 017: 1"]
   expect shown(year, "?92?", :year(2027)) == ["2 017: 1"]
-  expect word_for("24", year, "??24", :year(1924)) == "1924"
-  expect word_for("24", year, "2?24", :year(1924)) == "2024"
+  expect typed_word("24", year, "??24", :year(1924)) == "1924"
+  expect typed_word("24", year, "2?24", :year(1924)) == "2024"
 }

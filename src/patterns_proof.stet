@@ -1,4 +1,5 @@
-// Why a word and its standard spelling only differ in leading zeros. Nothing here is compiled.
+// Why a word and its standard spelling only differ in a number's leading zeros or a year's century.
+// Nothing here is compiled.
 
 part of patterns
 

@@ -199,7 +199,9 @@ spec fn Format.are_to_blame(self, names: [Text], keys: [Keystroke], record: Reco
 
 spec fn Format.is_closest(self, reading: Reading, keys: [Keystroke], record: Record) -> Bool {
   @is_judged(reading, keys) and every other: Reading {
-    if @is_judged(other, keys) { wrong_count(reading, record) <= wrong_count(other, record) }
+    if @is_judged(other, keys) {
+      conflict_count(reading.parts, record) <= conflict_count(other.parts, record)
+    }
   }
 }
 

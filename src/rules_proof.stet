@@ -2,7 +2,7 @@
 
 part of formats
 
-spec fn Format.are_all_valid(self, splits: [Split], keys: [Keystroke]) -> Bool {
+spec fn Format.are_those_that_count(self, splits: [Split], keys: [Keystroke]) -> Bool {
   every split: Split { splits.has(split) == @counts(split, keys) }
 }
 
@@ -48,11 +48,13 @@ spec fn Format.have_the_closest(
 
   every other: Reading {
     if @is_judged(other, keys) {
-      (any reading in gathered { wrong_count(reading, record) <= wrong_count(other, record) })
+      (any reading in gathered {
+        conflict_count(reading.parts, record) <= conflict_count(other.parts, record)
+      })
         and every name: Text {
           if @is_closest(other, keys, record) and is_wrong_in(other, name, record) {
             any reading in gathered {
-              wrong_count(reading, record) <= wrong_count(other, record)
+              conflict_count(reading.parts, record) <= conflict_count(other.parts, record)
                 and is_wrong_in(reading, name, record)
             }
           }
@@ -287,11 +289,12 @@ proof fn represented_is_enough(
   prove every reading in gathered {
     every other: Reading {
       if format.is_judged(other, keys) and is_no_worse(reading.parts, other.parts, record) {
-        wrong_count(reading, record) <= wrong_count(other, record) and every name: Text {
-          if format.is_closest(other, keys, record) and is_wrong_in(other, name, record) {
-            is_wrong_in(reading, name, record)
+        conflict_count(reading.parts, record) <= conflict_count(other.parts, record)
+          and every name: Text {
+            if format.is_closest(other, keys, record) and is_wrong_in(other, name, record) {
+              is_wrong_in(reading, name, record)
+            }
           }
-        }
       }
     }
   } by {
@@ -336,15 +339,15 @@ proof fn none_is_blamed(format: Format, gathered: [Reading], keys: [Keystroke], 
   claim format.are_to_blame([], keys, record)
 
   prove every reading: Reading {
-    agrees(reading, record) == (wrong_count(reading, record) == 0)
+    agrees(reading, record) == (conflict_count(reading.parts, record) == 0)
   }
 }
 
 proof fn no_worse_counts(parts: [Part], others: [Part], record: Record) {
   require is_no_worse(parts, others, record)
 
-  spec count = parts.count(part => is_wrong(part, record))
-  spec other_count = others.count(part => is_wrong(part, record))
+  spec count = conflict_count(parts, record)
+  spec other_count = conflict_count(others, record)
 
   claim count <= other_count
   claim if count == other_count { is_no_worse(others, parts, record) }

@@ -17,7 +17,8 @@ internal proof fn a_spelling_reads_back(segment: Segment, word: [Char], fact: Fa
   }
 }
 
-// Merging readings by their spellings can only merge words that differ in their leading zeros.
+// Two words of one width have different standard spellings, unless they're years in full, whose
+// centuries are dropped.
 internal proof fn spellings_differ(segment: Segment, a: [Char], b: [Char]) {
   require segment.holds(a), segment.holds(b), a.size == b.size, a != b
   require not segment.is_full_width(a.size)

@@ -185,12 +185,12 @@ pub spec fn is_wrong_in(reading: Reading, segment: Str, record: Record) -> Bool 
   any part in reading.parts { part.segment == segment and is_wrong(part, record) }
 }
 
-pub spec fn wrong_count(reading: Reading, record: Record) -> Int {
-  reading.parts.count(part => is_wrong(part, record))
+pub spec fn conflict_count(parts: [Part], record: Record) -> Int {
+  parts.count(part => is_wrong(part, record))
 }
 
 pub spec fn conflicts_of(parts: [Part], record: Record) -> [Conflict] {
-  claim result.size == parts.count(part => is_wrong(part, record))
+  claim result.size == conflict_count(parts, record)
   claim every name: Text {
     (any conflict in result { conflict.segment == name })
       == any part in parts { part.segment == name and is_wrong(part, record) }
@@ -205,7 +205,9 @@ pub spec fn conflicts_of(parts: [Part], record: Record) -> [Conflict] {
 }
 
 pub spec fn is_closest(reading: Reading, readings: [Reading], record: Record) -> Bool {
-  every other in readings { wrong_count(reading, record) <= wrong_count(other, record) }
+  every other in readings {
+    conflict_count(reading.parts, record) <= conflict_count(other.parts, record)
+  }
 }
 
 pub spec fn reports_closest(found: Disagreement, readings: [Reading], record: Record) -> Bool {
