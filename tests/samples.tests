@@ -55,6 +55,9 @@ const gaps: [Str] = [
   ",",
 ]
 
+// The letters and the digit that a separator may have. No alphabet has them.
+pub const separator_letters = "ЖжЩщ٣"
+
 // Each character is beside its other case.
 const cases = "AaBbCcDdEeFfIiLlOoQqSsÅåØøЖжЩщ"
 
@@ -69,6 +72,17 @@ fn pick_char(edit rng: Rng, text: Str) -> Char { text.char_list()[rng.below(text
 
 pub fn random_word(edit rng: Rng, alphabet: Str, width: Size) -> Text {
   Text.from_chars(List.filled_by(width, _ => pick_char(edit rng, alphabet)))
+}
+
+// A few of these characters, with none twice.
+pub fn random_alphabet(edit rng: Rng, chars: Str) -> Text {
+  Text.from_chars(Set.of(random_word(edit rng, chars, 6).char_list()).keys())
+}
+
+// A lookup of a few short spellings, each of which means itself.
+pub fn random_list(edit rng: Rng, alphabet: Str) -> Kind {
+  words = Set.of(List.filled_by(8, _ => random_word(edit rng, alphabet, 1 + rng.below(3))))
+  :lookup(words.keys().map(word => (word, word)))
 }
 
 // Fields that share an alphabet, in either case, can be split in the most ways.
@@ -181,6 +195,67 @@ fn narrow_field(edit rng: Rng, field: Field, alphabet: Str) -> Field {
   }
 
   Field { ..field, kind, alphabet, min_width: 1, max_width: 3 }
+}
+
+// Most of its fields are short years, beside digits that a century could be taken for.
+pub fn layout_with_years(edit rng: Rng) -> Layout {
+  var fields = List.filled_by(2 + rng.below(2), i => {
+    year = Field { name: "{i}", kind: :year, alphabet: digits, min_width: 2, max_width: 2 }
+    match rng.below(5) {
+      0 => Field { ..year, kind: :number(1 + rng.below(3)), min_width: 1, max_width: 3 }
+      1 => Field { ..year, kind: :text, alphabet: "2OI", min_width: 1, max_width: 3 }
+      else => year
+    }
+  })
+
+  if rng.below(2) == 0 {
+    covers = fields.filter(field => field.name == "0" or rng.below(3) > 0).map(field => field.name)
+    check = Check { scheme: :mod_37, covers }
+    alphabet = digits + letters + "*"
+    fields.push(Field { name: "check", kind: :text, alphabet, min_width: 1, max_width: 1, check })
+  }
+
+  for edit field in fields {
+    if rng.below(4) == 0 { field.separator = "-" }
+  }
+
+  Layout { fields, groups: ["0O", "1I", "?12", "?09", "!1290"] }
+}
+
+// A layout of any other kind, whose separators have letters and digits.
+pub fn layout_with_letters(edit rng: Rng) -> Layout {
+  var layout = match rng.below(3) {
+    0 => random_layout(edit rng)
+    1 => checked_layout(edit rng)
+    else => layout_with_years(edit rng)
+  }
+
+  for edit field in layout.fields {
+    field.separator = ["", "", "Ж", "щ", "ЖЩ-", "٣#"][rng.below(6)]
+  }
+
+  layout
+}
+
+// An l is the wrong case of an L, and a lookalike of an I or a 1. So what it may be in a split
+// depends on which spellings are listed, and random layouts seldom have the ones that matter.
+pub fn layout_of_lists(edit rng: Rng) -> Layout {
+  fields = List.filled_by(2 + rng.below(2), i => {
+    kind = random_list(edit rng, "IL1")
+    Field { name: "{i}", kind, alphabet: "IL1", min_width: 1, max_width: 3 }
+  })
+
+  Layout { fields, groups: ["1Il"] }
+}
+
+// Its alphabets and its lookalikes are all drawn from these characters.
+pub fn layout_of_chars(edit rng: Rng, chars: Str) -> Layout {
+  fields = List.filled_by(2 + rng.below(2), i => {
+    alphabet = random_alphabet(edit rng, chars)
+    Field { name: "{i}", kind: :text, alphabet, min_width: 1, max_width: 3 }
+  })
+
+  Layout { fields, groups: List.filled_by(4, _ => random_word(edit rng, chars, 2)) }
 }
 
 // The check that a code should end in, as the owner words it. It's none if the layout has no check.

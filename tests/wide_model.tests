@@ -4,9 +4,10 @@
 import random { Rng }
 import refcode {
   CodedYear, Conflict, Correction, Fact, FormatError, ListLimit, Mismatch, Part, Reading, Record,
-  Value, digits, letters,
+  Value,
 }
-import ./samples { Field, Layout, fact_of, other_case }
+import ./samples { Field, Layout, fact_of, other_case, separator_letters }
+import ./trials { Trial }
 
 // A way to read the start of the text, with where each part ends and the rank of each character.
 data Attempt { ends: List<Int> = [], parts: List<Part> = [], ranks: List<Int> = [] }
@@ -33,9 +34,6 @@ fn is_content(layout: Layout, c: Char) -> Bool {
 fn is_in(separator: Str, c: Char) -> Bool {
   separator.chars.has(c) or separator.chars.has(other_case(c))
 }
-
-// The letters and the digit that a separator may have. No alphabet has them.
-const separator_letters = "ЖжЩщ٣"
 
 // `own` is the separator whose place this is, which is empty after the last field.
 fn is_separator(layout: Layout, c: Char, own: Str) -> Bool {
@@ -187,18 +185,9 @@ fn is_refused(layout: Layout) -> Bool {
   true
 }
 
-// Tries one random case, and returns what came of it.
-fn compare(edit rng: Rng) -> Text {
-  layout = samples.random_layout(edit rng)
-  if is_refused(layout) { return "refused" }
-
-  code = samples.random_code(edit rng, layout)
-  text = samples.mistyped(edit rng, layout, code)
-  record = samples.random_record(edit rng, layout, code)
-  compare_verdicts(layout, text, record, 2 + rng.below(3))
-}
-
-fn compare_verdicts(layout: Layout, text: Str, record: Record, limit: ListLimit) -> Text {
+// Expects the package's verdict to be the model's, and returns what kind it was.
+fn compare(layout: Layout, trial: Trial, limit: ListLimit) -> Text {
+  Trial { text, record } = trial
   var readings = valid_readings(layout, text.char_list())
   if readings.any(each => is_as_printed(layout, text.char_list(), each)) {
     readings.retain(is_short)
@@ -245,10 +234,16 @@ fn compare_verdicts(layout: Layout, text: Str, record: Record, limit: ListLimit)
   if has_more { "{outcome}, cut short" } else { outcome }
 }
 
+fn compare_sloppy(edit rng: Rng) -> Text {
+  layout = samples.random_layout(edit rng)
+  if is_refused(layout) { return "refused" }
+  compare(layout, trials.sloppy(edit rng, layout), 2 + rng.below(3))
+}
+
 test "every verdict is the model's, down to its facts, corrections and conflicts" {
   set_time_limit(120s)
   var rng = random.new(1), seen = Map<Text, Int>()
-  for _ in 0..5_000 { seen.increment(compare(edit rng)) }
+  for _ in 0..5_000 { seen.increment(compare_sloppy(edit rng)) }
 
   // The random cases have to reach every outcome, or they show little.
   expect seen.size == 7 and seen.values().all(count => count >= 100)
@@ -256,28 +251,14 @@ test "every verdict is the model's, down to its facts, corrections and conflicts
 
 test "a verdict is the model's, from any seed" (seed: u32) {
   var rng = random.new(seed)
-  _ = compare(edit rng)
+  _ = compare_sloppy(edit rng)
 }
 
-// An l is the wrong case of an L, and a lookalike of an I or a 1. So what it may be in a split
-// depends on which spellings are listed, and random layouts seldom have the ones that matter.
 test "a verdict is the model's, where the listed spellings decide what needs a lookalike" {
   var rng = random.new(1)
   for _ in 0..2_000 {
-    fields = List.filled_by(2 + rng.below(2), i => {
-      words = Set.of(List.filled_by(8, _ => samples.random_word(edit rng, "IL1", 1 + rng.below(3))))
-      entries = words.keys().map(word => (word, word))
-      Field { name: "{i}", kind: :lookup(entries), alphabet: "IL1", min_width: 1, max_width: 3 }
-    })
-
-    layout = Layout { fields, groups: ["1Il"] }
-    record = samples.random_record(edit rng, layout, samples.random_code(edit rng, layout))
-    _ = compare_verdicts(
-      layout,
-      samples.random_word(edit rng, "lllIL1i", 2 * fields.size),
-      record,
-      20,
-    )
+    layout = samples.layout_of_lists(edit rng)
+    _ = compare(layout, trials.jumbled(edit rng, layout, "lllIL1i"), 20)
   }
 }
 
@@ -288,19 +269,8 @@ test "a verdict is the model's, where splits differ in both cases and lookalikes
   chars = "LlSsBb158"
   var rng = random.new(1), seen = Map<Text, Int>()
   for _ in 0..3_000 {
-    fields = List.filled_by(2 + rng.below(2), i => {
-      alphabet = Text.from_chars(Set.of(samples.random_word(edit rng, chars, 6).char_list()).keys())
-      Field { name: "{i}", kind: :text, alphabet, min_width: 1, max_width: 3 }
-    })
-
-    layout = Layout {
-      fields,
-      groups: List.filled_by(4, _ => samples.random_word(edit rng, chars, 2)),
-    }
-
-    record = samples.random_record(edit rng, layout, samples.random_code(edit rng, layout))
-    text = samples.random_word(edit rng, chars, 2 * fields.size)
-    seen.increment(compare_verdicts(layout, text, record, 20))
+    layout = samples.layout_of_chars(edit rng, chars)
+    seen.increment(compare(layout, trials.jumbled(edit rng, layout, chars), 20))
   }
 
   expect ["accepted", "ambiguous", "disagrees"].all(outcome => (seen.get(outcome) else 0) >= 100)
@@ -309,24 +279,7 @@ test "a verdict is the model's, where splits differ in both cases and lookalikes
 fn compare_checked(edit rng: Rng) -> Text {
   layout = samples.checked_layout(edit rng)
   if is_refused(layout) { return "refused" }
-
-  var code = samples.random_code(edit rng, layout)
-  if rng.below(4) > 0 {
-    code[code.size - 1] = samples.right_check(layout, code) else panic("there's a check")
-  }
-
-  var record = samples.random_record(edit rng, layout, code)
-  if rng.below(3) == 0 {
-    record = samples.full_record(edit rng, layout, samples.random_code(edit rng, layout))
-  }
-
-  record.swap_remove("check")
-
-  // Few readings pass, so it takes several smudges to leave a choice.
-  var text = code.join("").char_list()
-  for _ in 0..rng.below(5) { text[rng.below(text.size)] = '?' }
-  if rng.below(4) == 0 { text = samples.mistyped(edit rng, layout, code).char_list() }
-  compare_verdicts(layout, Text.from_chars(text), record, 2 + rng.below(2))
+  compare(layout, trials.with_check(edit rng, layout), 2 + rng.below(2))
 }
 
 test "a verdict is the model's, in formats with a check" {
@@ -343,54 +296,9 @@ test "a verdict on a code with a check is the model's, from any seed" (seed: u32
   _ = compare_checked(edit rng)
 }
 
-// Most of its fields are short years, beside digits that a century could be taken for.
-fn layout_with_years(edit rng: Rng) -> Layout {
-  var fields = List.filled_by(2 + rng.below(2), i => {
-    year = Field { name: "{i}", kind: :year, alphabet: digits, min_width: 2, max_width: 2 }
-    match rng.below(5) {
-      0 => Field { ..year, kind: :number(1 + rng.below(3)), min_width: 1, max_width: 3 }
-      1 => Field { ..year, kind: :text, alphabet: "2OI", min_width: 1, max_width: 3 }
-      else => year
-    }
-  })
-
-  if rng.below(2) == 0 {
-    covers = fields.filter(field => field.name == "0" or rng.below(3) > 0).map(field => field.name)
-    check = samples.Check { scheme: :mod_37, covers }
-    alphabet = digits + letters + "*"
-    fields.push(Field { name: "check", kind: :text, alphabet, min_width: 1, max_width: 1, check })
-  }
-
-  for edit field in fields {
-    if rng.below(4) == 0 { field.separator = "-" }
-  }
-
-  Layout { fields, groups: ["0O", "1I", "?12", "?09", "!1290"] }
-}
-
 fn compare_with_years(edit rng: Rng) -> Text {
-  layout = layout_with_years(edit rng)
-  var code = samples.random_code(edit rng, layout), record: Record = Map(), text = List<Char>()
-  for i, field in layout.fields {
-    if samples.is_short_year(field) {
-      year = [1900, 2000][rng.below(2)] + [19, 20, 20, 91][rng.below(4)]
-      code[i] = if rng.below(2) == 0 { "{year}" } else { "{year % 100}" }
-      if rng.below(3) > 0 {
-        record[field.name] = :year(year + [0, 0, 0, 100, -100, 1][rng.below(6)])
-      }
-    } else if field.check is not none and rng.below(6) > 0 {
-      code[i] = samples.right_check(layout, code) else panic("there's a check")
-    }
-
-    text.append(code[i].char_list())
-    if rng.below(6) == 0 { text.push('-') }
-  }
-
-  for _ in 0..rng.below(4) {
-    text[rng.below(text.size)] = ['?', '!', '!', 'O', 'i'][rng.below(5)]
-  }
-
-  compare_verdicts(layout, Text.from_chars(text), record, 2 + rng.below(2))
+  layout = samples.layout_with_years(edit rng)
+  compare(layout, trials.with_years(edit rng, layout), 2 + rng.below(2))
 }
 
 test "a verdict is the model's, where years may be in full" {
@@ -402,42 +310,9 @@ test "a verdict is the model's, where years may be in full" {
 }
 
 fn compare_with_letters(edit rng: Rng) -> Text {
-  var layout = match rng.below(3) {
-    0 => samples.random_layout(edit rng)
-    1 => samples.checked_layout(edit rng)
-    else => layout_with_years(edit rng)
-  }
-
-  for edit field in layout.fields {
-    field.separator = ["", "", "Ж", "щ", "ЖЩ-", "٣#"][rng.below(6)]
-  }
-
+  layout = samples.layout_with_letters(edit rng)
   if is_refused(layout) { return "refused" }
-
-  var code = samples.random_code(edit rng, layout), text = List<Char>()
-  if samples.right_check(layout, code) is some(check) { code[code.size - 1] = check }
-
-  for i, field in layout.fields {
-    if rng.below(3) > 0 { text.append(field.separator.char_list()) }
-    if samples.is_short_year(field) and rng.below(3) == 0 { text.extend(['2', '0']) }
-    text.append(code[i].char_list())
-  }
-
-  smudge = if layout.groups.any(group => group.starts_with("?")) { '?' } else { 'X' }
-  for _ in 0..rng.below(4) {
-    at = rng.below(text.size)
-    stray = samples.random_word(edit rng, separator_letters + "#-", 1).char_list()[0]
-    match rng.below(5) {
-      0 => text.insert(at + rng.below(2), stray)
-      1 => text[at] = stray
-      2 | 3 => text[at] = smudge
-      else => text[at] = other_case(text[at])
-    }
-  }
-
-  var record = samples.random_record(edit rng, layout, code)
-  record.swap_remove("check")
-  compare_verdicts(layout, Text.from_chars(text), record, 20)
+  compare(layout, trials.with_letters(edit rng, layout), 20)
 }
 
 test "a verdict is the model's, where separators have letters and digits" {
