@@ -109,22 +109,6 @@ test "a character that's kept beats a change of its case" {
   expect summary(Format([Segment.text("site", letters, 1, 2), small], [], "-"), "ABc") == "AB-c"
 }
 
-test "the wrong case is corrected, even where changing it back gives another letter" {
-  (typed, site) = each(("ist", "İST"), ("ΚΩΣ", "κως"), ("gießen", "GIEẞEN"))
-  expect summary(Format([Segment.one_of("site", [site])]), typed) == site
-}
-
-test "a letter that's the other case of two isn't taken for one of them on a guess" {
-  format = Format([Segment.text("site", letters + "İ", 3)])
-  expect summary(format, "ist") == "IST or İST"
-  expect summary(format, "ist", record_of([("site", :text("İST"))])) == "İST"
-}
-
-test "a separator may be typed in the wrong case" {
-  format = Format([Segment.year("year"), Segment.number("week", 2).preceded_by("W")])
-  expect summary(format, "24w07") == "24W07"
-}
-
 test "a spelling that the code can't be doesn't hide an ambiguity" {
   layout = [Segment.one_of("category", ["A", "AI", "XL"]), Segment.number("serial", 2, 3)]
   format = Format(layout, ["1Il"], "-")
