@@ -56,7 +56,7 @@ test "another record's correct code is never corrected into this one's" {
   expect summary(mixed, "A0", record_of([("batch", :text("AO"))])) == "wrong batch"
 }
 
-test "nor is its case changed to make this one's" {
+test "another record's correct code never has its case changed to make this one's" {
   format = Format([Segment.text("site", "AB", 1, 2), Segment.text("room", "ab", 1, 2)], [], "-")
   expect summary(format, "ABa") == "AB-a"
   expect summary(format, "ABa", record_of([("site", :text("A"))])) == "wrong site"
@@ -80,7 +80,7 @@ test "the record chooses between a declared lookalike and a change of case" {
     == "AB-{100 + rest}"
 }
 
-test "so does a separator" {
+test "a separator chooses between a declared lookalike and a change of case" {
   expect summary(dept_and_serial(["1l", "5S"]), "AB-l12") == "AB-112"
   expect summary(dept_and_serial(["1l", "5S"]), "ABl-12") == "ABL-12"
 }
@@ -116,7 +116,7 @@ test "a spelling that the code can't be doesn't hide an ambiguity" {
   expect summary(format, "Al23", record_of([("category", :text("A"))])) == "A-123"
 }
 
-test "nor does it hide one between a lookalike and another segment's change of case" {
+test "a spelling that the code can't be doesn't hide a tie with another segment's change of case" {
   layout = [Segment.one_of("category", ["A", "AI", "XL"]), Segment.text("shelf", "LM", 1, 2)]
   format = Format(layout, ["1Il"], "-")
   expect summary(format, "AlM", record_of([("category", :text("AI"))])) == "AI-M"

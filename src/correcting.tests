@@ -14,7 +14,7 @@ test "a year in full is corrected in all four digits, and has to start with a ce
   expect words(Segment.year("year"), each("2I24", "7924", "20X4")).is_empty()
 }
 
-test "where it could be of either century, the known year decides" {
+test "where a year in full could be of either century, the known year decides" {
   (known, word) = each((1924, "1924"), (2024, "2024"), (1824, "2024"))
   smudged = Lookalikes(["?0123456789"])
   expect possible_words(Segment.year("year"), "??24".char_list(), smudged, :year(known), 9)

@@ -30,7 +30,7 @@ test "a character may stand for several, or for none" {
   expect options('X', "0123") == ""
 }
 
-test "groups don't chain" { expect options('Q', "0123") == "" }
+test "groups of lookalikes don't chain" { expect options('Q', "0123") == "" }
 
 test "the wrong case or a lookalike is one slip, and both together aren't" {
   lookalikes = Lookalikes(["0O"])

@@ -5,7 +5,7 @@ import refcode { Format, IssueError, Record, digits }
 import ./samples { Code, Field, Layout }
 
 // A short year among numbers of varying width, and perhaps a check.
-fn random_layout(edit rng: Rng, has_check: Bool) -> Layout {
+fn year_among_numbers(edit rng: Rng, has_check: Bool) -> Layout {
   var fields = List.filled_by(1 + rng.below(2), i => {
     kind: samples.Kind = :number(1 + rng.below(4))
     Field { name: "{i}", kind, alphabet: digits, min_width: 1, max_width: 4 + rng.below(3) }
@@ -38,7 +38,7 @@ fn random_issued(edit rng: Rng, layout: Layout, format: Format) -> (Record, Code
 test "a code with its year in full and its separators left out still has its own reading" {
   var rng = random.new(1), ambiguous = 0
   for _ in 0..2_000 {
-    layout = random_layout(edit rng, rng.below(2) == 0)
+    layout = year_among_numbers(edit rng, rng.below(2) == 0)
     if layout.fields[1].separator == "" { continue }
 
     format = samples.format_of(layout)
@@ -66,7 +66,7 @@ test "a code with its year in full and its separators left out still has its own
 test "a wrong digit that leaves each segment in a standard spelling never makes a year in full" {
   var rng = random.new(2), mistyped = 0
   for _ in 0..300 {
-    layout = random_layout(edit rng, true)
+    layout = year_among_numbers(edit rng, true)
     format = samples.format_of(layout)
     (_, code) = random_issued(edit rng, layout, format) else continue
     for i, word in code {

@@ -175,7 +175,7 @@ test "each scheme catches the changes and swaps that README.md says it does" {
   }
 }
 
-test "and misses those that it warns of" {
+test "each scheme misses the mistakes that README.md warns of" {
   expect check_of(:luhn, "22") == check_of(:luhn, "55")
   expect check_of(:luhn, "123") == check_of(:luhn, "321")
   expect check_of(:mod_97, "13") == check_of(:mod_97, "1A")

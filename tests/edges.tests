@@ -63,7 +63,7 @@ test "a long code doesn't stall a segment that has no limit on its width" {
   expect Format(layout).check("A".repeat(200_000) + "1") is :accepted(_)
 }
 
-test "nor does it, wherever that segment comes and however it's typed" {
+test "a very long segment doesn't stall a check, wherever it comes and however it's typed" {
   var layout: List<Segment> = [Segment.one_of("site", ["X", "XY"]), Segment.year("year")]
   var words: List<Text> = ["XY", "24"]
   at = each(0..=2)

@@ -20,7 +20,7 @@ test "a year in full is accepted in its short spelling, with no corrections" {
     and reading.parts[1].full_year == 2024
 }
 
-test "lookalikes are corrected in all four digits" {
+test "lookalikes are corrected in all four digits of a year in full" {
   record = each(my_record(), Map())
   expect summary(register(), "l0n zo24 5 oo42 4o", record) == "LON-24-S-0042-40"
   expect register().check("LON-2O24-S-0042-40", record) is :accepted(reading)
@@ -34,7 +34,7 @@ test "the record judges a year in full" {
   expect summary(register(), "LON-1998-S-0042-60", my_record()) == "wrong year"
 }
 
-test "and its century too" {
+test "the record judges the century of a year in full" {
   expect summary(register(), "LON-1924-S-0042-40") == "LON-24-S-0042-40"
   expect summary(register(), "LON-1924-S-0042-40", my_record()) == "wrong year"
   expect summary(register(), "LON-2024-S-0042-40", my_record([("year", :year(each(1924, 12024)))]))
@@ -48,7 +48,7 @@ test "the check is worked out from the short year" {
   expect summary(register(), "LON-2024-S-0042-37", my_record()) == "mistyped"
 }
 
-test "the four digits have to be together, and to begin with 19 or 20" {
+test "the digits of a year in full have to be together, and to begin with 19 or 20" {
   expect summary(register(), each("LON-2124-S-0042-40", "LON-024-S-0042-40")) == "can't read year"
   expect register().check("LON-20-24-S-0042-40") is :unreadable(_)
 }
@@ -97,7 +97,7 @@ test "a code that's correct with its short year is never read as another with a 
   expect summary(year_and_serial(), "2024123") == "24123"
 }
 
-test "with any other slip, a year in full is one side of an ambiguity" {
+test "a year in full is one side of an ambiguity if a lookalike is typed too" {
   expect summary(year_and_serial(), "2024I") == "20241 or 241"
   expect summary(year_and_serial(), "2024I", item(2024, 1)) == "241"
   expect summary(year_and_serial(), "2024I", item(2020, 241)) == "20241"
@@ -179,14 +179,14 @@ test "a year in full competes with a code that's typed without its separators" {
   expect summary(format, "LON-20-240042", in_london(2024, 42)) == "wrong year, serial"
 }
 
-test "it does so even if both have the right check" {
+test "a year in full competes with a short year even if both have the right check" {
   layout = [Segment.year("year"), long_serial(), Segment.check("check", :luhn)]
   format = Format(layout, lookalikes, "-")
   expect summary(format, "199800426") == "19-980042-6 or 98-0042-6"
   expect summary(format, "199800426", item(1998, 42)) == "98-0042-6"
 }
 
-test "and where the year comes last" {
+test "a year in full competes with a short year where the year comes last" {
   format = Format([Segment.number("serial", 1, 4), Segment.year("year")], lookalikes, "/")
   expect summary(format, "422024") == "42/24 or 4220/24"
 }

@@ -29,7 +29,7 @@ test "a batch with 2^40 readings gets its exact verdict" {
     and wrong.closest.all(mismatch => passes(format, mismatch.reading))
 }
 
-test "so does one whose check no reading has" {
+test "a batch with 2^40 readings is mistyped if none has its check" {
   format = checked([Segment.text("batch", letters, 40)])
   typed = "0".repeat(40) + each("00", "01", "99")
   expect format.check(typed) is :mistyped(found) and found.segments.is_empty()
@@ -37,14 +37,14 @@ test "so does one whose check no reading has" {
     and wrong.segments == ["batch"]
 }
 
-test "so does a very long one" {
+test "a batch of 50,000 lookalikes gets its exact verdict" {
   format = checked([Segment.text("batch", letters, 1, Int.max_value())])
   expect format.check("0".repeat(50_000) + "-91", max_listed: 2) is :ambiguous(found)
     and found.has_more
     and found.readings.all(reading => passes(format, reading))
 }
 
-test "so do forty segments, where every one that could be at fault is named" {
+test "of forty segments with two readings each, every one that could be at fault is named" {
   layout = List.filled_by(40, i => {
     if i % 2 == 0 { Segment.text("{i}", letters, 1) } else { Segment.one_of("{i}", ["O", "Q"]) }
   })
@@ -72,7 +72,7 @@ test "so do forty segments, where every one that could be at fault is named" {
     and Set.of(found.segments) == at_fault
 }
 
-test "so do numbers that may have any count of leading zeros" {
+test "numbers that may have any count of leading zeros get their exact verdict" {
   format = checked([Segment.number("row", 1, 18), Segment.number("bin", 1, 18)])
   smudged = "?".repeat(36)
   record: Record = Map.of_pairs([("row", :number(1)), ("bin", :number(23))])
@@ -83,7 +83,7 @@ test "so do numbers that may have any count of leading zeros" {
   expect format.check(smudged + "99") is :mistyped(_)
 }
 
-test "so does a code with thousands of splits" {
+test "a code with a check and thousands of splits gets its exact verdict" {
   layout = List.filled_by(8, i => Segment.text("{i}", letters, 1, 4))
   format = checked(layout)
   record = Map.of(layout, segment => (segment.name, Value.text("OQO")))

@@ -169,7 +169,7 @@ fn is_listing_of(expected: Set<Text>, listed: [Reading], has_more: Bool, limit: 
     and has_more == (expected.size > limit)
 }
 
-test "every verdict is the model's" {
+test "every verdict is that of the model that lists all codes" {
   var rng = random.new(1), seen = Map<Text, Int>()
   for _ in 0..10_000 {
     fields = random_fields(edit rng)

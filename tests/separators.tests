@@ -12,7 +12,7 @@ test "a separator's letter isn't dropped from another place" {
     == "can't read serial"
 }
 
-test "in its own place it may be left out, repeated or in the other case" {
+test "in its own place, a separator's letter may be left out, repeated or in the other case" {
   typed =
     each("inv 24 1042", "24-1042", "INV241042", "INV-2024-1042", "INV-INV-24-1042", "IV241042")
   expect invoices().check(typed) is :accepted(reading)
@@ -45,7 +45,7 @@ test "a split that would drop a letter elsewhere makes no ambiguity" {
   expect format.issue(record) == "12E34"
 }
 
-test "nor does it beat a split that replaces more" {
+test "a split that would drop a letter elsewhere doesn't beat one that replaces more" {
   layout = [
     Segment.text("a", "O", 1, 2),
     Segment.text("b", "O0", 1, 2).preceded_by("E"),
@@ -55,7 +55,7 @@ test "nor does it beat a split that replaces more" {
   expect summary(Format(layout, ["0O"]), "O0E00") == "OOE00"
 }
 
-test "that goes for the letters and digits of any script" {
+test "a separator's letter or digit of any script is only dropped in its own place" {
   c = each("Ж", "é", "年", "7", "٣")
   format = Format([Segment.text("a", "AB", 1), Segment.text("b", "AB", 1).preceded_by(c)])
   expect summary(format, "A{c}B") == "A{c}B"
@@ -114,7 +114,7 @@ test "a character that any segment could hold is no separator anywhere in the co
   expect towns.check("OSLO 24 0042") is :unreadable(_)
 }
 
-test "nor is a lookalike of one" {
+test "a lookalike of a segment's character is no separator anywhere in the code" {
   format = Format([site(), Segment.year("year"), padded_serial()], ["1/"], "-")
   expect format.check("LON/24/42") is :accepted(reading)
     and reading.spelling == "LON-12-4142"
