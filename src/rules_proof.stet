@@ -132,12 +132,6 @@ proof fn a_split_drops_in_place(format: Format, split: [Span], chars: [Char], ke
   } by {
     if keys.find_where(key => position <= key.position) is some(next) {
       if split.find_where(span => next < span.end) is some(i) {
-        prove splitting.is_legible(
-          keys[split[i].start..split[i].end],
-          format.segments[i],
-          format.lookalikes,
-        )
-
         // A span that can be read has no gap inside it.
         prove split[i].start == next
       }

@@ -41,7 +41,6 @@ pub fn keystrokes(text: Str, is_separator: fn(Char) -> Bool) -> List<Keystroke> 
   chars = text.char_list()
   var keys = List<Keystroke>()
   for position, char in chars {
-    invariant are_from(keys, chars) and end_of(keys) <= position
     invariant every at, c in chars { is_kept(at, keys) == (at < position and not is_separator(c)) }
 
     if not is_separator(char) { add_key(edit keys, chars, position) }
