@@ -1,10 +1,12 @@
 // The terms in which `check` states its rules. They speak of every reading that a code has, and not
 // only of those that the search builds. Nothing here is compiled, and the proofs are elsewhere.
 //
-// They build on the terms that end other modules. splitting.stet and slips.stet say which splits
-// are valid, parts.stet and correcting.stet what a span may be read as, segments.stet what a word
-// says, verdicts.stet what agrees with a record, and checks.stet and schemes.stet which check is
-// right.
+// They build on the terms that follow the code in other modules:
+// - typing.stet says what was typed, and lookalikes.stet what a character may mean.
+// - splitting.stet and slips.stet say which splits are valid.
+// - parts.stet, correcting.stet and segments.stet say what a span may be read as.
+// - checks.stet and schemes.stet say which check is right.
+// - verdicts.stet and facts.stet say what agrees with a record.
 
 part of formats
 
